@@ -3,12 +3,33 @@ import ./figures/beak
 import ./figures/bird
 import ./figures/pleats
 import ./folding { fold }
+import ./geometry { point }
+import ./motion/rig { Pull, Rig }
 import ./paper { Paper }
 
-pub table Figure | title: Str {
-  bird           | "Flapping bird"
-  beak           | "Chomping beak"
-  pleats         | "Pleated sheet"
+// Each figure starts with its pin in the corner `held`, and works best when it's pulled by
+// `handle`. Its creases can open by `travel` degrees, which isn't enough to let it fall apart.
+pub table Figure | title: Str      | held: Str     | handle: Str  | travel: F64 {
+  bird           | "Flapping bird" | "Left chest"  | "Tail"       | 95.0
+  beak           | "Chomping beak" | "Right cheek" | "Left cheek" | 90.0
+  pleats         | "Pleated sheet" | "Corner A1"   | "Corner G6"  | 135.0
+}
+
+pub fn Figure.rig(self) -> Rig {
+  paper = @folded()
+  Rig(paper, paper.pattern.corner_named(@held), @travel.to_radians())
+}
+
+// A pull on the figure's handle. An `amount` of 1 is about as far as it will go.
+pub fn Figure.tug(self, rig: Rig, amount: F64) -> Pull {
+  stroke = match self {
+    :bird => point(0.25, -0.05, 0.0)
+    :beak => point(0.58, 0.0, 0.0)
+    :pleats => point(0.62, 0.8, 0.0)
+  }
+
+  corner = rig.paper.pattern.corner_named(@handle)
+  Pull { corner, to: rig.home[corner] + stroke * amount, sight: point(0.0, 0.0, 1.0) }
 }
 
 pub fn Figure.folded(self) -> Paper {

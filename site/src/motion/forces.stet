@@ -1,0 +1,144 @@
+// Proposes where the corners will be a moment from now. The paper is very stiff, so the forces are
+// balanced at the end of that moment, and not at its start, which keeps it from shaking.
+import ../geometry { Point, axes, middle_of }
+import ./equations { Equations, Lever }
+import ./hinges { Swing, continued_from, levers_of, swing_of }
+import ./rig { Pull, Rig }
+
+// The unit of stiffness is that of a plain crease of length 1.
+const edge_stiffness = 200_000.0
+const flex_stiffness = 30.0
+const stop_stiffness = 3_000.0
+const pin_stiffness = 100_000.0
+const hand_stiffness = 600.0
+
+// A panel that was never creased bends only this far.
+const flex_swing = swing_of(0.0, 12.0.to_radians())
+
+// The pin lets the whole figure lean a little, by about this many radians, and then holds firm.
+const free_lean = 0.2
+const lean_stiffness = 60.0
+const lean_stop_stiffness = 30_000.0
+
+// These are shared out among the corners.
+const mass = 0.3
+const air_drag = 2.4
+
+// The hand is never farther than this ahead of its corner, which limits its speed and its force.
+pub const hand_lead = 0.06
+
+const most_rounds = 8
+const longest_move = 0.08
+const settled_move = 0.0002
+
+pub fn propose(rig: Rig, seconds: F64) -> List<Point> {
+  var guess = copy rig.paper.points
+  for _ in 0..most_rounds {
+    var equations = Equations(guess.size)
+    add_inertia(edit equations, rig, guess, seconds)
+    add_edges(edit equations, rig, guess)
+    add_creases(edit equations, rig, guess)
+    add_flexes(edit equations, rig, guess)
+    add_pin(edit equations, rig, guess)
+    if rig.pull is some(pull) { add_hand(edit equations, rig, guess, pull) }
+
+    moves = equations.solve()
+    farthest = moves.map(move => move.length()).max() else 0.0
+    share = min(1.0, longest_move / farthest)
+    for i, move in moves { guess[i] += move * share }
+    if farthest < settled_move { break }
+  }
+
+  guess
+}
+
+fn add_inertia(edit equations: Equations, rig: Rig, guess: [Point], seconds: F64) {
+  count = F64(guess.size)
+  for i, start in rig.paper.points {
+    coasted = start + rig.velocities[i] * seconds
+    equations.add_tether(mass / count / (seconds * seconds), i, coasted - guess[i])
+    equations.add_tether(air_drag / count / seconds, i, start - guess[i])
+  }
+}
+
+fn add_edges(edit equations: Equations, rig: Rig, guess: [Point]) {
+  for edge in rig.paper.pattern.edges {
+    span = rig.paper.pattern.span(edge.from, edge.to)
+    line = guess[edge.to] - guess[edge.from]
+    direction = line.normalize_or_zero()
+    equations.add_spring(edge_stiffness / span, line.length() - span, [
+      Lever { corner: edge.to, direction },
+      Lever { corner: edge.from, direction: -direction },
+    ])
+
+    // A taut edge also resists being moved sideways, as a string does.
+    strain = (rig.paper.points[edge.to] - rig.paper.points[edge.from]).length() / span - 1.0
+    if strain > 0.0 {
+      equations.add_link(edge_stiffness / span * strain, edge.from, edge.to)
+    }
+  }
+}
+
+fn add_creases(edit equations: Equations, rig: Rig, guess: [Point]) {
+  for i, crease in rig.paper.pattern.creases {
+    angle = continued_from(rig.paper.angle_of(i), crease.hinge.angle_in(guess))
+    levers = levers_of(crease.hinge, guess)
+    length = rig.paper.pattern.span(crease.hinge.from, crease.hinge.to)
+    equations.add_spring(length, angle - crease.angle, levers)
+    add_stops(edit equations, angle, rig.swing_of(i), levers)
+  }
+}
+
+fn add_flexes(edit equations: Equations, rig: Rig, guess: [Point]) {
+  for flex in rig.paper.pattern.flexes {
+    (angle, levers) = (flex.angle_in(guess), levers_of(flex, guess))
+    length = rig.paper.pattern.span(flex.from, flex.to)
+    equations.add_spring(flex_stiffness * length, angle, levers)
+    add_stops(edit equations, angle, flex_swing, levers)
+  }
+}
+
+fn add_stops(edit equations: Equations, angle: F64, swing: Swing, levers: [Lever]) {
+  excess = angle - angle.clamp(swing.low, swing.high)
+  if excess != 0.0 { equations.add_spring(stop_stiffness, excess, levers) }
+}
+
+// The pin holds its corner, and keeps the figure upright. It does that by resisting only a turn of
+// the figure as a whole, so that it doesn't get in the way of any crease.
+fn add_pin(edit equations: Equations, rig: Rig, guess: [Point]) {
+  equations.add_tether(pin_stiffness, rig.held, rig.pin - guess[rig.held])
+
+  middle = middle_of(rig.home)
+  spread = rig.home.sum(at => (at - middle).length_squared())
+  for axis in axes {
+    levers = List.filled_by(guess.size, corner => Lever {
+      corner,
+      direction: axis.cross(rig.home[corner] - middle) / spread,
+    })
+
+    lean = levers.sum(lever => lever.direction.dot(guess[lever.corner] - rig.home[lever.corner]))
+    equations.add_spring(lean_stiffness, lean, levers)
+
+    excess = lean - lean.clamp(-free_lean, free_lean)
+    if excess != 0.0 { equations.add_spring(lean_stop_stiffness, excess, levers) }
+  }
+}
+
+// The hand leads its corner across the line of sight, and only steadies it along that line.
+fn add_hand(edit equations: Equations, rig: Rig, guess: [Point], pull: Pull) {
+  start = rig.paper.points[pull.corner]
+  lag = pull.lag_from(start)
+  goal = start + lag * min(1.0, hand_lead / lag.length())
+  sideways = pull.sight.unit_perpendicular() else panic("a line of sight has a direction")
+
+  for (direction, share) in [
+    (sideways, 1.0),
+    (sideways.cross(pull.sight), 1.0),
+    (pull.sight, 0.1),
+  ] {
+    error = direction.dot(guess[pull.corner] - goal)
+    equations.add_spring(hand_stiffness * rig.grip * share, error, [
+      Lever { corner: pull.corner, direction },
+    ])
+  }
+}
