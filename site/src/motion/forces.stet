@@ -1,6 +1,7 @@
 // Proposes where the corners will be a moment from now. The paper is very stiff, so the forces are
 // balanced at the end of that moment, and not at its start, which keeps it from shaking.
 import ../geometry { Point, axes, middle_of }
+import ./contacts { Contact, thickness }
 import ./equations { Equations, Lever }
 import ./hinges { Swing, continued_from, levers_of, swing_of }
 import ./rig { Pull, Rig }
@@ -9,6 +10,7 @@ import ./rig { Pull, Rig }
 const edge_stiffness = 200_000.0
 const flex_stiffness = 30.0
 const stop_stiffness = 3_000.0
+const contact_stiffness = 100_000.0
 const pin_stiffness = 100_000.0
 const hand_stiffness = 600.0
 
@@ -31,7 +33,7 @@ const most_rounds = 8
 const longest_move = 0.08
 const settled_move = 0.0002
 
-pub fn propose(rig: Rig, seconds: F64) -> List<Point> {
+pub fn propose(rig: Rig, contacts: [Contact], seconds: F64) -> List<Point> {
   var guess = copy rig.paper.points
   for _ in 0..most_rounds {
     var equations = Equations(guess.size)
@@ -39,6 +41,7 @@ pub fn propose(rig: Rig, seconds: F64) -> List<Point> {
     add_edges(edit equations, rig, guess)
     add_creases(edit equations, rig, guess)
     add_flexes(edit equations, rig, guess)
+    add_contacts(edit equations, contacts, guess)
     add_pin(edit equations, rig, guess)
     if rig.pull is some(pull) { add_hand(edit equations, rig, guess, pull) }
 
@@ -101,6 +104,15 @@ fn add_flexes(edit equations: Equations, rig: Rig, guess: [Point]) {
 fn add_stops(edit equations: Equations, angle: F64, swing: Swing, levers: [Lever]) {
   excess = angle - angle.clamp(swing.low, swing.high)
   if excess != 0.0 { equations.add_spring(stop_stiffness, excess, levers) }
+}
+
+fn add_contacts(edit equations: Equations, contacts: [Contact], guess: [Point]) {
+  for contact in contacts {
+    error = contact.gap_in(guess) - thickness
+    if error < 0.0 {
+      equations.add_spring(contact_stiffness, error, contact.levers)
+    }
+  }
 }
 
 // The pin holds its corner, and keeps the figure upright. It does that by resisting only a turn of

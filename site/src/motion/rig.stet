@@ -1,6 +1,7 @@
 // A figure in motion: its paper, the pin that holds one corner and the hand that pulls another.
 import ../geometry { Point, origin }
 import ../paper { Paper, stretch_limit }
+import ./contacts { Contact, contacts_within, thickness }
 import ./forces { hand_lead, propose }
 import ./hinges { Swing }
 
@@ -25,6 +26,7 @@ pub data Pull { corner: Size, to: Point, sight: Point }
 pub fn Pull.lag_from(self, at: Point) -> Point { @to - at - @sight * @sight.dot(@to - at) }
 
 // `home` is the shape as first folded, and `travel` is how far its creases can open from there.
+// `squeeze` is the largest share of the paper's thickness by which two layers are pressed together.
 pub type Rig {
   pub readonly paper: Paper,
   pub readonly home: List<Point>,
@@ -34,6 +36,7 @@ pub type Rig {
   pub readonly pull: Pull? = none,
   pub readonly grip: F64 = 1.0,
   travel: F64,
+  squeeze: F64 = 0.0,
 }
   // The hand and the pin never have the same corner.
   claim if @pull is some(pull) { pull.corner != @held }
@@ -81,9 +84,10 @@ pub fn Rig.step(edit self) {
   claim identical(@paper.tapes, old @paper.tapes)
 
   @return_pin()
+  contacts = contacts_within(longest_step, @paper.pattern, @paper.points)
   var seconds = min(step_seconds, 0.7 * longest_step / @top_speed())
   for _ in 0..4 {
-    if @try_step(seconds) {
+    if @try_step(contacts, seconds) {
       @adjust_grip((hand_load / @load()).sqrt().clamp(0.7, 1.15))
       return
     }
@@ -95,13 +99,19 @@ pub fn Rig.step(edit self) {
   @adjust_grip(0.5)
 }
 
-fn Rig.try_step(edit self, seconds: F64) -> Bool {
-  points = propose(self, seconds)
+fn Rig.try_step(edit self, contacts: [Contact], seconds: F64) -> Bool {
+  points = propose(self, contacts, seconds)
   moves = List.filled_by(points.size, i => points[i] - @paper.points[i])
   if moves.any(move => move.length() > longest_step) { return false }
+  if contacts.any(contact => is_breached(contact, points)) { return false }
   if not @paper.move_to(points) { return false }
   @velocities = moves.map(move => move / seconds)
+  @squeeze = contacts.map(contact => 1.0 - contact.gap_in(@paper.points) / thickness).max() else 0.0
   true
+}
+
+fn is_breached(contact: Contact, points: [Point]) -> Bool {
+  contact.gap_in(points) <= min(0.9 * contact.gap, 0.1 * thickness)
 }
 
 // A pin that's put in while the figure is pulled aside carries it back to the middle of the stage.
@@ -115,7 +125,7 @@ fn Rig.adjust_grip(edit self, factor: F64) {
 }
 
 // The share that's in use of what the paper can take.
-fn Rig.load(self) -> F64 { @paper.stretch() / stretch_limit }
+fn Rig.load(self) -> F64 { max(@paper.stretch() / stretch_limit, @squeeze) }
 
 fn Rig.top_speed(self) -> F64 {
   @velocities.map(velocity => velocity.length()).max() else 0.0

@@ -1,5 +1,5 @@
 import ../figure { Figure }
-import ./helpers { distance, distance_from_home, place_of, run, tug }
+import ./helpers { distance, distance_from_home, passes_through_itself, place_of, run, tug }
 
 test "a figure that's left alone stays as it was folded" (figure: Figure) {
   var rig = figure.rig()
@@ -62,5 +62,27 @@ test "the held corner can't be pulled, and moving the pin lets go" {
   rig.pull_on(pull)
   expect rig.pull is none
   run(edit rig, 150)
+  expect distance_from_home(rig) < 0.005
+}
+
+test "a figure that's pushed shut doesn't pass through itself" (figure: Figure) {
+  var rig = figure.rig()
+  rig.pull_on(figure.tug(rig, -1.0))
+  for _ in 0..60 {
+    rig.step()
+    expect not passes_through_itself(rig)
+  }
+}
+
+test "the bird's layers keep their order as it springs back" {
+  var rig = Figure.bird.rig()
+  rig.hold(rig.paper.pattern.corner_named("Nape"))
+  tug(edit rig, :bird, 3.0)
+  rig.let_go()
+  for _ in 0..150 {
+    rig.step()
+    expect not passes_through_itself(rig)
+  }
+
   expect distance_from_home(rig) < 0.005
 }
