@@ -46,15 +46,37 @@ pub fn contacts_within(range: F64, pattern: Pattern, points: [Point]) -> List<Co
   found
 }
 
+// Whether any edge goes through a face. A fast move can do that with no contact to warn of it.
+pub fn is_pierced(pattern: Pattern, points: [Point]) -> Bool {
+  for face in pattern.faces {
+    normal = (points[face.b] - points[face.a]).cross(points[face.c] - points[face.a])
+    heights = points.map(at => normal.dot(at - points[face.a]))
+    for edge in pattern.edges {
+      (from, to) = (heights[edge.from], heights[edge.to])
+      if from * to >= 0.0 or face.has(edge.from) or face.has(edge.to) { continue }
+      crossing = points[edge.from].mix(points[edge.to], from / (from - to))
+      if weights_in(face, crossing, points) is not none { return true }
+    }
+  }
+
+  false
+}
+
 // It's none if the corner is off to one side, where the face's edges stand in for it.
 fn over_face(corner: Size, face: Face, points: [Point]) -> Contact? {
+  (b, c) = try weights_in(face, points[corner], points)
+  contact_of([(corner, 1.0), (face.a, b + c - 1.0), (face.b, -b), (face.c, -c)], points)
+}
+
+// For a point that's over a face, how far it is toward the face's second and third corners.
+fn weights_in(face: Face, at: Point, points: [Point]) -> (F64, F64)? {
   (to_b, to_c) = (points[face.b] - points[face.a], points[face.c] - points[face.a])
-  offset = points[corner] - points[face.a]
+  offset = at - points[face.a]
   normal = to_b.cross(to_c)
   b = offset.cross(to_c).dot(normal) / normal.length_squared()
   c = to_b.cross(offset).dot(normal) / normal.length_squared()
   if b < 0.0 or c < 0.0 or b + c > 1.0 { return none }
-  contact_of([(corner, 1.0), (face.a, b + c - 1.0), (face.b, -b), (face.c, -c)], points)
+  (b, c)
 }
 
 // Finds how far along each edge their closest points are.

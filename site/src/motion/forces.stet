@@ -1,6 +1,6 @@
 // Proposes where the corners will be a moment from now. The paper is very stiff, so the forces are
 // balanced at the end of that moment, and not at its start, which keeps it from shaking.
-import ../geometry { Point, axes, middle_of }
+import ../geometry { Point, axes, middle_of, origin }
 import ./contacts { Contact, thickness }
 import ./equations { Equations, Lever }
 import ./hinges { Swing, continued_from, levers_of, swing_of }
@@ -11,6 +11,7 @@ const edge_stiffness = 200_000.0
 const flex_stiffness = 30.0
 const stop_stiffness = 3_000.0
 const contact_stiffness = 100_000.0
+const tape_stiffness = 40_000.0
 const pin_stiffness = 100_000.0
 const hand_stiffness = 600.0
 
@@ -20,7 +21,8 @@ const flex_swing = swing_of(0.0, 12.0.to_radians())
 // The pin lets the whole figure lean a little, by about this many radians, and then holds firm.
 const free_lean = 0.2
 const lean_stiffness = 60.0
-const lean_stop_stiffness = 30_000.0
+const lean_stop_stiffness = 20_000.0
+const righting_stiffness = 200.0
 
 // These are shared out among the corners.
 const mass = 0.3
@@ -86,8 +88,18 @@ fn add_creases(edit equations: Equations, rig: Rig, guess: [Point]) {
   for i, crease in rig.paper.pattern.creases {
     angle = continued_from(rig.paper.angle_of(i), crease.hinge.angle_in(guess))
     levers = levers_of(crease.hinge, guess)
+    if rig.paper.tapes[i] is some(taped_at) {
+      equations.add_spring(tape_stiffness, angle - taped_at, levers)
+      continue
+    }
+
+    spring = rig.springs[i]
     length = rig.paper.pattern.span(crease.hinge.from, crease.hinge.to)
-    equations.add_spring(length, angle - crease.angle, levers)
+    equations.add_spring(
+      spring.firmness() * length * rig.vigor,
+      angle - spring.goal(crease),
+      levers,
+    )
     add_stops(edit equations, angle, rig.swing_of(i), levers)
   }
 }
@@ -119,21 +131,40 @@ fn add_contacts(edit equations: Equations, contacts: [Contact], guess: [Point]) 
 // the figure as a whole, so that it doesn't get in the way of any crease.
 fn add_pin(edit equations: Equations, rig: Rig, guess: [Point]) {
   equations.add_tether(pin_stiffness, rig.held, rig.pin - guess[rig.held])
+  if is_overturned(rig.home, rig.paper.points) {
+    stiffness = righting_stiffness * rig.vigor / F64(guess.size)
+    for i, home in rig.home { equations.add_tether(stiffness, i, home - guess[i]) }
+  } else {
+    add_lean(edit equations, rig, guess)
+  }
+}
 
+fn add_lean(edit equations: Equations, rig: Rig, guess: [Point]) {
   middle = middle_of(rig.home)
-  spread = rig.home.sum(at => (at - middle).length_squared())
   for axis in axes {
+    spread = rig.home.sum(at => axis.cross(at - middle).length_squared())
     levers = List.filled_by(guess.size, corner => Lever {
       corner,
       direction: axis.cross(rig.home[corner] - middle) / spread,
     })
 
     lean = levers.sum(lever => lever.direction.dot(guess[lever.corner] - rig.home[lever.corner]))
-    equations.add_spring(lean_stiffness, lean, levers)
+    equations.add_spring(lean_stiffness * rig.vigor, lean, levers)
 
     excess = lean - lean.clamp(-free_lean, free_lean)
-    if excess != 0.0 { equations.add_spring(lean_stop_stiffness, excess, levers) }
+    if excess != 0.0 {
+      equations.add_spring(lean_stop_stiffness * rig.vigor, excess, levers)
+    }
   }
+}
+
+// Whether the figure has gone more than a quarter turn about some axis. A lean can't be measured
+// from there, since upside down looks the same as upright.
+fn is_overturned(home: [Point], points: [Point]) -> Bool {
+  middle = middle_of(home)
+  var agreement = origin
+  for i, at in points { agreement += at.times(home[i] - middle) }
+  axes.any(axis => agreement.x + agreement.y + agreement.z - agreement.dot(axis) < 0.0)
 }
 
 // The hand leads its corner across the line of sight, and only steadies it along that line.

@@ -1,9 +1,10 @@
 // A figure in motion: its paper, the pin that holds one corner and the hand that pulls another.
 import ../geometry { Point, origin }
-import ../paper { Paper, stretch_limit }
-import ./contacts { Contact, contacts_within, thickness }
+import ../paper { Paper, slip_limit, stretch_limit }
+import ./contacts { Contact, contacts_within, is_pierced, thickness }
 import ./forces { hand_lead, propose }
 import ./hinges { Swing }
+import ./spring { Spring, Stiffness, shut_angle }
 
 pub const step_seconds = 1.0 / 60.0
 
@@ -16,6 +17,12 @@ const hand_load = 0.5
 const weakest_grip = 0.01
 const strongest_grip = 100.0
 
+// Creases that fight each other ease off, too, once they use this share.
+const spring_load = 0.75
+const weakest_vigor = 0.001
+
+const steps_to_shut = 45
+
 const pin_speed = 1.5
 
 // A hand that takes a corner toward `to`. A pointer can't say how deep to go, so the corner is free
@@ -26,15 +33,18 @@ pub data Pull { corner: Size, to: Point, sight: Point }
 pub fn Pull.lag_from(self, at: Point) -> Point { @to - at - @sight * @sight.dot(@to - at) }
 
 // `home` is the shape as first folded, and `travel` is how far its creases can open from there.
-// `squeeze` is the largest share of the paper's thickness by which two layers are pressed together.
+// `grip` scales the hand's force, and `vigor` the creases'. `squeeze` is the largest share of the
+// paper's thickness by which two layers are pressed together.
 pub type Rig {
   pub readonly paper: Paper,
   pub readonly home: List<Point>,
   pub readonly velocities: List<Point>,
+  pub readonly springs: List<Spring>,
   pub readonly held: Size,
   pub readonly pin: Point,
   pub readonly pull: Pull? = none,
   pub readonly grip: F64 = 1.0,
+  pub readonly vigor: F64 = 1.0,
   travel: F64,
   squeeze: F64 = 0.0,
 }
@@ -43,11 +53,71 @@ pub type Rig {
 
 pub fn Rig.new(take paper: Paper, held: Size, travel: F64) -> Rig {
   home = copy paper.points
-  Rig { paper, velocities: home.map(_ => origin), held, pin: home[held], home, travel }
+  springs = paper.tapes.map(_ => Spring {})
+  Rig { paper, springs, velocities: home.map(_ => origin), held, pin: home[held], home, travel }
 }
 
 pub fn Rig.swing_of(self, crease: Size) -> Swing {
   hinges.swing_of(@paper.pattern.creases[crease].angle, @travel)
+}
+
+// The angles to which a crease can be pressed.
+pub fn Rig.pressable(self, crease: Size) -> Swing {
+  swing = @swing_of(crease)
+  Swing { low: max(swing.low, -shut_angle), high: min(swing.high, shut_angle) }
+}
+
+// How far a crease has been opened from its resting angle. It's negative if it has been closed.
+pub fn Rig.opening_of(self, number: Size) -> F64 {
+  crease = @paper.pattern.creases[number]
+  (@springs[number].resting_angle(crease) - @paper.angle_of(number)) * crease.angle.sign()
+}
+
+pub fn Rig.stiffen(edit self, crease: Size, stiffness: Stiffness) {
+  claim identical(@paper, old @paper)
+
+  @springs[crease].stiffness = stiffness
+}
+
+// Gives a crease a new resting angle. Under a tape, that only shows once the tape is removed.
+pub fn Rig.press(edit self, crease: Size, angle: F64) {
+  claim identical(@paper, old @paper)
+
+  range = @pressable(crease)
+  @springs[crease].pressed_to = angle.clamp(range.low, range.high)
+}
+
+// Undoes any stiffening and pressing.
+pub fn Rig.relax(edit self, crease: Size) {
+  claim identical(@paper, old @paper)
+
+  @springs[crease].stiffness = 1
+  @springs[crease].pressed_to = none
+}
+
+pub fn Rig.tape(edit self, crease: Size) {
+  claim keeps_tapes(old @paper, @paper)
+
+  @springs[crease].steps_to_tape = 0
+  @paper.tape(crease)
+}
+
+// Squeezes a crease as far shut as the rest of the figure lets it go, and then tapes it there.
+pub fn Rig.tape_shut(edit self, crease: Size) {
+  claim identical(@paper, old @paper)
+
+  if @paper.tapes[crease] is none { @springs[crease].steps_to_tape = steps_to_shut }
+}
+
+pub fn Rig.remove_tape(edit self, crease: Size) {
+  @springs[crease].steps_to_tape = 0
+  @paper.remove_tape(crease)
+}
+
+// Every tape that was on is still on, and at the same angle.
+spec fn keeps_tapes(before: Paper, after: Paper) -> Bool {
+  after.tapes.size == before.tapes.size
+    and every i, tape in before.tapes { tape is none or identical(after.tapes[i], tape) }
 }
 
 // Moves the pin to another corner, and lets go of any pull.
@@ -79,16 +149,33 @@ pub fn Rig.is_taut(self) -> Bool {
   pull.lag_from(@paper.points[pull.corner]).length() > hand_lead / 2.0 and @load() > 0.8 * hand_load
 }
 
-// Moves everything on by one step. If the paper refuses the move, a shorter one is tried.
 pub fn Rig.step(edit self) {
+  claim keeps_tapes(old @paper, @paper)
+
+  @move()
+  for crease in 0..@springs.size {
+    match @springs[crease].steps_to_tape {
+      0 => continue
+      1 => @tape(crease)
+      else => @springs[crease].steps_to_tape -= 1
+    }
+  }
+}
+
+// If the paper refuses a move, a shorter one is tried.
+fn Rig.move(edit self) {
   claim identical(@paper.tapes, old @paper.tapes)
 
-  @return_pin()
   contacts = contacts_within(longest_step, @paper.pattern, @paper.points)
   var seconds = min(step_seconds, 0.7 * longest_step / @top_speed())
   for _ in 0..4 {
     if @try_step(contacts, seconds) {
-      @adjust_grip((hand_load / @load()).sqrt().clamp(0.7, 1.15))
+      @return_pin(seconds)
+      load = @load()
+      @scale_forces(
+        (hand_load / load).sqrt().clamp(0.7, 1.15),
+        (spring_load / load).clamp(0.7, 1.1),
+      )
       return
     }
 
@@ -96,7 +183,7 @@ pub fn Rig.step(edit self) {
     seconds /= 3.0
   }
 
-  @adjust_grip(0.5)
+  @scale_forces(0.5, 0.7)
 }
 
 fn Rig.try_step(edit self, contacts: [Contact], seconds: F64) -> Bool {
@@ -104,7 +191,7 @@ fn Rig.try_step(edit self, contacts: [Contact], seconds: F64) -> Bool {
   moves = List.filled_by(points.size, i => points[i] - @paper.points[i])
   if moves.any(move => move.length() > longest_step) { return false }
   if contacts.any(contact => is_breached(contact, points)) { return false }
-  if not @paper.move_to(points) { return false }
+  if is_pierced(@paper.pattern, points) or not @paper.move_to(points) { return false }
   @velocities = moves.map(move => move / seconds)
   @squeeze = contacts.map(contact => 1.0 - contact.gap_in(@paper.points) / thickness).max() else 0.0
   true
@@ -115,17 +202,20 @@ fn is_breached(contact: Contact, points: [Point]) -> Bool {
 }
 
 // A pin that's put in while the figure is pulled aside carries it back to the middle of the stage.
-fn Rig.return_pin(edit self) {
+fn Rig.return_pin(edit self, seconds: F64) {
   way = @home[@held] - @pin
-  @pin += way * min(1.0, pin_speed * step_seconds / way.length())
+  @pin += way * min(1.0, pin_speed * seconds / way.length())
 }
 
-fn Rig.adjust_grip(edit self, factor: F64) {
-  if @pull is not none { @grip = (@grip * factor).clamp(weakest_grip, strongest_grip) }
+fn Rig.scale_forces(edit self, hand: F64, springs: F64) {
+  if @pull is not none { @grip = (@grip * hand).clamp(weakest_grip, strongest_grip) }
+  @vigor = (@vigor * springs).clamp(weakest_vigor, 1.0)
 }
 
 // The share that's in use of what the paper can take.
-fn Rig.load(self) -> F64 { max(@paper.stretch() / stretch_limit, @squeeze) }
+fn Rig.load(self) -> F64 {
+  max(max(@paper.stretch() / stretch_limit, @paper.slip() / slip_limit), @squeeze)
+}
 
 fn Rig.top_speed(self) -> F64 {
   @velocities.map(velocity => velocity.length()).max() else 0.0

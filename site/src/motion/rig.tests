@@ -1,3 +1,5 @@
+import random
+import ../geometry { point }
 import ../figure { Figure }
 import ./helpers { distance, distance_from_home, passes_through_itself, place_of, run, tug }
 
@@ -85,4 +87,67 @@ test "the bird's layers keep their order as it springs back" {
   }
 
   expect distance_from_home(rig) < 0.005
+}
+
+// Does something at random that a person could do.
+fn meddle(edit rig: Rig, edit rng: random.Rng) {
+  corner = rng.below(rig.home.size)
+  crease = rng.below(rig.springs.size)
+  match rng.below(10) {
+    0 => rig.hold(corner)
+    1 => rig.let_go()
+    2 => rig.tape(crease)
+    3 => rig.tape_shut(crease)
+    4 => rig.stiffen(crease, 100)
+    5 => rig.press(crease, 6.0 * rng.float() - 3.0)
+    else => {
+      rig.let_go()
+      rig.pull_on(Pull {
+        corner,
+        to: any_point(edit rng) * 2.0,
+        sight: any_point(edit rng).normalize_or_zero(),
+      })
+    }
+  }
+}
+
+fn any_point(edit rng: random.Rng) -> Point {
+  point(rng.float() - 0.5, rng.float() - 0.5, rng.float() - 0.5) * 2.0
+}
+
+// Handles a figure roughly and then undoes it all, after which it should be as it was first folded.
+fn handle_roughly(figure: Figure, seed: Int) {
+  var rig = figure.rig(), rng = random.new(seed)
+  for _ in 0..10 {
+    meddle(edit rig, edit rng)
+    for _ in 0..25 {
+      rig.step()
+      expect not passes_through_itself(rig)
+    }
+  }
+
+  rig.let_go()
+  for crease in 0..rig.springs.size {
+    rig.remove_tape(crease)
+    rig.relax(crease)
+  }
+
+  run(edit rig, 200)
+  expect distance_from_home(rig) < 0.005
+}
+
+// Among these seeds are ones that once left a figure upside down, jammed or tangled in itself.
+test "the bird survives rough handling" {
+  set_time_limit(120s)
+  for seed in [1, 2, 3, 4, 5, 31] { handle_roughly(:bird, seed) }
+}
+
+test "the beak survives rough handling" {
+  set_time_limit(120s)
+  for seed in 10..30 { handle_roughly(:beak, seed) }
+}
+
+test "the pleats survive rough handling" {
+  set_time_limit(120s)
+  for seed in [6, 11, 14, 33, 53] { handle_roughly(:pleats, seed) }
 }
