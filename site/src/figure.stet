@@ -2,10 +2,13 @@
 import ./figures/beak
 import ./figures/bird
 import ./figures/pleats
+import ./figures/prints
 import ./folding { fold }
 import ./geometry { point }
 import ./motion/rig { Pull, Rig }
 import ./paper { Paper }
+import ./picture/camera { Camera }
+import ./picture/print { Print }
 
 // Each figure starts with its pin in the corner `held`, and works best when it's pulled by
 // `handle`. Its creases can open by `travel` degrees, which isn't enough to let it fall apart.
@@ -40,4 +43,21 @@ pub fn Figure.folded(self) -> Paper {
   }
 
   Paper.of(pattern, fold(pattern, stance)) else panic("{@title} can't be folded")
+}
+
+pub fn Figure.print(self) -> Print {
+  match self {
+    :bird => prints.bird()
+    :beak => prints.beak()
+    :pleats => prints.pleats()
+  }
+}
+
+// A view that shows the figure's motion well, and has room for all of it.
+pub fn Figure.camera(self) -> Camera {
+  match self {
+    :bird => Camera { yaw: 24.0, pitch: 16.0, focus: point(0.17, 0.13, 0.0), field: 1.6 }
+    :beak => Camera { yaw: -42.0, pitch: 12.0, focus: point(0.15, -0.1, -0.2), field: 2.1 }
+    :pleats => Camera { yaw: -10.0, pitch: 14.0, focus: point(0.25, 0.3, 0.0), field: 2.4 }
+  }
 }
