@@ -56,8 +56,8 @@ pub fn Figure.print(self) -> Print {
 // A view that shows the figure's motion well, and has room for all of it.
 pub fn Figure.camera(self) -> Camera {
   match self {
-    :bird => Camera { yaw: 24.0, pitch: 16.0, focus: point(0.17, 0.13, 0.0), field: 1.6 }
+    :bird => Camera { yaw: 24.0, pitch: 20.0, focus: point(0.17, 0.13, 0.0), field: 1.6 }
     :beak => Camera { yaw: -42.0, pitch: 12.0, focus: point(0.15, -0.1, -0.2), field: 2.1 }
-    :pleats => Camera { yaw: -10.0, pitch: 14.0, focus: point(0.25, 0.3, 0.0), field: 2.4 }
+    :pleats => Camera { yaw: 8.0, pitch: 24.0, focus: point(0.25, 0.3, 0.0), field: 2.4 }
   }
 }

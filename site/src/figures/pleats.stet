@@ -11,7 +11,7 @@ const panel_side = 0.36
 // The angle between a panel's bottom and its side.
 const slant = 62.0.to_radians()
 
-const zigzag_degrees = 154.0
+const zigzag_degrees = 148.0
 
 // Four creases can only meet at a corner if their angles are related in this way.
 const pleat_degrees =

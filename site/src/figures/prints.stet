@@ -83,13 +83,13 @@ pub fn pleats() -> Print {
   inks = [
     Ink { color: hex(0xf9d9a6), shapes: [disc(spot(1.38, 1.08), 0.52)] },
     Ink { color: vermilion, shapes: [disc(spot(1.38, 1.08), 0.33)] },
-    Ink { color: hex(0x3f66ad), shapes: [[peak[0], spot(-0.25, 0.2), spot(1.89, 0.2), peak[1]]] },
+    Ink { color: hex(0x8a78c4), shapes: [[peak[0], spot(-0.25, 0.2), spot(1.89, 0.2), peak[1]]] },
     Ink { color: hex(0xffffff), shapes: snow(peak[0], peak[1]) },
     Ink { color: hex(0x7fcfc4), shapes: waves(0.2, 0.0) },
     Ink { color: hex(0x1f9e96), shapes: waves(0.03, 0.17) },
   ]
 
-  Print { front: Side { ground: cream, inks }, back: Side { ground: hex(0x3f66ad) } }
+  Print { front: Side { ground: cream, inks }, back: Side { ground: hex(0x8a78c4) } }
 }
 
 // A cap that runs down the mountain's slopes, and ends in three points.

@@ -6,6 +6,8 @@ import ./polygon { Polygon, signed_area }
 
 pub type Pen = CanvasRenderingContext2D
 
+const beyond_canvas = 10_000.0
+
 // Calls `paint` on a blank canvas whenever `revision` or the canvas's size has changed. It's given
 // the size in CSS pixels, and draws in those, however fine the screen is.
 pub fn keep_painted(canvas: HTMLCanvasElement, revision: fn() -> Int, paint: fn(Pen, Spot)) {
@@ -31,7 +33,7 @@ pub fn keep_painted(canvas: HTMLCanvasElement, revision: fn() -> Int, paint: fn(
 }
 
 // Every polygon is traced the same way round, so that those in one path add up where they overlap.
-pub fn trace_polygon(pen: Pen, polygon: [Spot]) {
+fn trace_polygon(pen: Pen, polygon: [Spot]) {
   is_backward = signed_area(polygon) < 0.0
   for i in 0..polygon.size {
     corner = polygon[if is_backward { polygon.size - 1 - i } else { i }]
@@ -41,19 +43,27 @@ pub fn trace_polygon(pen: Pen, polygon: [Spot]) {
   pen.close_path()
 }
 
-pub fn fill(pen: Pen, polygons: [Polygon], color: Color) {
+// `spill` is how far the paint goes beyond the edges.
+pub fn fill(pen: Pen, polygons: [Polygon], color: Color, spill: F64 = 0.0) {
   if polygons.is_empty() { return }
   pen.begin_path()
   for polygon in polygons { trace_polygon(pen, polygon) }
   pen.fill_style = color.css()
   pen.fill()
+  if spill > 0.0 { stroke(pen, 2.0 * spill, color) }
 }
 
-// Fills a hair beyond the edges, so that no seam shows where two such fills meet.
-pub fn fill_seamless(pen: Pen, polygons: [Polygon], color: Color) {
-  if polygons.is_empty() { return }
-  fill(pen, polygons, color)
-  stroke(pen, 0.7, color)
+// Not every browser can blur a fill, so this fills far off to one side, and lets only the shadow
+// fall on the canvas. A shadow is measured in the screen's own pixels.
+pub fn fill_blurred(pen: Pen, polygons: [Polygon], blur: F64, color: Color) {
+  density = pen.get_transform().a
+  pen.save()
+  pen.translate(-beyond_canvas, 0)
+  pen.shadow_offset_x = beyond_canvas * density
+  pen.shadow_blur = blur * density
+  pen.shadow_color = color.css()
+  fill(pen, polygons, color.faded(1.0))
+  pen.restore()
 }
 
 pub fn line(pen: Pen, from: Spot, to: Spot, width: F64, color: Color) {
@@ -72,7 +82,7 @@ fn stroke(pen: Pen, width: F64, color: Color) {
 // Keeps paint out of a polygon, until the pen is restored.
 pub fn mask(pen: Pen, polygon: [Spot]) {
   pen.begin_path()
-  pen.rect(0, 0, 10_000, 10_000)
+  pen.rect(0, 0, beyond_canvas, beyond_canvas)
   trace_polygon(pen, polygon)
   pen.clip(fill_rule: :evenodd)
 }

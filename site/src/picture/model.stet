@@ -1,44 +1,71 @@
-// Paints the folded figure, under a lamp that's above the viewer's left shoulder.
+// Paints the folded figure.
 import browser
 import ../bench { Bench }
 import ../geometry { Point, Spot, Triangle, point }
 import ./brush { Pen }
+import ./camera { Lens }
 import ./color { hex }
 import ./layers { outline_of, painting_order }
+import ./light { exposure_of, lit, shadows_on }
 import ./polygon { Polygon, carry }
-import ./print { Side, flat_outline }
+import ./print { flat_outline }
 
-const shade = hex(0x2a1238)
-
-// The direction of the lamp on the screen, where y runs down.
-const lamp = point(-0.36, -0.62, 0.7).normalize_or_zero()
+const shadow_color = hex(0x45142a)
+const edge_color = hex(0x3a1420).faded(0.3)
+const floor_shadow_color = hex(0x080a1c).faded(0.5)
 
 pub fn paint(pen: Pen, bench: Bench, size: Spot) {
   lens = bench.camera.lens(size)
+  paint_floor_shadow(pen, bench, lens)
+
   triangles = bench.rig.paper.triangles().map(triangle => lens.project_triangle(triangle))
+  shadows = shadows_on(triangles)
   for layer in painting_order(triangles) {
     pen.save()
     for face in layer.cutouts { brush.mask(pen, outline_of(triangles[face])) }
-    paint_face(pen, bench, layer.face, triangles[layer.face])
+    paint_face(pen, bench, layer.face, triangles[layer.face], shadows[layer.face])
+    paint_sides(pen, bench, layer.face, outline_of(triangles[layer.face]))
     pen.restore()
   }
 }
 
-fn paint_face(pen: Pen, bench: Bench, number: Size, triangle: Triangle) {
+fn paint_floor_shadow(pen: Pen, bench: Bench, lens: Lens) {
+  floor = (bench.rig.home.map(at => at.y).min() else 0.0) - 0.2
+  outlines = bench.rig.paper.triangles().map(triangle => {
+    [triangle.a, triangle.b, triangle.c].map(at => lens.project(point(at.x, floor, at.z)).xy())
+  })
+
+  brush.fill_blurred(pen, outlines, 0.07 * lens.scale, floor_shadow_color)
+}
+
+fn paint_face(pen: Pen, bench: Bench, number: Size, triangle: Triangle, shadows: [Polygon]) {
   pattern = bench.rig.paper.pattern
   (flat, outline) = (flat_outline(pattern, pattern.faces[number]), outline_of(triangle))
 
   // Projecting turns y over, and so the normal too.
-  normal = triangle.normal()
-  side = if normal.z < 0.0 { bench.prints[number].front } else { bench.prints[number].back }
-  lit = max(0.0, normal.dot(lamp) * normal.z.sign())
-  paint_side(pen, side, flat, outline, 0.5 * (1.0 - lit))
-}
+  side = if triangle.normal().z < 0.0 {
+    bench.prints[number].front
+  } else {
+    bench.prints[number].back
+  }
 
-fn paint_side(pen: Pen, side: Side, flat: Polygon, outline: Polygon, darkness: F64) {
-  brush.fill_seamless(pen, [outline], side.ground.toward(shade, darkness))
+  exposure = exposure_of(triangle)
+
+  // Each fill spills over its edges, so that no seam shows between faces, and no ground round ink.
+  brush.fill(pen, [outline], lit(side.ground, exposure), spill: 0.3)
   for ink in side.inks {
     shapes = ink.shapes.map(shape => carry(shape, flat, outline))
-    brush.fill_seamless(pen, shapes, ink.color.toward(shade, darkness))
+    brush.fill(pen, shapes, lit(ink.color, exposure), spill: 0.8)
+  }
+
+  brush.fill(pen, shadows, shadow_color.faded(0.3 * exposure))
+}
+
+// Outlines the creases and the sheet's border, but not the flexes, which real paper doesn't show.
+fn paint_sides(pen: Pen, bench: Bench, number: Size, outline: Polygon) {
+  pattern = bench.rig.paper.pattern
+  for i, side in pattern.faces[number].sides() {
+    if pattern.flexes.any(flex => side.joins(flex.from, flex.to)) { continue }
+    brush.line(pen, outline[i], outline[(i + 1) % 3], 1.0, edge_color)
   }
 }
