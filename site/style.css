@@ -59,3 +59,6 @@ canvas {
   width: 100%;
   height: 100%;
 }
+
+#model { cursor: grab; touch-action: none }
+#model:active { cursor: grabbing }

@@ -1,14 +1,95 @@
-// One figure, as it's set up on the page.
+// One figure as it's set up on the page, and what's being done to it.
 import ./figure { Figure }
-import ./motion/rig { Rig }
-import ./picture/camera { Camera }
+import ./geometry { Spot, spot }
+import ./motion/rig { Pull, Rig }
+import ./picking { corner_at, reach }
+import ./picture/camera { Camera, Lens }
 import ./picture/print { Print }
 
-// `prints` has a piece for each face.
-pub data Bench { figure: Figure, rig: Rig, camera: Camera, prints: Frozen<List<Print>> }
+// A drag's `offset` runs from the pointer to the corner, so that the corner doesn't jump to it.
+pub type Hand = free | dragging(pointer: Int, offset: Spot) | carrying_pin(pointer: Int, at: Spot)
+
+// `prints` has a piece for each face, and `handle` is the corner that was last pulled.
+pub data Bench {
+  figure: Figure,
+  rig: Rig,
+  camera: Camera,
+  prints: Frozen<List<Print>>,
+  handle: Size,
+  hand: Hand = :free,
+}
 
 pub fn Bench.new(figure: Figure) -> Bench {
   rig = figure.rig()
   prints = Frozen.of(figure.print().cut_up(rig.paper.pattern))
-  Bench { figure, rig, camera: figure.camera(), prints }
+  handle = rig.paper.pattern.corner_named(figure.handle)
+  Bench { figure, rig, camera: figure.camera(), prints, handle }
+}
+
+pub fn Bench.pixel_of(self, corner: Size, lens: Lens) -> Spot {
+  lens.project(@rig.paper.points[corner]).xy()
+}
+
+// The pointer that has hold of a corner, or of the pin.
+pub fn Bench.pointer(self) -> Int? {
+  match @hand {
+    :dragging(pointer, _) | :carrying_pin(pointer, _) => pointer
+    else => none
+  }
+}
+
+// The corner that a press would take. The pin and the handle are drawn over the paper, so they can
+// be taken even when their corners are hidden.
+pub fn Bench.target_at(self, at: Spot, lens: Lens) -> Size? {
+  marked = [@handle, @rig.held]
+    .filter(corner => (@pixel_of(corner, lens) - at).length() <= 0.6 * reach)
+    .min_by(corner => (@pixel_of(corner, lens) - at).length())
+  if marked is not none { return marked }
+  corner_at(@rig.paper, lens, at, except: @rig.held)
+}
+
+// Takes the corner or the pin that's under a pointer, if there is one.
+pub fn Bench.grab(edit self, pointer: Int, at: Spot, lens: Lens) {
+  corner = @target_at(at, lens) else return
+  @let_go()
+  if corner == @rig.held {
+    @hand = :carrying_pin(pointer, at)
+  } else {
+    @handle = corner
+    @hand = :dragging(pointer, @pixel_of(corner, lens) - at)
+    @drag(at, lens)
+  }
+}
+
+pub fn Bench.drag(edit self, at: Spot, lens: Lens) {
+  match @hand {
+    :dragging(_, offset) =>
+      @rig.pull_on(Pull { corner: @handle, to: lens.point_under(at + offset), sight: lens.sight })
+    :carrying_pin(pointer, _) => @hand = :carrying_pin(pointer, at)
+    else => return
+  }
+}
+
+// The corner that the pin would go into, if it's being carried and were dropped now.
+pub fn Bench.pin_target(self, lens: Lens) -> Size? {
+  :carrying_pin(_, at) = @hand else return none
+  if (@pixel_of(@rig.held, lens) - at).length() <= 0.6 * reach { return @rig.held }
+  corner_at(@rig.paper, lens, at)
+}
+
+pub fn Bench.drop(edit self, lens: Lens) {
+  if @pin_target(lens) is some(corner) { @hold(corner) }
+  @let_go()
+}
+
+// If the pin goes into the handle, the two change places.
+pub fn Bench.hold(edit self, corner: Size) {
+  if corner == @handle { @handle = @rig.held }
+  @let_go()
+  @rig.hold(corner)
+}
+
+pub fn Bench.let_go(edit self) {
+  @hand = :free
+  @rig.let_go()
 }

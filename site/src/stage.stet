@@ -1,8 +1,75 @@
-// The stage, on which the folded figure stands.
+// The stage, on which the folded figure is pulled and turned.
 import browser
-import ./picture/brush { keep_painted }
+import extra/gestures
+import ./geometry { Spot, spot }
+import ./picture/brush { Pen, keep_painted }
+import ./picture/camera { Lens }
+import ./picture/markers
 import ./picture/model
 import ./studio
+
+// These are the pointers that missed the figure, and so turn it or zoom in on it.
+var turning = gestures.Pointers.new()
+
+fn place_of(event: PointerEvent) -> Spot { spot(event.x, event.y) }
+
+fn lens_for(event: PointerEvent) -> Lens {
+  studio.bench.camera.lens(spot(event.width, event.height))
+}
+
+fn press(event: PointerEvent) {
+  if event.button != 0 or studio.bench.pointer() is not none { return }
+  lens = lens_for(event)
+  if @turning.count() == 0 {
+    studio.change(it => it.grab(event.id, place_of(event), lens))
+  }
+
+  if studio.bench.pointer() is none { @turning.press(event) }
+}
+
+fn move(event: PointerEvent) {
+  lens = lens_for(event)
+  if studio.bench.pointer() == event.id {
+    studio.change(it => it.drag(place_of(event), lens))
+  } else if @turning.move(event) is some(motion) {
+    studio.change(it => {
+      it.camera.orbit(motion.dx, motion.dy)
+      it.camera.zoom(motion.scale)
+    })
+  }
+}
+
+fn lift(event: PointerEvent) {
+  lens = lens_for(event)
+  @turning.lift(event)
+  if studio.bench.pointer() == event.id { studio.change(it => it.drop(lens)) }
+}
+
+fn cancel(event: PointerEvent) {
+  @turning.cancel(event)
+  if studio.bench.pointer() == event.id { studio.change(it => it.let_go()) }
+}
+
+// A button that's let go in another window is never reported.
+task cancel_on_leaving {
+  loop {
+    await Window.wait_for(["blur"])
+    @turning = gestures.Pointers.new()
+    if studio.bench.pointer() is not none { studio.change(it => it.let_go()) }
+  }
+}
+
+fn zoom(event: PointerEvent) {
+  event.prevent_default()
+  scale = gestures.wheel(event, always_zooms: true).scale
+  studio.change(it => it.camera.zoom(scale))
+}
+
+fn paint(pen: Pen, size: Spot) {
+  lens = studio.bench.camera.lens(size)
+  model.paint(pen, studio.bench, lens)
+  markers.paint(pen, studio.bench, lens)
+}
 
 pub view Stage() {
   <section class="stage" aria-label="Folded figure">
@@ -10,13 +77,12 @@ pub view Stage() {
       id="model"
       role="img"
       aria-label={studio.bench.figure.title}
-      on.mount={
-        await keep_painted(
-          element,
-          () => studio.revision,
-          (pen, size) => model.paint(pen, studio.bench, size),
-        )
-      }
+      on.mount={await keep_painted(element, () => studio.revision, paint)}
+      on.pointerdown={press(event)}
+      on.pointermove={move(event)}
+      on.pointerup={lift(event)}
+      on.pointercancel={cancel(event)}
+      on.wheel={zoom(event)}
     ></canvas>
   </section>
 }

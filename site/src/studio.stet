@@ -1,6 +1,12 @@
 // The page's state: the figure that's on the stage, and those that have been put aside.
 import ./bench { Bench }
 import ./figure { Figure }
+import ./motion/rig { step_seconds }
+
+// A figure that has been still for this many steps is left alone until something changes.
+const steps_to_sleep = 60
+
+const most_steps_a_frame = 3.0
 
 pub var bench = Bench(:bird)
 
@@ -10,8 +16,43 @@ var shelf = Map<Figure, Bench>()
 // This goes up whenever the pictures have to be painted again.
 pub var revision = 0
 
+var still_steps = 0
+
+pub fn change(make_change: fn(edit Bench)) {
+  make_change(edit @bench)
+  @still_steps = 0
+  @revision += 1
+}
+
 pub fn choose(figure: Figure) {
+  if figure == @bench.figure { return }
+  @bench.let_go()
   @shelf[@bench.figure] = @bench
-  @bench = @shelf.get(figure) else Bench(figure)
+  chosen = @shelf.swap_remove(figure) else Bench(figure)
+  change(it => it = chosen)
+}
+
+// Steps are all of one length, so the paper behaves the same on a screen of any rate.
+task animate {
+  run while @still_steps < steps_to_sleep
+
+  var last_frame = await Window.next_frame()
+
+  // Starting half a step ahead keeps a frame that's a little early or late to just one step.
+  var steps_due = 0.5
+  loop {
+    now = await Window.next_frame()
+    steps_due += min((now - last_frame) / 1000.0 / step_seconds, most_steps_a_frame)
+    last_frame = now
+    while steps_due >= 1.0 {
+      steps_due -= 1.0
+      step()
+    }
+  }
+}
+
+fn step() {
+  @bench.rig.step()
+  @still_steps = if @bench.rig.is_still() { @still_steps + 1 } else { 0 }
   @revision += 1
 }

@@ -24,6 +24,7 @@ const weakest_vigor = 0.001
 const steps_to_shut = 45
 
 const pin_speed = 1.5
+const still_speed = 0.002
 
 // A hand that takes a corner toward `to`. A pointer can't say how deep to go, so the corner is free
 // to move along `sight`, which has a length of 1.
@@ -147,6 +148,11 @@ pub fn Rig.let_go(edit self) {
 pub fn Rig.is_taut(self) -> Bool {
   pull = @pull else return false
   pull.lag_from(@paper.points[pull.corner]).length() > hand_lead / 2.0 and @load() > 0.8 * hand_load
+}
+
+// Whether another step would change nothing that shows.
+pub fn Rig.is_still(self) -> Bool {
+  @top_speed() < still_speed and not @springs.any(spring => spring.is_shutting())
 }
 
 pub fn Rig.step(edit self) {

@@ -1,11 +1,12 @@
 // Simple shapes on a canvas.
 import browser
 import ../geometry { Spot, spot }
-import ./color { Color }
-import ./polygon { Polygon, signed_area }
+import ./color { Color, hex }
+import ./polygon { Polygon, disc, signed_area }
 
 pub type Pen = CanvasRenderingContext2D
 
+const label_ground = hex(0x11152a).faded(0.75)
 const beyond_canvas = 10_000.0
 
 // Calls `paint` on a blank canvas whenever `revision` or the canvas's size has changed. It's given
@@ -71,6 +72,23 @@ pub fn line(pen: Pen, from: Spot, to: Spot, width: F64, color: Color) {
   pen.move_to(from.x, from.y)
   pen.line_to(to.x, to.y)
   stroke(pen, width, color)
+}
+
+pub fn ring(pen: Pen, center: Spot, radius: F64, width: F64, color: Color) {
+  pen.begin_path()
+  trace_polygon(pen, disc(center, radius))
+  stroke(pen, width, color)
+}
+
+// A word on a dark pill, so that it can be read over anything.
+pub fn label(pen: Pen, word: Str, center: Spot, color: Color) {
+  pen.font = "600 12px system-ui, sans-serif"
+  pen.text_align = :center
+  pen.text_baseline = :middle
+  half = spot(pen.measure_text(word).width / 2.0 - 2.0, 0.0)
+  line(pen, center - half, center + half, 19.0, label_ground)
+  pen.fill_style = color.css()
+  pen.fill_text(word, center.x, center.y)
 }
 
 fn stroke(pen: Pen, width: F64, color: Color) {

@@ -14,8 +14,7 @@ const shadow_color = hex(0x45142a)
 const edge_color = hex(0x3a1420).faded(0.3)
 const floor_shadow_color = hex(0x080a1c).faded(0.5)
 
-pub fn paint(pen: Pen, bench: Bench, size: Spot) {
-  lens = bench.camera.lens(size)
+pub fn paint(pen: Pen, bench: Bench, lens: Lens) {
   paint_floor_shadow(pen, bench, lens)
 
   triangles = bench.rig.paper.triangles().map(triangle => lens.project_triangle(triangle))

@@ -1,0 +1,67 @@
+import test_tabs { BrowserTab, wait }
+import ./helpers {
+  color_at, corner_pixel, drag_and_hold, is_color, is_wing_up, open_figure, pull_handle,
+}
+
+with test_tabs
+
+fn is_pin_at(tab: BrowserTab, at: Spot) -> Bool {
+  is_color(color_at(tab, helpers.model(), at + spot(3.0, 3.0)), markers.pin_color)
+}
+
+test "pulling the tail lowers the wing, and letting go raises it" {
+  tab = open_figure(:bird)
+  expect is_wing_up(tab)
+  pull_handle(tab, :bird, spot(70.0, 0.0))
+  expect not is_wing_up(tab) and is_pin_at(tab, corner_pixel(tab, :bird, "Left chest"))
+  tab.pointer_up()
+  wait(2s)
+  expect is_wing_up(tab)
+}
+
+test "an interrupted touch lets go, and a second finger doesn't take the pull over" {
+  tab = open_figure(:bird)
+  (canvas, tail) = (helpers.model(), corner_pixel(tab, :bird, "Tail"))
+  tab.finger_down(canvas, tail.x, tail.y)
+  tab.finger_move(canvas, tail.x + 70.0, tail.y)
+  tab.finger_down(canvas, 30.0, 300.0, finger: 2)
+  tab.finger_move(canvas, 200.0, 300.0, finger: 2)
+  tab.finger_up(finger: 2)
+  wait(1s)
+  expect not is_wing_up(tab) and is_pin_at(tab, corner_pixel(tab, :bird, "Left chest"))
+  tab.cancel_touch()
+  wait(2s)
+  expect is_wing_up(tab)
+}
+
+test "the pin can be carried to another corner, and goes back if it's dropped on nothing" {
+  tab = open_figure(:bird)
+  (chest, beak) = (corner_pixel(tab, :bird, "Left chest"), corner_pixel(tab, :bird, "Beak"))
+  drag_and_hold(tab, chest, beak + spot(-6.0, 6.0))
+  tab.pointer_up()
+  wait(200ms)
+  expect is_pin_at(tab, beak) and not is_pin_at(tab, chest)
+
+  drag_and_hold(tab, beak, spot(20.0, 300.0))
+  expect not is_pin_at(tab, beak)
+  tab.pointer_up()
+  wait(200ms)
+  expect is_pin_at(tab, beak)
+}
+
+test "dragging beside the figure turns it, and dragging back undoes that" {
+  tab = open_figure(:bird)
+  chest = corner_pixel(tab, :bird, "Left chest")
+  drag_and_hold(tab, spot(20.0, 300.0), spot(220.0, 300.0))
+  expect not is_pin_at(tab, chest)
+  tab.point_at(helpers.model(), 20.0, 300.0)
+  wait(200ms)
+  expect is_pin_at(tab, chest)
+}
+
+test "the wheel zooms" {
+  tab = open_figure(:bird)
+  tab.scroll_by(helpers.model(), 0.0, 300.0)
+  wait(200ms)
+  expect not is_wing_up(tab)
+}
