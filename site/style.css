@@ -6,6 +6,8 @@
   --night: #11152a;
   --panel: #181d38;
   --rule: #ffffff1c;
+  --opening: #ffc94d;
+  --closing: #5cc8ff;
   --font-heading: "Iowan Old Style", "Palatino Linotype", Palatino, Georgia, serif;
   background: var(--night);
 }
@@ -40,7 +42,7 @@ h1 {
 
 [role="tabpanel"] {
   display: grid;
-  grid-template: minmax(0, 1fr) / minmax(0, 1fr);
+  grid-template: minmax(0, 1fr) / minmax(0, 1fr) clamp(21rem, 34vw, 34rem);
   gap: 0.75rem;
   margin: 0;
   padding: 0 0.75rem 0.75rem;
@@ -62,3 +64,75 @@ canvas {
 
 #model { cursor: grab; touch-action: none }
 #model:active { cursor: grabbing }
+
+.desk {
+  display: flex;
+  flex-direction: column;
+  overflow-y: auto;
+  border-radius: 14px;
+  background: var(--panel);
+}
+
+.desk > section { padding: 0.7rem 1rem }
+.desk > section + section { border-top: 1px solid var(--rule) }
+
+h2 {
+  margin: 0 0 0.3rem;
+  color: var(--muted-foreground);
+  font: 600 0.72rem var(--font-sans);
+  letter-spacing: 0.08em;
+  text-transform: uppercase;
+}
+
+.flat {
+  display: grid;
+  flex: 1;
+  grid-template-rows: minmax(14rem, 1fr) auto;
+}
+
+.sheet { position: relative }
+
+.legend {
+  display: flex;
+  flex-wrap: wrap;
+  justify-content: center;
+  gap: 0 1rem;
+  margin: 0;
+  padding: 0;
+  color: var(--muted-foreground);
+  font-size: 0.78rem;
+  list-style: none;
+}
+
+.legend li { margin: 0 }
+
+.legend li::before {
+  content: "";
+  display: inline-block;
+  width: 1.1rem;
+  margin-right: 0.35rem;
+  border-top: 1.5px solid #dfe3ff99;
+  vertical-align: middle;
+}
+
+.legend .valley::before { border-top-style: dashed }
+.legend :is(.opening, .closing)::before { border-top: 3px solid var(--glow) }
+
+.opening { --glow: var(--opening) }
+.closing { --glow: var(--closing) }
+
+/* It keeps one height whether or not anything is working, so that the pattern doesn't jump. */
+.working > :is(p, ol) { height: 4.5rem; margin: 0; padding: 0 }
+
+.working li {
+  display: grid;
+  grid-template-columns: 10rem 1fr 5.6rem;
+  align-items: center;
+  gap: 0.5rem;
+  height: 1.5rem;
+  margin: 0;
+  white-space: nowrap;
+}
+
+.working .bar { height: 5px; border-radius: 3px; background: var(--glow) }
+.working .number { text-align: end }

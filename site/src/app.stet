@@ -1,6 +1,7 @@
 // Pull the Crane's Tail: folded paper figures that move when they're tugged.
 import widgets/tabs
 import ./figure { Figure }
+import ./flat { FlatPattern, HardestWorking }
 import ./stage { Stage }
 import ./studio
 
@@ -20,6 +21,10 @@ view Page() {
     </header>
     <tabs.Panel id="figures">
       <Stage/>
+      <div class="desk">
+        <FlatPattern/>
+        <HardestWorking/>
+      </div>
     </tabs.Panel>
   </main>
 }

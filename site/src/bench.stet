@@ -17,6 +17,7 @@ pub data Bench {
   prints: Frozen<List<Print>>,
   handle: Size,
   hand: Hand = :free,
+  pointed_face: Size? = none,
 }
 
 pub fn Bench.new(figure: Figure) -> Bench {

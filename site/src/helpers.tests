@@ -3,8 +3,11 @@ import ./bench { Bench }
 import ./figure { Figure }
 import ./geometry { Spot, spot }
 import ./picture/color { Color }
+import ./picture/fit { Fit }
 
 pub fn model() -> Text { css("#model") }
+
+pub fn sheet() -> Text { css("#sheet") }
 
 // Opens the page with a figure at rest on the stage.
 pub fn open_figure(figure: Figure) -> BrowserTab {
@@ -27,6 +30,11 @@ pub fn corner_pixel(tab: BrowserTab, figure: Figure, name: Str) -> Spot {
     bench.rig.paper.pattern.corner_named(name),
     bench.camera.lens(size_of(tab, model())),
   )
+}
+
+// Where a spot on the flat sheet is drawn in the pattern.
+pub fn sheet_pixel(tab: BrowserTab, figure: Figure, at: Spot) -> Spot {
+  Fit(figure.folded().pattern, size_of(tab, sheet())).pixel_of(at)
 }
 
 // Drags on the stage, and keeps the button down while the figure follows.

@@ -47,6 +47,10 @@ pub fn Pattern.span(self, from: Size, to: Size) -> F64 {
   (@corners[to].at - @corners[from].at).length()
 }
 
+pub fn Pattern.crease_along(self, edge: Edge) -> Size? {
+  @creases.find_where(crease => edge.joins(crease.hinge.from, crease.hinge.to))
+}
+
 // These two are for names that are written in the source, so a wrong one is a bug.
 pub fn Pattern.corner_named(self, name: Str) -> Size {
   @corners.find_where(corner => corner.name == name) else panic("no corner is called {name}")

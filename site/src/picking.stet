@@ -25,8 +25,12 @@ pub fn corner_at(paper: Paper, lens: Lens, pointer: Spot, except: Size? = none) 
   nearest_first.first_where(i => face.has(i))
 }
 
+pub fn face_under(paper: Paper, lens: Lens, pointer: Spot) -> Size? {
+  face_at(paper.triangles().map(triangle => lens.project_triangle(triangle)), pointer)
+}
+
 // `at` and the triangles have been projected.
-pub fn is_showing(at: Point, triangles: [Triangle]) -> Bool {
+fn is_showing(at: Point, triangles: [Triangle]) -> Bool {
   face = face_at(triangles, at.xy()) else return true
   depth_at(triangles[face], at.xy()) <= at.z + shallow
 }

@@ -2,6 +2,7 @@
 import browser
 import extra/gestures
 import ./geometry { Spot, spot }
+import ./picking { face_under }
 import ./picture/brush { Pen, keep_painted }
 import ./picture/camera { Lens }
 import ./picture/markers
@@ -37,6 +38,11 @@ fn move(event: PointerEvent) {
       it.camera.zoom(motion.scale)
     })
   }
+
+  is_hovering = studio.bench.pointer() is none and @turning.count() == 0
+  studio.point_at(
+    if is_hovering { face_under(studio.bench.rig.paper, lens, place_of(event)) } else { none }
+  )
 }
 
 fn lift(event: PointerEvent) {
@@ -82,6 +88,7 @@ pub view Stage() {
       on.pointermove={move(event)}
       on.pointerup={lift(event)}
       on.pointercancel={cancel(event)}
+      on.pointerleave={studio.point_at(none)}
       on.wheel={zoom(event)}
     ></canvas>
   </section>

@@ -24,9 +24,17 @@ pub fn change(make_change: fn(edit Bench)) {
   @revision += 1
 }
 
+// The face that's pointed at in one picture is lit in both.
+pub fn point_at(face: Size?) {
+  if face == @bench.pointed_face { return }
+  @bench.pointed_face = face
+  @revision += 1
+}
+
 pub fn choose(figure: Figure) {
   if figure == @bench.figure { return }
   @bench.let_go()
+  @bench.pointed_face = none
   @shelf[@bench.figure] = @bench
   chosen = @shelf.swap_remove(figure) else Bench(figure)
   change(it => it = chosen)

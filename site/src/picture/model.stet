@@ -2,11 +2,13 @@
 import browser
 import ../bench { Bench }
 import ../geometry { Point, Spot, Triangle, point }
+import ../work { work_of }
 import ./brush { Pen }
 import ./camera { Lens }
 import ./color { hex }
 import ./layers { outline_of, painting_order }
 import ./light { exposure_of, lit, shadows_on }
+import ./marks { match_color, paint_glow }
 import ./polygon { Polygon, carry }
 import ./print { flat_outline }
 
@@ -58,6 +60,7 @@ fn paint_face(pen: Pen, bench: Bench, number: Size, triangle: Triangle, shadows:
   }
 
   brush.fill(pen, shadows, shadow_color.faded(0.3 * exposure))
+  if bench.pointed_face == number { brush.fill(pen, [outline], match_color) }
 }
 
 // Outlines the creases and the sheet's border, but not the flexes, which real paper doesn't show.
@@ -65,6 +68,10 @@ fn paint_sides(pen: Pen, bench: Bench, number: Size, outline: Polygon) {
   pattern = bench.rig.paper.pattern
   for i, side in pattern.faces[number].sides() {
     if pattern.flexes.any(flex => side.joins(flex.from, flex.to)) { continue }
-    brush.line(pen, outline[i], outline[(i + 1) % 3], 1.0, edge_color)
+    (from, to) = (outline[i], outline[(i + 1) % 3])
+    brush.line(pen, from, to, 1.0, edge_color)
+
+    crease = pattern.crease_along(side) else continue
+    if work_of(bench.rig, crease) is some(work) { paint_glow(pen, from, to, work, 1.3) }
   }
 }

@@ -1,0 +1,64 @@
+// The flat pattern beside the stage, and the list of the creases that are working hardest.
+import browser
+import ./geometry { Spot, spot }
+import ./picture/brush { Pen, keep_painted }
+import ./picture/fit { Fit }
+import ./picture/sheet
+import ./studio
+import ./work { hardest_working }
+
+fn paint(pen: Pen, size: Spot) { sheet.paint(pen, studio.bench, size) }
+
+fn fit_for(event: PointerEvent) -> Fit {
+  Fit(studio.bench.rig.paper.pattern, spot(event.width, event.height))
+}
+
+fn point(event: PointerEvent) {
+  studio.point_at(fit_for(event).face_at(studio.bench.rig.paper.pattern, spot(event.x, event.y)))
+}
+
+pub view FlatPattern() {
+  <section class="flat" aria-label="Flat pattern">
+    <div class="sheet">
+      <canvas
+        id="sheet"
+        role="img"
+        aria-label="The crease pattern"
+        on.mount={await keep_painted(element, () => studio.revision, paint)}
+        on.pointermove={point(event)}
+        on.pointerleave={studio.point_at(none)}
+      ></canvas>
+    </div>
+    <ul class="legend" aria-label="Legend">
+      <li class="mountain">"Mountain"</li>
+      <li class="valley">"Valley"</li>
+      <li class="opening">"Opening"</li>
+      <li class="closing">"Closing"</li>
+    </ul>
+  </section>
+}
+
+pub view HardestWorking() {
+  live working = hardest_working(studio.bench.rig, 3)
+
+  <section class="working" aria-label="Working hardest">
+    <h2>"Working hardest"</h2>
+    if @working.is_empty() {
+      <p class="muted">
+        "Every crease is at rest. Pull a corner to see which ones take the motion."
+      </p>
+    } else {
+      <ol>
+        for i, work in @working key i {
+          <li class={if work.is_opening { "opening" } else { "closing" }}>
+            <span>{studio.bench.rig.paper.pattern.creases[work.crease].name}</span>
+            <span class="bar" style.width="{min(100.0, work.degrees / 1.2).round()}%"></span>
+            <span class="number">
+              "{work.degrees.to_fixed(0)}° {if work.is_opening { "opened" } else { "closed" }}"
+            </span>
+          </li>
+        }
+      </ol>
+    }
+  </section>
+}

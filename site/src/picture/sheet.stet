@@ -1,0 +1,62 @@
+// Paints the flat pattern, dimmed so that its working creases stand out.
+import browser
+import ../bench { Bench }
+import ../geometry { Spot }
+import ../work { work_of }
+import ./brush { Pen }
+import ./color { Color, hex }
+import ./fit { Fit }
+import ./markers { hand_color, paint_pin }
+import ./marks { match_color, paint_glow }
+import ./print { flat_outline }
+
+const gloom = hex(0x1f2547)
+const crease_color = hex(0xdfe3ff).faded(0.6)
+const flex_color = hex(0xdfe3ff).faded(0.13)
+
+pub fn paint(pen: Pen, bench: Bench, size: Spot) {
+  pattern = bench.rig.paper.pattern
+  fit = Fit(pattern, size)
+  paint_paper(pen, bench, fit)
+  if bench.pointed_face is some(face) {
+    brush.fill(pen, [fit.place(flat_outline(pattern, pattern.faces[face]))], match_color)
+  }
+
+  paint_lines(pen, bench, fit)
+  for crease in 0..pattern.creases.size {
+    (from, to) = fit.ends_of(pattern, crease)
+    if work_of(bench.rig, crease) is some(work) { paint_glow(pen, from, to, work, 3.4) }
+  }
+
+  paint_pin(pen, fit.pixel_of(pattern.corners[bench.rig.held].at), radius: 5.0)
+  brush.ring(pen, fit.pixel_of(pattern.corners[bench.handle].at), 7.0, 2.0, hand_color)
+}
+
+fn paint_paper(pen: Pen, bench: Bench, fit: Fit) {
+  pattern = bench.rig.paper.pattern
+  for i, face in pattern.faces {
+    side = bench.prints[i].front
+    brush.fill(pen, [fit.place(flat_outline(pattern, face))], dimmed(side.ground), spill: 0.3)
+    for ink in side.inks {
+      brush.fill(pen, ink.shapes.map(shape => fit.place(shape)), dimmed(ink.color), spill: 0.8)
+    }
+  }
+}
+
+fn dimmed(color: Color) -> Color { color.toward(gloom, 0.76) }
+
+// As in a folder's diagram, a valley is dashed.
+fn paint_lines(pen: Pen, bench: Bench, fit: Fit) {
+  pattern = bench.rig.paper.pattern
+  for flex in pattern.flexes {
+    ends = fit.place([pattern.corners[flex.from].at, pattern.corners[flex.to].at])
+    brush.line(pen, ends[0], ends[1], 1.0, flex_color)
+  }
+
+  for i, crease in pattern.creases {
+    (from, to) = fit.ends_of(pattern, i)
+    if crease.angle > 0.0 { pen.set_line_dash([4.0, 4.0]) }
+    brush.line(pen, from, to, 1.2, crease_color)
+    pen.set_line_dash(List<F64>())
+  }
+}
