@@ -87,36 +87,54 @@ h2 {
 .flat {
   display: grid;
   flex: 1;
-  grid-template-rows: minmax(14rem, 1fr) auto;
+  grid-template-rows: auto minmax(14rem, 1fr) auto;
 }
 
+.desk header {
+  display: flex;
+  align-items: baseline;
+  justify-content: space-between;
+  gap: 0.75rem;
+}
+
+.desk header p { margin: 0; font-size: 0.82rem; white-space: nowrap }
+
 .sheet { position: relative }
+#sheet { cursor: pointer }
 
 .legend {
   display: flex;
   flex-wrap: wrap;
   justify-content: center;
-  gap: 0 1rem;
+  gap: 0 0.6rem;
   margin: 0;
   padding: 0;
   color: var(--muted-foreground);
-  font-size: 0.78rem;
+  font-size: 0.72rem;
   list-style: none;
 }
 
-.legend li { margin: 0 }
+.legend li { margin: 0; padding: 0 }
 
 .legend li::before {
   content: "";
   display: inline-block;
-  width: 1.1rem;
-  margin-right: 0.35rem;
+  width: 0.8rem;
+  margin-right: 0.3rem;
   border-top: 1.5px solid #dfe3ff99;
   vertical-align: middle;
 }
 
 .legend .valley::before { border-top-style: dashed }
 .legend :is(.opening, .closing)::before { border-top: 3px solid var(--glow) }
+
+.legend .stiffened::before {
+  height: 0.6rem;
+  border: 0;
+  background: repeating-linear-gradient(90deg, #fff 0 1.5px, transparent 0 5px);
+}
+
+.legend .pressed::before { width: 0.5rem; height: 0.5rem; border: 0; border-radius: 50%; background: #fff }
 
 .opening { --glow: var(--opening) }
 .closing { --glow: var(--closing) }
@@ -136,3 +154,23 @@ h2 {
 
 .working .bar { height: 5px; border-radius: 3px; background: var(--glow) }
 .working .number { text-align: end }
+
+.crease { display: grid; gap: 0.5rem }
+.crease select { width: 12rem; min-width: 0 }
+
+.crease fieldset {
+  display: grid;
+  grid-template-columns: auto minmax(0, 1fr) 2.4rem;
+  align-items: center;
+  gap: 0.3rem 0.75rem;
+  margin: 0;
+  padding: 0;
+  border: 0;
+}
+
+.crease fieldset:disabled :is(label, span) { opacity: 0.5 }
+.crease label { font-weight: 400 }
+.crease .number { text-align: end }
+.crease .row { --gap: 0.5rem }
+.crease .row > :first-child { min-width: 6.6rem }
+.crease .taped { border-color: transparent; background: #2f66e0; color: #fff }

@@ -1,5 +1,6 @@
 // Pull the Crane's Tail: folded paper figures that move when they're tugged.
 import widgets/tabs
+import ./crease_tools { CreaseTools }
 import ./figure { Figure }
 import ./flat { FlatPattern, HardestWorking }
 import ./stage { Stage }
@@ -23,6 +24,7 @@ view Page() {
       <Stage/>
       <div class="desk">
         <FlatPattern/>
+        <CreaseTools/>
         <HardestWorking/>
       </div>
     </tabs.Panel>

@@ -9,13 +9,15 @@ import ./picture/print { Print }
 // A drag's `offset` runs from the pointer to the corner, so that the corner doesn't jump to it.
 pub type Hand = free | dragging(pointer: Int, offset: Spot) | carrying_pin(pointer: Int, at: Spot)
 
-// `prints` has a piece for each face, and `handle` is the corner that was last pulled.
+// `prints` has a piece for each face, and `handle` is the corner that was last pulled. `chosen` is
+// the crease that the controls act on.
 pub data Bench {
   figure: Figure,
   rig: Rig,
   camera: Camera,
   prints: Frozen<List<Print>>,
   handle: Size,
+  chosen: Size,
   hand: Hand = :free,
   pointed_face: Size? = none,
 }
@@ -24,7 +26,8 @@ pub fn Bench.new(figure: Figure) -> Bench {
   rig = figure.rig()
   prints = Frozen.of(figure.print().cut_up(rig.paper.pattern))
   handle = rig.paper.pattern.corner_named(figure.handle)
-  Bench { figure, rig, camera: figure.camera(), prints, handle }
+  chosen = rig.paper.pattern.crease_named(figure.crease)
+  Bench { figure, rig, camera: figure.camera(), prints, handle, chosen }
 }
 
 pub fn Bench.pixel_of(self, corner: Size, lens: Lens) -> Spot {

@@ -11,11 +11,12 @@ import ./picture/camera { Camera }
 import ./picture/print { Print }
 
 // Each figure starts with its pin in the corner `held`, and works best when it's pulled by
-// `handle`. Its creases can open by `travel` degrees, which isn't enough to let it fall apart.
-pub table Figure | title: Str      | held: Str     | handle: Str  | travel: F64 {
-  bird           | "Flapping bird" | "Left chest"  | "Tail"       | 95.0
-  beak           | "Chomping beak" | "Right cheek" | "Left cheek" | 90.0
-  pleats         | "Pleated sheet" | "Corner A1"   | "Corner G6"  | 135.0
+// `handle`. `crease` is a good one to try first. Creases open by `travel` degrees at most, which
+// isn't enough to let the figure fall apart.
+pub table Figure | title: Str      | held: Str     | handle: Str  | crease: Str       | travel: F64 {
+  bird           | "Flapping bird" | "Left chest"  | "Tail"       | "Left wing hinge" | 95.0
+  beak           | "Chomping beak" | "Right cheek" | "Left cheek" | "Forehead"        | 90.0
+  pleats         | "Pleated sheet" | "Corner A1"   | "Corner G6"  | "Zigzag D3"       | 135.0
 }
 
 pub fn Figure.rig(self) -> Rig {

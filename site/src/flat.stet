@@ -17,14 +17,25 @@ fn point(event: PointerEvent) {
   studio.point_at(fit_for(event).face_at(studio.bench.rig.paper.pattern, spot(event.x, event.y)))
 }
 
+fn choose_crease(event: PointerEvent) {
+  crease =
+    fit_for(event).crease_at(studio.bench.rig.paper.pattern, spot(event.x, event.y)) else return
+  studio.change(it => it.chosen = crease)
+}
+
 pub view FlatPattern() {
   <section class="flat" aria-label="Flat pattern">
+    <header>
+      <h2>"Flat pattern"</h2>
+      <p class="muted">"Click a crease to work on it"</p>
+    </header>
     <div class="sheet">
       <canvas
         id="sheet"
         role="img"
         aria-label="The crease pattern"
         on.mount={await keep_painted(element, () => studio.revision, paint)}
+        on.click={choose_crease(event)}
         on.pointermove={point(event)}
         on.pointerleave={studio.point_at(none)}
       ></canvas>
@@ -34,6 +45,8 @@ pub view FlatPattern() {
       <li class="valley">"Valley"</li>
       <li class="opening">"Opening"</li>
       <li class="closing">"Closing"</li>
+      <li class="stiffened">"Stiffened"</li>
+      <li class="pressed">"Pressed"</li>
     </ul>
   </section>
 }

@@ -8,12 +8,13 @@ import ./camera { Lens }
 import ./color { hex }
 import ./layers { outline_of, painting_order }
 import ./light { exposure_of, lit, shadows_on }
-import ./marks { match_color, paint_glow }
+import ./marks { match_color, paint_glow, tape_color, tape_on }
 import ./polygon { Polygon, carry }
 import ./print { flat_outline }
 
 const shadow_color = hex(0x45142a)
 const edge_color = hex(0x3a1420).faded(0.3)
+const chosen_color = hex(0xffffff)
 const floor_shadow_color = hex(0x080a1c).faded(0.5)
 
 pub fn paint(pen: Pen, bench: Bench, lens: Lens) {
@@ -59,6 +60,8 @@ fn paint_face(pen: Pen, bench: Bench, number: Size, triangle: Triangle, shadows:
     brush.fill(pen, shapes, lit(ink.color, exposure), spill: 0.8)
   }
 
+  tape = tape_on(bench.rig.paper, pattern.faces[number]).map(piece => carry(piece, flat, outline))
+  brush.fill(pen, tape, lit(tape_color, exposure), spill: 0.8)
   brush.fill(pen, shadows, shadow_color.faded(0.3 * exposure))
   if bench.pointed_face == number { brush.fill(pen, [outline], match_color) }
 }
@@ -73,5 +76,6 @@ fn paint_sides(pen: Pen, bench: Bench, number: Size, outline: Polygon) {
 
     crease = pattern.crease_along(side) else continue
     if work_of(bench.rig, crease) is some(work) { paint_glow(pen, from, to, work, 1.3) }
+    if crease == bench.chosen { brush.line(pen, from, to, 2.0, chosen_color) }
   }
 }

@@ -2,16 +2,19 @@
 import browser
 import ../bench { Bench }
 import ../geometry { Spot }
+import ../motion/spring { Spring }
 import ../work { work_of }
 import ./brush { Pen }
 import ./color { Color, hex }
 import ./fit { Fit }
 import ./markers { hand_color, paint_pin }
-import ./marks { match_color, paint_glow }
+import ./marks { match_color, paint_glow, tape_color, tape_on }
+import ./polygon { disc }
 import ./print { flat_outline }
 
 const gloom = hex(0x1f2547)
 const crease_color = hex(0xdfe3ff).faded(0.6)
+const spring_color = hex(0xffffff)
 const flex_color = hex(0xdfe3ff).faded(0.13)
 
 pub fn paint(pen: Pen, bench: Bench, size: Spot) {
@@ -22,10 +25,24 @@ pub fn paint(pen: Pen, bench: Bench, size: Spot) {
     brush.fill(pen, [fit.place(flat_outline(pattern, pattern.faces[face]))], match_color)
   }
 
+  paint_chosen(pen, fit.ends_of(pattern, bench.chosen))
   paint_lines(pen, bench, fit)
   for crease in 0..pattern.creases.size {
     (from, to) = fit.ends_of(pattern, crease)
     if work_of(bench.rig, crease) is some(work) { paint_glow(pen, from, to, work, 3.4) }
+  }
+
+  for face in pattern.faces {
+    brush.fill(
+      pen,
+      tape_on(bench.rig.paper, face).map(piece => fit.place(piece)),
+      tape_color,
+      spill: 0.4,
+    )
+  }
+
+  for crease, spring in bench.rig.springs {
+    paint_spring(pen, spring, fit.ends_of(pattern, crease))
   }
 
   paint_pin(pen, fit.pixel_of(pattern.corners[bench.rig.held].at), radius: 5.0)
@@ -58,5 +75,26 @@ fn paint_lines(pen: Pen, bench: Bench, fit: Fit) {
     if crease.angle > 0.0 { pen.set_line_dash([4.0, 4.0]) }
     brush.line(pen, from, to, 1.2, crease_color)
     pen.set_line_dash(List<F64>())
+  }
+}
+
+// A loop that goes round the crease, and leaves room inside for its glow or its tape.
+fn paint_chosen(pen: Pen, ends: (Spot, Spot)) {
+  brush.line(pen, ends.0, ends.1, 20.0, hand_color)
+  brush.line(pen, ends.0, ends.1, 17.0, gloom)
+}
+
+// A stiffened crease has stitches across it, and a pressed one has a dot.
+fn paint_spring(pen: Pen, spring: Spring, ends: (Spot, Spot)) {
+  (from, to) = ends
+  if spring.stiffness > 1 {
+    across = (to - from).perpendicular().normalize_or_zero() * 5.0
+    for share in [0.2, 0.35, 0.65, 0.8] {
+      brush.line(pen, from.mix(to, share) - across, from.mix(to, share) + across, 1.6, spring_color)
+    }
+  }
+
+  if spring.pressed_to is not none {
+    brush.fill(pen, [disc(from.mix(to, 0.5), 4.5)], spring_color)
   }
 }

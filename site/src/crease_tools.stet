@@ -1,0 +1,125 @@
+// The controls for the chosen crease. They give angles as a folder would: 0° is flat and 180° is
+// shut, for a mountain as for a valley.
+import ./motion/rig { Rig }
+import ./motion/spring { Stiffness }
+import ./studio
+
+live chosen = studio.bench.chosen
+live crease = studio.bench.rig.paper.pattern.creases[@chosen]
+live spring = studio.bench.rig.springs[@chosen]
+live tape = studio.bench.rig.paper.tapes[@chosen]
+live is_taped = @tape is not none or @spring.is_shutting()
+
+fn degrees_of(angle: F64) -> Int {
+  (angle * @crease.angle.sign()).to_degrees().round().to_int_clamped(-180, 180)
+}
+
+fn describe() -> Text {
+  kind = if @crease.angle > 0.0 { "Valley" } else { "Mountain" }
+  if @spring.is_shutting() { return "{kind}, being squeezed shut…" }
+  if @tape is some(angle) { return "{kind}, taped at {degrees_of(angle)}°" }
+  "{kind}, folded to {degrees_of(studio.bench.rig.paper.angle_of(@chosen))}°"
+}
+
+fn change_crease(make_change: fn(edit Rig, Size)) {
+  studio.change(it => make_change(edit it.rig, it.chosen))
+}
+
+fn press(degrees: Int) {
+  angle = F64(degrees).to_radians() * @crease.angle.sign()
+  change_crease((rig, number) => rig.press(number, angle))
+}
+
+fn stiffen(times: Int) {
+  stiffness = Stiffness.of(times) else return
+  change_crease((rig, number) => rig.stiffen(number, stiffness))
+}
+
+pub view CreaseTools() {
+  <section class="crease" aria-label="Chosen crease">
+    <header>
+      <CreasePicker/>
+      <p id="fold">{describe()}</p>
+    </header>
+    <Sliders/>
+    <Buttons/>
+  </section>
+}
+
+view CreasePicker() {
+  live names = studio.bench.rig.paper.pattern.creases.map(it => it.name).sorted()
+
+  <select
+    aria-label="Crease"
+    value={@crease.name}
+    on.change={studio.change(it => it.chosen = it.rig.paper.pattern.crease_named(value))}
+  >
+    for name in @names { <option value={name}>{name}</option> }
+  </select>
+}
+
+view Sliders() {
+  live range = studio.bench.rig.pressable(@chosen)
+  live ends = (degrees_of(@range.low), degrees_of(@range.high))
+  live resting = degrees_of(@spring.resting_angle(@crease))
+  live stiffness: Int = @spring.stiffness
+
+  // The key gives each crease new sliders, whose values aren't cut to the last one's range.
+  <fieldset key={@crease.name} disabled={@is_taped}>
+    <label for="stiffness">"Stiffness"</label>
+    <input
+      id="stiffness"
+      type="range"
+      min="1"
+      max="100"
+      value={@stiffness}
+      on.input={stiffen(value)}
+    />
+    <span class="number">"{@stiffness}×"</span>
+    <label for="resting">"Resting angle"</label>
+    <input
+      id="resting"
+      type="range"
+      min={min(@ends.0, @ends.1)}
+      max={max(@ends.0, @ends.1)}
+      value={@resting}
+      on.input={press(value)}
+    />
+    <span class="number">"{@resting}°"</span>
+  </fieldset>
+}
+
+view Buttons() {
+  live is_plain = @spring.stiffness == 1 and @spring.pressed_to is none
+
+  // One button both tapes and frees the crease, so that it keeps the focus.
+  <div class="row">
+    <button
+      class="small"
+      class.taped={@is_taped}
+      on.click={
+        if @is_taped {
+          change_crease((rig, number) => rig.remove_tape(number))
+        } else {
+          change_crease((rig, number) => rig.tape_shut(number))
+        }
+      }
+    >
+      if @is_taped { "Remove tape" } else { "Tape shut" }
+    </button>
+    <button
+      class="small"
+      disabled={@is_taped}
+      on.click={change_crease((rig, number) => rig.tape(number))}
+    >
+      "Tape as it is"
+    </button>
+    <button
+      class="small ghost end"
+      disabled={@is_plain or @is_taped}
+      on.click={change_crease((rig, number) => rig.relax(number))}
+    >
+      "Reset crease"
+    </button>
+  </div>
+}
