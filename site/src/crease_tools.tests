@@ -40,7 +40,7 @@ test "a crease is squeezed shut before it's taped, and springs back when it's fr
 test "a tape holds against a pull, which goes on when the tape is removed" {
   tab = open_figure(:beak)
   tab.click("Tape as it is")
-  pull_handle(tab, :beak, spot(200.0, 0.0))
+  pull_handle(tab, :beak, spot(60.0, 280.0))
   expect fold_of(tab) == "Mountain, taped at 114°"
 
   // The throat isn't taped, but it can only open if the forehead does.

@@ -13,10 +13,10 @@ import ./picture/print { Print }
 // Each figure starts with its pin in the corner `held`, and works best when it's pulled by
 // `handle`. `crease` is a good one to try first. Creases open by `travel` degrees at most, which
 // isn't enough to let the figure fall apart.
-pub table Figure | title: Str      | held: Str     | handle: Str  | crease: Str       | travel: F64 {
-  bird           | "Flapping bird" | "Left chest"  | "Tail"       | "Left wing hinge" | 95.0
-  beak           | "Chomping beak" | "Right cheek" | "Left cheek" | "Forehead"        | 90.0
-  pleats         | "Pleated sheet" | "Corner A1"   | "Corner G6"  | "Zigzag D3"       | 135.0
+pub table Figure | title: Str      | held: Str    | handle: Str | crease: Str       | travel: F64 {
+  bird           | "Flapping bird" | "Belly"      | "Tail"      | "Left wing hinge" | 100.0
+  beak           | "Chomping beak" | "Left cheek" | "Lower tip" | "Forehead"        | 90.0
+  pleats         | "Pleated sheet" | "Corner A1"  | "Corner G6" | "Zigzag D3"       | 135.0
 }
 
 pub fn Figure.rig(self) -> Rig {
@@ -27,8 +27,8 @@ pub fn Figure.rig(self) -> Rig {
 // A pull on the figure's handle. An `amount` of 1 is about as far as it will go.
 pub fn Figure.tug(self, rig: Rig, amount: F64) -> Pull {
   stroke = match self {
-    :bird => point(0.25, -0.05, 0.0)
-    :beak => point(0.58, 0.0, 0.0)
+    :bird => point(0.28, 0.02, 0.0)
+    :beak => point(0.0, -0.78, 0.0)
     :pleats => point(0.62, 0.8, 0.0)
   }
 
@@ -57,8 +57,8 @@ pub fn Figure.print(self) -> Print {
 // A view that shows the figure's motion well, and has room for all of it.
 pub fn Figure.camera(self) -> Camera {
   match self {
-    :bird => Camera { yaw: 24.0, pitch: 20.0, focus: point(0.17, 0.13, 0.0), field: 1.6 }
-    :beak => Camera { yaw: -42.0, pitch: 12.0, focus: point(0.15, -0.1, -0.2), field: 2.1 }
+    :bird => Camera { yaw: 20.0, pitch: 22.0, focus: point(0.19, 0.1, 0.0), field: 1.7 }
+    :beak => Camera { yaw: -38.0, pitch: 10.0, focus: point(0.0, -0.2, -0.2), field: 1.9 }
     :pleats => Camera { yaw: 8.0, pitch: 24.0, focus: point(0.25, 0.3, 0.0), field: 2.4 }
   }
 }

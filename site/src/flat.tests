@@ -30,15 +30,15 @@ test "a crease that's pushed shut glows in the other color" {
 test "the list gives the angles that the beak's shape calls for" {
   tab = open_figure(:beak)
 
-  // Turn the beak to face straight ahead, so that a pull to the right only parts its cheeks.
+  // Turn the beak to face straight ahead, so that a pull to the left only parts its cheeks.
   var bench = Bench(:beak)
   turn = spot(-bench.camera.yaw, -bench.camera.pitch) / 0.4
   drag_and_hold(tab, spot(20.0, 300.0), spot(20.0, 300.0) + turn)
   tab.pointer_up()
   bench.camera.orbit(turn.x, turn.y)
   lens = bench.camera.lens(helpers.size_of(tab, model()))
-  cheek = bench.pixel_of(bench.handle, lens)
-  drag_and_hold(tab, cheek, cheek + spot(0.2 * lens.scale, 0.0))
+  cheek = bench.pixel_of(bench.rig.paper.pattern.corner_named("Right cheek"), lens)
+  drag_and_hold(tab, cheek, cheek - spot(0.2 * lens.scale, 0.0))
 
   // The cheeks are 0.75 from the spine, so it opens by 2 asin(0.507 / 0.75) - 2 asin(0.407 / 0.75).
   expect tab.texts(css(".working li"))

@@ -13,7 +13,7 @@ test "pulling the tail lowers the wing, and letting go raises it" {
   tab = open_figure(:bird)
   expect is_wing_up(tab)
   pull_handle(tab, :bird, spot(70.0, 0.0))
-  expect not is_wing_up(tab) and is_pin_at(tab, corner_pixel(tab, :bird, "Left chest"))
+  expect not is_wing_up(tab) and is_pin_at(tab, corner_pixel(tab, :bird, "Belly"))
   tab.pointer_up()
   wait(2s)
   expect is_wing_up(tab)
@@ -28,7 +28,7 @@ test "an interrupted touch lets go, and a second finger doesn't take the pull ov
   tab.finger_move(canvas, 200.0, 300.0, finger: 2)
   tab.finger_up(finger: 2)
   wait(1s)
-  expect not is_wing_up(tab) and is_pin_at(tab, corner_pixel(tab, :bird, "Left chest"))
+  expect not is_wing_up(tab) and is_pin_at(tab, corner_pixel(tab, :bird, "Belly"))
   tab.cancel_touch()
   wait(2s)
   expect is_wing_up(tab)
@@ -36,7 +36,7 @@ test "an interrupted touch lets go, and a second finger doesn't take the pull ov
 
 test "the pin can be carried to another corner, and goes back if it's dropped on nothing" {
   tab = open_figure(:bird)
-  (chest, beak) = (corner_pixel(tab, :bird, "Left chest"), corner_pixel(tab, :bird, "Beak"))
+  (chest, beak) = (corner_pixel(tab, :bird, "Belly"), corner_pixel(tab, :bird, "Beak"))
   drag_and_hold(tab, chest, beak + spot(-6.0, 6.0))
   tab.pointer_up()
   wait(200ms)
@@ -51,7 +51,7 @@ test "the pin can be carried to another corner, and goes back if it's dropped on
 
 test "dragging beside the figure turns it, and dragging back undoes that" {
   tab = open_figure(:bird)
-  chest = corner_pixel(tab, :bird, "Left chest")
+  chest = corner_pixel(tab, :bird, "Belly")
   drag_and_hold(tab, spot(20.0, 300.0), spot(220.0, 300.0))
   expect not is_pin_at(tab, chest)
   tab.point_at(helpers.model(), 20.0, 300.0)

@@ -1,21 +1,29 @@
 import ./figure { Figure }
+import ./geometry { axes }
 import ./motion/helpers { run, tug }
+import ./motion/rig { Pull }
 
 test "nothing works in a figure at rest" (figure: Figure) {
   expect hardest_working(figure.rig(), 3).is_empty()
 }
 
+fn part_cheeks(edit rig: Rig, distance: F64) {
+  corner = rig.paper.pattern.corner_named("Right cheek")
+  rig.pull_on(Pull { corner, to: rig.home[corner] - axes[0] * distance, sight: axes[2] })
+  run(edit rig, 50)
+}
+
 test "the beak's creases open as it's pulled wide, and close as it's pushed" {
   var rig = Figure.beak.rig()
   throat = rig.paper.pattern.crease_named("Throat")
-  tug(edit rig, :beak, 0.5)
+  part_cheeks(edit rig, 0.29)
 
   // The cheeks are each 0.75 from the throat, and have gone from 0.814 apart to 1.104.
   expected = 2.0 * ((0.552 / 0.75).asin() - (0.407 / 0.75).asin()).to_degrees()
   work = work_of(rig, throat) else panic("the throat is working")
   expect work.is_opening and work.degrees.is_near(expected, 1.0)
 
-  tug(edit rig, :beak, -0.2)
+  part_cheeks(edit rig, -0.12)
   expect work_of(rig, throat)?.is_opening == false
 }
 

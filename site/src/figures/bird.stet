@@ -4,7 +4,7 @@ import ../draft { Draft }
 import ../folding { Stance }
 import ../pattern { Pattern }
 
-pub const stance = Stance { across: ("Right shoulder", "Right hip"), upward: ("Keel", "Back") }
+pub const stance = Stance { across: ("Right shoulder", "Right hip"), upward: ("Belly", "Back") }
 
 // The square stands on a corner, with the beak at the top. This is its right half. The angles are
 // those of a bird that's left a little open, as real paper springs, so that no two layers touch.
@@ -32,7 +32,7 @@ pub fn pattern() -> Pattern {
 }
 
 fn add_neck(edit draft: Draft, back: Size, shoulder: Size, flap: Size) {
-  keel = draft.corner("Keel", 0.0, 0.36)
+  belly = draft.corner("Belly", 0.0, 0.36)
   chest = draft.corner("Chest", 0.21577, 0.47908)
   collar = draft.corner("Collar", 0.45533, 0.54467)
   nape = draft.corner("Nape", 0.0, 0.81)
@@ -40,18 +40,18 @@ fn add_neck(edit draft: Draft, back: Size, shoulder: Size, flap: Size) {
   cheek = draft.corner("Cheek", 0.12591, 0.87409)
   beak = draft.corner("Beak", 0.0, 1.0)
 
-  draft.panel([shoulder, back, keel, chest])
+  draft.panel([shoulder, back, belly, chest])
   draft.panel([shoulder, chest, collar, flap])
   draft.mountain("Shoulder ridge", back, shoulder, 167.452)
   draft.mountain("Front flap", shoulder, flap, 16.902)
   draft.mountain("Breast", shoulder, chest, 124.881)
-  draft.valley("Front spine", back, keel, 162.324)
+  draft.valley("Front spine", back, belly, 162.324)
 
-  draft.panel([chest, keel, nape, throat])
+  draft.panel([chest, belly, nape, throat])
   draft.panel([chest, throat, cheek, collar])
-  draft.valley("Inner neck fold", keel, chest, 171.407)
+  draft.valley("Inner neck fold", belly, chest, 171.407)
   draft.valley("Outer neck fold", chest, collar, 174.468)
-  draft.mountain("Neck ridge", keel, nape, 162.324)
+  draft.mountain("Neck ridge", belly, nape, 162.324)
   draft.valley("Neck pleat", chest, throat, 124.881)
 
   draft.panel([beak, nape, throat])

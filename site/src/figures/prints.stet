@@ -67,8 +67,8 @@ pub fn beak() -> Print {
   back = Side {
     ground: hex(0xf0707a),
     inks: [
-      Ink { color: hex(0x8c2044), shapes: [oval(spot(0.0, 0.0), spot(0.3, 0.0), 0.75, 40)] },
-      Ink { color: hex(0xc9304f), shapes: [oval(spot(0.0, -0.5), spot(0.0, 0.34), 0.45, 40)] },
+      Ink { color: hex(0x8c2044), shapes: [oval(spot(0.0, 0.0), spot(0.3, 0.0), 0.85, 40)] },
+      Ink { color: hex(0xc9304f), shapes: [oval(spot(0.0, -0.6), spot(0.0, 0.25), 0.55, 40)] },
     ],
   }
 

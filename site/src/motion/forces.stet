@@ -20,7 +20,7 @@ const flex_swing = swing_of(0.0, 12.0.to_radians())
 
 // The pin lets the whole figure lean a little, by about this many radians, and then holds firm.
 const free_lean = 0.2
-const lean_stiffness = 60.0
+const lean_stiffness = 600.0
 const lean_stop_stiffness = 20_000.0
 const righting_stiffness = 200.0
 

@@ -15,14 +15,16 @@ test "pulling the bird's tail brings both of its wings down" {
   height = place_of(rig, "Left wing tip").y
   tug(edit rig, :bird, 1.0)
   expect distance(rig, "Left wing tip", "Right wing tip") > 2.0 * span
-  expect place_of(rig, "Left wing tip").y < height - 0.3
-  expect place_of(rig, "Right wing tip").y < height - 0.1
+  expect place_of(rig, "Left wing tip").y < height - 0.25
+  expect place_of(rig, "Right wing tip").y < height - 0.25
 }
 
-test "pulling the beak's cheek opens its jaws" {
+test "pulling the beak's lower jaw opens its mouth, and spreads its cheeks" {
   var rig = Figure.beak.rig()
   expect distance(rig, "Upper tip", "Lower tip") < 0.2
+  width = distance(rig, "Left cheek", "Right cheek")
   tug(edit rig, :beak, 1.0)
+  expect distance(rig, "Left cheek", "Right cheek") > width + 0.4
   expect distance(rig, "Upper tip", "Lower tip") > 0.8
 }
 

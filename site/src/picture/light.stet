@@ -5,7 +5,7 @@ import ./color { Color }
 import ./layers { covers_among, outline_of }
 import ./polygon { Polygon, carry }
 
-const lamp = point(-0.42, -0.5, 0.76).normalize_or_zero()
+const lamp = point(-0.52, -0.48, 0.7).normalize_or_zero()
 
 // How squarely the lamp shines on the side of a face that the viewer sees, from 0 to 1.
 pub fn exposure_of(triangle: Triangle) -> F64 {
