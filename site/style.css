@@ -8,6 +8,7 @@
   --rule: #ffffff1c;
   --opening: #ffc94d;
   --closing: #5cc8ff;
+  --taut: #ff9cbe;
   --font-heading: "Iowan Old Style", "Palatino Linotype", Palatino, Georgia, serif;
   background: var(--night);
 }
@@ -49,11 +50,15 @@ h1 {
 }
 
 .stage {
+  display: grid;
   position: relative;
+  grid-template-rows: minmax(0, 1fr) auto;
   overflow: hidden;
   border-radius: 14px;
   background: radial-gradient(ellipse 75% 70% at 50% 58%, #46558a, #2a3461 55%, #1a2043);
 }
+
+.scene { position: relative }
 
 canvas {
   position: absolute;
@@ -64,6 +69,30 @@ canvas {
 
 #model { cursor: grab; touch-action: none }
 #model:active { cursor: grabbing }
+
+/* It lies over the canvas, so that a longer sentence can't resize the picture during a drag. */
+.caption {
+  position: absolute;
+  z-index: 1;
+  inset: 0 0 auto;
+  pointer-events: none;
+  display: flex;
+  justify-content: space-between;
+  gap: 1.5rem;
+  padding: 0.9rem 1.1rem 0;
+}
+
+.caption p { margin: 0 }
+.caption [role="status"] { color: #fbf1dc; font: 1.3rem / 1.3 var(--font-heading) }
+.caption .tips, .gauge p { color: #b9c0e4; font-size: 0.82rem }
+
+.gauge { flex: none; width: 6rem; padding-top: 0.2rem }
+.gauge p { display: flex; justify-content: space-between }
+.track { height: 5px; margin-top: 0.3rem; border-radius: 3px; background: var(--rule) }
+.track div { height: 100%; border-radius: 3px; background: #b9c0e4 }
+
+.caption.taut [role="status"] { color: var(--taut) }
+.caption.taut .track div { background: var(--taut) }
 
 .desk {
   display: flex;

@@ -19,6 +19,14 @@ pub table Figure | title: Str      | held: Str    | handle: Str | crease: Str   
   pleats         | "Pleated sheet" | "Corner A1"  | "Corner G6" | "Zigzag D3"       | 135.0
 }
 
+pub fn Figure.hint(self) -> Text {
+  match self {
+    :bird => "Pull the tail, and the wings flap."
+    :beak => "Pull the jaw down, then let it snap."
+    :pleats => "Pull one corner, and the whole sheet unfurls."
+  }
+}
+
 pub fn Figure.rig(self) -> Rig {
   paper = @folded()
   Rig(paper, paper.pattern.corner_named(@held), @travel.to_radians())

@@ -1,6 +1,7 @@
 // The stage, on which the folded figure is pulled and turned.
 import browser
 import extra/gestures
+import ./caption { Caption }
 import ./geometry { Spot, spot }
 import ./picking { face_under }
 import ./picture/brush { Pen, keep_painted }
@@ -79,17 +80,20 @@ fn paint(pen: Pen, size: Spot) {
 
 pub view Stage() {
   <section class="stage" aria-label="Folded figure">
-    <canvas
-      id="model"
-      role="img"
-      aria-label={studio.bench.figure.title}
-      on.mount={await keep_painted(element, () => studio.revision, paint)}
-      on.pointerdown={press(event)}
-      on.pointermove={move(event)}
-      on.pointerup={lift(event)}
-      on.pointercancel={cancel(event)}
-      on.pointerleave={studio.point_at(none)}
-      on.wheel={zoom(event)}
-    ></canvas>
+    <Caption/>
+    <div class="scene">
+      <canvas
+        id="model"
+        role="img"
+        aria-label={studio.bench.figure.title}
+        on.mount={await keep_painted(element, () => studio.revision, paint)}
+        on.pointerdown={press(event)}
+        on.pointermove={move(event)}
+        on.pointerup={lift(event)}
+        on.pointercancel={cancel(event)}
+        on.pointerleave={studio.point_at(none)}
+        on.wheel={zoom(event)}
+      ></canvas>
+    </div>
   </section>
 }

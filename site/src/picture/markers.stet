@@ -9,7 +9,7 @@ import ./polygon { disc }
 
 pub const pin_color = hex(0x4fd6c4)
 pub const hand_color = hex(0xffffff)
-const taut_color = hex(0xff7aa8)
+const taut_color = hex(0xff9cbe)
 const outline_color = hex(0x11152a)
 
 pub fn paint(pen: Pen, bench: Bench, lens: Lens) {

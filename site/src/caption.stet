@@ -1,0 +1,38 @@
+// The words and the gauge along the top of the stage, which say what the paper is doing.
+import ./bench { Bench }
+import ./paper { stretch_limit }
+import ./studio
+
+fn caption_for(bench: Bench) -> Text {
+  if bench.hand is :carrying_pin(..) { return "Drop the pin on the corner that you want to hold." }
+  pull = bench.rig.pull else return bench.figure.hint()
+  if bench.rig.is_taut() {
+    if bench.rig.paper.tapes.any(tape => tape is not none) {
+      return "That’s as far as it goes with the tape on."
+    }
+
+    return "That’s as far as it goes without stretching the paper."
+  }
+
+  corners = bench.rig.paper.pattern.corners
+  "Holding “{corners[bench.rig.held].name}” and pulling “{corners[pull.corner].name}”."
+}
+
+pub view Caption() {
+  live stretch = studio.bench.rig.paper.stretch()
+
+  <div class="caption" class.taut={studio.bench.rig.is_taut()}>
+    <hgroup>
+      <p role="status">{caption_for(studio.bench)}</p>
+      <p class="tips">
+        "Drag any corner to pull it, the pin to move it, or the air to turn the figure."
+      </p>
+    </hgroup>
+    <div class="gauge">
+      <p>"Stretch " <span id="stretch" class="number">"{(100.0 * @stretch).to_fixed(1)}%"</span></p>
+      <div class="track">
+        <div style.width="{(100.0 * @stretch / stretch_limit).round()}%"></div>
+      </div>
+    </div>
+  </div>
+}
