@@ -94,6 +94,19 @@ canvas {
 .caption.taut [role="status"] { color: var(--taut) }
 .caption.taut .track div { background: var(--taut) }
 
+.toolbar {
+  display: flex;
+  flex-wrap: wrap;
+  align-items: center;
+  gap: 0.5rem 1rem;
+  padding: 0.6rem 0.9rem;
+  background: #11152a66;
+}
+
+.toolbar label { display: flex; align-items: center; gap: 0.45rem; font-weight: 400 }
+.toolbar .primary { min-width: 8.6rem }
+.toolbar .end { margin-inline-start: auto }
+
 .desk {
   display: flex;
   flex-direction: column;

@@ -1,9 +1,10 @@
-import test_tabs { css, open_tab, wait }
+import test_tabs { css, wait }
+import ./helpers { open_figure }
 
 with test_tabs
 
 test "each tab puts its own figure on the stage" {
-  tab = open_tab("/")
+  tab = open_figure(:bird)
   for figure in Figure.all {
     tab.click(figure.title)
     wait(100ms)

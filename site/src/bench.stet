@@ -1,13 +1,20 @@
 // One figure as it's set up on the page, and what's being done to it.
 import ./figure { Figure }
 import ./geometry { Spot, spot }
-import ./motion/rig { Pull, Rig }
+import ./motion/rig { Pull, Rig, keeps_tapes }
 import ./picking { corner_at, reach }
 import ./picture/camera { Camera, Lens }
 import ./picture/print { Print }
+import ./tugging { Tugging }
 
-// A drag's `offset` runs from the pointer to the corner, so that the corner doesn't jump to it.
-pub type Hand = free | dragging(pointer: Int, offset: Spot) | carrying_pin(pointer: Int, at: Spot)
+// A drag's `offset` runs from the pointer to the corner, so that the corner doesn't jump to it. A
+// `parked` hand keeps its pull with no pointer.
+pub type Hand =
+  | free
+  | dragging(pointer: Int, offset: Spot)
+  | parked
+  | carrying_pin(pointer: Int, at: Spot)
+  | tugging(Tugging)
 
 // `prints` has a piece for each face, and `handle` is the corner that was last pulled. `chosen` is
 // the crease that the controls act on.
@@ -81,9 +88,9 @@ pub fn Bench.pin_target(self, lens: Lens) -> Size? {
   corner_at(@rig.paper, lens, at)
 }
 
-pub fn Bench.drop(edit self, lens: Lens) {
+pub fn Bench.drop(edit self, lens: Lens, stays_pulled: Bool) {
   if @pin_target(lens) is some(corner) { @hold(corner) }
-  @let_go()
+  if stays_pulled and @hand is :dragging(..) { @hand = :parked } else { @let_go() }
 }
 
 // If the pin goes into the handle, the two change places.
@@ -97,3 +104,26 @@ pub fn Bench.let_go(edit self) {
   @hand = :free
   @rig.let_go()
 }
+
+// Tugs the figure's own handle, so many times or for good. A pin in that corner goes back to where
+// it started.
+pub fn Bench.start_tugging(edit self, times: Int?) {
+  corner = @rig.paper.pattern.corner_named(@figure.handle)
+  if corner == @rig.held { @hold(@rig.paper.pattern.corner_named(@figure.held)) }
+  @let_go()
+  @handle = corner
+  @hand = :tugging(Tugging { corner, start: @rig.paper.points[corner], tugs_left: times })
+}
+
+pub fn Bench.toggle_tugging(edit self) {
+  if @hand is :tugging(_) { @let_go() } else { @start_tugging(none) }
+}
+
+pub fn Bench.step(edit self) {
+  claim keeps_tapes(old @rig.paper, @rig.paper)
+
+  if edit @hand is :tugging(tugging) and not tugging.advance(edit @rig, @figure) { @hand = :free }
+  @rig.step()
+}
+
+pub fn Bench.is_still(self) -> Bool { @rig.is_still() and @hand is not :tugging(_) }

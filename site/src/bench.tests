@@ -25,7 +25,7 @@ test "a corner doesn't jump to a pointer that takes it from one side" {
   var bench = Bench(:bird)
   (lens, tail) = (lens_of(bench), pixel_named(bench, "Tail"))
   bench.grab(1, tail + spot(10.0, 10.0), lens)
-  for _ in 0..20 { bench.rig.step() }
+  for _ in 0..20 { bench.step() }
   expect bench.pointer() == 1 and (pixel_named(bench, "Tail") - tail).length() < 1.0
 }
 
@@ -34,4 +34,13 @@ test "pinning the handle makes the corner that was held the handle" {
   (held, handle) = (bench.rig.held, bench.handle)
   bench.hold(handle)
   expect (bench.rig.held, bench.handle) == (handle, held)
+}
+
+test "tugging takes the pin out of the corner that it needs" {
+  var bench = Bench(:bird)
+  (belly, tail) = (bench.rig.held, bench.handle)
+  bench.hold(tail)
+  bench.start_tugging(1)
+  bench.step()
+  expect bench.rig.held == belly and bench.rig.pull?.corner == tail
 }

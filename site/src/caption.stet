@@ -5,6 +5,7 @@ import ./studio
 
 fn caption_for(bench: Bench) -> Text {
   if bench.hand is :carrying_pin(..) { return "Drop the pin on the corner that you want to hold." }
+  if bench.hand is :tugging(_) { return bench.figure.hint() }
   pull = bench.rig.pull else return bench.figure.hint()
   if bench.rig.is_taut() {
     if bench.rig.paper.tapes.any(tape => tape is not none) {
@@ -21,7 +22,10 @@ fn caption_for(bench: Bench) -> Text {
 pub view Caption() {
   live stretch = studio.bench.rig.paper.stretch()
 
-  <div class="caption" class.taut={studio.bench.rig.is_taut()}>
+  <div
+    class="caption"
+    class.taut={studio.bench.rig.is_taut() and studio.bench.hand is not :tugging(_)}
+  >
     <hgroup>
       <p role="status">{caption_for(studio.bench)}</p>
       <p class="tips">

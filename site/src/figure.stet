@@ -4,8 +4,8 @@ import ./figures/bird
 import ./figures/pleats
 import ./figures/prints
 import ./folding { fold }
-import ./geometry { point }
-import ./motion/rig { Pull, Rig }
+import ./geometry { Point, point }
+import ./motion/rig { Rig }
 import ./paper { Paper }
 import ./picture/camera { Camera }
 import ./picture/print { Print }
@@ -32,16 +32,13 @@ pub fn Figure.rig(self) -> Rig {
   Rig(paper, paper.pattern.corner_named(@held), @travel.to_radians())
 }
 
-// A pull on the figure's handle. An `amount` of 1 is about as far as it will go.
-pub fn Figure.tug(self, rig: Rig, amount: F64) -> Pull {
-  stroke = match self {
+// A pull on the figure's handle that takes it most of the way.
+pub fn Figure.stroke(self) -> Point {
+  match self {
     :bird => point(0.28, 0.02, 0.0)
     :beak => point(0.0, -0.78, 0.0)
     :pleats => point(0.62, 0.8, 0.0)
   }
-
-  corner = rig.paper.pattern.corner_named(@handle)
-  Pull { corner, to: rig.home[corner] + stroke * amount, sight: point(0.0, 0.0, 1.0) }
 }
 
 pub fn Figure.folded(self) -> Paper {

@@ -1,4 +1,4 @@
-import test_tabs { BrowserTab, TestColor, css, open_tab, wait }
+import test_tabs { BrowserTab, TestColor, css, open_blank_tab, wait }
 import ./bench { Bench }
 import ./figure { Figure }
 import ./geometry { Spot, spot }
@@ -11,7 +11,9 @@ pub fn sheet() -> Text { css("#sheet") }
 
 // Opens the page with a figure at rest on the stage.
 pub fn open_figure(figure: Figure) -> BrowserTab {
-  tab = open_tab("/")
+  tab = open_blank_tab()
+  tab.set_reduced_motion(true)
+  tab.visit("/")
   tab.set_frame_rate(20)
   tab.click(figure.title)
   wait(100ms)

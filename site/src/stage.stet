@@ -9,6 +9,7 @@ import ./picture/camera { Lens }
 import ./picture/markers
 import ./picture/model
 import ./studio
+import ./toolbar { Toolbar }
 
 // These are the pointers that missed the figure, and so turn it or zoom in on it.
 var turning = gestures.Pointers.new()
@@ -49,7 +50,7 @@ fn move(event: PointerEvent) {
 fn lift(event: PointerEvent) {
   lens = lens_for(event)
   @turning.lift(event)
-  if studio.bench.pointer() == event.id { studio.change(it => it.drop(lens)) }
+  if studio.bench.pointer() == event.id { studio.change(it => it.drop(lens, studio.stays_pulled)) }
 }
 
 fn cancel(event: PointerEvent) {
@@ -95,5 +96,6 @@ pub view Stage() {
         on.wheel={zoom(event)}
       ></canvas>
     </div>
+    <Toolbar/>
   </section>
 }

@@ -8,7 +8,10 @@ const steps_to_sleep = 60
 
 const most_steps_a_frame = 3.0
 
-pub var bench = Bench(:bird)
+pub var bench = introduce(:bird)
+
+// Whether a corner stays where it's dropped, which frees the pointer to work on the creases.
+pub var stays_pulled = false
 
 // A figure keeps its tapes and its creases while another is on the stage.
 var shelf = Map<Figure, Bench>()
@@ -17,6 +20,13 @@ var shelf = Map<Figure, Bench>()
 pub var revision = 0
 
 var still_steps = 0
+
+// A figure shows what it does when it first appears.
+fn introduce(figure: Figure) -> Bench {
+  var fresh = Bench(figure)
+  if not Window.matches_media("(prefers-reduced-motion: reduce)") { fresh.start_tugging(2) }
+  fresh
+}
 
 pub fn change(make_change: fn(edit Bench)) {
   make_change(edit @bench)
@@ -36,8 +46,15 @@ pub fn choose(figure: Figure) {
   @bench.let_go()
   @bench.pointed_face = none
   @shelf[@bench.figure] = @bench
-  chosen = @shelf.swap_remove(figure) else Bench(figure)
+  chosen = @shelf.swap_remove(figure) else introduce(figure)
   change(it => it = chosen)
+}
+
+pub fn start_over() { change(it => it = Bench(it.figure)) }
+
+pub fn set_stays_pulled(is_on: Bool) {
+  @stays_pulled = is_on
+  if not is_on and @bench.hand is :parked { change(it => it.let_go()) }
 }
 
 // Steps are all of one length, so the paper behaves the same on a screen of any rate.
@@ -60,7 +77,7 @@ task animate {
 }
 
 fn step() {
-  @bench.rig.step()
-  @still_steps = if @bench.rig.is_still() { @still_steps + 1 } else { 0 }
+  @bench.step()
+  @still_steps = if @bench.is_still() { @still_steps + 1 } else { 0 }
   @revision += 1
 }

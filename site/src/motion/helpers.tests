@@ -1,13 +1,19 @@
 import ../figure { Figure }
-import ../geometry { Point }
-import ./rig { Rig }
+import ../geometry { Point, axes }
+import ./rig { Pull, Rig }
 
 pub fn run(edit rig: Rig, steps: Int) {
   for _ in 0..steps { rig.step() }
 }
 
+// A pull on the figure's handle, by `amount` times its usual stroke.
+pub fn pull_of(figure: Figure, rig: Rig, amount: F64) -> Pull {
+  corner = rig.paper.pattern.corner_named(figure.handle)
+  Pull { corner, to: rig.home[corner] + figure.stroke() * amount, sight: axes[2] }
+}
+
 pub fn tug(edit rig: Rig, figure: Figure, amount: F64) {
-  rig.pull_on(figure.tug(rig, amount))
+  rig.pull_on(pull_of(figure, rig, amount))
   run(edit rig, 50)
 }
 

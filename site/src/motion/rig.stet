@@ -116,7 +116,7 @@ pub fn Rig.remove_tape(edit self, crease: Size) {
 }
 
 // Every tape that was on is still on, and at the same angle.
-spec fn keeps_tapes(before: Paper, after: Paper) -> Bool {
+pub spec fn keeps_tapes(before: Paper, after: Paper) -> Bool {
   after.tapes.size == before.tapes.size
     and every i, tape in before.tapes { tape is none or identical(after.tapes[i], tape) }
 }

@@ -1,7 +1,9 @@
 import random
 import ../geometry { point }
 import ../figure { Figure }
-import ./helpers { distance, distance_from_home, passes_through_itself, place_of, run, tug }
+import ./helpers {
+  distance, distance_from_home, passes_through_itself, place_of, pull_of, run, tug,
+}
 
 test "a figure that's left alone stays as it was folded" (figure: Figure) {
   var rig = figure.rig()
@@ -38,7 +40,7 @@ test "pulling one corner of the pleats spreads the other two" {
 test "a corner keeps up with a gentle pull, and the held one stays put" (figure: Figure) {
   var rig = figure.rig()
   tug(edit rig, figure, 0.5)
-  expect figure.tug(rig, 0.5).lag_from(place_of(rig, figure.handle)).length() < 0.005
+  expect pull_of(figure, rig, 0.5).lag_from(place_of(rig, figure.handle)).length() < 0.005
   expect (place_of(rig, figure.held) - rig.home[rig.held]).length() < 0.005
   expect not rig.is_taut()
 }
@@ -60,7 +62,7 @@ test "a pull that goes too far stops at taut paper, which springs back" (figure:
 
 test "the held corner can't be pulled, and moving the pin lets go" {
   var rig = Figure.beak.rig()
-  pull = Figure.beak.tug(rig, 1.0)
+  pull = pull_of(:beak, rig, 1.0)
   tug(edit rig, :beak, 1.0)
   rig.hold(pull.corner)
   rig.pull_on(pull)
@@ -71,7 +73,7 @@ test "the held corner can't be pulled, and moving the pin lets go" {
 
 test "a figure that's pushed shut doesn't pass through itself" (figure: Figure) {
   var rig = figure.rig()
-  rig.pull_on(figure.tug(rig, -1.0))
+  rig.pull_on(pull_of(figure, rig, -1.0))
   for _ in 0..60 {
     rig.step()
     expect not passes_through_itself(rig)

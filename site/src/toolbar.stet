@@ -1,0 +1,32 @@
+// The controls along the bottom of the stage.
+import icons { Icon }
+import ./studio
+
+pub view Toolbar() {
+  live is_tugging = studio.bench.hand is :tugging(_)
+
+  <div class="toolbar">
+    <button class="primary" on.click={studio.change(it => it.toggle_tugging())}>
+      if @is_tugging {
+        <Icon name={icons.pause}/>
+        "Stop tugging"
+      } else {
+        <Icon name={icons.play}/>
+        "Tug it for me"
+      }
+    </button>
+    <label class="switch">
+      <input
+        type="checkbox"
+        role="switch"
+        checked={studio.stays_pulled}
+        on.change={studio.set_stays_pulled(checked)}
+      />
+      "Stay pulled"
+    </label>
+    <button class="ghost end" on.click={studio.start_over()}>
+      <Icon name={icons.rotate_ccw}/>
+      "Start over"
+    </button>
+  </div>
+}

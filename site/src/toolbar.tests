@@ -1,0 +1,80 @@
+import test_tabs { BrowserTab, becomes_true, css, open_tab, wait }
+import ./geometry { spot }
+import ./helpers { corner_pixel, drag_and_hold, is_wing_up, open_figure, pull_handle }
+
+with test_tabs
+
+fn is_working(tab: BrowserTab) -> Bool { tab.count(css(".working li")) > 0 }
+
+test "a figure shows off twice when it first appears, and then rests" {
+  set_time_limit(120s)
+  tab = open_tab("/")
+  tab.set_frame_rate(20)
+  wait(800ms)
+  expect is_working(tab) and tab.is_visible("Stop tugging")
+  wait(1700ms)
+  expect is_working(tab) and tab.is_visible("Stop tugging")
+  wait(2s)
+  expect not is_working(tab) and tab.is_visible("Tug it for me")
+}
+
+test "the tugging goes on until it's stopped, or a corner is taken" {
+  set_time_limit(120s)
+  tab = open_figure(:beak)
+  tab.click("Tug it for me")
+  wait(4200ms)
+  expect is_working(tab)
+  tab.click("Stop tugging")
+  wait(2s)
+  expect not is_working(tab)
+
+  tab.click("Tug it for me")
+  pull_handle(tab, :beak, spot(0.0, 0.0))
+  expect tab.is_visible("Tug it for me")
+}
+
+test "a corner can stay pulled while a crease is taped, and the tape then keeps the wing down" {
+  set_time_limit(120s)
+  tab = open_figure(:bird)
+  tab.click("Stay pulled")
+  pull_handle(tab, :bird, spot(90.0, 0.0))
+  tab.pointer_up()
+  wait(500ms)
+  expect not is_wing_up(tab)
+
+  tab.click("Tape as it is")
+  tab.click("Stay pulled")
+  wait(1s)
+  expect tab.is_visible("Pull the tail, and the wings flap.") and not is_wing_up(tab)
+  tab.click("Remove tape")
+  wait(1500ms)
+  expect is_wing_up(tab)
+}
+
+test "starting over refolds this figure, and leaves the others alone" {
+  tab = open_figure(:beak)
+  tab.click("Tape as it is")
+  tab.click("Flapping bird")
+  tab.type("Resting angle", "70")
+  wait(500ms)
+  tab.click("Tape shut")
+  tab.click("Start over")
+  wait(1s)
+  expect is_wing_up(tab) and tab.is_visible("Valley, folded to 148°")
+  expect tab.value("Resting angle") == "148"
+  tab.click("Chomping beak")
+  expect tab.is_visible("Mountain, taped at 114°")
+}
+
+test "changing figure in the middle of a drag lets go" {
+  tab = open_figure(:bird)
+  pull_handle(tab, :bird, spot(90.0, 0.0))
+  tab.press_in("Flapping bird", "right")
+  tab.point_at(helpers.model(), 400.0, 400.0)
+  wait(300ms)
+  expect tab.is_visible("Pull the jaw down, then let it snap.") and not is_working(tab)
+  tab.pointer_up()
+  tab.click("Flapping bird")
+  wait(1500ms)
+  expect is_wing_up(tab)
+}
