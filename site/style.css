@@ -68,6 +68,7 @@ canvas {
 }
 
 #model { cursor: grab; touch-action: none }
+#model:focus-visible { outline-offset: -3px; border-radius: 14px 14px 0 0 }
 #model:active { cursor: grabbing }
 
 /* It lies over the canvas, so that a longer sentence can't resize the picture during a drag. */
@@ -84,7 +85,7 @@ canvas {
 
 .caption p { margin: 0 }
 .caption [role="status"] { color: #fbf1dc; font: 1.3rem / 1.3 var(--font-heading) }
-.caption .tips, .gauge p { color: #b9c0e4; font-size: 0.82rem }
+#tips, .gauge p { color: #b9c0e4; font-size: 0.82rem }
 
 .gauge { flex: none; width: 6rem; padding-top: 0.2rem }
 .gauge p { display: flex; justify-content: space-between }
@@ -98,13 +99,14 @@ canvas {
   display: flex;
   flex-wrap: wrap;
   align-items: center;
-  gap: 0.5rem 1rem;
+  gap: 0.5rem 0.85rem;
   padding: 0.6rem 0.9rem;
   background: #11152a66;
 }
 
 .toolbar label { display: flex; align-items: center; gap: 0.45rem; font-weight: 400 }
 .toolbar .primary { min-width: 8.6rem }
+.toolbar select { width: 7.6rem }
 .toolbar .end { margin-inline-start: auto }
 
 .desk {
@@ -216,3 +218,16 @@ h2 {
 .crease .row { --gap: 0.5rem }
 .crease .row > :first-child { min-width: 6.6rem }
 .crease .taped { border-color: transparent; background: #2f66e0; color: #fff }
+
+@media (max-width: 56rem) {
+  main { display: block; height: auto }
+  main > header { padding: 0.6rem 0.9rem 0.4rem }
+  h1 { font-size: 1.4rem }
+  [role="tabpanel"] { grid-template: auto / minmax(0, 1fr); padding: 0 0.5rem 0.5rem }
+  .stage { grid-template-rows: min(100vw, 56svh) auto; padding-top: 3.5rem }
+  .caption { gap: 0.75rem; padding: 0.7rem 0.9rem 0 }
+  .caption [role="status"] { font-size: 1.05rem }
+  #tips { font-size: 0.75rem }
+  .gauge { width: 5.2rem }
+  .flat { grid-template-rows: auto min(82vw, 24rem) auto }
+}

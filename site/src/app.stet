@@ -7,7 +7,7 @@ import ./stage { Stage }
 import ./studio
 
 view Page() {
-  <main class="dark">
+  <main class="dark" on.keydown.escape={studio.change(it => it.let_go())}>
     <header>
       <h1>"Pull the Crane’s Tail"</h1>
       <tabs.Tabs

@@ -14,3 +14,19 @@ test "each tab puts its own figure on the stage" {
     expect tab.color_at(css("#model"), 5.0, 5.0).a == 0
   }
 }
+
+test "the page fits a phone" {
+  tab = open_figure(:bird)
+  tab.resize(360, 740, pixel_ratio: 2.0)
+  wait(100ms)
+  expect not tab.overflows_horizontally(css("html"))
+    and not tab.overflows_horizontally(css(".desk"))
+  expect helpers.is_wing_up(tab)
+}
+
+test "clicking about at random breaks nothing" {
+  set_time_limit(180s)
+  tab = open_figure(:beak)
+  tab.set_frame_rate(4)
+  tab.run_random_steps(40)
+}

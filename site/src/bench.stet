@@ -1,11 +1,14 @@
 // One figure as it's set up on the page, and what's being done to it.
 import ./figure { Figure }
-import ./geometry { Spot, spot }
+import ./geometry { Spot, origin, spot }
 import ./motion/rig { Pull, Rig, keeps_tapes }
 import ./picking { corner_at, reach }
 import ./picture/camera { Camera, Lens }
 import ./picture/print { Print }
 import ./tugging { Tugging }
+
+const notch = 0.04
+const most_notches_ahead = 3.0
 
 // A drag's `offset` runs from the pointer to the corner, so that the corner doesn't jump to it. A
 // `parked` hand keeps its pull with no pointer.
@@ -98,6 +101,26 @@ pub fn Bench.hold(edit self, corner: Size) {
   if corner == @handle { @handle = @rig.held }
   @let_go()
   @rig.hold(corner)
+}
+
+// Chooses the corner that the arrow keys pull. If it has the pin, the two change places.
+pub fn Bench.choose_handle(edit self, corner: Size) {
+  if corner == @rig.held { @hold(@handle) }
+  @let_go()
+  @handle = corner
+}
+
+// Pulls the handle one notch across the screen, where `way` has y upward. The hand never gets far
+// ahead of the paper, so that the opposite key takes effect at once.
+pub fn Bench.nudge(edit self, way: Spot) {
+  if @pointer() is not none { return }
+  if @hand is not :parked { @let_go() }
+  lens = @camera.lens(spot(1.0, 1.0))
+  corner = @rig.paper.points[@handle]
+  lag = (@rig.pull?.lag_from(corner) else origin) + (lens.right * way.x + lens.up * way.y) * notch
+  to = corner + lag * min(1.0, most_notches_ahead * notch / lag.length())
+  @rig.pull_on(Pull { corner: @handle, to, sight: lens.sight })
+  @hand = :parked
 }
 
 pub fn Bench.let_go(edit self) {

@@ -44,3 +44,16 @@ test "tugging takes the pin out of the corner that it needs" {
   bench.step()
   expect bench.rig.held == belly and bench.rig.pull?.corner == tail
 }
+
+test "a key that's held against taut paper doesn't run up a debt" {
+  var bench = Bench(:bird)
+  for _ in 0..100 {
+    bench.nudge(spot(1.0, 0.0))
+    bench.step()
+  }
+
+  expect bench.rig.is_taut()
+  for _ in 0..5 { bench.nudge(spot(-1.0, 0.0)) }
+  for _ in 0..20 { bench.step() }
+  expect not bench.rig.is_taut()
+}

@@ -19,6 +19,14 @@ fn caption_for(bench: Bench) -> Text {
   "Holding “{corners[bench.rig.held].name}” and pulling “{corners[pull.corner].name}”."
 }
 
+fn tips_for(bench: Bench) -> Text {
+  if bench.hand is :parked {
+    return "The corner stays pulled until you press Esc, or take hold of something else."
+  }
+
+  "Drag any corner, or use the arrow keys. Drag the pin to move it, or the air to look round."
+}
+
 pub view Caption() {
   live stretch = studio.bench.rig.paper.stretch()
 
@@ -28,9 +36,7 @@ pub view Caption() {
   >
     <hgroup>
       <p role="status">{caption_for(studio.bench)}</p>
-      <p class="tips">
-        "Drag any corner to pull it, the pin to move it, or the air to turn the figure."
-      </p>
+      <p id="tips">{tips_for(studio.bench)}</p>
     </hgroup>
     <div class="gauge">
       <p>"Stretch " <span id="stretch" class="number">"{(100.0 * @stretch).to_fixed(1)}%"</span></p>

@@ -73,6 +73,25 @@ fn zoom(event: PointerEvent) {
   studio.change(it => it.camera.zoom(scale))
 }
 
+// The arrows pull the handle, or with Shift they turn the figure.
+fn steer(event: KeyEvent) {
+  if event.ctrl or event.alt or event.meta { return }
+  way = match event.key {
+    "ArrowLeft" => spot(-1.0, 0.0)
+    "ArrowRight" => spot(1.0, 0.0)
+    "ArrowUp" => spot(0.0, 1.0)
+    "ArrowDown" => spot(0.0, -1.0)
+    else => return
+  }
+
+  event.prevent_default()
+  studio.change(it => if event.shift {
+    it.camera.orbit(20.0 * way.x, -20.0 * way.y)
+  } else {
+    it.nudge(way)
+  })
+}
+
 fn paint(pen: Pen, size: Spot) {
   lens = studio.bench.camera.lens(size)
   model.paint(pen, studio.bench, lens)
@@ -85,7 +104,9 @@ pub view Stage() {
     <div class="scene">
       <canvas
         id="model"
-        role="img"
+        role="application"
+        tabindex="0"
+        aria-describedby="tips"
         aria-label={studio.bench.figure.title}
         on.mount={await keep_painted(element, () => studio.revision, paint)}
         on.pointerdown={press(event)}
@@ -93,6 +114,7 @@ pub view Stage() {
         on.pointerup={lift(event)}
         on.pointercancel={cancel(event)}
         on.pointerleave={studio.point_at(none)}
+        on.keydown={steer(event)}
         on.wheel={zoom(event)}
       ></canvas>
     </div>

@@ -65,3 +65,16 @@ test "the wheel zooms" {
   wait(200ms)
   expect not is_wing_up(tab)
 }
+
+test "the arrow keys pull the tail, and with Shift they turn the figure" {
+  tab = open_figure(:bird)
+  for _ in 0..3 { tab.press_in(helpers.model(), "right") }
+  wait(500ms)
+  expect not is_wing_up(tab)
+  tab.press("escape")
+  wait(1500ms)
+  expect is_wing_up(tab)
+  for _ in 0..8 { tab.press("shift+down") }
+  wait(100ms)
+  expect not is_wing_up(tab) and tab.is_visible("Pull the tail, and the wings flap.")
+}

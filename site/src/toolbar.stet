@@ -24,9 +24,31 @@ pub view Toolbar() {
       />
       "Stay pulled"
     </label>
+    <CornerPicker
+      label="Hold"
+      corner={studio.bench.rig.held}
+      on.pick={studio.change(it => it.hold(value))}
+    />
+    <CornerPicker
+      label="Pull"
+      corner={studio.bench.handle}
+      on.pick={studio.change(it => it.choose_handle(value))}
+    />
     <button class="ghost end" on.click={studio.start_over()}>
       <Icon name={icons.rotate_ccw}/>
       "Start over"
     </button>
   </div>
+}
+
+view CornerPicker(label: Str, corner: Size, on.pick: Size) {
+  live pattern = studio.bench.rig.paper.pattern
+  live names = @pattern.corners.map(it => it.name).sorted()
+
+  <label>
+    {label}
+    <select value={@pattern.corners[corner].name} on.change={on.pick(@pattern.corner_named(value))}>
+      for name in @names { <option value={name}>{name}</option> }
+    </select>
+  </label>
 }

@@ -78,3 +78,27 @@ test "changing figure in the middle of a drag lets go" {
   wait(1500ms)
   expect is_wing_up(tab)
 }
+
+test "any corner can be held and any other pulled with the keyboard alone" {
+  set_time_limit(120s)
+  tab = open_figure(:pleats)
+  tab.type("Hold", "Corner A6")
+  tab.type("Pull", "Corner G1")
+  for _ in 0..3 { tab.press_in(helpers.model(), "down") }
+  wait(500ms)
+  expect tab.is_visible("Holding “Corner A6” and pulling “Corner G1”.")
+  expect tab.count(css(".working li.opening")) == 3 and tab.has_text(css("#tips"), "press Esc")
+  tab.press("escape")
+  wait(2s)
+  expect not is_working(tab) and not tab.has_text(css("#tips"), "press Esc")
+}
+
+test "choosing one corner for both jobs swaps the two" {
+  tab = open_figure(:bird)
+  tab.type("Hold", "Tail")
+  expect (tab.value("Hold"), tab.value("Pull")) == ("Tail", "Belly")
+  tab.type("Pull", "Tail")
+  expect (tab.value("Hold"), tab.value("Pull")) == ("Belly", "Tail")
+  tab.click("Chomping beak")
+  expect (tab.value("Hold"), tab.value("Pull")) == ("Left cheek", "Lower tip")
+}
