@@ -4,7 +4,7 @@ import ./geometry { Spot, origin, spot }
 import ./motion/rig { Pull, Rig, keeps_tapes }
 import ./picking { corner_at, reach }
 import ./picture/camera { Camera, Lens }
-import ./picture/print { Print }
+import ./picture/print { Pieces }
 import ./tugging { Tugging }
 
 const notch = 0.04
@@ -19,13 +19,13 @@ pub type Hand =
   | carrying_pin(pointer: Int, at: Spot)
   | tugging(Tugging)
 
-// `prints` has a piece for each face, and `handle` is the corner that was last pulled. `chosen` is
-// the crease that the controls act on.
+// `handle` is the corner that the hand has, or last had. `chosen` is the crease that the controls
+// act on.
 pub data Bench {
   figure: Figure,
   rig: Rig,
   camera: Camera,
-  prints: Frozen<List<Print>>,
+  print: Frozen<Pieces>,
   handle: Size,
   chosen: Size,
   hand: Hand = :free,
@@ -34,10 +34,10 @@ pub data Bench {
 
 pub fn Bench.new(figure: Figure) -> Bench {
   rig = figure.rig()
-  prints = Frozen.of(figure.print().cut_up(rig.paper.pattern))
+  print = Frozen.of(figure.print().cut_up(rig.paper.pattern))
   handle = rig.paper.pattern.corner_named(figure.handle)
   chosen = rig.paper.pattern.crease_named(figure.crease)
-  Bench { figure, rig, camera: figure.camera(), prints, handle, chosen }
+  Bench { figure, rig, camera: figure.camera(), print, handle, chosen }
 }
 
 pub fn Bench.pixel_of(self, corner: Size, lens: Lens) -> Spot {

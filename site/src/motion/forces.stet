@@ -33,10 +33,11 @@ pub const hand_lead = 0.06
 
 const most_rounds = 8
 const longest_move = 0.08
-const settled_move = 0.0002
+const settled_move = 0.0005
 
 pub fn propose(rig: Rig, contacts: [Contact], seconds: F64) -> List<Point> {
-  var guess = copy rig.paper.points
+  // Corners mostly keep going as they were, so starting there saves about half of the rounds.
+  var guess = List.filled_by(rig.home.size, i => rig.paper.points[i] + rig.velocities[i] * seconds)
   for _ in 0..most_rounds {
     var equations = Equations(guess.size)
     add_inertia(edit equations, rig, guess, seconds)

@@ -46,9 +46,9 @@ fn paint_face(pen: Pen, bench: Bench, number: Size, triangle: Triangle, shadows:
 
   // Projecting turns y over, and so the normal too.
   side = if triangle.normal().z < 0.0 {
-    bench.prints[number].front
+    bench.print.faces[number].front
   } else {
-    bench.prints[number].back
+    bench.print.faces[number].back
   }
 
   exposure = exposure_of(triangle)

@@ -51,12 +51,14 @@ pub fn paint(pen: Pen, bench: Bench, size: Spot) {
 
 fn paint_paper(pen: Pen, bench: Bench, fit: Fit) {
   pattern = bench.rig.paper.pattern
-  for i, face in pattern.faces {
-    side = bench.prints[i].front
-    brush.fill(pen, [fit.place(flat_outline(pattern, face))], dimmed(side.ground), spill: 0.3)
-    for ink in side.inks {
-      brush.fill(pen, ink.shapes.map(shape => fit.place(shape)), dimmed(ink.color), spill: 0.8)
-    }
+  side = bench.print.front
+  brush.fill(
+    pen,
+    pattern.faces.map(face => fit.place(flat_outline(pattern, face))),
+    dimmed(side.ground),
+  )
+  for ink in side.inks {
+    brush.fill(pen, ink.shapes.map(shape => fit.place(shape)), dimmed(ink.color))
   }
 }
 
