@@ -43,7 +43,7 @@ h1 {
 
 [role="tabpanel"] {
   display: grid;
-  grid-template: minmax(0, 1fr) / minmax(0, 1fr) clamp(21rem, 34vw, 34rem);
+  grid-template: minmax(0, 1fr) / minmax(0, 1fr) clamp(23rem, 34vw, 38rem);
   gap: 0.75rem;
   margin: 0;
   padding: 0 0.75rem 0.75rem;
@@ -51,14 +51,17 @@ h1 {
 
 .stage {
   display: grid;
-  position: relative;
   grid-template-rows: minmax(0, 1fr) auto;
-  overflow: hidden;
-  border-radius: 14px;
-  background: radial-gradient(ellipse 75% 70% at 50% 58%, #46558a, #2a3461 55%, #1a2043);
 }
 
-.scene { position: relative }
+.scene {
+  position: relative;
+  border-radius: 14px 14px 0 0;
+  background: radial-gradient(ellipse 75% 75% at 50% 62%, #4a5a92, #2a3461 58%, #1c2347);
+}
+
+select, .crease button:not(.ghost, .taped) { border-color: #8b93c466; background-color: #262d54 }
+.crease button:not(.ghost, .taped):enabled:hover { background-color: #333c6e }
 
 canvas {
   position: absolute;
@@ -76,11 +79,11 @@ canvas {
   position: absolute;
   z-index: 1;
   inset: 0 0 auto;
-  pointer-events: none;
   display: flex;
   justify-content: space-between;
   gap: 1.5rem;
   padding: 0.9rem 1.1rem 0;
+  pointer-events: none;
 }
 
 .caption p { margin: 0 }
@@ -101,12 +104,13 @@ canvas {
   align-items: center;
   gap: 0.5rem 0.85rem;
   padding: 0.6rem 0.9rem;
-  background: #11152a66;
+  border-radius: 0 0 14px 14px;
+  background: var(--panel);
 }
 
 .toolbar label { display: flex; align-items: center; gap: 0.45rem; font-weight: 400 }
 .toolbar .primary { min-width: 8.6rem }
-.toolbar select { width: 7.6rem }
+.toolbar select { width: 8.6rem }
 .toolbar .end { margin-inline-start: auto }
 
 .desk {
@@ -199,7 +203,7 @@ h2 {
 .working .bar { height: 5px; border-radius: 3px; background: var(--glow) }
 .working .number { text-align: end }
 
-.crease { display: grid; gap: 0.5rem }
+.crease { display: grid; grid-template-columns: minmax(0, 1fr); gap: 0.5rem }
 .crease select { width: 12rem; min-width: 0 }
 
 .crease fieldset {
@@ -223,11 +227,26 @@ h2 {
   main { display: block; height: auto }
   main > header { padding: 0.6rem 0.9rem 0.4rem }
   h1 { font-size: 1.4rem }
-  [role="tabpanel"] { grid-template: auto / minmax(0, 1fr); padding: 0 0.5rem 0.5rem }
-  .stage { grid-template-rows: min(100vw, 56svh) auto; padding-top: 3.5rem }
+  [role="tabpanel"] { display: block; padding: 0 0.5rem 0.5rem }
+  .stage { display: contents }
+  .scene { height: max(17rem, 46svh) }
+  #model { top: 2.25rem; height: calc(100% - 2.25rem) }
+  .toolbar { gap: 0.5rem }
+  .toolbar label:has(select) { flex: 1 0 40%; order: 1 }
+  .toolbar select { flex: 1; width: 5rem }
+  .toolbar button { padding-inline: 0.5rem }
+  .toolbar .primary { min-width: 7.6rem }
+  .toolbar .end svg { display: none }
+  .desk { margin-top: 0.5rem }
   .caption { gap: 0.75rem; padding: 0.7rem 0.9rem 0 }
   .caption [role="status"] { font-size: 1.05rem }
-  #tips { font-size: 0.75rem }
+  #tips { font-size: 0.72rem; line-height: 1.3 }
   .gauge { width: 5.2rem }
-  .flat { grid-template-rows: auto min(82vw, 24rem) auto }
+  .flat { grid-template-rows: auto min(78vw, 22rem) auto }
+}
+
+/* On a phone, the figure stays in view while its creases are worked on below it. */
+@media (max-width: 56rem) and (min-height: 36rem) {
+  .scene { position: sticky; z-index: 1; top: 0 }
+  :root { scroll-padding-top: 48svh }
 }

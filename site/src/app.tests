@@ -15,13 +15,21 @@ test "each tab puts its own figure on the stage" {
   }
 }
 
-test "the page fits a phone" {
+test "the page fits a phone and a small laptop" {
   tab = open_figure(:bird)
-  tab.resize(360, 740, pixel_ratio: 2.0)
-  wait(100ms)
-  expect not tab.overflows_horizontally(css("html"))
-    and not tab.overflows_horizontally(css(".desk"))
-  expect helpers.is_wing_up(tab)
+  for (width, height) in [(360, 740), (920, 640)] {
+    tab.resize(width, height, pixel_ratio: 2.0)
+    wait(100ms)
+    expect not tab.overflows_horizontally(css("html, .desk")) and helpers.is_wing_up(tab)
+  }
+}
+
+test "on a phone, the figure stays in view while a crease is worked on" {
+  tab = open_figure(:bird)
+  tab.resize(390, 700)
+  tab.click("Tape as it is")
+  scene = tab.bounding_box(css(".scene"))
+  expect scene.y >= 0.0 and not scene.overlaps(tab.bounding_box("Remove tape"))
 }
 
 test "clicking about at random breaks nothing" {

@@ -64,6 +64,6 @@ pub fn Figure.camera(self) -> Camera {
   match self {
     :bird => Camera { yaw: 20.0, pitch: 22.0, focus: point(0.19, 0.1, 0.0), field: 1.7 }
     :beak => Camera { yaw: -38.0, pitch: 10.0, focus: point(0.0, -0.2, -0.2), field: 1.9 }
-    :pleats => Camera { yaw: 8.0, pitch: 24.0, focus: point(0.25, 0.3, 0.0), field: 2.4 }
+    :pleats => Camera { yaw: 4.0, pitch: 20.0, focus: point(0.22, 0.42, 0.0), field: 2.5 }
   }
 }

@@ -27,7 +27,7 @@ pub view FlatPattern() {
   <section class="flat" aria-label="Flat pattern">
     <header>
       <h2>"Flat pattern"</h2>
-      <p class="muted">"Click a crease to work on it"</p>
+      <p class="muted">"Pick a crease to work on it"</p>
     </header>
     <div class="sheet">
       <canvas
@@ -35,7 +35,7 @@ pub view FlatPattern() {
         role="img"
         aria-label="The crease pattern"
         on.mount={await keep_painted(element, () => studio.revision, paint)}
-        on.click={choose_crease(event)}
+        on.pointerup={if event.button == 0 { choose_crease(event) }}
         on.pointermove={point(event)}
         on.pointerleave={studio.point_at(none)}
       ></canvas>

@@ -100,8 +100,8 @@ fn paint(pen: Pen, size: Spot) {
 
 pub view Stage() {
   <section class="stage" aria-label="Folded figure">
-    <Caption/>
     <div class="scene">
+      <Caption/>
       <canvas
         id="model"
         role="application"

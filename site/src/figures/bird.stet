@@ -44,7 +44,7 @@ fn add_neck(edit draft: Draft, back: Size, shoulder: Size, flap: Size) {
   draft.panel([shoulder, chest, collar, flap])
   draft.mountain("Shoulder ridge", back, shoulder, 167.452)
   draft.mountain("Front flap", shoulder, flap, 16.902)
-  draft.mountain("Breast", shoulder, chest, 124.881)
+  draft.mountain("Chest ridge", shoulder, chest, 124.881)
   draft.valley("Front spine", back, belly, 162.324)
 
   draft.panel([chest, belly, nape, throat])

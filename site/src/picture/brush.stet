@@ -1,5 +1,6 @@
 // Simple shapes on a canvas.
 import browser
+import math { pi }
 import ../geometry { Spot, spot }
 import ./color { Color, hex }
 import ./polygon { Polygon, disc, signed_area }
@@ -77,6 +78,17 @@ pub fn line(pen: Pen, from: Spot, to: Spot, width: F64, color: Color) {
 pub fn ring(pen: Pen, center: Spot, radius: F64, width: F64, color: Color) {
   pen.begin_path()
   trace_polygon(pen, disc(center, radius))
+  stroke(pen, width, color)
+}
+
+// A loop that keeps `radius` away from the line between two ends.
+pub fn loop_round(pen: Pen, ends: (Spot, Spot), radius: F64, width: F64, color: Color) {
+  (from, to) = ends
+  side = (to.y - from.y).atan2(to.x - from.x) + pi / 2.0
+  pen.begin_path()
+  pen.arc(from.x, from.y, radius, side, side + pi)
+  pen.arc(to.x, to.y, radius, side + pi, side)
+  pen.close_path()
   stroke(pen, width, color)
 }
 

@@ -15,11 +15,11 @@ pub fn exposure_of(triangle: Triangle) -> F64 {
 
 // Light that has been through paper is warm, so a dim face loses more green and blue than red.
 pub fn lit(color: Color, exposure: F64) -> Color {
-  dimness = (1.0 - exposure).pow(1.3)
+  dimness = (1.0 - exposure).pow(1.5)
   Color {
-    red: color.red * (1.0 - 0.3 * dimness),
-    green: color.green * (1.0 - 0.42 * dimness),
-    blue: color.blue * (1.0 - 0.44 * dimness),
+    red: color.red * (1.0 - 0.27 * dimness),
+    green: color.green * (1.0 - 0.4 * dimness),
+    blue: color.blue * (1.0 - 0.46 * dimness),
   }
 }
 

@@ -28,7 +28,8 @@ fn paint_hand(pen: Pen, bench: Bench, lens: Lens) {
   corner = bench.pixel_of(bench.handle, lens)
   color = if bench.rig.is_taut() { taut_color } else { hand_color }
   if bench.rig.pull is some(pull) {
-    hand = lens.project(pull.to).xy()
+    at = bench.rig.paper.points[pull.corner]
+    hand = lens.project(at + pull.lag_from(at)).xy()
     brush.line(pen, corner, hand, 2.0, color)
     brush.fill(pen, [disc(hand, 5.0)], color)
   }

@@ -32,7 +32,9 @@ pub fn paint(pen: Pen, bench: Bench, lens: Lens) {
 }
 
 fn paint_floor_shadow(pen: Pen, bench: Bench, lens: Lens) {
-  floor = (bench.rig.home.map(at => at.y).min() else 0.0) - 0.2
+  // The floor is low enough to clear a handle that's pulled down.
+  lowest = bench.rig.home.map(at => at.y).min() else 0.0
+  floor = lowest + min(-0.2, 0.7 * bench.figure.stroke().y)
   outlines = bench.rig.paper.triangles().map(triangle => {
     [triangle.a, triangle.b, triangle.c].map(at => lens.project(point(at.x, floor, at.z)).xy())
   })

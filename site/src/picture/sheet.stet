@@ -12,7 +12,7 @@ import ./marks { match_color, paint_glow, tape_color, tape_on }
 import ./polygon { disc }
 import ./print { flat_outline }
 
-const gloom = hex(0x1f2547)
+const gloom = hex(0x261d4c)
 const crease_color = hex(0xdfe3ff).faded(0.6)
 const spring_color = hex(0xffffff)
 const flex_color = hex(0xdfe3ff).faded(0.13)
@@ -25,7 +25,6 @@ pub fn paint(pen: Pen, bench: Bench, size: Spot) {
     brush.fill(pen, [fit.place(flat_outline(pattern, pattern.faces[face]))], match_color)
   }
 
-  paint_chosen(pen, fit.ends_of(pattern, bench.chosen))
   paint_lines(pen, bench, fit)
   for crease in 0..pattern.creases.size {
     (from, to) = fit.ends_of(pattern, crease)
@@ -45,6 +44,7 @@ pub fn paint(pen: Pen, bench: Bench, size: Spot) {
     paint_spring(pen, spring, fit.ends_of(pattern, crease))
   }
 
+  brush.loop_round(pen, fit.ends_of(pattern, bench.chosen), 9.0, 1.5, hand_color)
   paint_pin(pen, fit.pixel_of(pattern.corners[bench.rig.held].at), radius: 5.0)
   brush.ring(pen, fit.pixel_of(pattern.corners[bench.handle].at), 7.0, 2.0, hand_color)
 }
@@ -62,7 +62,7 @@ fn paint_paper(pen: Pen, bench: Bench, fit: Fit) {
   }
 }
 
-fn dimmed(color: Color) -> Color { color.toward(gloom, 0.76) }
+fn dimmed(color: Color) -> Color { color.toward(gloom, 0.75) }
 
 // As in a folder's diagram, a valley is dashed.
 fn paint_lines(pen: Pen, bench: Bench, fit: Fit) {
@@ -78,12 +78,6 @@ fn paint_lines(pen: Pen, bench: Bench, fit: Fit) {
     brush.line(pen, from, to, 1.2, crease_color)
     pen.set_line_dash(List<F64>())
   }
-}
-
-// A loop that goes round the crease, and leaves room inside for its glow or its tape.
-fn paint_chosen(pen: Pen, ends: (Spot, Spot)) {
-  brush.line(pen, ends.0, ends.1, 20.0, hand_color)
-  brush.line(pen, ends.0, ends.1, 17.0, gloom)
 }
 
 // A stiffened crease has stitches across it, and a pressed one has a dot.
