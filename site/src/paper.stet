@@ -50,7 +50,13 @@ pub fn Paper.angle_of(self, crease: Size) -> F64 {
 
 // Returns false, and stays as it is, if the new shape would stretch the paper or beat a tape.
 pub fn Paper.move_to(edit self, take points: List<Point>) -> Bool {
-  claim result == (old self).allows(points)
+  claim result
+    == (points.size == @pattern.corners.size
+      and every face in @pattern.faces { keeps_shape(@pattern, points, face) }
+      and every i, tape in @tapes {
+        if tape is some(angle) { is_held(@pattern.creases[i].hinge.angle_in(points), angle) }
+      })
+
   claim identical(@points, if result { points } else { old @points })
   claim identical(@tapes, old @tapes) and identical(@pattern, old @pattern)
 
