@@ -78,3 +78,24 @@ test "the arrow keys pull the tail, and with Shift they turn the figure" {
   wait(100ms)
   expect not is_wing_up(tab) and tab.is_visible("Pull the tail, and the wings flap.")
 }
+
+test "only the main button takes a corner" {
+  tab = open_figure(:bird)
+  beak = corner_pixel(tab, :bird, "Beak")
+  tab.point_at(helpers.model(), beak.x, beak.y)
+  tab.right_click(helpers.model())
+  expect tab.value("Pull") == "Tail"
+  drag_and_hold(tab, beak, beak)
+  expect tab.value("Pull") == "Beak"
+}
+
+test "two fingers pinch the figure smaller" {
+  tab = open_figure(:bird)
+  canvas = helpers.model()
+  tab.finger_down(canvas, 100.0, 620.0)
+  tab.finger_down(canvas, 700.0, 620.0, finger: 2)
+  tab.finger_move(canvas, 250.0, 620.0)
+  tab.finger_move(canvas, 550.0, 620.0, finger: 2)
+  wait(200ms)
+  expect not is_wing_up(tab) and tab.is_visible("Pull the tail, and the wings flap.")
+}
