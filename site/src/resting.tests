@@ -1,4 +1,6 @@
 // Whatever is done to a figure, it comes to rest once the hand stops.
+import math { tau }
+import random
 import test_tabs { BrowserTab, css, wait }
 import ./bench { Bench }
 import ./figure { Figure }
@@ -146,6 +148,95 @@ test "the bird's usual pull rests part way, goes on to the end, and springs back
   bench.let_go()
   run(edit bench, 60)
   expect degrees_of(bench, "Left wing hinge").is_near(148.0, 0.5)
+}
+
+// Drags any corner but the held one, any way, by up to 500 pixels.
+fn drag_at_random(edit bench: Bench, edit rng: random.Rng) -> Spot {
+  corners = bench.rig.paper.pattern.corners
+  corner = (bench.rig.held + 1 + rng.below(corners.size - 1)) % corners.size
+  way = tau * rng.float()
+  drag(edit bench, corners[corner].name, spot(way.cos(), way.sin()) * 500.0 * rng.float())
+}
+
+// Does something at random that a person could do.
+fn meddle(edit bench: Bench, edit rng: random.Rng) {
+  (corner, crease) = (rng.below(bench.rig.home.size), rng.below(bench.rig.springs.size))
+  match rng.below(10) {
+    0 => bench.hold(corner)
+    1 => bench.rig.tape(crease)
+    2 => bench.rig.tape_shut(crease)
+    3 => bench.rig.stiffen(crease, 100)
+    4 => bench.rig.press(crease, 6.0 * rng.float() - 3.0)
+    5 => bench.camera.orbit(400.0 * rng.float() - 200.0, 200.0 * rng.float() - 100.0)
+    6 => bench.drop(lens_of(bench), rng.below(2) == 0)
+    7 => {
+      bench.choose_handle(corner)
+      way = [spot(1.0, 0.0), spot(-1.0, 0.0), spot(0.0, 1.0), spot(0.0, -1.0)][rng.below(4)]
+      for _ in 0..=rng.below(20) {
+        bench.nudge(way)
+        run(edit bench, 2)
+      }
+    }
+    else => _ = drag_at_random(edit bench, edit rng)
+  }
+}
+
+test "any pull comes to rest, wherever the pin is" (figure: Figure, seed: u32) {
+  set_time_limit(120s)
+  var bench = Bench(figure), rng = random.new(seed)
+  bench.hold(rng.below(bench.rig.home.size))
+  _ = drag_at_random(edit bench, edit rng)
+  expect_to_rest(edit bench)
+}
+
+test "a figure comes to rest after anything that's done to it" (figure: Figure, seed: u32) {
+  set_time_limit(120s)
+  var bench = Bench(figure), rng = random.new(seed)
+  _ = drag_at_random(edit bench, edit rng)
+  for _ in 0..=rng.below(6) {
+    run(edit bench, 20)
+    meddle(edit bench, edit rng)
+  }
+
+  expect_to_rest(edit bench)
+}
+
+test "a figure at rest answers at once when the hand moves back" (figure: Figure, seed: u32) {
+  set_time_limit(120s)
+  var bench = Bench(figure), rng = random.new(seed)
+  start = pixels_of(bench)
+  _ = drag_at_random(edit bench, edit rng)
+  run(edit bench, 4 * steps_a_second)
+  way_back = start[bench.handle] - bench.pixel_of(bench.handle, lens_of(bench))
+  bench.drag(start[bench.handle], lens_of(bench))
+  expect first_move(edit bench) >= min(5.0, way_back.length() / 2.0)
+}
+
+type Change = stiffen | press | relax | tape_shut | remove_tape | move_pin | let_go | press_key
+
+test "a figure at rest answers any other change at once" {
+  change = each(Change.all)
+  var bench = Bench(:bird)
+  pattern = copy bench.rig.paper.pattern
+  hinge = pattern.crease_named("Left wing hinge")
+  if change == :relax { bench.rig.press(hinge, 2.0) }
+  if change == :remove_tape { bench.rig.tape(hinge) }
+  _ = drag(edit bench, "Tail", spot(40.0, 0.0))
+  bench.drop(lens_of(bench), true)
+  run(edit bench, 4 * steps_a_second)
+
+  match change {
+    :stiffen => bench.rig.stiffen(hinge, 100)
+    :press => bench.rig.press(hinge, 1.0)
+    :relax => bench.rig.relax(hinge)
+    :tape_shut => bench.rig.tape_shut(hinge)
+    :remove_tape => bench.rig.remove_tape(hinge)
+    :move_pin => bench.hold(pattern.corner_named("Nape"))
+    :let_go => bench.let_go()
+    :press_key => bench.nudge(spot(1.0, 0.0))
+  }
+
+  expect first_move(edit bench) > 2.0
 }
 
 fn drag_on_page(tab: BrowserTab, figure: Figure, corner: Str, by: Spot) {
