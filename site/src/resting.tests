@@ -150,6 +150,29 @@ test "the bird's usual pull rests part way, goes on to the end, and springs back
   expect degrees_of(bench, "Left wing hinge").is_near(148.0, 0.5)
 }
 
+test "a hand that trembles by a pixel doesn't set the bird beating" {
+  var bench = Bench(:bird), wing_tips = List<Spot>()
+  pointer = drag(edit bench, "Beak", spot(0.0, 150.0))
+  wing_tip = bench.rig.paper.pattern.corner_named("Left wing tip")
+  for step in 0..6 * steps_a_second {
+    bench.drag(pointer + spot(F64(step / 5 % 2), 0.0), lens_of(bench))
+    bench.step()
+    if step >= 3 * steps_a_second { wing_tips.push(bench.pixel_of(wing_tip, lens_of(bench))) }
+  }
+
+  expect spread_of(wing_tips) <= 2.0
+}
+
+test "a figure at rest follows a move of one pixel" {
+  var bench = Bench(:bird)
+  pointer = drag(edit bench, "Tail", spot(40.0, 0.0))
+  run(edit bench, 4 * steps_a_second)
+  before = bench.pixel_of(bench.handle, lens_of(bench))
+  bench.drag(pointer + spot(1.0, 0.0), lens_of(bench))
+  run(edit bench, 6)
+  expect (bench.pixel_of(bench.handle, lens_of(bench)) - before).x.is_near(1.0, 0.1)
+}
+
 // Drags any corner but the held one, any way, by up to 500 pixels.
 fn drag_at_random(edit bench: Bench, edit rng: random.Rng) -> Spot {
   corners = bench.rig.paper.pattern.corners

@@ -28,7 +28,7 @@ const righting_stiffness = 200.0
 const mass = 0.3
 const air_drag = 2.4
 
-// The hand is never farther than this ahead of its corner, which limits its speed and its force.
+// The hand leads its corner by no more than this, which limits its speed and its force.
 pub const hand_lead = 0.06
 
 const most_rounds = 8
@@ -171,8 +171,7 @@ fn is_overturned(home: [Point], points: [Point]) -> Bool {
 // The hand leads its corner across the line of sight, and only steadies it along that line.
 fn add_hand(edit equations: Equations, rig: Rig, guess: [Point], pull: Pull) {
   start = rig.paper.points[pull.corner]
-  lag = pull.lag_from(start)
-  goal = start + lag * min(1.0, hand_lead / lag.length())
+  goal = start + pull.lag_from(start) - rig.shortfall()
   sideways = pull.sight.unit_perpendicular() else panic("a line of sight has a direction")
 
   for (direction, share) in [

@@ -4,6 +4,7 @@ import ../paper { Paper, slip_limit, stretch_limit }
 import ./contacts { Contact, contacts_within, is_pierced, thickness }
 import ./forces { hand_lead, propose }
 import ./hinges { Swing }
+import ./settling { Settling }
 import ./spring { Spring, Stiffness, shut_angle }
 
 pub const step_seconds = 1.0 / 60.0
@@ -46,6 +47,7 @@ pub type Rig {
   pub readonly pull: Pull? = none,
   pub readonly grip: F64 = 1.0,
   pub readonly vigor: F64 = 1.0,
+  settling: Settling = Settling(none),
   travel: F64,
   squeeze: F64 = 0.0,
 }
@@ -78,6 +80,7 @@ pub fn Rig.stiffen(edit self, crease: Size, stiffness: Stiffness) {
   claim identical(@paper, old @paper)
 
   @springs[crease].stiffness = stiffness
+  @stir()
 }
 
 // Gives a crease a new resting angle. Under a tape, that only shows once the tape is removed.
@@ -86,6 +89,7 @@ pub fn Rig.press(edit self, crease: Size, angle: F64) {
 
   range = @pressable(crease)
   @springs[crease].pressed_to = angle.clamp(range.low, range.high)
+  @stir()
 }
 
 // Undoes any stiffening and pressing.
@@ -94,6 +98,7 @@ pub fn Rig.relax(edit self, crease: Size) {
 
   @springs[crease].stiffness = 1
   @springs[crease].pressed_to = none
+  @stir()
 }
 
 pub fn Rig.tape(edit self, crease: Size) {
@@ -101,6 +106,7 @@ pub fn Rig.tape(edit self, crease: Size) {
 
   @springs[crease].steps_to_tape = 0
   @paper.tape(crease)
+  @stir()
 }
 
 // Squeezes a crease as far shut as the rest of the figure lets it go, and then tapes it there.
@@ -108,11 +114,13 @@ pub fn Rig.tape_shut(edit self, crease: Size) {
   claim identical(@paper, old @paper)
 
   if @paper.tapes[crease] is none { @springs[crease].steps_to_tape = steps_to_shut }
+  @stir()
 }
 
 pub fn Rig.remove_tape(edit self, crease: Size) {
   @springs[crease].steps_to_tape = 0
   @paper.remove_tape(crease)
+  @stir()
 }
 
 // Every tape that was on is still on, and at the same angle.
@@ -134,7 +142,9 @@ pub fn Rig.hold(edit self, corner: Size) {
 pub fn Rig.pull_on(edit self, pull: Pull) {
   claim identical(@paper, old @paper)
 
-  if pull.corner != @held { @pull = pull }
+  if pull.corner == @held or pull == @pull { return }
+  @pull = pull
+  @settling.follow(pull)
 }
 
 pub fn Rig.let_go(edit self) {
@@ -142,12 +152,26 @@ pub fn Rig.let_go(edit self) {
 
   @pull = none
   @grip = 1.0
+  @stir()
+}
+
+// Whatever changes the forces on the figure has to call this, or the figure may not answer.
+fn Rig.stir(edit self) { @settling = Settling(@pull) }
+
+// How far short of the hand the point is that its corner is drawn toward. That point keeps just
+// ahead of the corner until the hand has eased off for good, and then stays where it is.
+pub fn Rig.shortfall(self) -> Point {
+  if @settling.shortfall is some(kept) { return kept }
+  pull = @pull else return origin
+  lag = pull.lag_from(@paper.points[pull.corner])
+  lag * (1.0 - min(1.0, hand_lead / lag.length()))
 }
 
 // Whether the hand wants to go farther than the paper will.
 pub fn Rig.is_taut(self) -> Bool {
   pull = @pull else return false
-  pull.lag_from(@paper.points[pull.corner]).length() > hand_lead / 2.0 and @load() > 0.8 * hand_load
+  pull.lag_from(@paper.points[pull.corner]).length() > hand_lead / 2.0
+    and (@load() > 0.8 * hand_load or @settling.has_eased())
 }
 
 // Whether another step would change nothing that shows.
@@ -158,14 +182,21 @@ pub fn Rig.is_still(self) -> Bool {
 pub fn Rig.step(edit self) {
   claim keeps_tapes(old @paper, @paper)
 
+  if @is_worked() { @settling.count_step() }
   @move()
   for crease in 0..@springs.size {
-    match @springs[crease].steps_to_tape {
-      0 => continue
-      1 => @tape(crease)
-      else => @springs[crease].steps_to_tape -= 1
-    }
+    if not @springs[crease].is_shutting() { continue }
+    @springs[crease].steps_to_tape -= 1
+    if not @springs[crease].is_shutting() { @paper.tape(crease) }
   }
+}
+
+// Whether anything keeps the figure from its first shape. If not, it's never cut short on its way
+// back there.
+fn Rig.is_worked(self) -> Bool {
+  @pull is not none
+    or @paper.tapes.any(tape => tape is not none)
+    or @springs.any(spring => spring.pressed_to is not none or spring.is_shutting())
 }
 
 // If the paper refuses a move, a shorter one is tried.
@@ -214,8 +245,15 @@ fn Rig.return_pin(edit self, seconds: F64) {
 }
 
 fn Rig.scale_forces(edit self, hand: F64, springs: F64) {
-  if @pull is not none { @grip = (@grip * hand).clamp(weakest_grip, strongest_grip) }
-  @vigor = (@vigor * springs).clamp(weakest_vigor, 1.0)
+  if springs < 1.0 or (hand < 1.0 and @pull is not none) { @settling.ease(@shortfall()) }
+  (most_grip, most_vigor) = if @settling.has_eased() {
+    (@grip, @vigor)
+  } else {
+    (strongest_grip, 1.0)
+  }
+
+  if @pull is not none { @grip = (@grip * hand).clamp(weakest_grip, most_grip) }
+  @vigor = (@vigor * springs).clamp(weakest_vigor, most_vigor)
 }
 
 // The share that's in use of what the paper can take.

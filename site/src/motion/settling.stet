@@ -1,0 +1,34 @@
+// How a figure comes to rest, once nothing more is being done to it.
+//
+// The hand and the creases feel for the force that the paper will just take, by pushing harder and
+// easing off. Where the paper snaps from one shape to another there's no such force, and they'd
+// drive it to and fro for ever. So after a second, the next time that they ease off is for good.
+import ../geometry { Point }
+import ./rig { Pull }
+
+const steps_to_search = 60
+
+// A hand that strays no farther than this, which is about two pixels, is only trembling.
+const tremor = 0.006
+
+// `steps` have been taken since the last change, which left the hand at `pull`. Once the forces
+// have eased off for good, `shortfall` runs from the point that the hand keeps to, to the hand.
+pub type Settling { pull: Pull?, steps: Size = 0, pub readonly shortfall: Point? = none }
+
+pub fn Settling.new(pull: Pull?) -> Settling { Settling { pull } }
+
+pub fn Settling.has_eased(self) -> Bool { @shortfall is not none }
+
+pub fn Settling.count_step(edit self) { @steps += 1 }
+
+pub fn Settling.follow(edit self, pull: Pull) {
+  is_tremor = @pull is some(first)
+    and first.corner == pull.corner
+    and pull.lag_from(first.to).length() <= tremor
+  if not is_tremor { self = Settling(pull) }
+}
+
+// Notes that the paper was overloaded, while the hand was held back by `shortfall`.
+pub fn Settling.ease(edit self, shortfall: Point) {
+  if @steps > steps_to_search and not @has_eased() { @shortfall = shortfall }
+}
