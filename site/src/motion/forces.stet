@@ -1,6 +1,6 @@
 // Proposes where the corners will be a moment from now. The paper is very stiff, so the forces are
 // balanced at the end of that moment, and not at its start, which keeps it from shaking.
-import ../geometry { Point, axes, middle_of, origin }
+import ../geometry { Point, axes, middle_of }
 import ./contacts { Contact, thickness }
 import ./equations { Equations, Lever }
 import ./hinges { Swing, continued_from, levers_of, swing_of }
@@ -132,7 +132,7 @@ fn add_contacts(edit equations: Equations, contacts: [Contact], guess: [Point]) 
 // the figure as a whole, so that it doesn't get in the way of any crease.
 fn add_pin(edit equations: Equations, rig: Rig, guess: [Point]) {
   equations.add_tether(pin_stiffness, rig.held, rig.pin - guess[rig.held])
-  if is_overturned(rig.home, rig.paper.points) {
+  if rig.is_overturned {
     stiffness = righting_stiffness * rig.vigor / F64(guess.size)
     for i, home in rig.home { equations.add_tether(stiffness, i, home - guess[i]) }
   } else {
@@ -159,13 +159,16 @@ fn add_lean(edit equations: Equations, rig: Rig, guess: [Point]) {
   }
 }
 
-// Whether the figure has gone more than a quarter turn about some axis. A lean can't be measured
-// from there, since upside down looks the same as upright.
-fn is_overturned(home: [Point], points: [Point]) -> Bool {
+// This is 1 for a figure as it was first folded, and is negative once it has gone more than a
+// quarter turn about some axis.
+pub fn uprightness(home: [Point], points: [Point]) -> F64 {
   middle = middle_of(home)
-  var agreement = origin
-  for i, at in points { agreement += at.times(home[i] - middle) }
-  axes.any(axis => agreement.x + agreement.y + agreement.z - agreement.dot(axis) < 0.0)
+  axes.map(axis => {
+    arms = home.map(at => axis.cross(at - middle))
+    var agreement = 0.0
+    for i, at in points { agreement += arms[i].dot(axis.cross(at)) }
+    agreement / arms.sum(arm => arm.length_squared())
+  }).min() else 1.0
 }
 
 // The hand leads its corner across the line of sight, and only steadies it along that line.

@@ -2,7 +2,7 @@
 import ../geometry { Point, origin }
 import ../paper { Paper, slip_limit, stretch_limit }
 import ./contacts { Contact, contacts_within, is_pierced, thickness }
-import ./forces { hand_lead, propose }
+import ./forces { hand_lead, propose, uprightness }
 import ./hinges { Swing }
 import ./settling { Settling }
 import ./spring { Spring, Stiffness, shut_angle }
@@ -21,6 +21,11 @@ const strongest_grip = 100.0
 // Creases that fight each other ease off, too, once they use this share.
 const spring_load = 0.75
 const weakest_vigor = 0.001
+
+// A lean can't be measured past a quarter turn, since upside down looks the same as upright, so the
+// pin rights an overturned figure in another way. It keeps to that until the figure is this
+// upright, because changing from one way to the other gives the figure a kick.
+const righted = 0.5
 
 const steps_to_shut = 45
 
@@ -47,6 +52,7 @@ pub type Rig {
   pub readonly pull: Pull? = none,
   pub readonly grip: F64 = 1.0,
   pub readonly vigor: F64 = 1.0,
+  pub readonly is_overturned: Bool = false,
   settling: Settling = Settling(none),
   travel: F64,
   squeeze: F64 = 0.0,
@@ -203,6 +209,7 @@ fn Rig.is_worked(self) -> Bool {
 fn Rig.move(edit self) {
   claim identical(@paper.tapes, old @paper.tapes)
 
+  @is_overturned = uprightness(@home, @paper.points) < (if @is_overturned { righted } else { 0.0 })
   contacts = contacts_within(longest_step, @paper.pattern, @paper.points)
   var seconds = min(step_seconds, 0.7 * longest_step / @top_speed())
   for _ in 0..4 {
