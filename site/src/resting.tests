@@ -204,16 +204,14 @@ fn meddle(edit bench: Bench, edit rng: random.Rng) {
   }
 }
 
-test "any pull comes to rest, wherever the pin is" (figure: Figure, seed: u32) {
-  set_time_limit(120s)
+fn expect_pull_to_rest(figure: Figure, seed: Int) {
   var bench = Bench(figure), rng = random.new(seed)
   bench.hold(rng.below(bench.rig.home.size))
   _ = drag_at_random(edit bench, edit rng)
   expect_to_rest(edit bench)
 }
 
-test "a figure comes to rest after anything that's done to it" (figure: Figure, seed: u32) {
-  set_time_limit(120s)
+fn expect_session_to_rest(figure: Figure, seed: Int) {
   var bench = Bench(figure), rng = random.new(seed)
   _ = drag_at_random(edit bench, edit rng)
   for _ in 0..=rng.below(6) {
@@ -222,6 +220,22 @@ test "a figure comes to rest after anything that's done to it" (figure: Figure, 
   }
 
   expect_to_rest(edit bench)
+}
+
+test "any pull comes to rest, wherever the pin is" (figure: Figure, seed: u32) {
+  set_time_limit(120s)
+  expect_pull_to_rest(figure, seed)
+}
+
+test "a figure comes to rest after anything that's done to it" (figure: Figure, seed: u32) {
+  set_time_limit(120s)
+  expect_session_to_rest(figure, seed)
+}
+
+test "a figure doesn't go on creeping, or slip after it seems to have stopped" {
+  set_time_limit(120s)
+  expect_pull_to_rest(:pleats, 64)
+  expect_session_to_rest(:bird, 3)
 }
 
 test "a figure at rest answers at once when the hand moves back" (figure: Figure, seed: u32) {

@@ -163,12 +163,15 @@ fn add_lean(edit equations: Equations, rig: Rig, guess: [Point]) {
 // quarter turn about some axis.
 pub fn uprightness(home: [Point], points: [Point]) -> F64 {
   middle = middle_of(home)
-  axes.map(axis => {
+  var least = 1.0
+  for axis in axes {
     arms = home.map(at => axis.cross(at - middle))
     var agreement = 0.0
     for i, at in points { agreement += arms[i].dot(axis.cross(at)) }
-    agreement / arms.sum(arm => arm.length_squared())
-  }).min() else 1.0
+    least = min(least, agreement / arms.sum(arm => arm.length_squared()))
+  }
+
+  least
 }
 
 // The hand leads its corner across the line of sight, and only steadies it along that line.

@@ -182,14 +182,19 @@ pub fn Rig.is_taut(self) -> Bool {
 
 // Whether another step would change nothing that shows.
 pub fn Rig.is_still(self) -> Bool {
-  @top_speed() < still_speed and not @springs.any(spring => spring.is_shutting())
+  @top_speed() * @settling.pace() < still_speed and not @springs.any(spring => spring.is_shutting())
 }
 
 pub fn Rig.step(edit self) {
   claim keeps_tapes(old @paper, @paper)
 
+  // While a pull is left alone, its steps are counted, and after three seconds nothing moves.
+  claim identical(@pull, old @pull)
+  claim if @pull is not none { @settling.steps == old @settling.steps + 1 }
+  claim if @settling.steps >= 3 * 60 { identical(@paper.points, old @paper.points) }
+
   if @is_worked() { @settling.count_step() }
-  @move()
+  if not @settling.has_stopped() { @move() }
   for crease in 0..@springs.size {
     if not @springs[crease].is_shutting() { continue }
     @springs[crease].steps_to_tape -= 1
@@ -208,10 +213,11 @@ fn Rig.is_worked(self) -> Bool {
 // If the paper refuses a move, a shorter one is tried.
 fn Rig.move(edit self) {
   claim identical(@paper.tapes, old @paper.tapes)
+  claim identical(@pull, old @pull) and @settling.steps == old @settling.steps
 
   @is_overturned = uprightness(@home, @paper.points) < (if @is_overturned { righted } else { 0.0 })
   contacts = contacts_within(longest_step, @paper.pattern, @paper.points)
-  var seconds = min(step_seconds, 0.7 * longest_step / @top_speed())
+  var seconds = min(step_seconds, 0.7 * longest_step / @top_speed()) * @settling.pace()
   for _ in 0..4 {
     if @try_step(contacts, seconds) {
       @return_pin(seconds)

@@ -3,29 +3,46 @@
 // The hand and the creases feel for the force that the paper will just take, by pushing harder and
 // easing off. Where the paper snaps from one shape to another there's no such force, and they'd
 // drive it to and fro for ever. So after a second, the next time that they ease off is for good.
+//
+// That leaves nothing to drive the figure, but it may still be creeping toward its last shape, or
+// about to slip into it. So just before three seconds are up, its time slows to a stop.
 import ../geometry { Point }
 import ./rig { Pull }
 
 const steps_to_search = 60
+const steps_to_slow = 135
+const steps_to_stop = 170
 
 // A hand that strays no farther than this, which is about two pixels, is only trembling.
 const tremor = 0.006
 
 // `steps` have been taken since the last change, which left the hand at `pull`. Once the forces
 // have eased off for good, `shortfall` runs from the point that the hand keeps to, to the hand.
-pub type Settling { pull: Pull?, steps: Size = 0, pub readonly shortfall: Point? = none }
+pub type Settling {
+  pull: Pull?,
+  pub readonly steps: Size = 0,
+  pub readonly shortfall: Point? = none,
+}
 
 pub fn Settling.new(pull: Pull?) -> Settling { Settling { pull } }
 
 pub fn Settling.has_eased(self) -> Bool { @shortfall is not none }
 
+pub fn Settling.has_stopped(self) -> Bool { @steps >= steps_to_stop }
+
+// How fast time passes for the figure, from 1 down to 0.
+pub fn Settling.pace(self) -> F64 {
+  (F64(steps_to_stop - @steps) / F64(steps_to_stop - steps_to_slow)).clamp(0.0, 1.0)
+}
+
 pub fn Settling.count_step(edit self) { @steps += 1 }
 
+// The figure follows even a tremor, but that doesn't set the forces searching again.
 pub fn Settling.follow(edit self, pull: Pull) {
   is_tremor = @pull is some(first)
     and first.corner == pull.corner
     and pull.lag_from(first.to).length() <= tremor
-  if not is_tremor { self = Settling(pull) }
+  if is_tremor { @steps = min(@steps, steps_to_search) } else { self = Settling(pull) }
 }
 
 // Notes that the paper was overloaded, while the hand was held back by `shortfall`.
