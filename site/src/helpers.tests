@@ -2,6 +2,7 @@ import test_tabs { BrowserTab, TestColor, css, open_blank_tab, wait }
 import ./bench { Bench }
 import ./figure { Figure }
 import ./geometry { Spot, spot }
+import ./picture/camera { Lens }
 import ./picture/color { Color }
 import ./picture/fit { Fit }
 
@@ -64,4 +65,57 @@ pub fn is_color(found: TestColor, wanted: Color) -> Bool {
 // Whether the bird's near wing is up, by whether there's paper just under where its tip starts.
 pub fn is_wing_up(tab: BrowserTab) -> Bool {
   color_at(tab, model(), corner_pixel(tab, :bird, "Left wing tip") + spot(-3.0, 25.0)).a == 255
+}
+
+pub const steps_a_second = 60
+
+// The stage is this size in a window of 1280 by 800.
+pub fn lens_of(bench: Bench) -> Lens { bench.camera.lens(spot(808.8125, 679.625)) }
+
+pub fn pixels_of(bench: Bench) -> List<Spot> {
+  List.filled_by(bench.rig.home.size, corner => bench.pixel_of(corner, lens_of(bench)))
+}
+
+pub fn degrees_of(bench: Bench, crease: Str) -> F64 {
+  bench.rig.paper.angle_of(bench.rig.paper.pattern.crease_named(crease)).abs().to_degrees()
+}
+
+pub fn run(edit bench: Bench, steps: Int) {
+  for _ in 0..steps { bench.step() }
+}
+
+// Takes a corner with the pointer, and returns where that is. A corner that's chosen first can be
+// taken even if it's hidden.
+pub fn grab(edit bench: Bench, name: Str) -> Spot {
+  corner = bench.rig.paper.pattern.corner_named(name)
+  bench.choose_handle(corner)
+  start = bench.pixel_of(corner, lens_of(bench))
+  bench.grab(1, start, lens_of(bench))
+  start
+}
+
+// The most that any of the places has been from any other, or a little more.
+pub fn spread_of(places: [Spot]) -> F64 {
+  var low = places[0], high = places[0]
+  for place in places { (low, high) = (low.min(place), high.max(place)) }
+  (high - low).length()
+}
+
+// Waits three seconds, and then watches until ten. With the hand still, the caption depends only on
+// whether the paper is taut.
+pub fn expect_to_rest(edit bench: Bench) {
+  run(edit bench, 3 * steps_a_second)
+  was_taut = bench.rig.is_taut()
+  var pixels = List<List<Spot>>(), angles = List<List<F64>>()
+  for _ in 0..7 * steps_a_second {
+    pixels.push(pixels_of(bench))
+    angles.push(List.filled_by(bench.rig.springs.size, i => bench.rig.paper.angle_of(i)))
+    bench.step()
+    expect bench.rig.is_taut() == was_taut
+  }
+
+  for corner in 0..bench.rig.home.size { expect spread_of(pixels.map(it => it[corner])) <= 2.0 }
+  for crease in 0..bench.rig.springs.size {
+    expect spread_of(angles.map(it => spot(it[crease].to_degrees(), 0.0))) <= 1.0
+  }
 }

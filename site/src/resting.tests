@@ -5,26 +5,11 @@ import test_tabs { BrowserTab, css, wait }
 import ./bench { Bench }
 import ./figure { Figure }
 import ./geometry { Spot, spot }
-import ./helpers { corner_pixel, model, open_figure }
+import ./helpers {
+  corner_pixel, degrees_of, expect_to_rest, grab, lens_of, model, open_figure, pixels_of, run,
+  spread_of, steps_a_second,
+}
 import ./motion/helpers as motion { distance_from_home }
-import ./picture/camera { Lens }
-
-const steps_a_second = 60
-
-// The stage is this size in a window of 1280 by 800.
-fn lens_of(bench: Bench) -> Lens { bench.camera.lens(spot(808.8125, 679.625)) }
-
-fn pixels_of(bench: Bench) -> List<Spot> {
-  List.filled_by(bench.rig.home.size, corner => bench.pixel_of(corner, lens_of(bench)))
-}
-
-fn degrees_of(bench: Bench, crease: Str) -> F64 {
-  bench.rig.paper.angle_of(bench.rig.paper.pattern.crease_named(crease)).abs().to_degrees()
-}
-
-fn run(edit bench: Bench, steps: Int) {
-  for _ in 0..steps { bench.step() }
-}
 
 // Moves the pointer in half a second, and returns where it ends.
 fn slide(edit bench: Bench, from: Spot, by: Spot) -> Spot {
@@ -36,39 +21,9 @@ fn slide(edit bench: Bench, from: Spot, by: Spot) -> Spot {
   from + by
 }
 
-// A corner that's chosen first can be taken even if it's hidden.
 fn drag(edit bench: Bench, name: Str, by: Spot) -> Spot {
-  corner = bench.rig.paper.pattern.corner_named(name)
-  bench.choose_handle(corner)
-  start = bench.pixel_of(corner, lens_of(bench))
-  bench.grab(1, start, lens_of(bench))
+  start = grab(edit bench, name)
   slide(edit bench, start, by)
-}
-
-// The most that any of the places has been from any other, or a little more.
-fn spread_of(places: [Spot]) -> F64 {
-  var low = places[0], high = places[0]
-  for place in places { (low, high) = (low.min(place), high.max(place)) }
-  (high - low).length()
-}
-
-// Waits three seconds, and then watches until ten. With the hand still, the caption depends only on
-// whether the paper is taut.
-fn expect_to_rest(edit bench: Bench) {
-  run(edit bench, 3 * steps_a_second)
-  was_taut = bench.rig.is_taut()
-  var pixels = List<List<Spot>>(), angles = List<List<F64>>()
-  for _ in 0..7 * steps_a_second {
-    pixels.push(pixels_of(bench))
-    angles.push(List.filled_by(bench.rig.springs.size, i => bench.rig.paper.angle_of(i)))
-    bench.step()
-    expect bench.rig.is_taut() == was_taut
-  }
-
-  for corner in 0..bench.rig.home.size { expect spread_of(pixels.map(it => it[corner])) <= 2.0 }
-  for crease in 0..bench.rig.springs.size {
-    expect spread_of(angles.map(it => spot(it[crease].to_degrees(), 0.0))) <= 1.0
-  }
 }
 
 // The farthest that any corner goes in a tenth of a second, in pixels.
