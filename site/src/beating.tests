@@ -1,0 +1,163 @@
+// While the hand goes on in one direction, a figure follows it and then stays at its limit.
+import test_tabs { css, wait }
+import ./bench { Bench }
+import ./geometry { Spot, spot }
+import ./helpers {
+  corner_pixel, degrees_of, expect_to_rest, grab, lens_of, model, open_figure, steps_a_second,
+}
+
+// How often an angle turns back, counting only swings of at least 10°.
+fn turns_in(degrees: [F64]) -> Int {
+  var low = degrees[0], high = degrees[0], is_rising: Bool? = none, swings = 0
+  for angle in degrees {
+    (low, high) = (min(low, angle), max(high, angle))
+    rises = is_rising != true and angle - low >= 10.0
+    if rises or (is_rising != false and high - angle >= 10.0) {
+      (low, high) = (angle, angle)
+      is_rising = rises
+      swings += 1
+    }
+  }
+
+  max(swings - 1, 0)
+}
+
+test turns_in {
+  [148.0, 100.0, 50.0]                 => 0
+  [148.0, 50.0, 59.0, 50.0, 59.0]      => 0
+  [148.0, 50.0, 55.0, 60.0]            => 1
+  [50.0, 75.0, 70.0, 80.0, 70.0, 80.0] => 2
+}
+
+fn changes_in<T: Equal>(values: [T]) -> Int {
+  var changes = 0
+  for i in 1..values.size {
+    if values[i] != values[i - 1] { changes += 1 }
+  }
+
+  changes
+}
+
+// Each crease's angle in degrees, and whether the paper was taut, at every step of a pull. During a
+// pull, that's all that the caption depends on.
+data Film { angles: List<List<F64>>, tautness: List<Bool> }
+
+// Takes so many steps, and moves the hand before each. They're numbered from 1.
+fn film(edit bench: Bench, steps: Int, move_hand: fn(edit Bench, Int)) -> Film {
+  var seen = Film { angles: bench.rig.springs.map(_ => List<F64>()), tautness: [] }
+  for step in 0..=steps {
+    if step > 0 {
+      move_hand(edit bench, step)
+      bench.step()
+    }
+
+    for i in 0..seen.angles.size {
+      seen.angles[i].push(bench.rig.paper.angle_of(i).to_degrees())
+    }
+
+    seen.tautness.push(bench.rig.is_taut())
+  }
+
+  seen
+}
+
+fn Film.least_degrees(self, bench: Bench, crease: Str) -> F64 {
+  @angles[bench.rig.paper.pattern.crease_named(crease)].map(it => it.abs()).min()
+    else panic("a film has a first frame")
+}
+
+fn expect_no_beat(seen: Film) {
+  for degrees in seen.angles { expect turns_in(degrees) < 5 }
+  expect changes_in(seen.tautness) < 5
+}
+
+fn slide(edit bench: Bench, from: Spot, by: Spot, steps: Int) -> Film {
+  film(edit bench, steps, (it, step) => it.drag(from + by * (F64(step) / F64(steps)), lens_of(it)))
+}
+
+// Drags a corner for three seconds.
+fn drag(edit bench: Bench, name: Str, by: Spot) -> Film {
+  start = grab(edit bench, name)
+  slide(edit bench, start, by, 3 * steps_a_second)
+}
+
+test "the wings don't beat while the bird's beak is pulled" {
+  var bench = Bench(:bird)
+  seen = drag(edit bench, "Beak", spot(250.0, 0.0))
+  expect_no_beat(seen)
+  expect seen.least_degrees(bench, "Left wing hinge") < 80.0
+  expect_to_rest(edit bench)
+  expect degrees_of(bench, "Left wing hinge") < 80.0 and bench.rig.is_taut()
+}
+
+test "the wings don't beat with a tape on one of them" {
+  var bench = Bench(:bird)
+  edge = bench.rig.paper.pattern.crease_named("Left leading edge")
+  bench.rig.tape(edge)
+  seen = drag(edit bench, "Tail", spot(250.0, 0.0))
+  expect_no_beat(seen)
+  expect seen.angles[edge].all(degrees => degrees.abs().is_near(134.0, 0.5))
+  expect seen.least_degrees(bench, "Left wing hinge") < 115.0
+}
+
+test "the wings don't beat when the bird is held by its hip" {
+  var bench = Bench(:bird)
+  bench.hold(bench.rig.paper.pattern.corner_named("Right hip"))
+  seen = drag(edit bench, "Tail", spot(250.0, 0.0))
+  expect_no_beat(seen)
+  expect seen.least_degrees(bench, "Left wing hinge") < 90.0
+}
+
+test "the beak doesn't beat while its bend is pulled down" {
+  var bench = Bench(:beak)
+  seen = drag(edit bench, "Bend", spot(0.0, 250.0))
+  expect_no_beat(seen)
+  expect seen.least_degrees(bench, "Upper ridge") < 90.0
+}
+
+test "the usual pulls go all the way when they're slow" {
+  var bird = Bench(:bird), beak = Bench(:beak), pleats = Bench(:pleats)
+  expect_no_beat(drag(edit bird, "Tail", spot(250.0, 0.0)))
+  expect_to_rest(edit bird)
+  expect degrees_of(bird, "Left wing hinge").is_near(62.0, 3.0) and bird.rig.is_taut()
+
+  expect_no_beat(drag(edit beak, "Lower tip", spot(60.0, 260.0)))
+  expect_to_rest(edit beak)
+  expect degrees_of(beak, "Throat").is_near(50.0, 3.0)
+
+  expect_no_beat(drag(edit pleats, "Corner G6", spot(170.0, -210.0)))
+  expect_to_rest(edit pleats)
+  expect degrees_of(pleats, "Zigzag D3").is_near(45.0, 3.0)
+}
+
+test "the wings flap with a hand that goes to and fro" {
+  var bench = Bench(:bird)
+  (start, by) = (grab(edit bench, "Tail"), spot(150.0, 0.0))
+  for _ in 0..4 {
+    out = slide(edit bench, start, by, steps_a_second / 2)
+    expect out.least_degrees(bench, "Left wing hinge") < 65.0
+    _ = slide(edit bench, start + by, -by, steps_a_second / 2)
+    expect degrees_of(bench, "Left wing hinge") > 130.0
+  }
+}
+
+test "the page shows a steady angle and caption while the bird's beak is pulled" with test_tabs {
+  set_time_limit(120s)
+  tab = open_figure(:bird)
+  start = corner_pixel(tab, :bird, "Beak")
+  tab.point_at(model(), start.x, start.y)
+  tab.pointer_down()
+  var captions = List<Text>(), degrees = List<F64>()
+  for move in 1..=60 {
+    tab.point_at(model(), start.x + 250.0 * F64(move) / 60.0, start.y)
+    wait(50ms)
+    words = tab.texts(css(".caption [role=status], #fold"))
+    captions.push(words[0])
+    angle = words[1].strip_prefix("Valley, folded to ")?.strip_suffix("°")?.to_float()
+    degrees.push(angle else panic("the page says {words[1]}"))
+  }
+
+  expect turns_in(degrees) < 5 and degrees[59] < 80.0
+  expect changes_in(captions) == 1
+  expect captions[59] == "That’s as far as it goes without stretching the paper."
+}
