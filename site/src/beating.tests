@@ -1,9 +1,12 @@
 // While the hand goes on in one direction, a figure follows it and then stays at its limit.
+import math { tau }
+import random
 import test_tabs { css, wait }
 import ./bench { Bench }
+import ./figure { Figure }
 import ./geometry { Spot, spot }
 import ./helpers {
-  corner_pixel, degrees_of, expect_to_rest, grab, lens_of, model, open_figure, steps_a_second,
+  corner_pixel, degrees_of, expect_to_rest, grab, lens_of, model, open_figure, run, steps_a_second,
 }
 
 // How often an angle turns back, counting only swings of at least 10°.
@@ -139,6 +142,105 @@ test "the wings flap with a hand that goes to and fro" {
     _ = slide(edit bench, start + by, -by, steps_a_second / 2)
     expect degrees_of(bench, "Left wing hinge") > 130.0
   }
+}
+
+const ways = [spot(1.0, 0.0), spot(-1.0, 0.0), spot(0.0, 1.0), spot(0.0, -1.0)]
+
+test "none of the bird's corners makes it beat, whichever way it's dragged" {
+  set_time_limit(120s)
+  var bench = Bench(:bird)
+  corner = each(0..bench.rig.home.size)
+  if corner == bench.rig.held { return }
+  name = copy bench.rig.paper.pattern.corners[corner].name
+  expect_no_beat(drag(edit bench, name, each(ways) * 250.0))
+}
+
+test "no single tape makes the bird beat when its tail is pulled" {
+  set_time_limit(120s)
+  var bench = Bench(:bird)
+  bench.rig.tape(each(0..bench.rig.springs.size))
+  expect_no_beat(drag(edit bench, "Tail", spot(250.0, 0.0)))
+}
+
+// A figure with its pin in any corner, any other corner chosen, and up to three creases changed.
+fn set_up_at_random(figure: Figure, edit rng: random.Rng) -> Bench {
+  var bench = Bench(figure)
+  bench.hold(rng.below(bench.rig.home.size))
+  bench.choose_handle(rng.below(bench.rig.home.size))
+  for _ in 0..rng.below(4) {
+    crease = rng.below(bench.rig.springs.size)
+    match rng.below(4) {
+      0 => bench.rig.tape(crease)
+      1 => bench.rig.tape_shut(crease)
+      2 => bench.rig.stiffen(crease, 100)
+      else => bench.rig.press(crease, 6.0 * rng.float() - 3.0)
+    }
+  }
+
+  run(edit bench, steps_a_second)
+  bench
+}
+
+// The drag takes from one second to six. Like a real pointer's, its places are whole pixels.
+test "no steady drag makes a figure beat, and it rests afterward" (figure: Figure, seed: u32) {
+  set_time_limit(120s)
+  var rng = random.new(seed), bench = set_up_at_random(figure, edit rng)
+  name = copy bench.rig.paper.pattern.corners[bench.handle].name
+  start = grab(edit bench, name)
+  (way, steps) = (tau * rng.float(), (1 + rng.below(6)) * steps_a_second)
+  by = spot(way.cos(), way.sin()) * (100.0 + 300.0 * rng.float())
+  expect_no_beat(film(edit bench, steps, (it, step) => {
+    to = start + by * (F64(step) / F64(steps))
+    it.drag(spot(to.x.round(), to.y.round()), lens_of(it))
+  }))
+
+  expect_to_rest(edit bench)
+}
+
+// The key repeats from 12 to 30 times a second.
+test "no arrow key that's held down makes a figure beat" (figure: Figure, seed: u32) {
+  set_time_limit(120s)
+  var rng = random.new(seed), bench = set_up_at_random(figure, edit rng)
+  (way, period) = (ways[rng.below(4)], 2 + rng.below(4))
+  expect_no_beat(hold_key(edit bench, way, period))
+}
+
+// Holds an arrow key for three seconds, in which it repeats every `period` steps.
+fn hold_key(edit bench: Bench, way: Spot, period: Int) -> Film {
+  film(edit bench, 3 * steps_a_second, (it, step) => if step % period == 1 { it.nudge(way) })
+}
+
+fn handle_pixel(bench: Bench) -> Spot { bench.pixel_of(bench.handle, lens_of(bench)) }
+
+test "a usual pull keeps within a few pixels of a slow hand" {
+  (figure, by, most_lag) = each(
+    (Figure.bird, spot(110.0, 0.0), 5.0),
+    (Figure.beak, spot(60.0, 260.0), 2.5),
+    (Figure.pleats, spot(170.0, -210.0), 1.0),
+  )
+  var bench = Bench(figure)
+  start = grab(edit bench, figure.handle)
+  for step in 1..=180 {
+    pointer = start + by * (F64(step) / 180.0)
+    bench.drag(pointer, lens_of(bench))
+    bench.step()
+    expect (handle_pixel(bench) - pointer).length() < most_lag
+  }
+}
+
+test "a figure at its limit answers at once when the hand comes back or turns aside" {
+  (figure, name, by) = each(
+    (Figure.bird, "Tail", spot(250.0, 0.0)),
+    (Figure.bird, "Beak", spot(250.0, 0.0)),
+    (Figure.beak, "Bend", spot(0.0, 250.0)),
+  )
+  var bench = Bench(figure)
+  start = grab(edit bench, name)
+  _ = slide(edit bench, start, by, 3 * steps_a_second)
+  (limit, aside) = (handle_pixel(bench), spot(-by.y, by.x) * 0.3)
+  move = each(-by, aside, -aside)
+  _ = slide(edit bench, start + by, move, steps_a_second / 4)
+  expect (handle_pixel(bench) - limit).dot(move) / move.length() > 8.0
 }
 
 test "the page shows a steady angle and caption while the bird's beak is pulled" with test_tabs {
