@@ -117,9 +117,10 @@ pub fn Bench.nudge(edit self, way: Spot) {
   if @hand is not :parked { @let_go() }
   lens = @camera.lens(spot(1.0, 1.0))
   corner = @rig.paper.points[@handle]
-  lag = (@rig.pull?.lag_from(corner) else origin) + (lens.right * way.x + lens.up * way.y) * notch
+  by = (lens.right * way.x + lens.up * way.y) * notch
+  lag = (@rig.pull?.lag_from(corner) else origin) + by
   to = corner + lag * min(1.0, most_notches_ahead * notch / lag.length())
-  @rig.pull_on(Pull { corner: @handle, to, sight: lens.sight })
+  @rig.pull_on(Pull { corner: @handle, to, sight: lens.sight }, by: by)
   @hand = :parked
 }
 

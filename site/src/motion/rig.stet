@@ -6,6 +6,7 @@ import ./forces { hand_lead, propose, uprightness }
 import ./hinges { Swing }
 import ./settling { Settling }
 import ./spring { Spring, Stiffness, shut_angle }
+import ./stroke { Stroke }
 
 pub const step_seconds = 1.0 / 60.0
 
@@ -17,6 +18,9 @@ const longest_step = 0.1
 const hand_load = 0.5
 const weakest_grip = 0.01
 const strongest_grip = 100.0
+
+// Paper that uses less than this share has stretch to spare.
+const slack_load = 0.45
 
 // Creases that fight each other ease off, too, once they use this share.
 const spring_load = 0.75
@@ -54,6 +58,7 @@ pub type Rig {
   pub readonly vigor: F64 = 1.0,
   pub readonly is_overturned: Bool = false,
   settling: Settling = Settling(none),
+  stroke: Stroke = Stroke(),
   travel: F64,
   squeeze: F64 = 0.0,
 }
@@ -144,11 +149,13 @@ pub fn Rig.hold(edit self, corner: Size) {
   @pin = @paper.points[corner]
 }
 
-// Starts a pull, or moves the hand. The corner that's held can't be pulled.
-pub fn Rig.pull_on(edit self, pull: Pull) {
+// Starts a pull, or moves the hand. The corner that's held can't be pulled. A key's pull
+// drifts along with its corner, so it says how far the hand has moved `by` itself.
+pub fn Rig.pull_on(edit self, pull: Pull, by: Point? = none) {
   claim identical(@paper, old @paper)
 
   if pull.corner == @held or pull == @pull { return }
+  if @pull is some(last) { @stroke.follow(by else pull.lag_from(last.to)) }
   @pull = pull
   @settling.follow(pull)
 }
@@ -162,7 +169,10 @@ pub fn Rig.let_go(edit self) {
 }
 
 // Whatever changes the forces on the figure has to call this, or the figure may not answer.
-fn Rig.stir(edit self) { @settling = Settling(@pull) }
+fn Rig.stir(edit self) {
+  @settling = Settling(@pull)
+  @stroke = Stroke()
+}
 
 // How far short of the hand the point is that its corner is drawn toward. That point keeps just
 // ahead of the corner until the hand has eased off for good, and then stays where it is.
@@ -177,8 +187,11 @@ pub fn Rig.shortfall(self) -> Point {
 pub fn Rig.is_taut(self) -> Bool {
   pull = @pull else return false
   pull.lag_from(@paper.points[pull.corner]).length() > hand_lead / 2.0
-    and (@load() > 0.8 * hand_load or @settling.has_eased())
+    and (@load() > 0.8 * hand_load or @has_eased())
 }
+
+// Whether the hand and the creases have stopped feeling for more force.
+fn Rig.has_eased(self) -> Bool { @settling.has_eased() or @stroke.has_rebounded }
 
 // Whether another step would change nothing that shows.
 pub fn Rig.is_still(self) -> Bool {
@@ -222,6 +235,7 @@ fn Rig.move(edit self) {
     if @try_step(contacts, seconds) {
       @return_pin(seconds)
       load = @load()
+      @feel_corner(load, seconds)
       @scale_forces(
         (hand_load / load).sqrt().clamp(0.7, 1.15),
         (spring_load / load).clamp(0.7, 1.1),
@@ -257,9 +271,18 @@ fn Rig.return_pin(edit self, seconds: F64) {
   @pin += way * min(1.0, pin_speed * seconds / way.length())
 }
 
+// Notes the ground that the pulled corner gained or lost in the step that it has just taken.
+fn Rig.feel_corner(edit self, load: F64, seconds: F64) {
+  pull = @pull else return
+  lag = pull.lag_from(@paper.points[pull.corner])
+  gain = lag.normalize_or_zero().dot(@velocities[pull.corner]) * seconds
+  if load > hand_load { @stroke.note_overload() }
+  @stroke.note_step(gain, lag.length(), load < slack_load)
+}
+
 fn Rig.scale_forces(edit self, hand: F64, springs: F64) {
   if springs < 1.0 or (hand < 1.0 and @pull is not none) { @settling.ease(@shortfall()) }
-  (most_grip, most_vigor) = if @settling.has_eased() {
+  (most_grip, most_vigor) = if @has_eased() {
     (@grip, @vigor)
   } else {
     (strongest_grip, 1.0)
