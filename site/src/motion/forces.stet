@@ -14,6 +14,7 @@ const contact_stiffness = 100_000.0
 const tape_stiffness = 40_000.0
 const pin_stiffness = 100_000.0
 const hand_stiffness = 600.0
+const brace_stiffness = 15_000.0
 
 // A panel that was never creased bends only this far.
 const flex_swing = swing_of(0.0, 12.0.to_radians())
@@ -46,7 +47,10 @@ pub fn propose(rig: Rig, contacts: [Contact], seconds: F64) -> List<Point> {
     add_flexes(edit equations, rig, guess)
     add_contacts(edit equations, contacts, guess)
     add_pin(edit equations, rig, guess)
-    if rig.pull is some(pull) { add_hand(edit equations, rig, guess, pull) }
+    if rig.pull is some(pull) {
+      add_hand(edit equations, rig, guess, pull)
+      add_brace(edit equations, rig, guess, pull)
+    }
 
     moves = equations.solve()
     farthest = moves.map(move => move.length()).max() else 0.0
@@ -177,7 +181,8 @@ pub fn uprightness(home: [Point], points: [Point]) -> F64 {
 // The hand leads its corner across the line of sight, and only steadies it along that line.
 fn add_hand(edit equations: Equations, rig: Rig, guess: [Point], pull: Pull) {
   start = rig.paper.points[pull.corner]
-  goal = start + pull.lag_from(start) - rig.shortfall()
+  lag = pull.lag_from(start)
+  goal = start + lag * min(1.0, hand_lead / lag.length())
   sideways = pull.sight.unit_perpendicular() else panic("a line of sight has a direction")
 
   for (direction, share) in [
@@ -190,4 +195,21 @@ fn add_hand(edit equations: Equations, rig: Rig, guess: [Point], pull: Pull) {
       Lever { corner: pull.corner, direction },
     ])
   }
+}
+
+// However weak its grip has become, the hand holds the ground that it has gained, so that easing
+// off can't let the figure fall back from its limit.
+fn add_brace(edit equations: Equations, rig: Rig, guess: [Point], pull: Pull) {
+  start = rig.paper.points[pull.corner]
+  (move, ahead) = (guess[pull.corner] - start, pull.lag_from(start).normalize_or_zero())
+  error = ahead.dot(move) - rig.sag
+  if error < 0.0 {
+    equations.add_spring(brace_stiffness, error, [Lever { corner: pull.corner, direction: ahead }])
+  }
+
+  // It steadies the corner from side to side, too, as firmly as a grip of the same force would.
+  aside = ahead.cross(pull.sight)
+  equations.add_spring(brace_stiffness * rig.sag / hand_lead, aside.dot(move), [
+    Lever { corner: pull.corner, direction: aside },
+  ])
 }

@@ -22,6 +22,9 @@ const strongest_grip = 100.0
 // Paper that uses less than this share has stretch to spare.
 const slack_load = 0.45
 
+// The hand gives ground only while the paper is overloaded, at this speed times the overload.
+const giving_speed = 1.2
+
 // Creases that fight each other ease off, too, once they use this share.
 const spring_load = 0.75
 const weakest_vigor = 0.001
@@ -44,8 +47,9 @@ pub data Pull { corner: Size, to: Point, sight: Point }
 pub fn Pull.lag_from(self, at: Point) -> Point { @to - at - @sight * @sight.dot(@to - at) }
 
 // `home` is the shape as first folded, and `travel` is how far its creases can open from there.
-// `grip` scales the hand's force, and `vigor` the creases'. `squeeze` is the largest share of the
-// paper's thickness by which two layers are pressed together.
+// `grip` scales the hand's force, and `vigor` the creases'. `sag` is how far the pulled corner is
+// behind the ground that the hand is holding. `squeeze` is the largest share of the paper's
+// thickness by which two layers are pressed together.
 pub type Rig {
   pub readonly paper: Paper,
   pub readonly home: List<Point>,
@@ -56,6 +60,7 @@ pub type Rig {
   pub readonly pull: Pull? = none,
   pub readonly grip: F64 = 1.0,
   pub readonly vigor: F64 = 1.0,
+  pub readonly sag: F64 = 0.0,
   pub readonly is_overturned: Bool = false,
   settling: Settling = Settling(none),
   stroke: Stroke = Stroke(),
@@ -165,6 +170,7 @@ pub fn Rig.let_go(edit self) {
 
   @pull = none
   @grip = 1.0
+  @sag = 0.0
   @stir()
 }
 
@@ -172,15 +178,6 @@ pub fn Rig.let_go(edit self) {
 fn Rig.stir(edit self) {
   @settling = Settling(@pull)
   @stroke = Stroke()
-}
-
-// How far short of the hand the point is that its corner is drawn toward. That point keeps just
-// ahead of the corner until the hand has eased off for good, and then stays where it is.
-pub fn Rig.shortfall(self) -> Point {
-  if @settling.shortfall is some(kept) { return kept }
-  pull = @pull else return origin
-  lag = pull.lag_from(@paper.points[pull.corner])
-  lag * (1.0 - min(1.0, hand_lead / lag.length()))
 }
 
 // Whether the hand wants to go farther than the paper will.
@@ -191,7 +188,7 @@ pub fn Rig.is_taut(self) -> Bool {
 }
 
 // Whether the hand and the creases have stopped feeling for more force.
-fn Rig.has_eased(self) -> Bool { @settling.has_eased() or @stroke.has_rebounded }
+fn Rig.has_eased(self) -> Bool { @settling.has_eased or @stroke.has_rebounded }
 
 // Whether another step would change nothing that shows.
 pub fn Rig.is_still(self) -> Bool {
@@ -247,6 +244,7 @@ fn Rig.move(edit self) {
     seconds /= 3.0
   }
 
+  @sag /= 2.0
   @scale_forces(0.5, 0.7)
 }
 
@@ -276,12 +274,14 @@ fn Rig.feel_corner(edit self, load: F64, seconds: F64) {
   pull = @pull else return
   lag = pull.lag_from(@paper.points[pull.corner])
   gain = lag.normalize_or_zero().dot(@velocities[pull.corner]) * seconds
+  given = giving_speed * max(0.0, load - hand_load) * seconds
+  @sag = (@sag - gain - given).clamp(0.0, lag.length())
   if load > hand_load { @stroke.note_overload() }
   @stroke.note_step(gain, lag.length(), load < slack_load)
 }
 
 fn Rig.scale_forces(edit self, hand: F64, springs: F64) {
-  if springs < 1.0 or (hand < 1.0 and @pull is not none) { @settling.ease(@shortfall()) }
+  if springs < 1.0 or (hand < 1.0 and @pull is not none) { @settling.ease() }
   (most_grip, most_vigor) = if @has_eased() {
     (@grip, @vigor)
   } else {

@@ -6,7 +6,6 @@
 //
 // That leaves nothing to drive the figure, but it may still be creeping toward its last shape, or
 // about to slip into it. So just before three seconds are up, its time slows to a stop.
-import ../geometry { Point }
 import ./rig { Pull }
 
 const steps_to_search = 60
@@ -16,17 +15,15 @@ const steps_to_stop = 170
 // A hand that strays no farther than this, which is about two pixels, is only trembling.
 const tremor = 0.006
 
-// `steps` have been taken since the last change, which left the hand at `pull`. Once the forces
-// have eased off for good, `shortfall` runs from the point that the hand keeps to, to the hand.
+// `steps` have been taken since the last change, which left the hand at `pull`. `has_eased` says
+// that the forces have eased off for good.
 pub type Settling {
   pull: Pull?,
   pub readonly steps: Size = 0,
-  pub readonly shortfall: Point? = none,
+  pub readonly has_eased: Bool = false,
 }
 
 pub fn Settling.new(pull: Pull?) -> Settling { Settling { pull } }
-
-pub fn Settling.has_eased(self) -> Bool { @shortfall is not none }
 
 pub fn Settling.has_stopped(self) -> Bool { @steps >= steps_to_stop }
 
@@ -45,7 +42,7 @@ pub fn Settling.follow(edit self, pull: Pull) {
   if is_tremor { @steps = min(@steps, steps_to_search) } else { self = Settling(pull) }
 }
 
-// Notes that the paper was overloaded, while the hand was held back by `shortfall`.
-pub fn Settling.ease(edit self, shortfall: Point) {
-  if @steps > steps_to_search and not @has_eased() { @shortfall = shortfall }
+// Notes that the paper was overloaded.
+pub fn Settling.ease(edit self) {
+  if @steps > steps_to_search { @has_eased = true }
 }
