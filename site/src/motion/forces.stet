@@ -39,11 +39,12 @@ const settled_move = 0.0005
 pub fn propose(rig: Rig, contacts: [Contact], seconds: F64) -> List<Point> {
   // Corners mostly keep going as they were, so starting there saves about half of the rounds.
   var guess = List.filled_by(rig.home.size, i => rig.paper.points[i] + rig.velocities[i] * seconds)
+  drag = rig.crease_drag() / seconds
   for _ in 0..most_rounds {
     var equations = Equations(guess.size)
     add_inertia(edit equations, rig, guess, seconds)
     add_edges(edit equations, rig, guess)
-    add_creases(edit equations, rig, guess)
+    add_creases(edit equations, rig, guess, drag)
     add_flexes(edit equations, rig, guess)
     add_contacts(edit equations, contacts, guess)
     add_pin(edit equations, rig, guess)
@@ -89,9 +90,11 @@ fn add_edges(edit equations: Equations, rig: Rig, guess: [Point]) {
   }
 }
 
-fn add_creases(edit equations: Equations, rig: Rig, guess: [Point]) {
+// Over one step, `drag` acts as a spring that holds each crease at the angle that it had.
+fn add_creases(edit equations: Equations, rig: Rig, guess: [Point], drag: F64) {
   for i, crease in rig.paper.pattern.creases {
-    angle = continued_from(rig.paper.angle_of(i), crease.hinge.angle_in(guess))
+    start = rig.paper.angle_of(i)
+    angle = continued_from(start, crease.hinge.angle_in(guess))
     levers = levers_of(crease.hinge, guess)
     if rig.paper.tapes[i] is some(taped_at) {
       equations.add_spring(tape_stiffness, angle - taped_at, levers)
@@ -100,11 +103,9 @@ fn add_creases(edit equations: Equations, rig: Rig, guess: [Point]) {
 
     spring = rig.springs[i]
     length = rig.paper.pattern.span(crease.hinge.from, crease.hinge.to)
-    equations.add_spring(
-      spring.firmness() * length * rig.vigor,
-      angle - spring.goal(crease),
-      levers,
-    )
+    stiffness = spring.firmness() * length * rig.vigor
+    goal = spring.goal(crease) + (start - spring.goal(crease)) * drag / (stiffness + drag)
+    equations.add_spring(stiffness + drag, angle - goal, levers)
     add_stops(edit equations, angle, rig.swing_of(i), levers)
   }
 }

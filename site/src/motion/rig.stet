@@ -29,6 +29,10 @@ const giving_speed = 1.2
 const spring_load = 0.75
 const weakest_vigor = 0.001
 
+// The creases' drag in paper that's fully loaded, and what the strongest grip adds to that.
+const loaded_drag = 1.0
+const gripped_drag = 0.06
+
 // A lean can't be measured past a quarter turn, since upside down looks the same as upright, so the
 // pin rights an overturned figure in another way. It keeps to that until the figure is this
 // upright, because changing from one way to the other gives the figure a kick.
@@ -180,6 +184,14 @@ fn Rig.stir(edit self) {
   @stroke = Stroke()
 }
 
+// How much the creases resist turning quickly during a pull. Paper that's under load then snaps
+// without overshooting, and a firm hand that moves in jerks doesn't shake the light flaps.
+pub fn Rig.crease_drag(self) -> F64 {
+  if @pull is none { return 0.0 }
+  load = @load()
+  loaded_drag * load * load + gripped_drag * @grip / strongest_grip
+}
+
 // Whether the hand wants to go farther than the paper will.
 pub fn Rig.is_taut(self) -> Bool {
   pull = @pull else return false
@@ -233,9 +245,12 @@ fn Rig.move(edit self) {
       @return_pin(seconds)
       load = @load()
       @feel_corner(load, seconds)
+
+      // Creases that have eased off during a pull stay so until the hand has room to pull again.
+      recovery = if @pull is not none and load > hand_load { 1.0 } else { 1.1 }
       @scale_forces(
         (hand_load / load).sqrt().clamp(0.7, 1.15),
-        (spring_load / load).clamp(0.7, 1.1),
+        (spring_load / load).clamp(0.7, recovery),
       )
       return
     }
