@@ -38,6 +38,10 @@ const gripped_drag = 0.06
 // upright, because changing from one way to the other gives the figure a kick.
 const righted = 0.5
 
+// Paper counts as taut for this long after it last held the hand back, which bridges the gap
+// between two of a held key's repeats.
+const steps_to_slacken = 8
+
 const steps_to_shut = 45
 
 const pin_speed = 1.5
@@ -68,6 +72,7 @@ pub type Rig {
   pub readonly is_overturned: Bool = false,
   settling: Settling = Settling(none),
   stroke: Stroke = Stroke(),
+  taut_steps: Size = 0,
   travel: F64,
   squeeze: F64 = 0.0,
 }
@@ -175,6 +180,7 @@ pub fn Rig.let_go(edit self) {
   @pull = none
   @grip = 1.0
   @sag = 0.0
+  @taut_steps = 0
   @stir()
 }
 
@@ -193,10 +199,14 @@ pub fn Rig.crease_drag(self) -> F64 {
 }
 
 // Whether the hand wants to go farther than the paper will.
-pub fn Rig.is_taut(self) -> Bool {
+pub fn Rig.is_taut(self) -> Bool { @taut_steps > 0 }
+
+// It takes less to stay taut than to become so, or the caption would flicker at the line.
+fn Rig.is_held_back(self) -> Bool {
   pull = @pull else return false
-  pull.lag_from(@paper.points[pull.corner]).length() > hand_lead / 2.0
-    and (@load() > 0.8 * hand_load or @has_eased())
+  (lag_share, load_share) = if @is_taut() { (0.25, 0.6) } else { (0.5, 0.8) }
+  pull.lag_from(@paper.points[pull.corner]).length() > lag_share * hand_lead
+    and (@load() > load_share * hand_load or @has_eased())
 }
 
 // Whether the hand and the creases have stopped feeling for more force.
@@ -217,6 +227,7 @@ pub fn Rig.step(edit self) {
 
   if @is_worked() { @settling.count_step() }
   if not @settling.has_stopped() { @move() }
+  @taut_steps = if @is_held_back() { steps_to_slacken } else { max(@taut_steps - 1, 0) }
   for crease in 0..@springs.size {
     if not @springs[crease].is_shutting() { continue }
     @springs[crease].steps_to_tape -= 1
@@ -297,11 +308,7 @@ fn Rig.feel_corner(edit self, load: F64, seconds: F64) {
 
 fn Rig.scale_forces(edit self, hand: F64, springs: F64) {
   if springs < 1.0 or (hand < 1.0 and @pull is not none) { @settling.ease() }
-  (most_grip, most_vigor) = if @has_eased() {
-    (@grip, @vigor)
-  } else {
-    (strongest_grip, 1.0)
-  }
+  (most_grip, most_vigor) = if @has_eased() { (@grip, @vigor) } else { (strongest_grip, 1.0) }
 
   if @pull is not none { @grip = (@grip * hand).clamp(weakest_grip, most_grip) }
   @vigor = (@vigor * springs).clamp(weakest_vigor, most_vigor)
