@@ -210,7 +210,7 @@ fn add_brace(edit equations: Equations, rig: Rig, guess: [Point], pull: Pull) {
 
   // It steadies the corner from side to side, too, as firmly as a grip of the same force would.
   aside = ahead.cross(pull.sight)
-  equations.add_spring(brace_stiffness * rig.sag / hand_lead, aside.dot(move), [
+  equations.add_spring(brace_stiffness * max(rig.sag, 0.0) / hand_lead, aside.dot(move), [
     Lever { corner: pull.corner, direction: aside },
   ])
 }

@@ -20,7 +20,7 @@ const weakest_grip = 0.01
 const strongest_grip = 100.0
 
 // Paper that uses less than this share has stretch to spare.
-const slack_load = 0.45
+const slack_load = 0.475
 
 // The hand gives ground only while the paper is overloaded, at this speed times the overload.
 const giving_speed = 1.2
@@ -56,8 +56,8 @@ pub fn Pull.lag_from(self, at: Point) -> Point { @to - at - @sight * @sight.dot(
 
 // `home` is the shape as first folded, and `travel` is how far its creases can open from there.
 // `grip` scales the hand's force, and `vigor` the creases'. `sag` is how far the pulled corner is
-// behind the ground that the hand is holding. `squeeze` is the largest share of the paper's
-// thickness by which two layers are pressed together.
+// behind the ground that the hand is holding, and is negative while the hand gives way. `squeeze`
+// is the largest share of the paper's thickness by which two layers are pressed together.
 pub type Rig {
   pub readonly paper: Paper,
   pub readonly home: List<Point>,
@@ -209,7 +209,7 @@ fn Rig.is_held_back(self) -> Bool {
     and (@load() > load_share * hand_load or @has_eased())
 }
 
-// Whether the hand and the creases have stopped feeling for more force.
+// Whether the hand has stopped feeling for a harder pull.
 fn Rig.has_eased(self) -> Bool { @settling.has_eased or @stroke.has_rebounded }
 
 // Whether another step would change nothing that shows.
@@ -301,15 +301,15 @@ fn Rig.feel_corner(edit self, load: F64, seconds: F64) {
   lag = pull.lag_from(@paper.points[pull.corner])
   gain = lag.normalize_or_zero().dot(@velocities[pull.corner]) * seconds
   given = giving_speed * max(0.0, load - hand_load) * seconds
-  @sag = (@sag - gain - given).clamp(0.0, lag.length())
+  @sag = (@sag - gain).clamp(0.0, lag.length()) - given
   if load > hand_load { @stroke.note_overload() }
   @stroke.note_step(gain, lag.length(), load < slack_load)
 }
 
 fn Rig.scale_forces(edit self, hand: F64, springs: F64) {
   if springs < 1.0 or (hand < 1.0 and @pull is not none) { @settling.ease() }
-  (most_grip, most_vigor) = if @has_eased() { (@grip, @vigor) } else { (strongest_grip, 1.0) }
-
+  most_grip = if @has_eased() { @grip } else { strongest_grip }
+  most_vigor = if @settling.has_eased { @vigor } else { 1.0 }
   if @pull is not none { @grip = (@grip * hand).clamp(weakest_grip, most_grip) }
   @vigor = (@vigor * springs).clamp(weakest_vigor, most_vigor)
 }

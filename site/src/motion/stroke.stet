@@ -1,7 +1,7 @@
 // One stroke of the hand, which lasts for as long as the hand goes on in one direction.
 //
 // Where the paper snaps from one shape to another, easing off lets it snap back, and pulling harder
-// snaps it again. So once it has rebounded, the forces grow no more for the rest of the stroke,
+// snaps it again. So once it has rebounded, the hand pulls no harder for the rest of the stroke,
 // unless the corner makes up the ground that it lost.
 import ../geometry { Point, origin }
 
