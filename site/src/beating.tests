@@ -243,6 +243,18 @@ test "a figure at its limit answers at once when the hand comes back or turns as
   expect (handle_pixel(bench) - limit).dot(move) / move.length() > 8.0
 }
 
+test "a figure at its limit goes on at once when the tape that stopped it is removed" {
+  var bench = Bench(:beak)
+  hook = bench.rig.paper.pattern.crease_named("Hook")
+  bench.rig.tape(hook)
+  expect_no_beat(drag(edit bench, "Lower tip", spot(60.0, 260.0)))
+  expect_to_rest(edit bench)
+  limit = handle_pixel(bench)
+  bench.rig.remove_tape(hook)
+  run(edit bench, steps_a_second / 4)
+  expect (handle_pixel(bench) - limit).y > 40.0
+}
+
 test "the page shows a steady angle and caption while the bird's beak is pulled" with test_tabs {
   set_time_limit(120s)
   tab = open_figure(:bird)

@@ -32,6 +32,9 @@ const air_drag = 2.4
 // The hand leads its corner by no more than this, which limits its speed and its force.
 pub const hand_lead = 0.06
 
+// The grip that pulls as hard as the brace does with a sag of 1.
+pub const grip_per_sag = brace_stiffness / (hand_stiffness * hand_lead)
+
 const most_rounds = 8
 const longest_move = 0.08
 const settled_move = 0.0005

@@ -2,7 +2,7 @@
 import ../geometry { Point, origin }
 import ../paper { Paper, slip_limit, stretch_limit }
 import ./contacts { Contact, contacts_within, is_pierced, thickness }
-import ./forces { hand_lead, propose, uprightness }
+import ./forces { grip_per_sag, hand_lead, propose, uprightness }
 import ./hinges { Swing }
 import ./settling { Settling }
 import ./spring { Spring, Stiffness, shut_angle }
@@ -169,7 +169,7 @@ pub fn Rig.pull_on(edit self, pull: Pull, by: Point? = none) {
   claim identical(@paper, old @paper)
 
   if pull.corner == @held or pull == @pull { return }
-  if @pull is some(last) { @stroke.follow(by else pull.lag_from(last.to)) }
+  if @pull is some(last) and @stroke.follow(by else pull.lag_from(last.to)) { @take_up_sag() }
   @pull = pull
   @settling.follow(pull)
 }
@@ -188,6 +188,14 @@ pub fn Rig.let_go(edit self) {
 fn Rig.stir(edit self) {
   @settling = Settling(@pull)
   @stroke = Stroke()
+  @take_up_sag()
+}
+
+// The grip may have dwindled while the brace held the corner, and would be slow to build up again.
+// So a new stroke begins with the force that the two had together.
+fn Rig.take_up_sag(edit self) {
+  @grip = min(@grip + grip_per_sag * max(@sag, 0.0), strongest_grip)
+  @sag = 0.0
 }
 
 // How much the creases resist turning quickly during a pull. Paper that's under load then snaps

@@ -23,16 +23,18 @@ pub type Stroke {
 
 pub fn Stroke.new() -> Stroke { Stroke {} }
 
-// A hand that comes back or turns aside begins a new stroke.
-pub fn Stroke.follow(edit self, move: Point) {
+// A hand that comes back or turns aside begins a new stroke. Returns whether it has.
+pub fn Stroke.follow(edit self, move: Point) -> Bool {
   @stride += move
-  if @stride.length() < stride_length { return }
+  if @stride.length() < stride_length { return false }
   if @way.dot(@stride) < sharpest_turn.cos() * @way.length() * @stride.length() {
     self = Stroke { way: @stride }
-  } else {
-    @way += @stride
-    @stride = origin
+    return true
   }
+
+  @way += @stride
+  @stride = origin
+  false
 }
 
 pub fn Stroke.note_overload(edit self) {

@@ -3,7 +3,7 @@ import ../geometry { point }
 // A stroke to the right, in which the corner has fallen back 0.02.
 fn rebounded() -> Stroke {
   var stroke = Stroke()
-  stroke.follow(point(0.3, 0.0, 0.0))
+  _ = stroke.follow(point(0.3, 0.0, 0.0))
   stroke.note_overload()
   stroke.note_step(-0.02, 0.1, true)
   stroke
@@ -32,12 +32,12 @@ test "a rebound is forgotten once the corner has made up all of its ground" {
 test "a stroke outlasts a wobble, but not a turn" {
   var stroke = rebounded()
   for step in 0..100 {
-    stroke.follow(point(0.001, if step % 2 == 0 { 0.01 } else { -0.01 }, 0.0))
+    _ = stroke.follow(point(0.001, if step % 2 == 0 { 0.01 } else { -0.01 }, 0.0))
   }
 
   expect stroke.has_rebounded
 
   way = each(point(-1.0, 0.0, 0.0), point(0.0, 1.0, 0.0), point(0.5, -1.0, 0.0))
-  for _ in 0..50 { stroke.follow(way * 0.001) }
+  for _ in 0..50 { _ = stroke.follow(way * 0.001) }
   expect not stroke.has_rebounded
 }
