@@ -144,6 +144,15 @@ test "the wings flap with a hand that goes to and fro" {
   }
 }
 
+test "the pin doesn't rock pleats that are pulled to the point of overturning" {
+  set_time_limit(120s)
+  var bench = Bench(:pleats)
+  bench.hold(bench.rig.paper.pattern.corner_named("Corner E3"))
+  start = grab(edit bench, "Corner F2")
+  seen = slide(edit bench, start, spot(133.0, -335.0), 6 * steps_a_second)
+  expect_no_beat(seen)
+}
+
 const ways = [spot(1.0, 0.0), spot(-1.0, 0.0), spot(0.0, 1.0), spot(0.0, -1.0)]
 
 test "none of the bird's corners makes it beat, whichever way it's dragged" {

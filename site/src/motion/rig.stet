@@ -35,7 +35,8 @@ const gripped_drag = 0.06
 
 // A lean can't be measured past a quarter turn, since upside down looks the same as upright, so the
 // pin rights an overturned figure in another way. It keeps to that until the figure is this
-// upright, because changing from one way to the other gives the figure a kick.
+// upright, because changing from one way to the other gives the figure a kick. For the same
+// reason, it doesn't change back while the paper is taut.
 const righted = 0.5
 
 // Paper counts as taut for this long after it last held the hand back, which bridges the gap
@@ -256,7 +257,8 @@ fn Rig.move(edit self) {
   claim identical(@paper.tapes, old @paper.tapes)
   claim identical(@pull, old @pull) and @settling.steps == old @settling.steps
 
-  @is_overturned = uprightness(@home, @paper.points) < (if @is_overturned { righted } else { 0.0 })
+  upright = uprightness(@home, @paper.points)
+  @is_overturned = upright < 0.0 or (@is_overturned and (upright < righted or @is_taut()))
   contacts = contacts_within(longest_step, @paper.pattern, @paper.points)
   var seconds = min(step_seconds, 0.7 * longest_step / @top_speed()) * @settling.pace()
   for _ in 0..4 {
