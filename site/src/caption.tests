@@ -12,7 +12,7 @@ test "the caption follows a pull until the paper stops it" {
   tab = open_figure(:bird)
   expect caption_of(tab) == "Pull the tail, and the wings flap." and stretch_of(tab) == "0.0%"
   pull_handle(tab, :bird, spot(40.0, 0.0))
-  expect caption_of(tab) == "Holding “Belly” and pulling “Tail”." and stretch_of(tab) == "0.0%"
+  expect caption_of(tab) == "Holding “Belly” and pulling “Tail”." and stretch_of(tab) == "0.1%"
 
   far = corner_pixel(tab, :bird, "Tail") + spot(500.0, 0.0)
   tab.point_at(helpers.model(), far.x, far.y)

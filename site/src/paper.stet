@@ -1,9 +1,9 @@
 // A folded sheet, and the rules that it always keeps. Whatever moves the paper can only propose a
 // shape, and `Paper.move_to` decides.
-import ./geometry { Point, Triangle }
+import ./geometry { Point, Triangle, spot }
 import ./pattern { Face, Pattern }
 
-// No side of a face is ever longer or shorter than on the flat sheet by more than this fraction.
+// No line in a face is ever longer or shorter than on the flat sheet by more than this fraction.
 pub const stretch_limit = 0.01
 
 // A taped crease is never farther than this from the angle at which it was taped. It's just under
@@ -103,9 +103,9 @@ pub fn Paper.remove_tape(edit self, crease: Size) {
   @tapes[crease] = none
 }
 
-// The most that any edge is stretched or squeezed, as a fraction of its length.
+// The most that any face is stretched or squeezed in any direction, as a fraction.
 pub fn Paper.stretch(self) -> F64 {
-  @pattern.edges.map(edge => strain(@pattern, @points, edge.from, edge.to)).max() else 0.0
+  @pattern.faces.map(face => strain_across(@pattern, @points, face)).max() else 0.0
 }
 
 // The farthest that any taped crease is from its angle, in radians.
@@ -128,10 +128,22 @@ fn keeps_shape(pattern: Pattern, points: [Point], face: Face) -> Bool {
   strain(pattern, points, face.a, face.b) <= stretch_limit
     and strain(pattern, points, face.b, face.c) <= stretch_limit
     and strain(pattern, points, face.c, face.a) <= stretch_limit
+    and strain_across(pattern, points, face) <= stretch_limit
 }
 
 fn strain(pattern: Pattern, points: [Point], from: Size, to: Size) -> F64 {
   ((points[to] - points[from]).length() / pattern.span(from, to) - 1.0).abs()
+}
+
+// The strain in whichever direction is worst. A thin face can be far out of shape while its sides
+// are all but right. A circle on the flat face becomes an ellipse, and the squares of that
+// ellipse's longest and shortest radii are `mean` plus and minus `spread`.
+fn strain_across(pattern: Pattern, points: [Point], face: Face) -> F64 {
+  x = pattern.fiber_along(face, spot(1.0, 0.0)).line_in(points)
+  y = pattern.fiber_along(face, spot(0.0, 1.0)).line_in(points)
+  mean = (x.length_squared() + y.length_squared()) / 2.0
+  spread = spot(x.length_squared() - mean, x.dot(y)).length()
+  max((mean + spread).sqrt() - 1.0, 1.0 - (mean - spread).abs().sqrt())
 }
 
 fn is_held(angle: F64, taped_at: F64) -> Bool { (angle - taped_at).abs() <= slip_limit }

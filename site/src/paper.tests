@@ -1,5 +1,7 @@
+import math { tau }
+import random
 import ./draft { Draft }
-import ./geometry { point }
+import ./geometry { point, spot }
 
 // Two triangles on either side of a spine. This is their shape when the right one has been lifted
 // by `degrees`, and its tip is `width` from the spine, where the pattern has 1.
@@ -59,4 +61,38 @@ test "taping it again doesn't let a crease creep" {
   expect paper.move_to(card_shape(90.4))
   paper.tape(0)
   expect not paper.move_to(card_shape(90.8))
+}
+
+// One face, whose base runs from 0 to 1 along the x axis.
+fn sliver(tip_x: F64, tip_y: F64) -> Paper {
+  var draft = Draft()
+  (left, right) = (draft.corner("Left", 0.0, 0.0), draft.corner("Right", 1.0, 0.0))
+  draft.panel([left, right, draft.corner("Tip", tip_x, tip_y)])
+  pattern = draft.finish()
+  flat = pattern.corners.map(corner => Point.of(corner.at, 0.0))
+  Paper.of(pattern, flat) else panic("it's flat")
+}
+
+test "a thin face can't be stretched, squashed or skewed, though its sides would allow it" {
+  var paper = sliver(0.5, 0.05)
+  for (x, y) in [(0.5, 0.06), (0.5, 0.0506), (0.5, 0.0494), (0.5, 0.0), (0.502, 0.05)] {
+    expect not paper.move_to([paper.points[0], paper.points[1], point(x, y, 0.0)])
+  }
+
+  expect paper.move_to([paper.points[0], paper.points[1], point(0.5, 0.0504, 0.0)])
+  expect paper.stretch().is_near(0.008, 1e-9)
+}
+
+test "any face shows the stretch that it's given, whichever way that runs" (seed: u32) {
+  var rng = random.new(seed), paper = sliver(3.0 * rng.float() - 1.0, 0.01 + rng.float())
+  (along, across) = (0.03 * rng.float() - 0.015, 0.03 * rng.float() - 0.015)
+  (grain, tilt) = (tau * rng.float(), tau * rng.float())
+  shape = paper.pattern.corners.map(corner => {
+    at = corner.at.rotate(spot(grain.cos(), grain.sin())).times(spot(1.0 + along, 1.0 + across))
+    point(at.x * tilt.cos(), at.y + 3.0, at.x * tilt.sin())
+  })
+
+  given = max(along.abs(), across.abs())
+  expect paper.move_to(shape) == (given <= 0.01)
+  expect paper.stretch().is_near(if given <= 0.01 { given } else { 0.0 }, 1e-9)
 }

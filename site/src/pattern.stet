@@ -12,6 +12,10 @@ pub data Edge { from: Size, to: Size }
 // An edge that two faces share. `left` and `right` are their other corners.
 pub data Hinge { from: Size, to: Size, left: Size, right: Size }
 
+// A line of length 1 that runs some way across a face. It's `toward_b` times the side from the
+// face's first corner to its second, plus `toward_c` times the side to its third.
+pub data Fiber { face: Face, toward_b: F64, toward_c: F64 }
+
 // A hinge that has been folded. `angle` is how far, as `fold_angle` measures it.
 pub data Crease { name: Text, hinge: Hinge, angle: F64 }
 
@@ -45,6 +49,14 @@ pub fn Pattern.new(
 // How far apart two corners are on the flat sheet.
 pub fn Pattern.span(self, from: Size, to: Size) -> F64 {
   (@corners[to].at - @corners[from].at).length()
+}
+
+// `way` is a direction on the flat sheet, with a length of 1.
+pub fn Pattern.fiber_along(self, face: Face, way: Spot) -> Fiber {
+  start = @corners[face.a].at
+  (to_b, to_c) = (@corners[face.b].at - start, @corners[face.c].at - start)
+  area = to_b.cross(to_c)
+  Fiber { face, toward_b: way.cross(to_c) / area, toward_c: to_b.cross(way) / area }
 }
 
 pub fn Pattern.crease_along(self, edge: Edge) -> Size? {
@@ -87,6 +99,12 @@ pub fn Hinge.is_within(self, count: Size) -> Bool {
 // The hinge's fold angle, when the corners are at `points`.
 pub fn Hinge.angle_in(self, points: [Point]) -> F64 {
   fold_angle(points[@from], points[@to], points[@left], points[@right])
+}
+
+// How the fiber runs through space, when the corners are at `points`.
+pub fn Fiber.line_in(self, points: [Point]) -> Point {
+  start = points[@face.a]
+  (points[@face.b] - start) * @toward_b + (points[@face.c] - start) * @toward_c
 }
 
 // It's none if the edge is on the sheet's border.

@@ -289,5 +289,5 @@ test "a figure that's at rest on the page wakes when its tape is removed" with t
   wait(150ms)
   expect not tab.is_visible("Valley, folded to 114°")
   expect words_at_rest(tab)
-    == ["Holding “Left cheek” and pulling “Lower tip”.", "Valley, folded to 53°"]
+    == ["Holding “Left cheek” and pulling “Lower tip”.", "Valley, folded to 57°"]
 }

@@ -8,6 +8,7 @@ import ./rig { Pull, Rig }
 
 // The unit of stiffness is that of a plain crease of length 1.
 const edge_stiffness = 200_000.0
+const rib_stiffness = 150_000.0
 const flex_stiffness = 30.0
 const stop_stiffness = 3_000.0
 const contact_stiffness = 100_000.0
@@ -47,6 +48,7 @@ pub fn propose(rig: Rig, contacts: [Contact], seconds: F64) -> List<Point> {
     var equations = Equations(guess.size)
     add_inertia(edit equations, rig, guess, seconds)
     add_edges(edit equations, rig, guess)
+    add_ribs(edit equations, rig, guess)
     add_creases(edit equations, rig, guess, drag)
     add_flexes(edit equations, rig, guess)
     add_contacts(edit equations, contacts, guess)
@@ -89,6 +91,28 @@ fn add_edges(edit equations: Equations, rig: Rig, guess: [Point]) {
     strain = (rig.paper.points[edge.to] - rig.paper.points[edge.from]).length() / span - 1.0
     if strain > 0.0 {
       equations.add_link(edge_stiffness / span * strain, edge.from, edge.to)
+    }
+  }
+}
+
+fn add_ribs(edit equations: Equations, rig: Rig, guess: [Point]) {
+  for rib in rig.ribs {
+    (face, b, c) = (rib.fiber.face, rib.fiber.toward_b, rib.fiber.toward_c)
+    (a, stiffness) = (-b - c, rib_stiffness * rib.span)
+    line = rib.fiber.line_in(guess)
+    direction = line.normalize_or_zero()
+    equations.add_spring(stiffness, line.length() - 1.0, [
+      Lever { corner: face.a, direction: direction * a },
+      Lever { corner: face.b, direction: direction * b },
+      Lever { corner: face.c, direction: direction * c },
+    ])
+
+    // A taut rib resists being moved sideways too. Together, these links resist just that.
+    tension = stiffness * (rib.fiber.line_in(rig.paper.points).length() - 1.0)
+    if tension > 0.0 {
+      equations.add_link(-tension * a * b, face.a, face.b)
+      equations.add_link(-tension * a * c, face.a, face.c)
+      equations.add_link(-tension * b * c, face.b, face.c)
     }
   }
 }

@@ -52,3 +52,55 @@ pub fn passes_through_itself(rig: Rig) -> Bool {
 fn is_above(a: Point, b: Point, c: Point, d: Point) -> Bool {
   (b - a).cross(c - a).dot(d - a) > 0.0
 }
+
+// The most that any line is stretched or squeezed, of many that are ruled from each corner of a
+// face to its far side. It shares nothing with the code that measures stretch.
+pub fn measured_stretch(rig: Rig) -> F64 {
+  (corners, points) = (rig.paper.pattern.corners, rig.paper.points)
+  var worst = 0.0
+  for face in rig.paper.pattern.faces {
+    for (tip, from, to) in [
+      (face.a, face.b, face.c),
+      (face.b, face.c, face.a),
+      (face.c, face.a, face.b),
+    ] {
+      for mark in 0..24 {
+        share = F64(mark) / 24.0
+        flat = corners[from].at.mix(corners[to].at, share) - corners[tip].at
+        folded = points[from].mix(points[to], share) - points[tip]
+        worst = max(worst, (folded.length() / flat.length() - 1.0).abs())
+      }
+    }
+  }
+
+  worst
+}
+
+// Measures the drawn triangles afresh, without the functions that the proofs share with the code.
+pub fn expect_rules_to_hold(rig: Rig) {
+  (pattern, triangles) = (rig.paper.pattern, rig.paper.triangles())
+  for i, face in pattern.faces {
+    flat = [face.a, face.b, face.c].map(corner => pattern.corners[corner].at)
+    folded = [triangles[i].a, triangles[i].b, triangles[i].c]
+    for (from, to) in [(0, 1), (1, 2), (2, 0)] {
+      expect 0.99 <= (folded[to] - folded[from]).length() / (flat[to] - flat[from]).length() <= 1.01
+    }
+  }
+
+  expect measured_stretch(rig) <= 0.01
+  for i, crease in pattern.creases {
+    taped_at = rig.paper.tapes[i] else continue
+    normals = [crease.hinge.left, crease.hinge.right].map(tip => {
+      number = pattern.faces.find_where(
+        face => face.has(tip) and face.has(crease.hinge.from) and face.has(crease.hinge.to)
+      )
+      triangles[number else panic("a crease has a face on each side")].normal()
+    })
+
+    expect normals[0].dot(normals[1])
+      .clamp(-1.0, 1.0)
+      .acos()
+      .to_degrees()
+      .is_near(taped_at.abs().to_degrees(), 0.5)
+  }
+}

@@ -4,6 +4,7 @@ import ../paper { Paper, slip_limit, stretch_limit }
 import ./contacts { Contact, contacts_within, is_pierced, thickness }
 import ./forces { grip_per_sag, hand_lead, propose, uprightness }
 import ./hinges { Swing }
+import ./ribs { Rib, ribs_of }
 import ./settling { Settling }
 import ./spring { Spring, Stiffness, shut_angle }
 import ./stroke { Stroke }
@@ -64,6 +65,7 @@ pub type Rig {
   pub readonly home: List<Point>,
   pub readonly velocities: List<Point>,
   pub readonly springs: List<Spring>,
+  pub readonly ribs: List<Rib>,
   pub readonly held: Size,
   pub readonly pin: Point,
   pub readonly pull: Pull? = none,
@@ -83,7 +85,8 @@ pub type Rig {
 pub fn Rig.new(take paper: Paper, held: Size, travel: F64) -> Rig {
   home = copy paper.points
   springs = paper.tapes.map(_ => Spring {})
-  Rig { paper, springs, velocities: home.map(_ => origin), held, pin: home[held], home, travel }
+  (ribs, velocities) = (ribs_of(paper.pattern), home.map(_ => origin))
+  Rig { paper, springs, ribs, velocities, held, pin: home[held], home, travel }
 }
 
 pub fn Rig.swing_of(self, crease: Size) -> Swing {

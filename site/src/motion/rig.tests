@@ -2,7 +2,8 @@ import random
 import ../geometry { point }
 import ../figure { Figure }
 import ./helpers {
-  distance, distance_from_home, passes_through_itself, place_of, pull_of, run, tug,
+  distance, distance_from_home, expect_rules_to_hold, passes_through_itself, place_of, pull_of, run,
+  tug,
 }
 
 test "a figure that's left alone stays as it was folded" (figure: Figure) {
@@ -117,34 +118,6 @@ fn meddle(edit rig: Rig, edit rng: random.Rng) {
 
 fn any_point(edit rng: random.Rng) -> Point {
   point(rng.float() - 0.5, rng.float() - 0.5, rng.float() - 0.5) * 2.0
-}
-
-// Measures the drawn triangles afresh, without the functions that the proofs share with the code.
-fn expect_rules_to_hold(rig: Rig) {
-  (pattern, triangles) = (rig.paper.pattern, rig.paper.triangles())
-  for i, face in pattern.faces {
-    flat = [face.a, face.b, face.c].map(corner => pattern.corners[corner].at)
-    folded = [triangles[i].a, triangles[i].b, triangles[i].c]
-    for (from, to) in [(0, 1), (1, 2), (2, 0)] {
-      expect 0.99 <= (folded[to] - folded[from]).length() / (flat[to] - flat[from]).length() <= 1.01
-    }
-  }
-
-  for i, crease in pattern.creases {
-    taped_at = rig.paper.tapes[i] else continue
-    normals = [crease.hinge.left, crease.hinge.right].map(tip => {
-      number = pattern.faces.find_where(
-        face => face.has(tip) and face.has(crease.hinge.from) and face.has(crease.hinge.to)
-      )
-      triangles[number else panic("a crease has a face on each side")].normal()
-    })
-
-    expect normals[0].dot(normals[1])
-      .clamp(-1.0, 1.0)
-      .acos()
-      .to_degrees()
-      .is_near(taped_at.abs().to_degrees(), 0.5)
-  }
 }
 
 // Handles a figure roughly and then undoes it all, after which it should be as it was first folded.
