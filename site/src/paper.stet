@@ -18,13 +18,33 @@ pub type Paper {
   pub readonly tapes: List<F64?>,
 }
   claim @points.size == @pattern.corners.size and @tapes.size == @pattern.creases.size
-  claim every face in @pattern.faces { keeps_shape(@pattern, @points, face) }
+  claim every face in @pattern.faces { is_unstretched(@pattern, @points, face) }
   claim every i, tape in @tapes {
-    if tape is some(angle) { is_held(@pattern.creases[i].hinge.angle_in(@points), angle) }
+    if tape is some(angle) {
+      is_within_half_a_degree(@pattern.creases[i].hinge.angle_in(@points), angle)
+    }
   }
+
+// The rules have limits of their own, so that a slip in the code's checks can't loosen them too.
+spec fn is_unstretched(pattern: Pattern, points: [Point], face: Face) -> Bool {
+  strain_across(pattern, points, face) <= 0.01
+    and every side in face.sides() { strain(pattern, points, side.from, side.to) <= 0.01 }
+}
+
+spec fn is_within_half_a_degree(angle: F64, taped_at: F64) -> Bool {
+  -0.0087 <= angle - taped_at <= 0.0087
+}
 
 // It's none if the points aren't a way to fold this pattern.
 pub fn Paper.of(take pattern: Pattern, take points: List<Point>) -> Paper? {
+  claim (result is not none)
+    == (points.size == pattern.corners.size
+      and every face in pattern.faces { is_unstretched(pattern, points, face) })
+
+  claim if result is some(paper) {
+    identical(paper.points, points) and every tape in paper.tapes { tape is none }
+  }
+
   if not is_folding_of(pattern, points) { return none }
   tapes = List<F64?>.filled(pattern.creases.size, none)
   Paper { pattern: Frozen.of(pattern), points, tapes }
@@ -52,9 +72,11 @@ pub fn Paper.angle_of(self, crease: Size) -> F64 {
 pub fn Paper.move_to(edit self, take points: List<Point>) -> Bool {
   claim result
     == (points.size == @pattern.corners.size
-      and every face in @pattern.faces { keeps_shape(@pattern, points, face) }
+      and every face in @pattern.faces { is_unstretched(@pattern, points, face) }
       and every i, tape in @tapes {
-        if tape is some(angle) { is_held(@pattern.creases[i].hinge.angle_in(points), angle) }
+        if tape is some(angle) {
+          is_within_half_a_degree(@pattern.creases[i].hinge.angle_in(points), angle)
+        }
       })
 
   claim identical(@points, if result { points } else { old @points })
@@ -105,6 +127,10 @@ pub fn Paper.remove_tape(edit self, crease: Size) {
 
 // The most that any face is stretched or squeezed in any direction, as a fraction.
 pub fn Paper.stretch(self) -> F64 {
+  // The gauge never hides a face's stretch, and never runs off its end.
+  claim every face in @pattern.faces { strain_across(@pattern, @points, face) <= result }
+  claim result <= 0.01
+
   @pattern.faces.map(face => strain_across(@pattern, @points, face)).max() else 0.0
 }
 
