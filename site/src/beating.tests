@@ -96,7 +96,7 @@ test "the wings don't beat while the bird's beak is pulled" {
 test "the wings don't beat with a tape on one of them" {
   var bench = Bench(:bird)
   edge = bench.rig.paper.pattern.crease_named("Left leading edge")
-  bench.rig.tape(edge)
+  bench.tape(edge)
   seen = drag(edit bench, "Tail", spot(250.0, 0.0))
   expect_no_beat(seen)
   expect seen.angles[edge].all(degrees => degrees.abs().is_near(134.0, 0.5))
@@ -167,7 +167,7 @@ test "none of the bird's corners makes it beat, whichever way it's dragged" {
 test "no single tape makes the bird beat when its tail is pulled" {
   set_time_limit(120s)
   var bench = Bench(:bird)
-  bench.rig.tape(each(0..bench.rig.springs.size))
+  bench.tape(each(0..bench.rig.springs.size))
   expect_no_beat(drag(edit bench, "Tail", spot(250.0, 0.0)))
 }
 
@@ -179,10 +179,10 @@ fn set_up_at_random(figure: Figure, edit rng: random.Rng) -> Bench {
   for _ in 0..rng.below(4) {
     crease = rng.below(bench.rig.springs.size)
     match rng.below(4) {
-      0 => bench.rig.tape(crease)
-      1 => bench.rig.tape_shut(crease)
-      2 => bench.rig.stiffen(crease, 100)
-      else => bench.rig.press(crease, 6.0 * rng.float() - 3.0)
+      0 => bench.tape(crease)
+      1 => bench.tape_shut(crease)
+      2 => bench.stiffen(crease, 100)
+      else => bench.press(crease, 6.0 * rng.float() - 3.0)
     }
   }
 
@@ -255,11 +255,11 @@ test "a figure at its limit answers at once when the hand comes back or turns as
 test "a figure at its limit goes on at once when the tape that stopped it is removed" {
   var bench = Bench(:beak)
   hook = bench.rig.paper.pattern.crease_named("Hook")
-  bench.rig.tape(hook)
+  bench.tape(hook)
   expect_no_beat(drag(edit bench, "Lower tip", spot(60.0, 260.0)))
   expect_to_rest(edit bench)
   limit = handle_pixel(bench)
-  bench.rig.remove_tape(hook)
+  bench.remove_tape(hook)
   run(edit bench, steps_a_second / 4)
   expect (handle_pixel(bench) - limit).y > 40.0
 }

@@ -1,7 +1,9 @@
 // One figure as it's set up on the page, and what's being done to it.
 import ./figure { Figure }
 import ./geometry { Spot, origin, spot }
-import ./motion/rig { Pull, Rig, keeps_tapes }
+import ./motion/rig { Pull, Rig }
+import ./motion/spring { Stiffness }
+import ./paper { adds_tape, keeps_tapes, removes_tape }
 import ./picking { corner_at, reach }
 import ./picture/camera { Camera, Lens }
 import ./picture/print { Pieces }
@@ -21,16 +23,18 @@ pub type Hand =
 
 // `handle` is the corner that the hand has, or last had. `chosen` is the crease that the controls
 // act on.
-pub data Bench {
-  figure: Figure,
-  rig: Rig,
-  camera: Camera,
-  print: Frozen<Pieces>,
-  handle: Size,
-  chosen: Size,
-  hand: Hand = :free,
-  pointed_face: Size? = none,
+pub type Bench {
+  pub readonly figure: Figure,
+  pub readonly rig: Rig,
+  pub camera: Camera,
+  pub readonly print: Frozen<Pieces>,
+  pub readonly handle: Size,
+  pub chosen: Size,
+  pub readonly hand: Hand = :free,
+  pub pointed_face: Size? = none,
 }
+  // Other files can only change the rig by these methods, and just one of them loses a tape.
+  claim every method except [remove_tape] { keeps_tapes(old @rig.paper, @rig.paper) }
 
 pub fn Bench.new(figure: Figure) -> Bench {
   rig = figure.rig()
@@ -143,9 +147,29 @@ pub fn Bench.toggle_tugging(edit self) {
   if @hand is :tugging(_) { @let_go() } else { @start_tugging(none) }
 }
 
-pub fn Bench.step(edit self) {
-  claim keeps_tapes(old @rig.paper, @rig.paper)
+pub fn Bench.stiffen(edit self, crease: Size, stiffness: Stiffness) {
+  @rig.stiffen(crease, stiffness)
+}
 
+pub fn Bench.press(edit self, crease: Size, angle: F64) { @rig.press(crease, angle) }
+
+pub fn Bench.relax(edit self, crease: Size) { @rig.relax(crease) }
+
+pub fn Bench.tape_shut(edit self, crease: Size) { @rig.tape_shut(crease) }
+
+pub fn Bench.tape(edit self, crease: Size) {
+  claim adds_tape(old @rig.paper, @rig.paper, crease)
+
+  @rig.tape(crease)
+}
+
+pub fn Bench.remove_tape(edit self, crease: Size) {
+  claim removes_tape(old @rig.paper, @rig.paper, crease)
+
+  @rig.remove_tape(crease)
+}
+
+pub fn Bench.step(edit self) {
   if edit @hand is :tugging(tugging) and not tugging.advance(edit @rig, @figure) { @hand = :free }
   @rig.step()
 }

@@ -1,6 +1,6 @@
 // The controls for the chosen crease. They give angles as a folder would: 0° is flat and 180° is
 // shut, for a mountain as for a valley.
-import ./motion/rig { Rig }
+import ./bench { Bench }
 import ./motion/spring { Stiffness }
 import ./studio
 
@@ -21,18 +21,19 @@ fn describe() -> Text {
   "{kind}, folded to {degrees_of(studio.bench.rig.paper.angle_of(@chosen))}°"
 }
 
-fn change_crease(make_change: fn(edit Rig, Size)) {
-  studio.change(it => make_change(edit it.rig, it.chosen))
+fn change_crease(make_change: fn(edit Bench, Size)) {
+  number = @chosen
+  studio.change(it => make_change(edit it, number))
 }
 
 fn press(degrees: Int) {
   angle = F64(degrees).to_radians() * @crease.angle.sign()
-  change_crease((rig, number) => rig.press(number, angle))
+  change_crease((bench, number) => bench.press(number, angle))
 }
 
 fn stiffen(times: Int) {
   stiffness = Stiffness.of(times) else return
-  change_crease((rig, number) => rig.stiffen(number, stiffness))
+  change_crease((bench, number) => bench.stiffen(number, stiffness))
 }
 
 pub view CreaseTools() {
@@ -99,9 +100,9 @@ view Buttons() {
       class.taped={@is_taped}
       on.click={
         if @is_taped {
-          change_crease((rig, number) => rig.remove_tape(number))
+          change_crease((bench, number) => bench.remove_tape(number))
         } else {
-          change_crease((rig, number) => rig.tape_shut(number))
+          change_crease((bench, number) => bench.tape_shut(number))
         }
       }
     >
@@ -110,14 +111,14 @@ view Buttons() {
     <button
       class="small"
       disabled={@is_taped}
-      on.click={change_crease((rig, number) => rig.tape(number))}
+      on.click={change_crease((bench, number) => bench.tape(number))}
     >
       "Tape as it is"
     </button>
     <button
       class="small ghost end"
       disabled={@is_plain or @is_taped}
-      on.click={change_crease((rig, number) => rig.relax(number))}
+      on.click={change_crease((bench, number) => bench.relax(number))}
     >
       "Reset crease"
     </button>

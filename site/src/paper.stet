@@ -24,6 +24,35 @@ pub type Paper {
       is_within_half_a_degree(@pattern.creases[i].hinge.angle_in(@points), angle)
     }
   }
+  claim every method except [remove_tape] { keeps_tapes(old self, self) }
+
+// Every tape that was on is still on, and at the same angle.
+pub spec fn keeps_tapes(before: Paper, after: Paper) -> Bool {
+  after.tapes.size == before.tapes.size
+    and every i, tape in before.tapes { tape is none or identical(after.tapes[i], tape) }
+}
+
+// The crease has a tape, at the angle that it stood at if it had none. Nothing else has changed.
+pub spec fn adds_tape(before: Paper, after: Paper, crease: Size) -> Bool {
+  crease < before.tapes.size
+    and changes_only_tape(before, after, crease)
+    and if before.tapes[crease] is none and before.angle_of(crease).is_finite() {
+      identical(after.tapes[crease], some(before.angle_of(crease)))
+    }
+}
+
+// The crease has no tape, and nothing else has changed.
+pub spec fn removes_tape(before: Paper, after: Paper, crease: Size) -> Bool {
+  crease < after.tapes.size
+    and changes_only_tape(before, after, crease)
+    and after.tapes[crease] is none
+}
+
+spec fn changes_only_tape(before: Paper, after: Paper, crease: Size) -> Bool {
+  identical(after.points, before.points)
+    and after.tapes.size == before.tapes.size
+    and every i, tape in before.tapes { i == crease or identical(after.tapes[i], tape) }
+}
 
 // The rules have limits of their own, so that a slip in the code's checks can't loosen them too.
 spec fn is_unstretched(pattern: Pattern, points: [Point], face: Face) -> Bool {

@@ -63,7 +63,7 @@ test "the bird rests when it's held by its chest" {
 
 test "the bird rests with a tape on its wing" {
   var bench = Bench(:bird)
-  bench.rig.tape(bench.rig.paper.pattern.crease_named("Left leading edge"))
+  bench.tape(bench.rig.paper.pattern.crease_named("Left leading edge"))
   _ = drag(edit bench, "Tail", spot(150.0, 0.0))
   expect_to_rest(edit bench)
   expect degrees_of(bench, "Left leading edge").is_near(134.0, 0.5)
@@ -72,12 +72,12 @@ test "the bird rests with a tape on its wing" {
 test "the beak rests with a tape on its hook, and opens wider once that's removed" {
   var bench = Bench(:beak)
   hook = bench.rig.paper.pattern.crease_named("Hook")
-  bench.rig.tape(hook)
+  bench.tape(hook)
   _ = drag(edit bench, "Lower tip", spot(60.0, 260.0))
   expect_to_rest(edit bench)
   expect degrees_of(bench, "Hook").is_near(114.0, 0.5) and degrees_of(bench, "Throat") < 80.0
 
-  bench.rig.remove_tape(hook)
+  bench.remove_tape(hook)
   expect first_move(edit bench) > 10.0
   expect_to_rest(edit bench)
   expect degrees_of(bench, "Throat") < 55.0
@@ -141,10 +141,10 @@ fn meddle(edit bench: Bench, edit rng: random.Rng) {
   (corner, crease) = (rng.below(bench.rig.home.size), rng.below(bench.rig.springs.size))
   match rng.below(10) {
     0 => bench.hold(corner)
-    1 => bench.rig.tape(crease)
-    2 => bench.rig.tape_shut(crease)
-    3 => bench.rig.stiffen(crease, 100)
-    4 => bench.rig.press(crease, 6.0 * rng.float() - 3.0)
+    1 => bench.tape(crease)
+    2 => bench.tape_shut(crease)
+    3 => bench.stiffen(crease, 100)
+    4 => bench.press(crease, 6.0 * rng.float() - 3.0)
     5 => bench.camera.orbit(400.0 * rng.float() - 200.0, 200.0 * rng.float() - 100.0)
     6 => bench.drop(lens_of(bench), rng.below(2) == 0)
     7 => {
@@ -211,18 +211,18 @@ test "a figure at rest answers any other change at once" {
   var bench = Bench(:bird)
   pattern = copy bench.rig.paper.pattern
   hinge = pattern.crease_named("Left wing hinge")
-  if change == :relax { bench.rig.press(hinge, 2.0) }
-  if change == :remove_tape { bench.rig.tape(hinge) }
+  if change == :relax { bench.press(hinge, 2.0) }
+  if change == :remove_tape { bench.tape(hinge) }
   _ = drag(edit bench, "Tail", spot(40.0, 0.0))
   bench.drop(lens_of(bench), true)
   run(edit bench, 4 * steps_a_second)
 
   match change {
-    :stiffen => bench.rig.stiffen(hinge, 100)
-    :press => bench.rig.press(hinge, 1.0)
-    :relax => bench.rig.relax(hinge)
-    :tape_shut => bench.rig.tape_shut(hinge)
-    :remove_tape => bench.rig.remove_tape(hinge)
+    :stiffen => bench.stiffen(hinge, 100)
+    :press => bench.press(hinge, 1.0)
+    :relax => bench.relax(hinge)
+    :tape_shut => bench.tape_shut(hinge)
+    :remove_tape => bench.remove_tape(hinge)
     :move_pin => bench.hold(pattern.corner_named("Nape"))
     :let_go => bench.let_go()
     :press_key => bench.nudge(spot(1.0, 0.0))

@@ -1,6 +1,6 @@
 // A figure in motion: its paper, the pin that holds one corner and the hand that pulls another.
 import ../geometry { Point, origin }
-import ../paper { Paper, slip_limit, stretch_limit }
+import ../paper { Paper, adds_tape, keeps_tapes, removes_tape, slip_limit, stretch_limit }
 import ./contacts { Contact, contacts_within, is_pierced, thickness }
 import ./forces { grip_per_sag, hand_lead, propose, uprightness }
 import ./hinges { Swing }
@@ -81,6 +81,8 @@ pub type Rig {
 }
   // The hand and the pin never have the same corner.
   claim if @pull is some(pull) { pull.corner != @held }
+  claim @springs.size == @paper.tapes.size
+  claim every method except [remove_tape] { keeps_tapes(old @paper, @paper) }
 
 pub fn Rig.new(take paper: Paper, held: Size, travel: F64) -> Rig {
   home = copy paper.points
@@ -131,7 +133,7 @@ pub fn Rig.relax(edit self, crease: Size) {
 }
 
 pub fn Rig.tape(edit self, crease: Size) {
-  claim keeps_tapes(old @paper, @paper)
+  claim adds_tape(old @paper, @paper, crease)
 
   @springs[crease].steps_to_tape = 0
   @paper.tape(crease)
@@ -141,21 +143,19 @@ pub fn Rig.tape(edit self, crease: Size) {
 // Squeezes a crease as far shut as the rest of the figure lets it go, and then tapes it there.
 pub fn Rig.tape_shut(edit self, crease: Size) {
   claim identical(@paper, old @paper)
+  claim crease < @springs.size
+    and (@paper.tapes[crease] is not none or 0 < @springs[crease].steps_to_tape <= 60)
 
   if @paper.tapes[crease] is none { @springs[crease].steps_to_tape = steps_to_shut }
   @stir()
 }
 
 pub fn Rig.remove_tape(edit self, crease: Size) {
+  claim removes_tape(old @paper, @paper, crease) and not @springs[crease].is_shutting()
+
   @springs[crease].steps_to_tape = 0
   @paper.remove_tape(crease)
   @stir()
-}
-
-// Every tape that was on is still on, and at the same angle.
-pub spec fn keeps_tapes(before: Paper, after: Paper) -> Bool {
-  after.tapes.size == before.tapes.size
-    and every i, tape in before.tapes { tape is none or identical(after.tapes[i], tape) }
 }
 
 // Moves the pin to another corner, and lets go of any pull.
@@ -230,7 +230,16 @@ pub fn Rig.is_still(self) -> Bool {
 }
 
 pub fn Rig.step(edit self) {
-  claim keeps_tapes(old @paper, @paper)
+  // A crease that's being squeezed shut is taped when its count runs out, and no other ever is.
+  claim every i, spring in old @springs {
+    i < @springs.size
+      and @springs[i].steps_to_tape == max(spring.steps_to_tape - 1, 0)
+      and if spring.steps_to_tape == 1 {
+        @paper.tapes[i] is not none or not @paper.angle_of(i).is_finite()
+      } else {
+        identical(@paper.tapes[i], (old @paper.tapes)[i])
+      }
+  }
 
   // While a pull is left alone, its steps are counted, and after three seconds nothing moves.
   claim identical(@pull, old @pull)
@@ -257,7 +266,7 @@ fn Rig.is_worked(self) -> Bool {
 
 // If the paper refuses a move, a shorter one is tried.
 fn Rig.move(edit self) {
-  claim identical(@paper.tapes, old @paper.tapes)
+  claim identical(@paper.tapes, old @paper.tapes) and identical(@springs, old @springs)
   claim identical(@pull, old @pull) and @settling.steps == old @settling.steps
 
   upright = uprightness(@home, @paper.points)
