@@ -3,8 +3,17 @@ import widgets/tabs
 import ./crease_tools { CreaseTools }
 import ./figure { Figure }
 import ./flat { FlatPattern, HardestWorking }
+import ./paper { Paper }
+import ./shelf { Shelf }
 import ./stage { Stage }
 import ./studio
+import ./toolbar
+
+// A tape can be lost by taking it off, which only Remove tape does, or by folding fresh paper. Only
+// Start over does that to a figure that has been on the stage.
+claim never uses Paper.remove_tape except [crease_tools.TapeButton]
+claim never uses Paper.of except [studio.start_over, studio.first_bench, Shelf.bring_out]
+claim never uses studio.start_over except [toolbar.StartOver]
 
 view Page() {
   <main class="dark" on.keydown.escape={studio.change(it => it.let_go())}>

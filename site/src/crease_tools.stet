@@ -93,21 +93,8 @@ view Sliders() {
 view Buttons() {
   live is_plain = @spring.stiffness == 1 and @spring.pressed_to is none
 
-  // One button both tapes and frees the crease, so that it keeps the focus.
   <div class="row">
-    <button
-      class="small"
-      class.taped={@is_taped}
-      on.click={
-        if @is_taped {
-          change_crease((bench, number) => bench.remove_tape(number))
-        } else {
-          change_crease((bench, number) => bench.tape_shut(number))
-        }
-      }
-    >
-      if @is_taped { "Remove tape" } else { "Tape shut" }
-    </button>
+    <TapeButton/>
     <button
       class="small"
       disabled={@is_taped}
@@ -123,4 +110,21 @@ view Buttons() {
       "Reset crease"
     </button>
   </div>
+}
+
+// One button both tapes and frees the crease, so that it keeps the focus.
+view TapeButton() {
+  <button
+    class="small"
+    class.taped={@is_taped}
+    on.click={
+      if @is_taped {
+        change_crease((bench, number) => bench.remove_tape(number))
+      } else {
+        change_crease((bench, number) => bench.tape_shut(number))
+      }
+    }
+  >
+    if @is_taped { "Remove tape" } else { "Tape shut" }
+  </button>
 }

@@ -2,30 +2,35 @@
 import ./bench { Bench }
 import ./figure { Figure }
 import ./motion/rig { step_seconds }
+import ./shelf { Shelf }
 
 // A figure that has been still for this many steps is left alone until something changes.
 const steps_to_sleep = 60
 
 const most_steps_a_frame = 3.0
 
-pub var bench = introduce(:bird)
+pub var bench = first_bench()
 
 // Whether a corner stays where it's dropped, which frees the pointer to work on the creases.
 pub var stays_pulled = false
 
 // A figure keeps its tapes and its creases while another is on the stage.
-var shelf = Map<Figure, Bench>()
+var shelf = Shelf()
 
 // This goes up whenever the pictures have to be painted again.
 pub var revision = 0
 
 var still_steps = 0
 
-// A figure shows what it does when it first appears.
-fn introduce(figure: Figure) -> Bench {
-  var fresh = Bench(figure)
-  if not Window.matches_media("(prefers-reduced-motion: reduce)") { fresh.start_tugging(2) }
+fn first_bench() -> Bench {
+  var fresh = Bench(:bird)
+  introduce(edit fresh)
   fresh
+}
+
+// A figure shows what it does when it first appears.
+fn introduce(edit fresh: Bench) {
+  if not Window.matches_media("(prefers-reduced-motion: reduce)") { fresh.start_tugging(2) }
 }
 
 pub fn change(make_change: fn(edit Bench)) {
@@ -43,11 +48,9 @@ pub fn point_at(face: Size?) {
 
 pub fn choose(figure: Figure) {
   if figure == @bench.figure { return }
-  @bench.let_go()
-  @bench.pointed_face = none
-  @shelf[@bench.figure] = @bench
-  chosen = @shelf.swap_remove(figure) else introduce(figure)
-  change(it => it = chosen)
+  var staged = copy @bench
+  if @shelf.bring_out(figure, edit staged) { introduce(edit staged) }
+  change(it => it = copy staged)
 }
 
 pub fn start_over() { change(it => it = Bench(it.figure)) }

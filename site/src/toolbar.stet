@@ -34,11 +34,15 @@ pub view Toolbar() {
       corner={studio.bench.handle}
       on.pick={studio.change(it => it.choose_handle(value))}
     />
-    <button class="ghost end" on.click={studio.start_over()}>
-      <Icon name={icons.rotate_ccw}/>
-      "Start over"
-    </button>
+    <StartOver/>
   </div>
+}
+
+view StartOver() {
+  <button class="ghost end" on.click={studio.start_over()}>
+    <Icon name={icons.rotate_ccw}/>
+    "Start over"
+  </button>
 }
 
 view CornerPicker(label: Str, corner: Size, on.pick: Size) {
