@@ -36,6 +36,12 @@ pub type Bench {
   // Other files can only change the rig by these methods, and just one of them loses a tape.
   claim every method except [remove_tape] { keeps_tapes(old @rig.paper, @rig.paper) }
 
+  // Whatever isn't a move of the hand wakes a figure that has come to rest.
+  claim every method except [grab, drag, drop, nudge, step] { @rig.settling.is_fresh() }
+
+  // No pull outlasts the hand that made it.
+  claim if @hand is :free | :carrying_pin(..) { @rig.pull is none }
+
 pub fn Bench.new(figure: Figure) -> Bench {
   rig = figure.rig()
   print = Frozen.of(figure.print().cut_up(rig.paper.pattern))
@@ -80,6 +86,17 @@ pub fn Bench.grab(edit self, pointer: Int, at: Spot, lens: Lens) {
 }
 
 pub fn Bench.drag(edit self, at: Spot, lens: Lens) {
+  // A pointer that's reported again where it was changes nothing, and one that has moved is
+  // followed.
+  claim if old @hand is :dragging(_, offset) and @handle != @rig.held {
+    pull = Pull { corner: @handle, to: lens.point_under(at + offset), sight: lens.sight }
+    if pull == old @rig.pull {
+      identical(self, old self)
+    } else {
+      identical(@rig.pull, some(pull)) and @rig.settling.steps <= 60
+    }
+  }
+
   match @hand {
     :dragging(_, offset) =>
       @rig.pull_on(Pull { corner: @handle, to: lens.point_under(at + offset), sight: lens.sight })
@@ -129,6 +146,8 @@ pub fn Bench.nudge(edit self, way: Spot) {
 }
 
 pub fn Bench.let_go(edit self) {
+  claim @hand is :free and @rig.pull is none
+
   @hand = :free
   @rig.let_go()
 }
@@ -170,6 +189,14 @@ pub fn Bench.remove_tape(edit self, crease: Size) {
 }
 
 pub fn Bench.step(edit self) {
+  // A hand that isn't tugging by itself keeps its pull, and from the 180th step nothing moves.
+  claim if old @hand is not :tugging(_) and old @rig.pull is not none {
+    identical(@hand, old @hand)
+      and identical(@rig.pull, old @rig.pull)
+      and @rig.settling.steps == old @rig.settling.steps + 1
+      and (@rig.settling.steps < 3 * 60 or identical(@rig.paper.points, old @rig.paper.points))
+  }
+
   if edit @hand is :tugging(tugging) and not tugging.advance(edit @rig, @figure) { @hand = :free }
   @rig.step()
 }

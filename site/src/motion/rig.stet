@@ -11,6 +11,9 @@ import ./stroke { Stroke }
 
 pub const step_seconds = 1.0 / 60.0
 
+// The claims about rest count 60 steps to a second.
+claim 60.0 * step_seconds == 1.0
+
 // No corner goes farther than this in one step. Time slows down for a figure that's about to.
 const longest_step = 0.1
 
@@ -73,7 +76,7 @@ pub type Rig {
   pub readonly vigor: F64 = 1.0,
   pub readonly sag: F64 = 0.0,
   pub readonly is_overturned: Bool = false,
-  settling: Settling = Settling(none),
+  pub readonly settling: Settling = Settling(none),
   stroke: Stroke = Stroke(),
   taut_steps: Size = 0,
   travel: F64,
@@ -83,6 +86,9 @@ pub type Rig {
   claim if @pull is some(pull) { pull.corner != @held }
   claim @springs.size == @paper.tapes.size
   claim every method except [remove_tape] { keeps_tapes(old @paper, @paper) }
+
+  // Any change starts the count toward rest again, so that a figure which has stopped answers it.
+  claim every pub method except [pull_on, step] { @settling.is_fresh() }
 
 pub fn Rig.new(take paper: Paper, held: Size, travel: F64) -> Rig {
   home = copy paper.points
@@ -172,6 +178,17 @@ pub fn Rig.hold(edit self, corner: Size) {
 pub fn Rig.pull_on(edit self, pull: Pull, by: Point? = none) {
   claim identical(@paper, old @paper)
 
+  // Giving the same pull again changes nothing, so it can't put off the figure's rest.
+  spec is_new = pull.corner != old @held and pull != old @pull
+  claim if not is_new { identical(self, old self) }
+
+  // Any other leaves it at least a second to follow. Only a tremor doesn't start the count afresh.
+  claim if is_new {
+    identical(@pull, some(pull))
+      and @settling.steps <= 60
+      and (@settling.is_fresh() or (old @settling).is_within_a_tremor(pull))
+  }
+
   if pull.corner == @held or pull == @pull { return }
   if @pull is some(last) and @stroke.follow(by else pull.lag_from(last.to)) { @take_up_sag() }
   @pull = pull
@@ -245,6 +262,10 @@ pub fn Rig.step(edit self) {
   claim identical(@pull, old @pull)
   claim if @pull is not none { @settling.steps == old @settling.steps + 1 }
   claim if @settling.steps >= 3 * 60 { identical(@paper.points, old @paper.points) }
+
+  // For two seconds after a change, every step tries to move it.
+  claim @settling.steps <= old @settling.steps + 1
+  claim if @settling.steps <= 2 * 60 { Rig.move called }
 
   if @is_worked() { @settling.count_step() }
   if not @settling.has_stopped() { @move() }

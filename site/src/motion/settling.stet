@@ -25,10 +25,20 @@ pub type Settling {
 
 pub fn Settling.new(pull: Pull?) -> Settling { Settling { pull } }
 
+pub spec fn Settling.is_fresh(self) -> Bool { @steps == 0 and not @has_eased }
+
+// Whether the hand has the same corner as at the last change, and is within about two pixels of
+// where it was then.
+pub spec fn Settling.is_within_a_tremor(self, pull: Pull) -> Bool {
+  @pull is some(first) and first.corner == pull.corner and pull.lag_from(first.to).length() <= 0.006
+}
+
 pub fn Settling.has_stopped(self) -> Bool { @steps >= steps_to_stop }
 
 // How fast time passes for the figure, from 1 down to 0.
 pub fn Settling.pace(self) -> F64 {
+  claim if @steps <= 2 * 60 { result == 1.0 }
+
   (F64(steps_to_stop - @steps) / F64(steps_to_stop - steps_to_slow)).clamp(0.0, 1.0)
 }
 
