@@ -34,6 +34,49 @@ test "an interrupted touch lets go, and a second finger doesn't take the pull ov
   expect is_wing_up(tab)
 }
 
+fn leave_and_come_back(tab: BrowserTab) {
+  tab.hide()
+  tab.show()
+}
+
+test "each time that the window loses the focus, it lets go of the corner" {
+  set_time_limit(120s)
+  tab = open_figure(:bird)
+  for _ in 0..2 {
+    pull_handle(tab, :bird, spot(70.0, 0.0))
+    expect not is_wing_up(tab)
+    leave_and_come_back(tab)
+    tab.point_at(helpers.model(), 780.0, 200.0)
+    wait(2s)
+    expect is_wing_up(tab) and tab.is_visible("Pull the tail, and the wings flap.")
+    tab.pointer_up()
+  }
+}
+
+test "losing the focus puts a carried pin back, and ends a look round" {
+  tab = open_figure(:bird)
+  belly = corner_pixel(tab, :bird, "Belly")
+  for start in [belly, spot(20.0, 300.0)] {
+    drag_and_hold(tab, start, if start == belly { corner_pixel(tab, :bird, "Beak") } else { start })
+    leave_and_come_back(tab)
+    tab.point_at(helpers.model(), 220.0, 300.0)
+    tab.pointer_up()
+    wait(200ms)
+    expect is_pin_at(tab, belly) and tab.value("Hold") == "Belly"
+  }
+}
+
+test "losing the focus leaves a tape on, and a corner that stays pulled" {
+  tab = open_figure(:bird)
+  tab.click("Stay pulled")
+  pull_handle(tab, :bird, spot(70.0, 0.0))
+  tab.pointer_up()
+  tab.click("Tape as it is")
+  leave_and_come_back(tab)
+  wait(500ms)
+  expect tab.is_visible("Holding “Belly” and pulling “Tail”.") and tab.is_visible("Remove tape")
+}
+
 test "the pin can be carried to another corner, and goes back if it's dropped on nothing" {
   tab = open_figure(:bird)
   (chest, beak) = (corner_pixel(tab, :bird, "Belly"), corner_pixel(tab, :bird, "Beak"))
