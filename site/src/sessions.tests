@@ -1,0 +1,110 @@
+// Whatever a person does, in whatever order, the paper keeps its rules at every step.
+import random
+import ./bench { Bench }
+import ./figure { Figure }
+import ./geometry { spot }
+import ./helpers { lens_of, steps_a_second }
+import ./motion/helpers as motion { expect_rules_to_hold, passes_through_itself }
+import ./shelf { Shelf }
+
+// A tape that has been asked for. One that's squeezed shut first has an angle within a second.
+type Tape = squeezing(steps: Int) | on(angle: F64)
+
+// `tapes` is a plain record of the tapes that there should be, on every figure.
+data Session { bench: Bench, shelf: Shelf = Shelf(), tapes: Map<(Figure, Size), Tape> = Map() }
+
+// Does one of the things that the page can do to a bench. Few creases are used, so that one is
+// often taped twice, or freed while it's being squeezed.
+fn Session.meddle(edit self, edit rng: random.Rng, first_crease: Int) {
+  (figure, lens) = (@bench.figure, lens_of(@bench))
+  corner = rng.below(@bench.rig.home.size)
+  crease = (first_crease + 3 * rng.below(3)) % @bench.rig.springs.size
+  anywhere = spot(2400.0 * rng.float() - 800.0, 2000.0 * rng.float() - 660.0)
+  match rng.below(22) {
+    0 | 1 => {
+      @bench.grab(1, @bench.pixel_of(corner, lens), lens)
+      @bench.drag(anywhere, lens)
+    }
+    2 => {
+      @bench.grab(1, @bench.pixel_of(@bench.rig.held, lens), lens)
+      @bench.drag(@bench.pixel_of(corner, lens), lens)
+    }
+    3 => @bench.drag(anywhere, lens)
+    4 | 5 => @bench.drop(lens, rng.below(2) == 0)
+    6 => @bench.hold(corner)
+    7 => @bench.choose_handle(corner)
+    8 => {
+      way = [spot(1.0, 0.0), spot(-1.0, 0.0), spot(0.0, 1.0), spot(0.0, -1.0)][rng.below(4)]
+      for _ in 0..=rng.below(5) { @bench.nudge(way) }
+    }
+    9 => @bench.let_go()
+    10 => @bench.toggle_tugging()
+    11 => {
+      @bench.camera.orbit(anywhere.x, anywhere.y)
+      @bench.camera.zoom(0.3 + 3.0 * rng.float())
+    }
+    12 => @bench.stiffen(crease, 100)
+    13 => @bench.press(crease, 8.0 * rng.float() - 4.0)
+    14 => @bench.relax(crease)
+    15 | 16 => {
+      if @tapes.get((figure, crease)) is not some(:on(_)) {
+        @tapes[(figure, crease)] = :on(@bench.rig.paper.angle_of(crease))
+      }
+
+      @bench.tape(crease)
+    }
+    17 | 18 => {
+      if @tapes.get((figure, crease)) is not some(:on(_)) {
+        @tapes[(figure, crease)] = :squeezing(0)
+      }
+
+      @bench.tape_shut(crease)
+    }
+    19 => {
+      _ = @tapes.swap_remove((figure, crease))
+      @bench.remove_tape(crease)
+    }
+    else => if @shelf.bring_out(Figure.all[rng.below(3)], edit @bench) { @bench.start_tugging(2) }
+  }
+}
+
+fn Session.step(edit self) {
+  @bench.step()
+  for crease, tape in @bench.rig.paper.tapes {
+    :squeezing(steps) = (@tapes.get((@bench.figure, crease)) else continue) else continue
+    expect steps < steps_a_second
+    @tapes[(@bench.figure, crease)] = if tape is none {
+      :squeezing(steps + 1)
+    } else {
+      :on(@bench.rig.paper.angle_of(crease))
+    }
+  }
+}
+
+fn Session.expect_all_well(self) {
+  rig = @bench.rig
+  expect_rules_to_hold(rig)
+  expect not passes_through_itself(rig)
+  for crease, tape in rig.paper.tapes {
+    expect tape
+      == if @tapes.get((@bench.figure, crease)) is some(:on(angle)) { some(angle) } else { none }
+  }
+
+  expect @bench.handle != rig.held
+  if rig.pull is some(pull) { expect pull.corner == @bench.handle }
+  if @bench.hand is :dragging(..) | :parked { expect rig.pull is not none }
+}
+
+test "the paper and its tapes outlast anything that's done to a bench" (figure: Figure, seed: u32) {
+  set_time_limit(120s)
+  var rng = random.new(seed), session = Session { bench: Bench(figure) }
+  first_crease = rng.below(100)
+  for _ in 0..30 {
+    session.meddle(edit rng, first_crease)
+    session.expect_all_well()
+    for _ in 0..rng.below(20) {
+      session.step()
+      session.expect_all_well()
+    }
+  }
+}
