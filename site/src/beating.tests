@@ -42,12 +42,17 @@ fn changes_in<T: Equal>(values: [T]) -> Int {
 }
 
 // Each crease's angle in degrees, and whether the paper was taut, at every step of a pull. During a
-// pull, that's all that the caption depends on.
-data Film { angles: List<List<F64>>, tautness: List<Bool> }
+// pull, that's all that the caption depends on. The handle was at `start` before it.
+data Film { start: Spot, angles: List<List<F64>>, tautness: List<Bool> }
 
 // Takes so many steps, and moves the hand before each. They're numbered from 1.
 fn film(edit bench: Bench, steps: Int, move_hand: fn(edit Bench, Int)) -> Film {
-  var seen = Film { angles: bench.rig.springs.map(_ => List<F64>()), tautness: [] }
+  var seen = Film {
+    start: handle_pixel(bench),
+    angles: bench.rig.springs.map(_ => List<F64>()),
+    tautness: [],
+  }
+
   for step in 0..=steps {
     if step > 0 {
       move_hand(edit bench, step)
@@ -260,6 +265,30 @@ test "no pull beats more than the odd ones do, and it rests afterward" (figure: 
 
   var bench = pulled
   expect_to_rest(edit bench)
+}
+
+// One drawn pull may end anywhere, but together they show a figure that gives up early.
+fn mean_reach(means: Means, figure: Figure) -> F64 {
+  var total = 0.0
+  for seed in 0..30 {
+    (bench, seen) = draw_pull(means, figure, seed)
+    total += (handle_pixel(bench) - seen.start).length()
+  }
+
+  total / 30.0
+}
+
+test "drawn pulls go as far as they did, whatever has been done to the pin and the creases" {
+  set_time_limit(120s)
+  (means, figure, pixels) = each(
+    (Means.drag, Figure.bird, 69.0),
+    (Means.drag, Figure.beak, 98.0),
+    (Means.drag, Figure.pleats, 115.0),
+    (Means.key, Figure.bird, 69.0),
+    (Means.key, Figure.beak, 115.0),
+    (Means.key, Figure.pleats, 152.0),
+  )
+  expect mean_reach(means, figure) >= 0.97 * pixels
 }
 
 // Holds an arrow key for three seconds, in which it repeats every `period` steps.
