@@ -6,7 +6,8 @@ import ./bench { Bench }
 import ./figure { Figure }
 import ./geometry { Spot, spot }
 import ./helpers {
-  corner_pixel, degrees_of, expect_to_rest, grab, lens_of, model, open_figure, run, steps_a_second,
+  corner_pixel, degrees_of, expect_to_rest, grab, handle_pixel, lens_of, model, open_figure, run,
+  steps_a_second,
 }
 
 // How often an angle turns back, counting only swings of at least 10°.
@@ -295,8 +296,6 @@ test "drawn pulls go as far as they did, whatever has been done to the pin and t
 fn hold_key(edit bench: Bench, way: Spot, period: Int) -> Film {
   film(edit bench, 3 * steps_a_second, (it, step) => if step % period == 1 { it.nudge(way) })
 }
-
-fn handle_pixel(bench: Bench) -> Spot { bench.pixel_of(bench.handle, lens_of(bench)) }
 
 test "a usual pull keeps within a few pixels of a slow hand" {
   (figure, by, most_lag) = each(

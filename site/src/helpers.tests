@@ -76,6 +76,8 @@ pub fn pixels_of(bench: Bench) -> List<Spot> {
   List.filled_by(bench.rig.home.size, corner => bench.pixel_of(corner, lens_of(bench)))
 }
 
+pub fn handle_pixel(bench: Bench) -> Spot { bench.pixel_of(bench.handle, lens_of(bench)) }
+
 pub fn degrees_of(bench: Bench, crease: Str) -> F64 {
   bench.rig.paper.angle_of(bench.rig.paper.pattern.crease_named(crease)).abs().to_degrees()
 }
