@@ -232,13 +232,11 @@ type SurveyedSeed = Int where 0 <= it < 1000
 const odd_pulls = [
   (Means.drag, Figure.pleats, 17),
   (Means.drag, Figure.pleats, 151),
-  (Means.drag, Figure.pleats, 390),
   (Means.drag, Figure.pleats, 458),
   (Means.drag, Figure.pleats, 552),
   (Means.drag, Figure.pleats, 553),
   (Means.key, Figure.pleats, 407),
   (Means.key, Figure.pleats, 785),
-  (Means.key, Figure.pleats, 873),
   (Means.key, Figure.pleats, 898),
 ]
 
@@ -282,12 +280,12 @@ fn mean_reach(means: Means, figure: Figure) -> F64 {
 test "drawn pulls go as far as they did, whatever has been done to the pin and the creases" {
   set_time_limit(120s)
   (means, figure, pixels) = each(
-    (Means.drag, Figure.bird, 69.0),
-    (Means.drag, Figure.beak, 98.0),
+    (Means.drag, Figure.bird, 80.0),
+    (Means.drag, Figure.beak, 108.0),
     (Means.drag, Figure.pleats, 115.0),
-    (Means.key, Figure.bird, 69.0),
-    (Means.key, Figure.beak, 115.0),
-    (Means.key, Figure.pleats, 152.0),
+    (Means.key, Figure.bird, 81.0),
+    (Means.key, Figure.beak, 127.0),
+    (Means.key, Figure.pleats, 160.0),
   )
   expect mean_reach(means, figure) >= 0.97 * pixels
 }

@@ -133,20 +133,43 @@ test "both of the bird's wing tips move, whichever crease is taped shut" {
   expect pull(edit bench, each("Left wing tip", "Right wing tip"), downward) >= 20.0
 }
 
-// The hand is never off the paper here, since taking a corner that stays pulled doesn't let it go.
-test "the bird's tail moves after any crease is taped shut or pressed while it stays pulled" {
-  set_time_limit(300s)
-  var bench = Bench(:bird)
-  _ = pull(edit bench, "Tail", spot(5.0, 0.0))
-  bench.drop(lens_of(bench), true)
-  set_crease(edit bench, any_crease_of(:bird), each(Setting.all))
-
-  // The hand is holding the tail away from where it would rest, so the pull is measured from there.
+// Drags the tail 150 pixels to the right of where it would rest, and returns how far from there it
+// ends. A hand that's on the paper already may be holding it somewhere else.
+fn pull_tail_from_rest(edit bench: Bench) -> F64 {
   var freed = copy bench
   freed.let_go()
   run(edit freed, 4 * steps_a_second)
   _ = pull(edit bench, "Tail", handle_pixel(freed) + rightward - handle_pixel(bench))
-  expect (handle_pixel(bench) - handle_pixel(freed)).length() >= 20.0
+  (handle_pixel(bench) - handle_pixel(freed)).length()
+}
+
+fn bird_with_tail_pulled(by: Spot) -> Bench {
+  var bench = Bench(:bird)
+  _ = pull(edit bench, "Tail", by)
+  bench.drop(lens_of(bench), true)
+  bench
+}
+
+// The hand is never off the paper here, since taking a corner that stays pulled doesn't let it go.
+test "the bird's tail moves after any crease is taped shut or pressed while it stays pulled" {
+  set_time_limit(300s)
+  var bench = bird_with_tail_pulled(spot(5.0, 0.0))
+  set_crease(edit bench, any_crease_of(:bird), each(Setting.all))
+  expect pull_tail_from_rest(edit bench) >= 20.0
+}
+
+test "the bird's tail moves when it's taken before a crease has been squeezed shut" {
+  set_time_limit(300s)
+  var bench = Bench(:bird)
+  bench.tape_shut(each(0..bench.rig.springs.size))
+  run(edit bench, steps_a_second / 2)
+  expect pull_tail_from_rest(edit bench) >= 20.0
+}
+
+test "a hand that stays pulled gives way to a crease that's being squeezed shut" {
+  var bench = bird_with_tail_pulled(spot(50.0, 0.0))
+  set_crease(edit bench, "Right chest ridge", :taped_shut)
+  expect degrees_of(bench, "Right chest ridge").is_near(147.0, 3.0)
 }
 
 // A figure could get out of freezing by hardly closing the crease. So this records where each one

@@ -33,6 +33,15 @@ const giving_speed = 1.2
 const spring_load = 0.75
 const weakest_vigor = 0.001
 
+// A tape or a pressed crease can load the paper by itself, and the hand's share comes on top of
+// that. A hand with less than `light_grip` adds next to nothing, so the load that it finds is the
+// creases' own. Less than `slight_strain` isn't allowed for.
+const light_grip = 0.25
+const slight_strain = 0.1
+
+// Two layers mustn't close in once they're within this share of the paper's thickness.
+const least_gap = 0.1
+
 // The creases' drag in paper that's fully loaded, and what the strongest grip adds to that.
 const loaded_drag = 1.0
 const gripped_drag = 0.06
@@ -63,6 +72,7 @@ pub fn Pull.lag_from(self, at: Point) -> Point { @to - at - @sight * @sight.dot(
 // `grip` scales the hand's force, and `vigor` the creases'. `sag` is how far the pulled corner is
 // behind the ground that the hand is holding, and is negative while the hand gives way. `squeeze`
 // is the largest share of the paper's thickness by which two layers are pressed together.
+// `standing_strain` is the strain that the paper had when the hand was last light.
 pub type Rig {
   pub readonly paper: Paper,
   pub readonly home: List<Point>,
@@ -81,6 +91,7 @@ pub type Rig {
   taut_steps: Size = 0,
   travel: F64,
   squeeze: F64 = 0.0,
+  standing_strain: F64 = 0.0,
 }
   // The hand and the pin never have the same corner.
   claim if @pull is some(pull) { pull.corner != @held }
@@ -208,6 +219,10 @@ pub fn Rig.let_go(edit self) {
 // Whatever changes the forces on the figure has to call this, or the figure may not answer.
 fn Rig.stir(edit self) {
   @settling = Settling(@pull)
+  @begin_stroke()
+}
+
+fn Rig.begin_stroke(edit self) {
   @stroke = Stroke()
   @take_up_sag()
 }
@@ -235,7 +250,7 @@ fn Rig.is_held_back(self) -> Bool {
   pull = @pull else return false
   (lag_share, load_share) = if @is_taut() { (0.25, 0.6) } else { (0.5, 0.8) }
   pull.lag_from(@paper.points[pull.corner]).length() > lag_share * hand_lead
-    and (@load() > load_share * hand_load or @has_eased())
+    and (@added_load() > load_share * hand_load or @has_eased())
 }
 
 // Whether the hand has stopped feeling for a harder pull.
@@ -243,7 +258,7 @@ fn Rig.has_eased(self) -> Bool { @settling.has_eased or @stroke.has_rebounded }
 
 // Whether another step would change nothing that shows.
 pub fn Rig.is_still(self) -> Bool {
-  @top_speed() * @settling.pace() < still_speed and not @springs.any(spring => spring.is_shutting())
+  @top_speed() * @settling.pace() < still_speed and not @is_shutting()
 }
 
 pub fn Rig.step(edit self) {
@@ -273,17 +288,25 @@ pub fn Rig.step(edit self) {
   for crease in 0..@springs.size {
     if not @springs[crease].is_shutting() { continue }
     @springs[crease].steps_to_tape -= 1
-    if not @springs[crease].is_shutting() { @paper.tape(crease) }
+    if @springs[crease].is_shutting() { continue }
+    @paper.tape(crease)
+
+    // A hand that gave way to the squeeze tries again.
+    @begin_stroke()
   }
 }
 
 // Whether anything keeps the figure from its first shape. If not, it's never cut short on its way
 // back there.
 fn Rig.is_worked(self) -> Bool {
-  @pull is not none
-    or @paper.tapes.any(tape => tape is not none)
-    or @springs.any(spring => spring.pressed_to is not none or spring.is_shutting())
+  @pull is not none or @is_taped() or @is_pressed() or @is_shutting()
 }
+
+fn Rig.is_taped(self) -> Bool { @paper.tapes.any(tape => tape is not none) }
+
+fn Rig.is_pressed(self) -> Bool { @springs.any(spring => spring.pressed_to is not none) }
+
+fn Rig.is_shutting(self) -> Bool { @springs.any(spring => spring.is_shutting()) }
 
 // If the paper refuses a move, a shorter one is tried.
 fn Rig.move(edit self) {
@@ -297,15 +320,10 @@ fn Rig.move(edit self) {
   for _ in 0..4 {
     if @try_step(contacts, seconds) {
       @return_pin(seconds)
-      load = @load()
+      if @is_hand_light() { @note_standing_strain() }
+      load = @added_load()
       @feel_corner(load, seconds)
-
-      // Creases that have eased off during a pull stay so until the hand has room to pull again.
-      recovery = if @pull is not none and load > hand_load { 1.0 } else { 1.1 }
-      @scale_forces(
-        (hand_load / load).sqrt().clamp(0.7, 1.15),
-        (spring_load / load).clamp(0.7, recovery),
-      )
+      @scale_forces((hand_load / load).sqrt().clamp(0.7, 1.15), @vigor_change())
       return
     }
 
@@ -329,7 +347,7 @@ fn Rig.try_step(edit self, contacts: [Contact], seconds: F64) -> Bool {
 }
 
 fn is_breached(contact: Contact, points: [Point]) -> Bool {
-  contact.gap_in(points) <= min(0.9 * contact.gap, 0.1 * thickness)
+  contact.gap_in(points) <= min(0.9 * contact.gap, least_gap * thickness)
 }
 
 // A pin that's put in while the figure is pulled aside carries it back to the middle of the stage.
@@ -349,6 +367,31 @@ fn Rig.feel_corner(edit self, load: F64, seconds: F64) {
   @stroke.note_step(gain, lag.length(), load < slack_load)
 }
 
+// Whether there's no pull, or one that's too gentle to load the paper.
+fn Rig.is_hand_light(self) -> Bool {
+  pull = @pull else return true
+  lead = min(1.0, pull.lag_from(@paper.points[pull.corner]).length() / hand_lead)
+  @grip * lead + grip_per_sag * max(@sag, 0.0) < light_grip
+}
+
+fn Rig.note_standing_strain(edit self) {
+  strain = @strain()
+  @standing_strain = if strain < slight_strain { 0.0 } else { min(strain, spring_load) }
+}
+
+// By what factor the creases ease off or recover after a step.
+fn Rig.vigor_change(self) -> F64 {
+  (load, is_light) = (@load(), @is_hand_light())
+
+  // Creases that have eased off during a pull stay so until the hand has room to pull again. With
+  // one pressed they wait for a light hand too, or it would take up whatever room the pull made.
+  must_wait = @pull is not none and (load > hand_load or (@is_pressed() and not is_light))
+
+  // They ease off under their own load, but don't go limp under the hand's share on top of it.
+  felt = if is_light { load } else { @added_load() }
+  (spring_load / felt).clamp(0.7, if must_wait { 1.0 } else { 1.1 })
+}
+
 fn Rig.scale_forces(edit self, hand: F64, springs: F64) {
   if springs < 1.0 or (hand < 1.0 and @pull is not none) { @settling.ease() }
   most_grip = if @has_eased() { @grip } else { strongest_grip }
@@ -358,8 +401,24 @@ fn Rig.scale_forces(edit self, hand: F64, springs: F64) {
 }
 
 // The share that's in use of what the paper can take.
-fn Rig.load(self) -> F64 {
-  max(max(@paper.stretch() / stretch_limit, @paper.slip() / slip_limit), @squeeze)
+fn Rig.load(self) -> F64 { max(@strain(), @squeeze) }
+
+// The same, for its faces and its tapes alone.
+fn Rig.strain(self) -> F64 {
+  max(@paper.stretch() / stretch_limit, @paper.slip() / slip_limit)
+}
+
+// The share that's in use of what tapes and pressed creases leave for the hand. Easing off can't
+// lighten their load, so a hand that counted it would ease off to nothing. It does count the load
+// of a crease that's still being squeezed shut, and gives way to it.
+fn Rig.added_load(self) -> F64 {
+  if @is_shutting() or not (@is_taped() or @is_pressed()) { return @load() }
+  strain = (@strain() - @standing_strain) / (1.0 - @standing_strain)
+
+  // The creases are always allowed their full squeeze. One that's shut can leave two layers just
+  // touching, with nowhere to go, and even a gentle pull then presses those hard together.
+  squeeze = (@squeeze - spring_load) / (1.0 - least_gap - spring_load)
+  max(max(strain, squeeze), 0.0)
 }
 
 fn Rig.top_speed(self) -> F64 {
