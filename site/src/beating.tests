@@ -6,8 +6,8 @@ import ./bench { Bench }
 import ./figure { Figure }
 import ./geometry { Spot, spot }
 import ./helpers {
-  corner_pixel, degrees_of, expect_to_rest, grab, handle_pixel, lens_of, model, open_figure, run,
-  steps_a_second,
+  Setting, any_crease_of, corner_pixel, degrees_of, expect_to_rest, grab, handle_pixel, lens_of,
+  model, open_figure, run, set_crease, steps_a_second,
 }
 
 // How often an angle turns back, counting only swings of at least 10°.
@@ -175,6 +175,14 @@ test "no single tape makes the bird beat when its tail is pulled" {
   var bench = Bench(:bird)
   bench.tape(each(0..bench.rig.springs.size))
   expect_no_beat(drag(edit bench, "Tail", spot(250.0, 0.0)))
+}
+
+test "no crease that's taped shut or pressed makes the bird beat, or keeps it from resting" {
+  set_time_limit(300s)
+  var bench = Bench(:bird)
+  set_crease(edit bench, any_crease_of(:bird), each(Setting.all))
+  expect_no_beat(drag(edit bench, "Tail", spot(250.0, 0.0)))
+  expect_to_rest(edit bench)
 }
 
 // A figure with its pin in any corner, any other corner chosen, and up to three creases changed.

@@ -4,7 +4,8 @@ import ./bench { Bench }
 import ./figure { Figure }
 import ./geometry { Spot, spot }
 import ./helpers {
-  corner_pixel, degrees_of, grab, handle_pixel, lens_of, model, open_figure, run, steps_a_second,
+  Setting, any_crease_of, corner_pixel, degrees_of, grab, handle_pixel, lens_of, model, open_figure,
+  run, set_crease, steps_a_second,
 }
 import ./motion/helpers as motion {
   distance_from_home, expect_rules_to_hold, passes_through_itself,
@@ -12,21 +13,6 @@ import ./motion/helpers as motion {
 
 const rightward = spot(150.0, 0.0)
 const downward = spot(0.0, 150.0)
-
-// The slider's low end is the flatter one, for a mountain as for a valley.
-type Setting = taped_shut | pressed_low | pressed_high
-
-fn set_crease(edit bench: Bench, name: Str, setting: Setting) {
-  crease = bench.rig.paper.pattern.crease_named(name)
-  sign = bench.rig.paper.pattern.creases[crease].angle.sign()
-  match setting {
-    :taped_shut => bench.tape_shut(crease)
-    :pressed_low => bench.press(crease, -4.0 * sign)
-    :pressed_high => bench.press(crease, 4.0 * sign)
-  }
-
-  run(edit bench, 4 * steps_a_second)
-}
 
 // Takes a corner, hesitates for so many steps, drags it in half a second and holds it for three.
 // Returns how many pixels it has moved.
@@ -98,11 +84,6 @@ test "the page shows the wings flap with the beak edge taped shut" with test_tab
   expect (degrees else panic("the page says {words[1]}")) <= 142
 }
 
-fn any_crease_of(figure: Figure) -> Text {
-  names = figure.folded().pattern.creases.map(crease => crease.name)
-  each(names)
-}
-
 fn expect_usual_pull_to_move(figure: Figure, by: Spot, hesitations: [Int]) {
   var bench = Bench(figure)
   set_crease(edit bench, any_crease_of(figure), each(Setting.all))
@@ -131,6 +112,22 @@ test "both of the bird's wing tips move, whichever crease is taped shut" {
   var bench = Bench(:bird)
   set_crease(edit bench, any_crease_of(:bird), :taped_shut)
   expect pull(edit bench, each("Left wing tip", "Right wing tip"), downward) >= 20.0
+}
+
+// These take up so much of what the paper can stretch that there's little left for the hand.
+const short_pulls: List<(Text, Setting)> = [
+  ("Left outer tail fold", :pressed_low),
+  ("Left inner tail fold", :pressed_low),
+]
+
+test "the bird's tail moves with a pressed crease at its stiffest, though two stop it short" {
+  set_time_limit(300s)
+  var bench = Bench(:bird)
+  (name, setting) = (any_crease_of(:bird), each(Setting.pressed_low, Setting.pressed_high))
+  bench.stiffen(bench.rig.paper.pattern.crease_named(name), 100)
+  set_crease(edit bench, name, setting)
+  pixels = pull(edit bench, "Tail", rightward)
+  expect if short_pulls.has((name, setting)) { 5.0 <= pixels < 20.0 } else { pixels >= 20.0 }
 }
 
 // Drags the tail 150 pixels to the right of where it would rest, and returns how far from there it

@@ -96,6 +96,28 @@ pub fn grab(edit bench: Bench, name: Str) -> Spot {
   start
 }
 
+// The slider's low end is the flatter one, for a mountain as for a valley.
+pub type Setting = taped_shut | pressed_low | pressed_high
+
+// Works on a crease, and lets the figure settle.
+pub fn set_crease(edit bench: Bench, name: Str, setting: Setting) {
+  crease = bench.rig.paper.pattern.crease_named(name)
+  sign = bench.rig.paper.pattern.creases[crease].angle.sign()
+  match setting {
+    :taped_shut => bench.tape_shut(crease)
+    :pressed_low => bench.press(crease, -4.0 * sign)
+    :pressed_high => bench.press(crease, 4.0 * sign)
+  }
+
+  run(edit bench, 4 * steps_a_second)
+}
+
+// The test is run once for each of the figure's creases.
+pub fn any_crease_of(figure: Figure) -> Text {
+  names = figure.folded().pattern.creases.map(crease => crease.name)
+  each(names)
+}
+
 // The most that any of the places has been from any other, or a little more.
 pub fn spread_of(places: [Spot]) -> F64 {
   var low = places[0], high = places[0]
