@@ -262,6 +262,11 @@ test "the odd pulls turn back five or six times, and come off the list once they
   expect 5 <= seen.most_turns() <= 6 and changes_in(seen.tautness) < 5
 }
 
+// In these a crease would swing to and fro for as long as it was squeezed.
+test "a squeeze that can't settle ends before it beats" {
+  expect_no_beat(draw_pull(:drag, :bird, each(382, 1383, 2088, 2340)).1)
+}
+
 // A new seed can meet an odd pull of the pleats that isn't listed, so they alone are allowed as
 // many turns as those have. A failure here is worse than any pull that README.md owns up to.
 test "no pull beats more than the odd ones do, and it rests afterward" (figure: Figure, seed: u32) {

@@ -166,7 +166,7 @@ test "the bird's tail moves when it's taken before a crease has been squeezed sh
 test "a hand that stays pulled gives way to a crease that's being squeezed shut" {
   var bench = bird_with_tail_pulled(spot(50.0, 0.0))
   set_crease(edit bench, "Right chest ridge", :taped_shut)
-  expect degrees_of(bench, "Right chest ridge").is_near(147.0, 3.0)
+  expect degrees_of(bench, "Right chest ridge").is_near(164.5, 3.0)
 }
 
 // A figure could get out of freezing by hardly closing the crease. So this records where each one
@@ -196,7 +196,7 @@ const bird_angles: List<Angles> = [
   ("Front spine", [171.4, 87.0, 168.5]),
   ("Left beak edge", [140.0, 53.4, 138.5]),
   ("Left chest ridge", [164.5, 53.4, 158.4]),
-  ("Left front flap", [113.4, -35.5, 90.7]),
+  ("Left front flap", [120.5, -35.5, 90.7]),
   ("Left haunch", [158.3, 58.5, 151.7]),
   ("Left hip ridge", [175.7, 100.9, 173.4]),
   ("Left inner head fold", [175.1, 101.1, 172.5]),
@@ -207,7 +207,7 @@ const bird_angles: List<Angles> = [
   ("Left outer head fold", [144.9, 90.7, 143.9]),
   ("Left outer neck fold", [175.6, 124.2, 174.8]),
   ("Left outer tail fold", [168.3, 132.2, 166.3]),
-  ("Left rear flap", [95.3, -63.1, 83.2]),
+  ("Left rear flap", [104.8, -63.1, 83.2]),
   ("Left shoulder ridge", [175.6, 101.5, 173.1]),
   ("Left tail pleat", [157.8, 44.3, 154.3]),
   ("Left trailing edge", [175.5, 50.2, 172.7]),

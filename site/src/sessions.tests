@@ -7,7 +7,7 @@ import ./helpers { lens_of, steps_a_second }
 import ./motion/helpers as motion { expect_rules_to_hold, passes_through_itself }
 import ./shelf { Shelf }
 
-// A tape that has been asked for. One that's squeezed shut first has an angle within a second.
+// A tape that has been asked for. One that's squeezed shut first has an angle within two seconds.
 type Tape = squeezing(steps: Int) | on(angle: F64)
 
 // `tapes` is a plain record of the tapes that there should be, on every figure.
@@ -72,7 +72,7 @@ fn Session.step(edit self) {
   @bench.step()
   for crease, tape in @bench.rig.paper.tapes {
     :squeezing(steps) = (@tapes.get((@bench.figure, crease)) else continue) else continue
-    expect steps < steps_a_second
+    expect steps < 2 * steps_a_second
     @tapes[(@bench.figure, crease)] = if tape is none {
       :squeezing(steps + 1)
     } else {

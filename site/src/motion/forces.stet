@@ -53,7 +53,7 @@ pub fn propose(rig: Rig, contacts: [Contact], seconds: F64) -> List<Point> {
     add_flexes(edit equations, rig, guess)
     add_contacts(edit equations, contacts, guess)
     add_pin(edit equations, rig, guess)
-    if rig.pull is some(pull) {
+    if rig.felt_pull() is some(pull) {
       add_hand(edit equations, rig, guess, pull)
       add_brace(edit equations, rig, guess, pull)
     }

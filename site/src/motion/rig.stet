@@ -3,7 +3,7 @@ import ../geometry { Point, origin }
 import ../paper { Paper, adds_tape, keeps_tapes, removes_tape, slip_limit, stretch_limit }
 import ./contacts { Contact, contacts_within, is_pierced, thickness }
 import ./forces { grip_per_sag, hand_lead, propose, uprightness }
-import ./hinges { Swing }
+import ./hinges { Swing, levers_of }
 import ./ribs { Rib, ribs_of }
 import ./settling { Settling }
 import ./spring { Spring, Stiffness, shut_angle }
@@ -56,7 +56,12 @@ const righted = 0.5
 // between two of a held key's repeats.
 const steps_to_slacken = 8
 
-const steps_to_shut = 45
+// Time slows down for a figure that moves fast, so a count of steps can't say when a squeeze is
+// done. Between these two counts, it ends once the crease is nearly shut or has stopped closing.
+const least_steps_to_shut = 45
+const most_steps_to_shut = 120
+const nearly_shut = 172.0.to_radians()
+const least_closing_speed = 10.0.to_radians()
 
 const pin_speed = 1.5
 const still_speed = 0.002
@@ -161,9 +166,13 @@ pub fn Rig.tape(edit self, crease: Size) {
 pub fn Rig.tape_shut(edit self, crease: Size) {
   claim identical(@paper, old @paper)
   claim crease < @springs.size
-    and (@paper.tapes[crease] is not none or 0 < @springs[crease].steps_to_tape <= 60)
+    and (@paper.tapes[crease] is not none or 0 < @springs[crease].steps_to_tape <= 2 * 60)
 
-  if @paper.tapes[crease] is none { @springs[crease].steps_to_tape = steps_to_shut }
+  if @paper.tapes[crease] is none {
+    @springs[crease].steps_to_tape = most_steps_to_shut
+    @loosen_grip()
+  }
+
   @stir()
 }
 
@@ -210,19 +219,25 @@ pub fn Rig.let_go(edit self) {
   claim identical(@paper, old @paper)
 
   @pull = none
+  @loosen_grip()
+  @stir()
+}
+
+fn Rig.loosen_grip(edit self) {
   @grip = 1.0
   @sag = 0.0
   @taut_steps = 0
-  @stir()
+}
+
+// The pull that the paper feels. The hand goes slack while a crease is being squeezed shut, or the
+// tape would go on wherever the two had fought to a stop.
+pub fn Rig.felt_pull(self) -> Pull? {
+  if @is_shutting() { none } else { @pull }
 }
 
 // Whatever changes the forces on the figure has to call this, or the figure may not answer.
 fn Rig.stir(edit self) {
   @settling = Settling(@pull)
-  @begin_stroke()
-}
-
-fn Rig.begin_stroke(edit self) {
   @stroke = Stroke()
   @take_up_sag()
 }
@@ -237,7 +252,7 @@ fn Rig.take_up_sag(edit self) {
 // How much the creases resist turning quickly during a pull. Paper that's under load then snaps
 // without overshooting, and a firm hand that moves in jerks doesn't shake the light flaps.
 pub fn Rig.crease_drag(self) -> F64 {
-  if @pull is none { return 0.0 }
+  if @felt_pull() is none { return 0.0 }
   load = @load()
   loaded_drag * load * load + gripped_drag * @grip / strongest_grip
 }
@@ -247,7 +262,7 @@ pub fn Rig.is_taut(self) -> Bool { @taut_steps > 0 }
 
 // It takes less to stay taut than to become so, or the caption would flicker at the line.
 fn Rig.is_held_back(self) -> Bool {
-  pull = @pull else return false
+  pull = @felt_pull() else return false
   (lag_share, load_share) = if @is_taut() { (0.25, 0.6) } else { (0.5, 0.8) }
   pull.lag_from(@paper.points[pull.corner]).length() > lag_share * hand_lead
     and (@added_load() > load_share * hand_load or @has_eased())
@@ -262,11 +277,11 @@ pub fn Rig.is_still(self) -> Bool {
 }
 
 pub fn Rig.step(edit self) {
-  // A crease that's being squeezed shut is taped when its count runs out, and no other ever is.
+  // A squeeze ends in a tape by the time that its count runs out, and no other crease is taped.
   claim every i, spring in old @springs {
     i < @springs.size
-      and @springs[i].steps_to_tape == max(spring.steps_to_tape - 1, 0)
-      and if spring.steps_to_tape == 1 {
+      and @springs[i].steps_to_tape <= max(spring.steps_to_tape - 1, 0)
+      and if spring.is_shutting() and not @springs[i].is_shutting() {
         @paper.tapes[i] is not none or not @paper.angle_of(i).is_finite()
       } else {
         identical(@paper.tapes[i], (old @paper.tapes)[i])
@@ -288,12 +303,22 @@ pub fn Rig.step(edit self) {
   for crease in 0..@springs.size {
     if not @springs[crease].is_shutting() { continue }
     @springs[crease].steps_to_tape -= 1
-    if @springs[crease].is_shutting() { continue }
-    @paper.tape(crease)
-
-    // A hand that gave way to the squeeze tries again.
-    @begin_stroke()
+    if @is_squeezed_enough(crease) { @springs[crease].steps_to_tape = 0 }
+    if not @springs[crease].is_shutting() { @paper.tape(crease) }
   }
+}
+
+fn Rig.is_squeezed_enough(self, crease: Size) -> Bool {
+  most_steps_to_shut - @springs[crease].steps_to_tape >= least_steps_to_shut
+    and (@paper.angle_of(crease).abs() >= nearly_shut
+      or @closing_speed(crease) < least_closing_speed)
+}
+
+// In radians a second. It's negative while the crease opens.
+fn Rig.closing_speed(self, number: Size) -> F64 {
+  crease = @paper.pattern.creases[number]
+  levers = levers_of(crease.hinge, @paper.points)
+  levers.sum(lever => lever.direction.dot(@velocities[lever.corner])) * crease.angle.sign()
 }
 
 // Whether anything keeps the figure from its first shape. If not, it's never cut short on its way
@@ -358,7 +383,7 @@ fn Rig.return_pin(edit self, seconds: F64) {
 
 // Notes the ground that the pulled corner gained or lost in the step that it has just taken.
 fn Rig.feel_corner(edit self, load: F64, seconds: F64) {
-  pull = @pull else return
+  pull = @felt_pull() else return
   lag = pull.lag_from(@paper.points[pull.corner])
   gain = lag.normalize_or_zero().dot(@velocities[pull.corner]) * seconds
   given = giving_speed * max(0.0, load - hand_load) * seconds
@@ -369,7 +394,7 @@ fn Rig.feel_corner(edit self, load: F64, seconds: F64) {
 
 // Whether there's no pull, or one that's too gentle to load the paper.
 fn Rig.is_hand_light(self) -> Bool {
-  pull = @pull else return true
+  pull = @felt_pull() else return true
   lead = min(1.0, pull.lag_from(@paper.points[pull.corner]).length() / hand_lead)
   @grip * lead + grip_per_sag * max(@sag, 0.0) < light_grip
 }
@@ -385,7 +410,7 @@ fn Rig.vigor_change(self) -> F64 {
 
   // Creases that have eased off during a pull stay so until the hand has room to pull again. With
   // one pressed they wait for a light hand too, or it would take up whatever room the pull made.
-  must_wait = @pull is not none and (load > hand_load or (@is_pressed() and not is_light))
+  must_wait = @felt_pull() is not none and (load > hand_load or (@is_pressed() and not is_light))
 
   // They ease off under their own load, but don't go limp under the hand's share on top of it.
   felt = if is_light { load } else { @added_load() }
@@ -393,10 +418,13 @@ fn Rig.vigor_change(self) -> F64 {
 }
 
 fn Rig.scale_forces(edit self, hand: F64, springs: F64) {
-  if springs < 1.0 or (hand < 1.0 and @pull is not none) { @settling.ease() }
+  is_pulling = @felt_pull() is not none
+
+  // A squeeze ends by itself, and the hand has yet to feel for its pull afterward.
+  if (springs < 1.0 and not @is_shutting()) or (hand < 1.0 and is_pulling) { @settling.ease() }
   most_grip = if @has_eased() { @grip } else { strongest_grip }
   most_vigor = if @settling.has_eased { @vigor } else { 1.0 }
-  if @pull is not none { @grip = (@grip * hand).clamp(weakest_grip, most_grip) }
+  if is_pulling { @grip = (@grip * hand).clamp(weakest_grip, most_grip) }
   @vigor = (@vigor * springs).clamp(weakest_vigor, most_vigor)
 }
 
@@ -409,10 +437,9 @@ fn Rig.strain(self) -> F64 {
 }
 
 // The share that's in use of what tapes and pressed creases leave for the hand. Easing off can't
-// lighten their load, so a hand that counted it would ease off to nothing. It does count the load
-// of a crease that's still being squeezed shut, and gives way to it.
+// lighten their load, so a hand that counted it would ease off to nothing.
 fn Rig.added_load(self) -> F64 {
-  if @is_shutting() or not (@is_taped() or @is_pressed()) { return @load() }
+  if not (@is_taped() or @is_pressed()) { return @load() }
   strain = (@strain() - @standing_strain) / (1.0 - @standing_strain)
 
   // The creases are always allowed their full squeeze. One that's shut can leave two layers just

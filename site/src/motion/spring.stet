@@ -12,7 +12,7 @@ const pressed_firmness = 100.0
 const shutting_firmness = 1_000.0
 pub const shut_angle = 176.0.to_radians()
 
-// `steps_to_tape` counts down while the crease is being squeezed shut.
+// While the crease is being squeezed shut, it's taped within `steps_to_tape`.
 pub data Spring { stiffness: Stiffness = 1, pressed_to: F64? = none, steps_to_tape: Size = 0 }
 
 pub fn Spring.is_shutting(self) -> Bool { @steps_to_tape > 0 }
