@@ -70,3 +70,14 @@ test "pointing at a face in either picture lights the same face in the other" {
   wait(100ms)
   expect is_lit(tab, model(), on_model)
 }
+
+test "Page Down lights a face without a pointer, and Esc puts it out" {
+  tab = open_figure(:bird)
+  first_face = sheet_pixel(tab, :bird, spot(0.2, 0.02))
+  tab.press_in(model(), "pagedown")
+  wait(100ms)
+  expect is_lit(tab, helpers.sheet(), first_face)
+  tab.press("escape")
+  wait(100ms)
+  expect not is_lit(tab, helpers.sheet(), first_face)
+}

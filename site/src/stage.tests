@@ -142,3 +142,13 @@ test "two fingers pinch the figure smaller" {
   wait(200ms)
   expect not is_wing_up(tab) and tab.is_visible("Pull the tail, and the wings flap.")
 }
+
+test "the minus key zooms out as the wheel does, and the plus key zooms back in" {
+  tab = open_figure(:bird)
+  for _ in 0..2 { tab.press_in(helpers.model(), "-") }
+  wait(200ms)
+  expect not is_wing_up(tab)
+  for _ in 0..2 { tab.press("+") }
+  wait(200ms)
+  expect is_wing_up(tab)
+}
