@@ -1,9 +1,12 @@
 import test_tabs { BrowserTab, css, wait }
 import ./bench { Bench }
+import ./figure { Figure }
 import ./helpers {
   color_at, corner_pixel, drag_and_hold, is_color, model, open_figure, pull_handle, sheet_pixel,
 }
 import ./picture/marks { closing_color, opening_color }
+import ./picture/polygon { center_of }
+import ./picture/print { flat_outline }
 
 with test_tabs
 
@@ -80,4 +83,19 @@ test "Page Down lights a face without a pointer, and Esc puts it out" {
   tab.press("escape")
   wait(100ms)
   expect not is_lit(tab, helpers.sheet(), first_face)
+}
+
+test "the keys reach every face that a pointer can, in either direction" {
+  set_time_limit(300s)
+  (figure, key) = (each(Figure.all), each("pagedown", "pageup"))
+  (tab, pattern) = (open_figure(figure), figure.folded().pattern)
+  faces = if key == "pagedown" { pattern.faces } else { pattern.faces.reversed() }
+  tab.focus(model())
+  for face in faces {
+    middle = sheet_pixel(tab, figure, center_of(flat_outline(pattern, face)))
+    before = color_at(tab, helpers.sheet(), middle)
+    tab.press(key)
+    wait(50ms)
+    expect is_lit(tab, helpers.sheet(), middle) and color_at(tab, helpers.sheet(), middle) != before
+  }
 }
