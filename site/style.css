@@ -74,6 +74,9 @@ canvas {
 #model:focus-visible { outline-offset: -3px; border-radius: 14px 14px 0 0 }
 #model:active { cursor: grabbing }
 
+#keys { position: absolute; inset: auto 1.1rem 0.6rem; margin: 0; pointer-events: none }
+#model:not(:focus-visible) + #keys { display: none }
+
 /* It lies over the canvas, so that a longer sentence can't resize the picture during a drag. */
 .caption {
   position: absolute;
@@ -88,7 +91,7 @@ canvas {
 
 .caption p { margin: 0 }
 .caption [role="status"] { color: #fbf1dc; font: 1.3rem / 1.3 var(--font-heading) }
-#tips, .gauge p { color: #b9c0e4; font-size: 0.82rem }
+#tips, #keys, .gauge p { color: #b9c0e4; font-size: 0.82rem }
 
 .gauge { flex: none; width: 6rem; padding-top: 0.2rem }
 .gauge p { display: flex; justify-content: space-between }

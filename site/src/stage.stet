@@ -11,6 +11,8 @@ import ./picture/model
 import ./studio
 import ./toolbar { Toolbar }
 
+const zoom_a_key = 1.25
+
 // These are the pointers that missed the figure, and so turn it or zoom in on it.
 var turning = gestures.Pointers.new()
 
@@ -73,23 +75,38 @@ fn zoom(event: PointerEvent) {
   studio.change(it => it.camera.zoom(scale))
 }
 
-// The arrows pull the handle, or with Shift they turn the figure.
-fn steer(event: KeyEvent) {
+// Whatever a pointer can do on the stage, a key can too.
+fn press_key(event: KeyEvent) {
   if event.ctrl or event.alt or event.meta { return }
-  way = match event.key {
-    "ArrowLeft" => spot(-1.0, 0.0)
-    "ArrowRight" => spot(1.0, 0.0)
-    "ArrowUp" => spot(0.0, 1.0)
-    "ArrowDown" => spot(0.0, -1.0)
+  match event.key {
+    "ArrowLeft" => steer(spot(-1.0, 0.0), event.shift)
+    "ArrowRight" => steer(spot(1.0, 0.0), event.shift)
+    "ArrowUp" => steer(spot(0.0, 1.0), event.shift)
+    "ArrowDown" => steer(spot(0.0, -1.0), event.shift)
+    "+" | "=" => studio.change(it => it.camera.zoom(zoom_a_key))
+    "-" => studio.change(it => it.camera.zoom(1.0 / zoom_a_key))
+    "PageDown" => light_next_face(1)
+    "PageUp" => light_next_face(-1)
+    "Escape" => studio.point_at(none)
     else => return
   }
 
   event.prevent_default()
-  studio.change(it => if event.shift {
+}
+
+// The arrows pull the handle, or with Shift they turn the figure.
+fn steer(way: Spot, turns: Bool) {
+  studio.change(it => if turns {
     it.camera.orbit(20.0 * way.x, -20.0 * way.y)
   } else {
     it.nudge(way)
   })
+}
+
+// With no face lit, this starts from the first or the last.
+fn light_next_face(step: Int) {
+  next = studio.bench.pointed_face.map(face => face + step) else min(step, 0)
+  studio.point_at(next.floor_mod(studio.bench.rig.paper.pattern.faces.size))
 }
 
 fn paint(pen: Pen, size: Spot) {
@@ -106,7 +123,7 @@ pub view Stage() {
         id="model"
         role="application"
         tabindex="0"
-        aria-describedby="tips"
+        aria-describedby="tips keys"
         aria-label={studio.bench.figure.title}
         on.mount={await keep_painted(element, () => studio.revision, paint)}
         on.pointerdown={press(event)}
@@ -114,9 +131,12 @@ pub view Stage() {
         on.pointerup={lift(event)}
         on.pointercancel={cancel(event)}
         on.pointerleave={studio.point_at(none)}
-        on.keydown={steer(event)}
+        on.keydown={press_key(event)}
         on.wheel={zoom(event)}
       ></canvas>
+      <p id="keys">
+        "Shift and the arrows look round, + and − zoom, and Page Up and Page Down light each face."
+      </p>
     </div>
     <Toolbar/>
   </section>
