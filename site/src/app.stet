@@ -9,8 +9,8 @@ import ./stage { Stage }
 import ./studio
 import ./toolbar
 
-// A tape can be lost by taking it off, which only Remove tape does, or by folding fresh paper. Only
-// Start over does that to a figure that has been on the stage.
+// A tape can be lost by taking it off, which only Remove tape does, or by folding fresh paper,
+// which only these three functions do. No claim keeps studio.stet from calling `first_bench` again.
 claim never uses Paper.remove_tape except [crease_tools.TapeButton]
 claim never uses Paper.of except [studio.start_over, studio.first_bench, Shelf.bring_out]
 claim never uses studio.start_over except [toolbar.StartOver]
