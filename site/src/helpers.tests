@@ -67,6 +67,11 @@ pub fn is_wing_up(tab: BrowserTab) -> Bool {
   color_at(tab, model(), corner_pixel(tab, :bird, "Left wing tip") + spot(-3.0, 25.0)).a == 255
 }
 
+pub const blames_stretch = "That’s as far as it goes without stretching the paper."
+pub const blames_layers = "That’s as far as it goes. The layers are pressed together."
+pub const blames_tape = "That’s as far as it goes with the tape on."
+pub const blames_nothing = "It stopped short. Ease off and pull again, and it may go farther."
+
 pub const steps_a_second = 60
 
 // The stage is this size in a window of 1280 by 800.
