@@ -3,11 +3,12 @@ import math { tau }
 import random
 import test_tabs { css, wait }
 import ./bench { Bench }
+import ./caption { caption_for }
 import ./figure { Figure }
 import ./geometry { Spot, spot }
 import ./helpers {
-  Setting, any_crease_of, corner_pixel, degrees_of, expect_to_rest, grab, handle_pixel, lens_of,
-  model, open_figure, run, set_crease, steps_a_second,
+  Setting, any_crease_of, blames_stretch, corner_pixel, degrees_of, expect_to_rest, grab,
+  handle_pixel, is_gauge_low, lens_of, model, open_figure, run, set_crease, steps_a_second,
 }
 
 // How often an angle turns back, counting only swings of at least 10°.
@@ -42,9 +43,9 @@ fn changes_in<T: Equal>(values: [T]) -> Int {
   changes
 }
 
-// Each crease's angle in degrees, and whether the paper was taut, at every step of a pull. During a
-// pull, that's all that the caption depends on. The handle was at `start` before it.
-data Film { start: Spot, angles: List<List<F64>>, tautness: List<Bool> }
+// Each crease's angle in degrees, whether the paper was taut, and the caption, at every step of a
+// pull. The handle was at `start` before it.
+data Film { start: Spot, angles: List<List<F64>>, tautness: List<Bool>, captions: List<Text> }
 
 // Takes so many steps, and moves the hand before each. They're numbered from 1.
 fn film(edit bench: Bench, steps: Int, move_hand: fn(edit Bench, Int)) -> Film {
@@ -52,8 +53,10 @@ fn film(edit bench: Bench, steps: Int, move_hand: fn(edit Bench, Int)) -> Film {
     start: handle_pixel(bench),
     angles: bench.rig.springs.map(_ => List<F64>()),
     tautness: [],
+    captions: [],
   }
 
+  var stale_steps = 0
   for step in 0..=steps {
     if step > 0 {
       move_hand(edit bench, step)
@@ -65,10 +68,18 @@ fn film(edit bench: Bench, steps: Int, move_hand: fn(edit Bench, Int)) -> Film {
     }
 
     seen.tautness.push(bench.rig.is_taut())
+
+    // Taking hold isn't a change of caption. A reason may lag, but not by more than a second.
+    if step > 0 { seen.captions.push(caption_for(bench)) }
+    is_stale = caption_for(bench) == blames_stretch and is_gauge_low(bench)
+    stale_steps = if is_stale { stale_steps + 1 } else { 0 }
+    expect stale_steps <= steps_a_second
   }
 
   seen
 }
+
+fn Film.flickers(self) -> Bool { changes_in(@tautness) >= 5 or changes_in(@captions) >= 5 }
 
 fn Film.least_degrees(self, bench: Bench, crease: Str) -> F64 {
   @angles[bench.rig.paper.pattern.crease_named(crease)].map(it => it.abs()).min()
@@ -77,7 +88,7 @@ fn Film.least_degrees(self, bench: Bench, crease: Str) -> F64 {
 
 fn expect_no_beat(seen: Film) {
   for degrees in seen.angles { expect turns_in(degrees) < 5 }
-  expect changes_in(seen.tautness) < 5
+  expect not seen.flickers()
 }
 
 fn slide(edit bench: Bench, from: Spot, by: Spot, steps: Int) -> Film {
@@ -259,7 +270,7 @@ test "the odd pulls turn back five or six times, and come off the list once they
   set_time_limit(120s)
   (means, figure, seed) = each(odd_pulls)
   (_, seen) = draw_pull(means, figure, seed)
-  expect 5 <= seen.most_turns() <= 6 and changes_in(seen.tautness) < 5
+  expect 5 <= seen.most_turns() <= 6 and not seen.flickers()
 }
 
 // In these a crease would swing to and fro for as long as it was squeezed.
@@ -273,7 +284,7 @@ test "no pull beats more than the odd ones do, and it rests afterward" (figure: 
   set_time_limit(120s)
   (pulled, seen) = draw_pull(each(Means.all), figure, seed)
   expect seen.most_turns() <= if figure == :pleats { 6 } else { 4 }
-  expect changes_in(seen.tautness) < 5
+  expect not seen.flickers()
 
   var bench = pulled
   expect_to_rest(edit bench)

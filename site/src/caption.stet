@@ -3,7 +3,7 @@ import ./bench { Bench }
 import ./paper { stretch_limit }
 import ./studio
 
-fn caption_for(bench: Bench) -> Text {
+pub fn caption_for(bench: Bench) -> Text {
   if bench.hand is :carrying_pin(..) { return "Drop the pin on the corner that you want to hold." }
   if bench.hand is :tugging(_) { return bench.figure.hint() }
   pull = bench.rig.pull else return bench.figure.hint()
@@ -18,6 +18,8 @@ fn caption_for(bench: Bench) -> Text {
   corners = bench.rig.paper.pattern.corners
   "Holding “{corners[bench.rig.held].name}” and pulling “{corners[pull.corner].name}”."
 }
+
+pub fn gauge_for(bench: Bench) -> Text { "{(100.0 * bench.rig.paper.stretch()).to_fixed(1)}%" }
 
 fn tips_for(bench: Bench) -> Text {
   if bench.hand is :parked {
@@ -39,7 +41,7 @@ pub view Caption() {
       <p id="tips">{tips_for(studio.bench)}</p>
     </hgroup>
     <div class="gauge">
-      <p>"Stretch " <span id="stretch" class="number">"{(100.0 * @stretch).to_fixed(1)}%"</span></p>
+      <p>"Stretch " <span id="stretch" class="number">{gauge_for(studio.bench)}</span></p>
       <div class="track">
         <div style.width="{(100.0 * @stretch / stretch_limit).round()}%"></div>
       </div>

@@ -1,7 +1,9 @@
 import test_tabs { BrowserTab, TestColor, css, open_blank_tab, wait }
 import ./bench { Bench }
+import ./caption { caption_for, gauge_for }
 import ./figure { Figure }
 import ./geometry { Spot, spot }
+import ./motion/contacts { contacts_within, thickness }
 import ./picture/camera { Lens }
 import ./picture/color { Color }
 import ./picture/fit { Fit }
@@ -130,17 +132,49 @@ pub fn spread_of(places: [Spot]) -> F64 {
   (high - low).length()
 }
 
-// Waits three seconds, and then watches until ten. With the hand still, the caption depends only on
-// whether the paper is taut.
+pub fn is_gauge_low(bench: Bench) -> Bool { gauge_for(bench) <= "0.2%" }
+
+// Judges the caption of a figure at rest by its shape and its gauge, without asking how the hand
+// feels. The hand eases off when two layers have lost half of their gap, or a tape has slipped by a
+// quarter of a degree. Either counts as a limit near there, and neither does at half of that.
+pub fn expect_true_caption(bench: Bench) {
+  if bench.hand is not :dragging(..) | :parked { return }
+  (paper, words) = (bench.rig.paper, caption_for(bench))
+  if words.starts_with("Holding") {
+    pull = bench.rig.pull else panic("a hand that has a corner is pulling it")
+    expect pull.lag_from(paper.points[pull.corner]).length() * lens_of(bench).scale <= 30.0
+    return
+  }
+
+  gaps = contacts_within(thickness, paper.pattern, paper.points).map(it => it.gap / thickness)
+  (gap, slip) = (gaps.min() else 1.0, paper.slip().to_degrees())
+  is_taped = paper.tapes.any(tape => tape is not none)
+  if words == blames_stretch {
+    expect not is_taped and not is_gauge_low(bench)
+  } else if words == blames_layers {
+    expect not is_taped and gauge_for(bench) < "0.4%" and gap < 0.75
+  } else if words == blames_tape {
+    expect is_taped and (not is_gauge_low(bench) or gap < 0.75 or slip > 0.125)
+  } else {
+    expect words == blames_nothing and gauge_for(bench) < "0.4%" and slip < 0.225
+
+    // A tape or a pressed crease can take three quarters of a gap with no help from the pull.
+    is_set = is_taped or bench.rig.springs.any(spring => spring.pressed_to is not none)
+    expect gap > if is_set { 0.18 } else { 0.55 }
+  }
+}
+
+// Waits three seconds, and then watches until ten.
 pub fn expect_to_rest(edit bench: Bench) {
   run(edit bench, 3 * steps_a_second)
-  was_taut = bench.rig.is_taut()
+  expect_true_caption(bench)
+  (was_taut, words) = (bench.rig.is_taut(), caption_for(bench))
   var pixels = List<List<Spot>>(), angles = List<List<F64>>()
   for _ in 0..7 * steps_a_second {
     pixels.push(pixels_of(bench))
     angles.push(List.filled_by(bench.rig.springs.size, i => bench.rig.paper.angle_of(i)))
     bench.step()
-    expect bench.rig.is_taut() == was_taut
+    expect bench.rig.is_taut() == was_taut and caption_for(bench) == words
   }
 
   for corner in 0..bench.rig.home.size { expect spread_of(pixels.map(it => it[corner])) <= 2.0 }

@@ -3,7 +3,7 @@
 import ./bench { Bench }
 import ./figure { Figure }
 import ./geometry { spot }
-import ./helpers { grab, lens_of, run, steps_a_second }
+import ./helpers { expect_true_caption, grab, lens_of, run, steps_a_second }
 
 // How many pixels a corner gains when it's dragged 250 to the right, to the left, down and up.
 type Reach = (Text, [Int; 4])
@@ -25,6 +25,7 @@ fn expect_to_reach(figure: Figure, reaches: [Reach]) {
   run(edit bench, 3 * steps_a_second)
   gained = (bench.pixel_of(bench.handle, lens_of(bench)) - start).dot(way)
   expect gained >= 0.95 * F64(pixels[number]) - 1.0
+  expect_true_caption(bench)
 }
 
 test "every corner of the bird goes as far as it did, whichever way it's dragged" {
