@@ -7,8 +7,8 @@ import ./caption { caption_for }
 import ./figure { Figure }
 import ./geometry { Spot, spot }
 import ./helpers {
-  Setting, any_crease_of, blames_stretch, corner_pixel, degrees_of, expect_to_rest, grab,
-  handle_pixel, is_gauge_low, lens_of, model, open_figure, run, set_crease, steps_a_second,
+  Setting, any_crease_of, blames_nothing, blames_stretch, corner_pixel, degrees_of, expect_to_rest,
+  grab, handle_pixel, is_gauge_low, lens_of, model, open_figure, run, set_crease, steps_a_second,
 }
 
 // How often an angle turns back, counting only swings of at least 10°.
@@ -288,6 +288,13 @@ test "no pull beats more than the odd ones do, and it rests afterward" (figure: 
 
   var bench = pulled
   expect_to_rest(edit bench)
+}
+
+// Its tape alone has taken 0.42 of the gap between two layers, and a second try gains 14 pixels.
+test "layers that only a tape presses together aren't blamed for a short pull" {
+  var bench = draw_pull(:key, :beak, 452).0
+  expect_to_rest(edit bench)
+  expect caption_for(bench) == blames_nothing
 }
 
 // One drawn pull may end anywhere, but together they show a figure that gives up early.

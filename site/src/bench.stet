@@ -7,6 +7,7 @@ import ./paper { adds_tape, keeps_tapes, removes_tape }
 import ./picking { corner_at, reach }
 import ./picture/camera { Camera, Lens }
 import ./picture/print { Pieces }
+import ./reason { Verdict, is_honest }
 import ./tugging { Tugging }
 
 const notch = 0.04
@@ -31,6 +32,7 @@ pub type Bench {
   pub readonly handle: Size,
   pub chosen: Size,
   pub readonly hand: Hand = :free,
+  pub readonly verdict: Verdict = Verdict(),
   pub pointed_face: Size? = none,
 }
   // Other files can only change the rig by these methods, and just one of them loses a tape.
@@ -149,6 +151,7 @@ pub fn Bench.let_go(edit self) {
   claim @hand is :free and @rig.pull is none
 
   @hand = :free
+  @verdict = Verdict()
   @rig.let_go()
 }
 
@@ -197,8 +200,18 @@ pub fn Bench.step(edit self) {
       and (@rig.settling.steps < 3 * 60 or identical(@rig.paper.points, old @rig.paper.points))
   }
 
+  // Once the figure rests, the caption's reason agrees with the gauge and the tapes.
+  claim if old @is_pulled_by_hand() and @rig.is_still() { is_honest(@verdict.reason, @rig) }
+  claim if not old @is_pulled_by_hand() { @verdict.reason is none }
+
+  is_pulled = @is_pulled_by_hand()
   if edit @hand is :tugging(tugging) and not tugging.advance(edit @rig, @figure) { @hand = :free }
   @rig.step()
+  if is_pulled { @verdict.follow(@rig) } else { @verdict = Verdict() }
+}
+
+fn Bench.is_pulled_by_hand(self) -> Bool {
+  @hand is not :tugging(_) and @rig.felt_pull() is not none
 }
 
 pub fn Bench.is_still(self) -> Bool { @rig.is_still() and @hand is not :tugging(_) }

@@ -1,20 +1,21 @@
 // The words and the gauge along the top of the stage, which say what the paper is doing.
 import ./bench { Bench }
 import ./paper { stretch_limit }
+import ./reason { Reason }
 import ./studio
+
+table words_for(reason: Reason) -> Str {
+  :stretch       => "That’s as far as it goes without stretching the paper."
+  :layers        => "That’s as far as it goes. The layers are pressed together."
+  :tape          => "That’s as far as it goes with the tape on."
+  :stopped_short => "It stopped short. Ease off and pull again, and it may go farther."
+}
 
 pub fn caption_for(bench: Bench) -> Text {
   if bench.hand is :carrying_pin(..) { return "Drop the pin on the corner that you want to hold." }
   if bench.hand is :tugging(_) { return bench.figure.hint() }
   pull = bench.rig.pull else return bench.figure.hint()
-  if bench.rig.is_taut() {
-    if bench.rig.paper.tapes.any(tape => tape is not none) {
-      return "That’s as far as it goes with the tape on."
-    }
-
-    return "That’s as far as it goes without stretching the paper."
-  }
-
+  if bench.verdict.reason is some(reason) { return words_for(reason) }
   corners = bench.rig.paper.pattern.corners
   "Holding “{corners[bench.rig.held].name}” and pulling “{corners[pull.corner].name}”."
 }
@@ -32,10 +33,7 @@ fn tips_for(bench: Bench) -> Text {
 pub view Caption() {
   live stretch = studio.bench.rig.paper.stretch()
 
-  <div
-    class="caption"
-    class.taut={studio.bench.rig.is_taut() and studio.bench.hand is not :tugging(_)}
-  >
+  <div class="caption" class.taut={studio.bench.verdict.reason is not none}>
     <hgroup>
       <p role="status">{caption_for(studio.bench)}</p>
       <p id="tips">{tips_for(studio.bench)}</p>

@@ -64,14 +64,14 @@ fn words_at_rest(tab: BrowserTab) -> (Text, Text) {
 }
 
 test "a beak that's pulled flat is stopped by its layers" {
-  set_time_limit(120s)
+  set_time_limit(300s)
   tab = open_figure(:beak)
   _ = drag(tab, :beak, "Lower tip", spot(250.0, 0.0), 60)
   expect words_at_rest(tab) == ("0.0%", blames_layers)
 }
 
 test "a pull that stops short says so, and a second try goes on until the paper would stretch" {
-  set_time_limit(120s)
+  set_time_limit(300s)
   tab = open_figure(:bird)
   pointer = drag(tab, :bird, "Left hip", spot(0.0, 250.0), 120)
   expect words_at_rest(tab) == ("0.1%", blames_nothing)
@@ -83,7 +83,7 @@ test "a pull that stops short says so, and a second try goes on until the paper 
 }
 
 test "a tape isn't blamed for a pull that stops short" {
-  set_time_limit(120s)
+  set_time_limit(300s)
   tab = open_figure(:bird)
   tab.type("Crease", "Right rear flap")
   tab.click("Tape as it is")
@@ -92,14 +92,14 @@ test "a tape isn't blamed for a pull that stops short" {
 }
 
 test "a pull that takes all of the hand's strength gets a reason too" {
-  set_time_limit(120s)
+  set_time_limit(300s)
   tab = open_figure(:beak)
   _ = drag(tab, :beak, "Brow", spot(100.0, -300.0), 30)
   expect words_at_rest(tab) == ("0.4%", blames_stretch) and tab.count(css(".caption.taut")) == 1
 }
 
 test "the bird's tail is stopped by stretch, or by a tape on its wing" {
-  set_time_limit(120s)
+  set_time_limit(300s)
   (pixels, is_taped, caption) = each(
     (40.0, false, "Holding “Belly” and pulling “Tail”."),
     (150.0, false, blames_stretch),

@@ -77,7 +77,7 @@ pub fn Pull.lag_from(self, at: Point) -> Point { @to - at - @sight * @sight.dot(
 // `grip` scales the hand's force, and `vigor` the creases'. `sag` is how far the pulled corner is
 // behind the ground that the hand is holding, and is negative while the hand gives way. `squeeze`
 // is the largest share of the paper's thickness by which two layers are pressed together.
-// `standing_strain` is the strain that the paper had when the hand was last light.
+// `standing_strain` and `standing_squeeze` are what the paper had when the hand was last light.
 pub type Rig {
   pub readonly paper: Paper,
   pub readonly home: List<Point>,
@@ -97,6 +97,7 @@ pub type Rig {
   travel: F64,
   squeeze: F64 = 0.0,
   standing_strain: F64 = 0.0,
+  standing_squeeze: F64 = 0.0,
 }
   // The hand and the pin never have the same corner.
   claim if @pull is some(pull) { pull.corner != @held }
@@ -327,7 +328,7 @@ fn Rig.is_worked(self) -> Bool {
   @pull is not none or @is_taped() or @is_pressed() or @is_shutting()
 }
 
-fn Rig.is_taped(self) -> Bool { @paper.tapes.any(tape => tape is not none) }
+pub fn Rig.is_taped(self) -> Bool { @paper.tapes.any(tape => tape is not none) }
 
 fn Rig.is_pressed(self) -> Bool { @springs.any(spring => spring.pressed_to is not none) }
 
@@ -345,7 +346,7 @@ fn Rig.move(edit self) {
   for _ in 0..4 {
     if @try_step(contacts, seconds) {
       @return_pin(seconds)
-      if @is_hand_light() { @note_standing_strain() }
+      if @is_hand_light() { @note_standing_load() }
       load = @added_load()
       @feel_corner(load, seconds)
       @scale_forces((hand_load / load).sqrt().clamp(0.7, 1.15), @vigor_change())
@@ -399,9 +400,10 @@ fn Rig.is_hand_light(self) -> Bool {
   @grip * lead + grip_per_sag * max(@sag, 0.0) < light_grip
 }
 
-fn Rig.note_standing_strain(edit self) {
+fn Rig.note_standing_load(edit self) {
   strain = @strain()
   @standing_strain = if strain < slight_strain { 0.0 } else { min(strain, spring_load) }
+  @standing_squeeze = max(@squeeze, 0.0)
 }
 
 // By what factor the creases ease off or recover after a step.
@@ -432,20 +434,27 @@ fn Rig.scale_forces(edit self, hand: F64, springs: F64) {
 fn Rig.load(self) -> F64 { max(@strain(), @squeeze) }
 
 // The same, for its faces and its tapes alone.
-fn Rig.strain(self) -> F64 {
-  max(@paper.stretch() / stretch_limit, @paper.slip() / slip_limit)
-}
+fn Rig.strain(self) -> F64 { max(@paper.stretch() / stretch_limit, @tape_load()) }
+
+pub fn Rig.tape_load(self) -> F64 { @paper.slip() / slip_limit }
 
 // The share that's in use of what tapes and pressed creases leave for the hand. Easing off can't
 // lighten their load, so a hand that counted it would ease off to nothing.
 fn Rig.added_load(self) -> F64 {
   if not (@is_taped() or @is_pressed()) { return @load() }
   strain = (@strain() - @standing_strain) / (1.0 - @standing_strain)
+  max(max(strain, @added_squeeze()), 0.0)
+}
 
-  // The creases are always allowed their full squeeze. One that's shut can leave two layers just
-  // touching, with nowhere to go, and even a gentle pull then presses those hard together.
-  squeeze = (@squeeze - spring_load) / (1.0 - least_gap - spring_load)
-  max(max(strain, squeeze), 0.0)
+// The creases are always allowed their full squeeze. One that's shut can leave two layers just
+// touching, with nowhere to go, and even a gentle pull then presses those hard together.
+fn Rig.added_squeeze(self) -> F64 { (@squeeze - spring_load) / (1.0 - least_gap - spring_load) }
+
+// How hard the layers hold the hand back, as a share of what they can take. Any that a tape or a
+// pressed crease had already squeezed count only as the pull adds to that, or as the hand feels it.
+pub fn Rig.pulled_squeeze(self) -> F64 {
+  if not (@is_taped() or @is_pressed()) { return @squeeze }
+  max(@squeeze - @standing_squeeze, @added_squeeze())
 }
 
 fn Rig.top_speed(self) -> F64 {
