@@ -102,3 +102,23 @@ test "choosing one corner for both jobs swaps the two" {
   tab.click("Chomping beak")
   expect (tab.value("Hold"), tab.value("Pull")) == ("Left cheek", "Lower tip")
 }
+
+test "stepping up through Pull leaves the pin alone" {
+  tab = open_figure(:bird)
+  for _ in 0..24 {
+    tab.press_in("Pull", "up")
+    expect tab.value("Hold") == "Belly"
+  }
+
+  expect tab.value("Pull") == "Beak"
+}
+
+test "stepping down through Hold leaves Pull alone" {
+  tab = open_figure(:bird)
+  for _ in 0..24 {
+    tab.press_in("Hold", "down")
+    expect tab.value("Pull") == "Tail"
+  }
+
+  expect tab.value("Hold") == "Tail root"
+}
