@@ -126,8 +126,19 @@ pub fn Bench.hold(edit self, corner: Size) {
   @rig.hold(corner)
 }
 
+// Chooses the corner that has the pin.
+pub fn Bench.choose_held(edit self, corner: Size) {
+  claim @handle == old @handle
+  claim if corner == old @handle { identical(self, old self) } else { @rig.held == corner }
+
+  @hold(corner)
+}
+
 // Chooses the corner that the arrow keys pull. If it has the pin, the two change places.
 pub fn Bench.choose_handle(edit self, corner: Size) {
+  claim @rig.held == old @rig.held and identical(@rig.pin, old @rig.pin)
+  claim if corner == old @rig.held { identical(self, old self) } else { @handle == corner }
+
   if corner == @rig.held { @hold(@handle) }
   @let_go()
   @handle = corner

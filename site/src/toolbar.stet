@@ -27,7 +27,7 @@ pub view Toolbar() {
     <CornerPicker
       label="Hold"
       corner={studio.bench.rig.held}
-      on.pick={studio.change(it => it.hold(value))}
+      on.pick={studio.change(it => it.choose_held(value))}
     />
     <CornerPicker
       label="Pull"

@@ -1,4 +1,5 @@
 import test_tabs { BrowserTab, becomes_true, css, open_tab, wait }
+import ./figure { Figure }
 import ./geometry { spot }
 import ./helpers { corner_pixel, drag_and_hold, is_wing_up, open_figure, pull_handle }
 
@@ -121,4 +122,21 @@ test "stepping down through Hold leaves Pull alone" {
   }
 
   expect tab.value("Hold") == "Tail root"
+}
+
+test "the arrow keys reach every corner in either list, but for the one that the other has" {
+  set_time_limit(120s)
+  (figure, (list, other)) = (each(Figure.all), each(("Hold", "Pull"), ("Pull", "Hold")))
+  tab = open_figure(figure)
+  taken = tab.value(other)
+  names = figure.folded().pattern.corners.map(it => it.name).filter(name => name != taken).sorted()
+  tab.type(list, names[0])
+  for (key, in_turn) in [("down", names), ("up", names.reversed())] {
+    for name in in_turn {
+      expect (tab.value(list), tab.value(other)) == (name, taken)
+      tab.press_in(list, key)
+    }
+  }
+
+  expect (tab.value(list), tab.value(other)) == (names[0], taken)
 }
