@@ -1,8 +1,10 @@
 // Pull the Crane's Tail: folded paper figures that move when they're tugged.
 import widgets/tabs
+import ./bench { Bench }
 import ./crease_tools { CreaseTools }
 import ./figure { Figure }
 import ./flat { FlatPattern, HardestWorking }
+import ./motion/rig { Rig }
 import ./paper { Paper }
 import ./shelf { Shelf }
 import ./stage { Stage }
@@ -14,6 +16,9 @@ import ./toolbar
 claim never uses Paper.remove_tape except [crease_tools.TapeButton]
 claim never uses Paper.of except [studio.start_over, studio.first_bench, Shelf.bring_out]
 claim never uses studio.start_over except [toolbar.StartOver]
+
+// The pin moves only when it's chosen under Hold, dropped, or in the way of Tug it for me.
+claim never uses Rig.hold except [Bench.choose_held, Bench.drop, Bench.start_tugging]
 
 view Page() {
   <main class="dark" on.keydown.escape={studio.change(it => it.let_go())}>

@@ -8,7 +8,8 @@ import ./figure { Figure }
 import ./geometry { Spot, spot }
 import ./helpers {
   Setting, any_crease_of, blames_nothing, blames_stretch, corner_pixel, degrees_of, expect_to_rest,
-  grab, handle_pixel, is_gauge_low, lens_of, model, open_figure, run, set_crease, steps_a_second,
+  grab, handle_pixel, is_gauge_low, lens_of, make_handle, model, open_figure, run, set_crease,
+  steps_a_second,
 }
 
 // How often an angle turns back, counting only swings of at least 10°.
@@ -200,7 +201,7 @@ test "no crease that's taped shut or pressed makes the bird beat, or keeps it fr
 fn set_up_at_random(figure: Figure, edit rng: random.Rng) -> Bench {
   var bench = Bench(figure)
   bench.hold(rng.below(bench.rig.home.size))
-  bench.choose_handle(rng.below(bench.rig.home.size))
+  make_handle(edit bench, rng.below(bench.rig.home.size))
   for _ in 0..rng.below(4) {
     crease = rng.below(bench.rig.springs.size)
     match rng.below(4) {

@@ -38,8 +38,10 @@ pub type Bench {
   // Other files can only change the rig by these methods, and just one of them loses a tape.
   claim every method except [remove_tape] { keeps_tapes(old @rig.paper, @rig.paper) }
 
-  // Whatever isn't a move of the hand wakes a figure that has come to rest.
-  claim every method except [grab, drag, drop, nudge, step] { @rig.settling.is_fresh() }
+  // Any change that isn't a move of the hand wakes a figure that has come to rest.
+  claim every method except [grab, drag, drop, nudge, step] {
+    identical(@rig, old @rig) or @rig.settling.is_fresh()
+  }
 
   // No pull outlasts the hand that made it.
   claim if @hand is :free | :carrying_pin(..) { @rig.pull is none }
@@ -126,20 +128,20 @@ pub fn Bench.hold(edit self, corner: Size) {
   @rig.hold(corner)
 }
 
-// Chooses the corner that has the pin.
+// Chooses the corner that has the pin, which can't be the handle.
 pub fn Bench.choose_held(edit self, corner: Size) {
   claim @handle == old @handle
   claim if corner == old @handle { identical(self, old self) } else { @rig.held == corner }
 
-  @hold(corner)
+  if corner != @handle { @hold(corner) }
 }
 
-// Chooses the corner that the arrow keys pull. If it has the pin, the two change places.
+// Chooses the corner that the arrow keys pull, which can't be the one that has the pin.
 pub fn Bench.choose_handle(edit self, corner: Size) {
   claim @rig.held == old @rig.held and identical(@rig.pin, old @rig.pin)
   claim if corner == old @rig.held { identical(self, old self) } else { @handle == corner }
 
-  if corner == @rig.held { @hold(@handle) }
+  if corner == @rig.held { return }
   @let_go()
   @handle = corner
 }

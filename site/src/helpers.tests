@@ -93,11 +93,17 @@ pub fn run(edit bench: Bench, steps: Int) {
   for _ in 0..steps { bench.step() }
 }
 
+// Makes any corner the handle. If it has the pin, the two change places, as when the pin is dropped
+// on the handle.
+pub fn make_handle(edit bench: Bench, corner: Size) {
+  if corner == bench.rig.held { bench.hold(bench.handle) } else { bench.choose_handle(corner) }
+}
+
 // Takes a corner with the pointer, and returns where that is. A corner that's chosen first can be
 // taken even if it's hidden.
 pub fn grab(edit bench: Bench, name: Str) -> Spot {
   corner = bench.rig.paper.pattern.corner_named(name)
-  bench.choose_handle(corner)
+  make_handle(edit bench, corner)
   start = bench.pixel_of(corner, lens_of(bench))
   bench.grab(1, start, lens_of(bench))
   start

@@ -65,7 +65,12 @@ fn Visit.meddle(edit self, edit rng: random.Rng) {
       @tab.point_at(model(), 800.0 * rng.float(), 670.0 * rng.float())
     }
     3 => @lift()
-    4 => @tab.type(if rng.below(2) == 0 { "Hold" } else { "Pull" }, corner)
+    4 => {
+      (list, other) = if rng.below(2) == 0 { ("Hold", "Pull") } else { ("Pull", "Hold") }
+      taken = @tab.value(other)
+      if corner != taken { @tab.type(list, corner) }
+      expect @tab.value(other) == taken
+    }
     5 => {
       key = ["left", "right", "up", "down", "shift+left", "escape"][rng.below(6)]
       for _ in 0..3 { @tab.press_in(model(), key) }

@@ -6,8 +6,8 @@ import ./bench { Bench }
 import ./figure { Figure }
 import ./geometry { Spot, spot }
 import ./helpers {
-  corner_pixel, degrees_of, expect_to_rest, grab, lens_of, model, open_figure, pixels_of, run,
-  spread_of, steps_a_second,
+  corner_pixel, degrees_of, expect_to_rest, grab, lens_of, make_handle, model, open_figure,
+  pixels_of, run, spread_of, steps_a_second,
 }
 import ./motion/helpers as motion { distance_from_home }
 
@@ -148,7 +148,7 @@ fn meddle(edit bench: Bench, edit rng: random.Rng) {
     5 => bench.camera.orbit(400.0 * rng.float() - 200.0, 200.0 * rng.float() - 100.0)
     6 => bench.drop(lens_of(bench), rng.below(2) == 0)
     7 => {
-      bench.choose_handle(corner)
+      make_handle(edit bench, corner)
       way = [spot(1.0, 0.0), spot(-1.0, 0.0), spot(0.0, 1.0), spot(0.0, -1.0)][rng.below(4)]
       for _ in 0..=rng.below(20) {
         bench.nudge(way)

@@ -31,7 +31,7 @@ fn Session.meddle(edit self, edit rng: random.Rng, first_crease: Int) {
     }
     3 => @bench.drag(anywhere, lens)
     4 | 5 => @bench.drop(lens, rng.below(2) == 0)
-    6 => @bench.hold(corner)
+    6 => @bench.choose_held(corner)
     7 => @bench.choose_handle(corner)
     8 => {
       way = [spot(1.0, 0.0), spot(-1.0, 0.0), spot(0.0, 1.0), spot(0.0, -1.0)][rng.below(4)]

@@ -27,11 +27,13 @@ pub view Toolbar() {
     <CornerPicker
       label="Hold"
       corner={studio.bench.rig.held}
+      taken={studio.bench.handle}
       on.pick={studio.change(it => it.choose_held(value))}
     />
     <CornerPicker
       label="Pull"
       corner={studio.bench.handle}
+      taken={studio.bench.rig.held}
       on.pick={studio.change(it => it.choose_handle(value))}
     />
     <StartOver/>
@@ -45,14 +47,17 @@ view StartOver() {
   </button>
 }
 
-view CornerPicker(label: Str, corner: Size, on.pick: Size) {
+// `taken` is the corner that the other list has.
+view CornerPicker(label: Str, corner: Size, taken: Size, on.pick: Size) {
   live pattern = studio.bench.rig.paper.pattern
   live names = @pattern.corners.map(it => it.name).sorted()
 
   <label>
     {label}
     <select value={@pattern.corners[corner].name} on.change={on.pick(@pattern.corner_named(value))}>
-      for name in @names { <option value={name}>{name}</option> }
+      for name in @names {
+        <option value={name} disabled={name == @pattern.corners[taken].name}>{name}</option>
+      }
     </select>
   </label>
 }

@@ -94,14 +94,23 @@ test "any corner can be held and any other pulled with the keyboard alone" {
   expect not is_working(tab) and not tab.has_text(css("#tips"), "press Esc")
 }
 
-test "choosing one corner for both jobs swaps the two" {
+fn expect_corners(tab: BrowserTab, held: Str, pulled: Str) {
+  expect (tab.value("Hold"), tab.value("Pull")) == (held, pulled)
+  expect tab.texts(css(".toolbar option:disabled")) == [pulled, held]
+}
+
+test "dropping the pin on the pulled corner swaps the two, and each list refuses the other's" {
   tab = open_figure(:bird)
-  tab.type("Hold", "Tail")
-  expect (tab.value("Hold"), tab.value("Pull")) == ("Tail", "Belly")
-  tab.type("Pull", "Tail")
-  expect (tab.value("Hold"), tab.value("Pull")) == ("Belly", "Tail")
+  expect_corners(tab, "Belly", "Tail")
+  drag_and_hold(tab, corner_pixel(tab, :bird, "Belly"), corner_pixel(tab, :bird, "Tail"))
+  tab.pointer_up()
+  expect_corners(tab, "Tail", "Belly")
+  tab.click("Tug it for me")
+  expect_corners(tab, "Belly", "Tail")
+  tab.click("Pleated sheet")
+  expect_corners(tab, "Corner A1", "Corner G6")
   tab.click("Chomping beak")
-  expect (tab.value("Hold"), tab.value("Pull")) == ("Left cheek", "Lower tip")
+  expect_corners(tab, "Left cheek", "Lower tip")
 }
 
 test "stepping up through Pull leaves the pin alone" {
