@@ -152,3 +152,12 @@ test "the minus key zooms out as the wheel does, and the plus key zooms back in"
   wait(200ms)
   expect is_wing_up(tab)
 }
+
+test "zooming, lighting a face and letting go by key all leave a tape on" {
+  tab = open_figure(:bird)
+  tab.click("Tape as it is")
+  for key in ["+", "=", "-", "pageup", "pagedown", "escape"] {
+    tab.press_in(helpers.model(), key)
+    expect tab.is_visible("Valley, taped at 148°")
+  }
+}
