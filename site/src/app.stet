@@ -12,7 +12,8 @@ import ./studio
 import ./toolbar
 
 // A tape can be lost by taking it off, which only Remove tape does, or by folding fresh paper,
-// which only these three functions do. No claim keeps studio.stet from calling `first_bench` again.
+// which only these three functions do. The page has to open with `first_bench`, so that can't be
+// ruled out here, and each of the stage's handlers rules it out for itself.
 claim never uses Paper.remove_tape except [crease_tools.TapeButton]
 claim never uses Paper.of except [studio.start_over, studio.first_bench, Shelf.bring_out]
 claim never uses studio.start_over except [toolbar.StartOver]

@@ -1,4 +1,6 @@
 // The stage, on which the folded figure is pulled and turned.
+//
+// No key or gesture may lose a tape, so each handler claims that it doesn't fold the opening bird.
 import browser
 import extra/gestures
 import ./caption { Caption }
@@ -23,6 +25,8 @@ fn lens_for(event: PointerEvent) -> Lens {
 }
 
 fn press(event: PointerEvent) {
+  claim studio.first_bench never called
+
   if event.button != 0 or studio.bench.pointer() is not none { return }
   lens = lens_for(event)
   if @turning.count() == 0 {
@@ -33,6 +37,8 @@ fn press(event: PointerEvent) {
 }
 
 fn move(event: PointerEvent) {
+  claim studio.first_bench never called
+
   lens = lens_for(event)
   if studio.bench.pointer() == event.id {
     studio.change(it => it.drag(place_of(event), lens))
@@ -50,18 +56,30 @@ fn move(event: PointerEvent) {
 }
 
 fn lift(event: PointerEvent) {
+  claim studio.first_bench never called
+
   lens = lens_for(event)
   @turning.lift(event)
   if studio.bench.pointer() == event.id { studio.change(it => it.drop(lens, studio.stays_pulled)) }
 }
 
 fn cancel(event: PointerEvent) {
+  claim studio.first_bench never called
+
   @turning.cancel(event)
   if studio.bench.pointer() == event.id { studio.change(it => it.let_go()) }
 }
 
+fn leave() {
+  claim studio.first_bench never called
+
+  studio.point_at(none)
+}
+
 // A button that's let go in another window is never reported.
 task cancel_on_leaving {
+  claim studio.first_bench never called
+
   loop {
     await Window.wait_for(["blur"])
     @turning = gestures.Pointers.new()
@@ -70,6 +88,8 @@ task cancel_on_leaving {
 }
 
 fn zoom(event: PointerEvent) {
+  claim studio.first_bench never called
+
   event.prevent_default()
   scale = gestures.wheel(event, always_zooms: true).scale
   studio.change(it => it.camera.zoom(scale))
@@ -77,6 +97,8 @@ fn zoom(event: PointerEvent) {
 
 // Whatever a pointer can do on the stage, a key can too.
 fn press_key(event: KeyEvent) {
+  claim studio.first_bench never called
+
   if event.ctrl or event.alt or event.meta { return }
   match event.key {
     "ArrowLeft" => steer(spot(-1.0, 0.0), event.shift)
@@ -130,7 +152,7 @@ pub view Stage() {
         on.pointermove={move(event)}
         on.pointerup={lift(event)}
         on.pointercancel={cancel(event)}
-        on.pointerleave={studio.point_at(none)}
+        on.pointerleave={leave()}
         on.keydown={press_key(event)}
         on.wheel={zoom(event)}
       ></canvas>

@@ -1,4 +1,5 @@
-import test_tabs { BrowserTab, wait }
+import test_tabs { BrowserTab, css, wait }
+import ./figure { Figure }
 import ./helpers {
   color_at, corner_pixel, drag_and_hold, is_color, is_wing_up, open_figure, pull_handle,
 }
@@ -159,5 +160,82 @@ test "zooming, lighting a face and letting go by key all leave a tape on" {
   for key in ["+", "=", "-", "pageup", "pagedown", "escape"] {
     tab.press_in(helpers.model(), key)
     expect tab.is_visible("Valley, taped at 148°")
+  }
+}
+
+// Those that do nothing today are here too, in case one is given a job.
+fn press_every_key(tab: BrowserTab) {
+  named = "left right up down pageup pagedown home end enter space backspace delete escape"
+  for key in named.split(' ') {
+    for modifier in ["", "shift+"] { tab.press_in(helpers.model(), "{modifier}{key}") }
+  }
+
+  for key in "+=-_0123456789abcdefghijklmnopqrstuvwxyz".chars { tab.press("{key}") }
+}
+
+type Ending = lift | blur | interruption | second_finger
+
+// Drags from a place, by mouse or by touch, and ends that in one of the ways that a drag can end.
+fn gesture(tab: BrowserTab, from: Spot, to: Spot, ending: Ending) {
+  canvas = helpers.model()
+  if ending is :lift | :blur {
+    tab.point_at(canvas, from.x, from.y)
+    tab.pointer_down()
+    tab.point_at(canvas, to.x, to.y)
+    if ending == :blur { leave_and_come_back(tab) }
+    tab.pointer_up()
+    return
+  }
+
+  tab.finger_down(canvas, from.x, from.y)
+  if ending == :second_finger { tab.finger_down(canvas, 700.0, 620.0, finger: 2) }
+  tab.finger_move(canvas, to.x, to.y)
+  if ending == :interruption {
+    tab.cancel_touch()
+  } else {
+    tab.finger_up(finger: 2)
+    tab.finger_up()
+  }
+}
+
+// The corner and the pin come first, while they're still drawn where they began.
+fn make_every_gesture(tab: BrowserTab, figure: Figure) {
+  (handle, pin) = (corner_pixel(tab, figure, figure.handle), corner_pixel(tab, figure, figure.held))
+  air = spot(20.0, 620.0)
+  for from in [handle, pin] {
+    for ending in Ending.all { gesture(tab, from, air, ending) }
+  }
+
+  gesture(tab, pin, handle, :lift)
+  expect tab.value("Hold") == figure.handle
+  tab.click("Stay pulled")
+  gesture(tab, pin, air, :lift)
+  expect tab.has_text(css("#tips"), "stays pulled")
+
+  for ending in Ending.all { gesture(tab, air, air + spot(30.0, 0.0), ending) }
+  for way in [100.0, -100.0] { tab.scroll_by(helpers.model(), 0.0, way) }
+  tab.double_click(helpers.model())
+  tab.right_click(helpers.model())
+  tab.hover(css("h1"))
+}
+
+test "no key or gesture on the stage loses a tape, of that figure or of another" {
+  set_time_limit(120s)
+  figure = each(Figure.all)
+  tab = open_figure(figure)
+  tapes = Figure.all.map(taped => {
+    tab.click(taped.title)
+    tab.click("Tape as it is")
+    tab.texts(css("#fold"))[0]
+  })
+
+  tab.click(figure.title)
+  make_every_gesture(tab, figure)
+  press_every_key(tab)
+  wait(200ms)
+  expect tab.name_of(helpers.model()) == figure.title
+  for i, taped in Figure.all {
+    tab.click(taped.title)
+    expect tapes[i].contains("taped at") and tab.is_visible(tapes[i])
   }
 }
