@@ -9,6 +9,8 @@
   --opening: #ffc94d;
   --closing: #5cc8ff;
   --taut: #ff9cbe;
+  --caption-ground: #1c2347eb;
+  --tape: #3d7bff;
   --font-heading: "Iowan Old Style", "Palatino Linotype", Palatino, Georgia, serif;
   background: var(--night);
 }
@@ -74,7 +76,7 @@ canvas {
 #model:focus-visible { outline-offset: -3px; border-radius: 14px 14px 0 0 }
 #model:active { cursor: grabbing }
 
-#keys { position: absolute; inset: auto 1.1rem 0.6rem; margin: 0; pointer-events: none }
+#keys { position: absolute; inset: auto 1.1rem 0.9rem; width: fit-content; margin: 0; pointer-events: none }
 #model:not(:focus-visible) + #keys { display: none }
 
 /* It lies over the canvas, so that a longer sentence can't resize the picture during a drag. */
@@ -83,10 +85,18 @@ canvas {
   z-index: 1;
   inset: 0 0 auto;
   display: flex;
+  align-items: start;
   justify-content: space-between;
   gap: 1.5rem;
   padding: 0.9rem 1.1rem 0;
   pointer-events: none;
+}
+
+/* The figure can rise behind these words, so they have a ground of their own. */
+.caption > *, #keys {
+  border-radius: 2px;
+  background: var(--caption-ground);
+  box-shadow: 0 0 0 0.45rem var(--caption-ground);
 }
 
 .caption p { margin: 0 }
@@ -186,6 +196,7 @@ h2 {
 }
 
 .legend .pressed::before { width: 0.5rem; height: 0.5rem; border: 0; border-radius: 50%; background: #fff }
+.legend .tape::before { border-top: 0.45rem solid var(--tape) }
 
 .opening { --glow: var(--opening) }
 .closing { --glow: var(--closing) }
@@ -241,7 +252,7 @@ h2 {
   .toolbar .primary { min-width: 7.6rem }
   .toolbar .end svg { display: none }
   .desk { margin-top: 0.5rem }
-  .caption { gap: 0.75rem; padding: 0.7rem 0.9rem 0 }
+  .caption { gap: 1rem; padding: 0.7rem 0.9rem 0 }
   .caption [role="status"] { font-size: 1.05rem }
   #tips { font-size: 0.72rem; line-height: 1.3 }
   .gauge { width: 5.2rem }

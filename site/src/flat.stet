@@ -47,6 +47,7 @@ pub view FlatPattern() {
       <li class="closing">"Closing"</li>
       <li class="stiffened">"Stiffened"</li>
       <li class="pressed">"Pressed"</li>
+      <li class="tape">"Tape"</li>
     </ul>
   </section>
 }

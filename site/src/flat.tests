@@ -99,3 +99,8 @@ test "the keys reach every face that a pointer can, in either direction" {
     expect is_lit(tab, helpers.sheet(), middle) and color_at(tab, helpers.sheet(), middle) != before
   }
 }
+
+test "the legend names every mark on the pattern" {
+  expect open_figure(:bird).texts(css(".legend li"))
+    == ["Mountain", "Valley", "Opening", "Closing", "Stiffened", "Pressed", "Tape"]
+}
