@@ -148,8 +148,10 @@ h2 {
 .flat {
   display: grid;
   flex: 1;
-  grid-template-rows: auto minmax(14rem, 1fr) auto;
+  grid-template: auto minmax(14rem, 1fr) / minmax(0, 1fr) auto;
 }
+
+.flat header { grid-column: 1 / -1 }
 
 .desk header {
   display: flex;
@@ -165,9 +167,9 @@ h2 {
 
 .legend {
   display: flex;
-  flex-wrap: wrap;
+  flex-direction: column;
   justify-content: center;
-  gap: 0 0.6rem;
+  gap: 0.2rem 0.6rem;
   margin: 0;
   padding: 0;
   color: var(--muted-foreground);
@@ -195,7 +197,15 @@ h2 {
   background: repeating-linear-gradient(90deg, #fff 0 1.5px, transparent 0 5px);
 }
 
-.legend .pressed::before { width: 0.5rem; height: 0.5rem; border: 0; border-radius: 50%; background: #fff }
+.legend .pressed::before {
+  width: 0.5rem;
+  height: 0.5rem;
+  margin-inline: 0.15rem 0.45rem;
+  border: 0;
+  border-radius: 50%;
+  background: #fff;
+}
+
 .legend .tape::before { border-top: 0.45rem solid var(--tape) }
 
 .opening { --glow: var(--opening) }
@@ -237,6 +247,24 @@ h2 {
 .crease .row > :first-child { min-width: 6.6rem }
 .crease .taped { border-color: transparent; background: #2f66e0; color: #fff }
 
+/* This keeps one height too. Half of a row shows that there are more. */
+.changes > :is(p, ul) { height: 5.25rem; margin: 0; padding: 0 }
+.changes > ul { margin-inline: -0.4rem; overflow-y: auto; list-style: none }
+.changes li { margin: 0; padding: 0 }
+
+.changes li button {
+  display: block;
+  width: 100%;
+  min-height: 1.5rem;
+  padding: 0 0.4rem;
+  border-radius: 5px;
+  outline-offset: -2px;
+  text-align: start;
+  white-space: normal;
+}
+
+.changes li button:is(:hover, [aria-current]) { background: #262d54 }
+
 @media (max-width: 56rem) {
   main { display: block; height: auto }
   main > header { padding: 0.6rem 0.9rem 0.4rem }
@@ -256,7 +284,10 @@ h2 {
   .caption [role="status"] { font-size: 1.05rem }
   #tips { font-size: 0.72rem; line-height: 1.3 }
   .gauge { width: 5.2rem }
-  .flat { grid-template-rows: auto min(78vw, 22rem) auto }
+  .flat { grid-template: auto min(78vw, 22rem) auto / minmax(0, 1fr) }
+  .legend { flex-flow: row wrap; row-gap: 0 }
+  .changes > :is(p, ul) { height: 7.9rem }
+  .changes li button { padding-block: 0.5rem }
 }
 
 /* On a phone, the figure stays in view while its creases are worked on below it. */

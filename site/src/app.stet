@@ -1,6 +1,7 @@
 // Pull the Crane's Tail: folded paper figures that move when they're tugged.
 import widgets/tabs
 import ./bench { Bench }
+import ./changes { Changes }
 import ./crease_tools { CreaseTools }
 import ./figure { Figure }
 import ./flat { FlatPattern, HardestWorking }
@@ -40,6 +41,7 @@ view Page() {
       <div class="desk">
         <FlatPattern/>
         <CreaseTools/>
+        <Changes/>
         <HardestWorking/>
       </div>
     </tabs.Panel>

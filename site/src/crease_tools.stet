@@ -10,9 +10,7 @@ live spring = studio.bench.rig.springs[@chosen]
 live tape = studio.bench.rig.paper.tapes[@chosen]
 live is_taped = @tape is not none or @spring.is_shutting()
 
-fn degrees_of(angle: F64) -> Int {
-  (angle * @crease.angle.sign()).to_degrees().round().to_int_clamped(-180, 180)
-}
+fn degrees_of(angle: F64) -> Int { @crease.degrees_of(angle) }
 
 fn describe() -> Text {
   kind = if @crease.angle > 0.0 { "Valley" } else { "Mountain" }

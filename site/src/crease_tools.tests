@@ -1,11 +1,11 @@
 import test_tabs { BrowserTab, css, wait }
 import ./geometry { spot }
-import ./helpers { color_at, is_color, is_wing_up, open_figure, pull_handle, sheet, sheet_pixel }
+import ./helpers {
+  color_at, fold_of, is_color, is_wing_up, open_figure, pull_handle, sheet, sheet_pixel,
+}
 import ./picture/marks { tape_color }
 
 with test_tabs
-
-fn fold_of(tab: BrowserTab) -> Text { tab.texts(css("#fold"))[0] }
 
 // The number at the end of a line such as "Valley, folded to 148°".
 fn degrees_shown(tab: BrowserTab) -> Int {

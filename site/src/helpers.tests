@@ -23,6 +23,10 @@ pub fn open_figure(figure: Figure) -> BrowserTab {
   tab
 }
 
+pub fn fold_of(tab: BrowserTab) -> Text { tab.texts(css("#fold"))[0] }
+
+pub fn rows_shown(tab: BrowserTab) -> List<Text> { tab.texts(css(".changes li")) }
+
 pub fn size_of(tab: BrowserTab, canvas: Str) -> Spot {
   box = tab.bounding_box(canvas)
   spot(box.width, box.height)

@@ -72,6 +72,11 @@ pub fn Pattern.crease_named(self, name: Str) -> Size {
   @creases.find_where(crease => crease.name == name) else panic("no crease is called {name}")
 }
 
+// An angle as a folder would give it: 0° is flat and 180° is shut, for a mountain as for a valley.
+pub fn Crease.degrees_of(self, angle: F64) -> Int {
+  (angle * @angle.sign()).to_degrees().round().to_int_clamped(-180, 180)
+}
+
 pub fn Face.is_within(self, count: Size) -> Bool { @a < count and @b < count and @c < count }
 
 pub fn Face.has(self, corner: Size) -> Bool { corner == @a or corner == @b or corner == @c }

@@ -8,6 +8,7 @@ import ./ribs { Rib, ribs_of }
 import ./settling { Settling }
 import ./spring { Spring, Stiffness, shut_angle }
 import ./stroke { Stroke }
+import ./treatment { Treatment }
 
 pub const step_seconds = 1.0 / 60.0
 
@@ -128,6 +129,15 @@ pub fn Rig.pressable(self, crease: Size) -> Swing {
 pub fn Rig.opening_of(self, number: Size) -> F64 {
   crease = @paper.pattern.creases[number]
   (@springs[number].resting_angle(crease) - @paper.angle_of(number)) * crease.angle.sign()
+}
+
+pub fn Rig.treatment_of(self, crease: Size) -> Treatment {
+  Treatment.of(@springs[crease], @paper.tapes[crease])
+}
+
+// Every crease's stiffness, resting angle and tape.
+pub fn Rig.work(self) -> List<Treatment> {
+  List.filled_by(@springs.size, crease => @treatment_of(crease))
 }
 
 pub fn Rig.stiffen(edit self, crease: Size, stiffness: Stiffness) {
