@@ -247,6 +247,10 @@ h2 {
 .crease .row > :first-child { min-width: 6.6rem }
 .crease .taped { border-color: transparent; background: #2f66e0; color: #fff }
 
+.desk > .changes { padding-block: 0.4rem }
+.changes header { align-items: center; gap: 0.15rem; margin-inline-end: -0.5rem }
+.changes h2 { margin: 0 auto 0 0 }
+
 /* This keeps one height too. Half of a row shows that there are more. */
 .changes > :is(p, ul) { height: 5.25rem; margin: 0; padding: 0 }
 .changes > ul { margin-inline: -0.4rem; overflow-y: auto; list-style: none }

@@ -19,11 +19,15 @@ claim never uses Paper.remove_tape except [crease_tools.TapeButton]
 claim never uses Paper.of except [studio.start_over, studio.first_bench, Shelf.bring_out]
 claim never uses studio.start_over except [toolbar.StartOver]
 
+// Otherwise it goes only when earlier work comes back, by the Undo and Redo buttons or their keys.
+claim never uses Rig.take_work_of except [changes.go]
+claim never uses changes.go except [changes.UndoAndRedo, changes.press_shortcut]
+
 // The pin moves only when it's chosen under Hold, dropped, or in the way of Tug it for me.
 claim never uses Rig.hold except [Bench.choose_held, Bench.drop, Bench.start_tugging]
 
 view Page() {
-  <main class="dark" on.keydown.escape={studio.change(it => it.let_go())}>
+  <main class="dark" on.keydown={changes.press_shortcut(event)} on.keydown.escape={studio.change(it => it.let_go())}>
     <header>
       <h1>"Pull the Crane’s Tail"</h1>
       <tabs.Tabs

@@ -1,6 +1,7 @@
 // One figure as it's set up on the page, and what's being done to it.
 import ./figure { Figure }
 import ./geometry { Spot, origin, spot }
+import ./history { History }
 import ./motion/rig { Pull, Rig }
 import ./motion/spring { Stiffness }
 import ./paper { adds_tape, keeps_tapes, removes_tape }
@@ -33,10 +34,11 @@ pub type Bench {
   pub chosen: Size,
   pub readonly hand: Hand = :free,
   pub readonly verdict: Verdict = Verdict(),
+  pub readonly history: History = History(),
   pub pointed_face: Size? = none,
 }
-  // Other files can only change the rig by these methods, and just one of them loses a tape.
-  claim every method except [remove_tape] { keeps_tapes(old @rig.paper, @rig.paper) }
+  // Other files can only change the rig by these methods, and just these lose a tape.
+  claim every method except [remove_tape, start_over, undo, redo] { keeps_tapes(old @rig.paper, @rig.paper) }
 
   // Any change that isn't a move of the hand wakes a figure that has come to rest.
   claim every method except [grab, drag, drop, nudge, step] {
@@ -183,25 +185,58 @@ pub fn Bench.toggle_tugging(edit self) {
 }
 
 pub fn Bench.stiffen(edit self, crease: Size, stiffness: Stiffness) {
+  before = copy @rig
   @rig.stiffen(crease, stiffness)
+  @history.note_step(before, @rig)
 }
 
-pub fn Bench.press(edit self, crease: Size, angle: F64) { @rig.press(crease, angle) }
+pub fn Bench.press(edit self, crease: Size, angle: F64) {
+  before = copy @rig
+  @rig.press(crease, angle)
+  @history.note_step(before, @rig)
+}
 
-pub fn Bench.relax(edit self, crease: Size) { @rig.relax(crease) }
+pub fn Bench.relax(edit self, crease: Size) {
+  before = copy @rig
+  @rig.relax(crease)
+  @history.note_step(before, @rig)
+}
 
-pub fn Bench.tape_shut(edit self, crease: Size) { @rig.tape_shut(crease) }
+pub fn Bench.tape_shut(edit self, crease: Size) {
+  before = copy @rig
+  @rig.tape_shut(crease)
+  @history.note_step(before, @rig)
+}
 
 pub fn Bench.tape(edit self, crease: Size) {
   claim adds_tape(old @rig.paper, @rig.paper, crease)
 
+  before = copy @rig
   @rig.tape(crease)
+  @history.note_step(before, @rig)
 }
 
 pub fn Bench.remove_tape(edit self, crease: Size) {
   claim removes_tape(old @rig.paper, @rig.paper, crease)
 
+  before = copy @rig
   @rig.remove_tape(crease)
+  @history.note_step(before, @rig)
+}
+
+// Folds the figure afresh, and keeps only its history.
+pub fn Bench.start_over(edit self) {
+  fresh = Bench(@figure)
+  @history.note_step(@rig, fresh.rig)
+  self = Bench { ..fresh, history: @history }
+}
+
+pub fn Bench.undo(edit self) {
+  if @history.undo(@rig) is some(earlier) { @rig.take_work_of(earlier) }
+}
+
+pub fn Bench.redo(edit self) {
+  if @history.redo(@rig) is some(later) { @rig.take_work_of(later) }
 }
 
 pub fn Bench.step(edit self) {

@@ -2,13 +2,11 @@ import test_tabs { BrowserTab, css, role, wait }
 import ./figure { Figure }
 import ./geometry { Spot, spot }
 import ./helpers {
-  blames_layers, blames_nothing, blames_stretch, blames_tape, corner_pixel, drag_and_hold, model,
+  blames_layers, blames_nothing, blames_stretch, blames_tape, caption_of, corner_pixel, drag_and_hold, model,
   open_figure, pull_handle,
 }
 
 with test_tabs
-
-fn caption_of(tab: BrowserTab) -> Text { tab.texts(css(".caption [role=status]"))[0] }
 
 fn stretch_of(tab: BrowserTab) -> Text { tab.texts(css("#stretch"))[0] }
 

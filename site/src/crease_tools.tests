@@ -1,16 +1,11 @@
 import test_tabs { BrowserTab, css, wait }
 import ./geometry { spot }
 import ./helpers {
-  color_at, fold_of, is_color, is_wing_up, open_figure, pull_handle, sheet, sheet_pixel,
+  color_at, degrees_shown, fold_of, is_color, is_wing_up, open_figure, pull_handle, sheet, sheet_pixel,
 }
 import ./picture/marks { tape_color }
 
 with test_tabs
-
-// The number at the end of a line such as "Valley, folded to 148°".
-fn degrees_shown(tab: BrowserTab) -> Int {
-  (fold_of(tab).cut_last(' ').1?.strip_suffix("°") else "").to_int() else panic("it shows no angle")
-}
 
 fn sliders_of(tab: BrowserTab) -> List<Text> { tab.texts(css(".crease .number")) }
 

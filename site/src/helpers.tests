@@ -27,6 +27,13 @@ pub fn fold_of(tab: BrowserTab) -> Text { tab.texts(css("#fold"))[0] }
 
 pub fn rows_shown(tab: BrowserTab) -> List<Text> { tab.texts(css(".changes li")) }
 
+// The number at the end of a line such as "Valley, folded to 148°".
+pub fn degrees_shown(tab: BrowserTab) -> Int {
+  (fold_of(tab).cut_last(' ').1?.strip_suffix("°") else "").to_int() else panic("it shows no angle")
+}
+
+pub fn caption_of(tab: BrowserTab) -> Text { tab.texts(css(".caption [role=status]"))[0] }
+
 pub fn size_of(tab: BrowserTab, canvas: Str) -> Spot {
   box = tab.bounding_box(canvas)
   spot(box.width, box.height)

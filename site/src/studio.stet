@@ -53,7 +53,7 @@ pub fn choose(figure: Figure) {
   change(it => it = copy staged)
 }
 
-pub fn start_over() { change(it => it = Bench(it.figure)) }
+pub fn start_over() { change(it => it.start_over()) }
 
 pub fn set_stays_pulled(is_on: Bool) {
   @stays_pulled = is_on

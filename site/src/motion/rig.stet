@@ -103,7 +103,7 @@ pub type Rig {
   // The hand and the pin never have the same corner.
   claim if @pull is some(pull) { pull.corner != @held }
   claim @springs.size == @paper.tapes.size
-  claim every method except [remove_tape] { keeps_tapes(old @paper, @paper) }
+  claim every method except [remove_tape, take_work_of] { keeps_tapes(old @paper, @paper) }
 
   // Any change starts the count toward rest again, so that a figure which has stopped answers it.
   claim every pub method except [pull_on, step] { @settling.is_fresh() }
@@ -192,6 +192,23 @@ pub fn Rig.remove_tape(edit self, crease: Size) {
 
   @springs[crease].steps_to_tape = 0
   @paper.remove_tape(crease)
+  @stir()
+}
+
+// Brings back the work of another rig of the same figure, and leaves the pin and the pull alone. The
+// shape comes too, and so does what was known of its load, or the hand would count that as its own
+// and ease off to nothing.
+pub fn Rig.take_work_of(edit self, other: Rig) {
+  velocities = other.velocities.map(_ => origin)
+  self = Rig { ..other, velocities, held: @held, pin: @pin, pull: @pull }
+  for edit spring in @springs {
+    if spring.is_shutting() { spring.steps_to_tape = most_steps_to_shut }
+  }
+
+  // The pin may have been in another corner then. Only rounding could make the paper refuse this.
+  way = @pin - @paper.points[@held]
+  _ = @paper.move_to(@paper.points.map(at => at + way))
+  @loosen_grip()
   @stir()
 }
 
