@@ -34,8 +34,8 @@ pub type Bench {
   pub chosen: Size,
   pub readonly hand: Hand = :free,
   pub readonly verdict: Verdict = Verdict(),
-  pub readonly history: History = History(),
   pub pointed_face: Size? = none,
+  history: History = History(),
 }
   // Other files can only change the rig by these methods, and just these lose a tape.
   claim every method except [remove_tape, start_over, undo, redo] { keeps_tapes(old @rig.paper, @rig.paper) }
@@ -185,16 +185,26 @@ pub fn Bench.toggle_tugging(edit self) {
 }
 
 pub fn Bench.stiffen(edit self, crease: Size, stiffness: Stiffness) {
-  before = copy @rig
+  @history.note_slide(crease, :stiffness, @rig)
   @rig.stiffen(crease, stiffness)
-  @history.note_step(before, @rig)
 }
 
 pub fn Bench.press(edit self, crease: Size, angle: F64) {
-  before = copy @rig
+  @history.note_slide(crease, :resting_angle, @rig)
   @rig.press(crease, angle)
-  @history.note_step(before, @rig)
 }
+
+// Moves the Resting angle slider. A slide that comes back to where it began leaves the crease as it
+// was, though pressing a crease to its own angle would make it firmer.
+pub fn Bench.slide_angle_to(edit self, number: Size, degrees: Int) {
+  crease = @rig.paper.pattern.creases[number]
+  is_own_angle = degrees == crease.degrees_of(crease.angle)
+  @press(number, F64(degrees).to_radians() * crease.angle.sign())
+  if is_own_angle and @history.began_unpressed() { @rig.unpress(number) }
+}
+
+// The next move of a slider will begin a new step.
+pub fn Bench.end_slide(edit self) { @history.end_slide(@rig) }
 
 pub fn Bench.relax(edit self, crease: Size) {
   before = copy @rig
@@ -230,6 +240,10 @@ pub fn Bench.start_over(edit self) {
   @history.note_step(@rig, fresh.rig)
   self = Bench { ..fresh, history: @history }
 }
+
+pub fn Bench.can_undo(self) -> Bool { @history.can_undo(@rig) }
+
+pub fn Bench.can_redo(self) -> Bool { @history.can_redo(@rig) }
 
 pub fn Bench.undo(edit self) {
   if @history.undo(@rig) is some(earlier) { @rig.take_work_of(earlier) }

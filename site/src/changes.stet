@@ -25,11 +25,11 @@ pub fn press_shortcut(event: KeyEvent) {
 }
 
 view UndoAndRedo() {
-  <button class="small ghost" disabled={not studio.bench.history.can_undo()} on.click={go(:undo)}>
+  <button class="small ghost" disabled={not studio.bench.can_undo()} on.click={go(:undo)}>
     <Icon name={icons.undo_2}/>
     "Undo"
   </button>
-  <button class="small ghost" disabled={not studio.bench.history.can_redo()} on.click={go(:redo)}>
+  <button class="small ghost" disabled={not studio.bench.can_redo()} on.click={go(:redo)}>
     <Icon name={icons.redo_2}/>
     "Redo"
   </button>

@@ -4,6 +4,13 @@ import ./bench { Bench }
 import ./motion/spring { Stiffness }
 import ./studio
 
+const slider_keys = [
+  "ArrowLeft", "ArrowRight", "ArrowUp", "ArrowDown", "PageUp", "PageDown", "Home", "End",
+]
+
+// When a key last moved a slider, or tried to. It's none once a pointer has taken one.
+var last_key: MonotonicTime? = none
+
 live chosen = studio.bench.chosen
 live crease = studio.bench.rig.paper.pattern.creases[@chosen]
 live spring = studio.bench.rig.springs[@chosen]
@@ -25,13 +32,31 @@ fn change_crease(make_change: fn(edit Bench, Size)) {
 }
 
 fn press(degrees: Int) {
-  angle = F64(degrees).to_radians() * @crease.angle.sign()
-  change_crease((bench, number) => bench.press(number, angle))
+  change_crease((bench, number) => bench.slide_angle_to(number, degrees))
 }
 
 fn stiffen(times: Int) {
   stiffness = Stiffness.of(times) else return
   change_crease((bench, number) => bench.stiffen(number, stiffness))
+}
+
+// Keys on a slider are one step, until there's a pause of a second.
+fn is_in_run_of_keys() -> Bool { @last_key is some(time) and Clock.monotonic() - time < 1s }
+
+// The browser reports a change at the end of a drag, but also after each key.
+fn end_slide_unless_keyed() {
+  if not is_in_run_of_keys() { studio.change(it => it.end_slide()) }
+}
+
+fn press_slider_key(event: KeyEvent) {
+  if not slider_keys.has(event.key) { return }
+  end_slide_unless_keyed()
+  @last_key = Clock.monotonic()
+}
+
+fn take_slider() {
+  @last_key = none
+  studio.change(it => it.end_slide())
 }
 
 pub view CreaseTools() {
@@ -72,7 +97,10 @@ view Sliders() {
       min="1"
       max="100"
       value={@stiffness}
+      on.pointerdown={take_slider()}
+      on.keydown={press_slider_key(event)}
       on.input={stiffen(value)}
+      on.change={end_slide_unless_keyed()}
     />
     <span class="number">"{@stiffness}×"</span>
     <label for="resting">"Resting angle"</label>
@@ -82,7 +110,10 @@ view Sliders() {
       min={min(@ends.0, @ends.1)}
       max={max(@ends.0, @ends.1)}
       value={@resting}
+      on.pointerdown={take_slider()}
+      on.keydown={press_slider_key(event)}
       on.input={press(value)}
+      on.change={end_slide_unless_keyed()}
     />
     <span class="number">"{@resting}°"</span>
   </fieldset>

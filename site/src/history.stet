@@ -3,27 +3,59 @@
 import extra/undo
 import ./motion/rig { Rig }
 
-pub type History { steps: undo.History<Frozen<Rig>> }
+pub type Slider = stiffness | resting_angle
+
+// A move of one crease's slider, which may still be going on. It isn't recorded until it ends, since
+// one that ends where it began is no step, and has to leave Redo alone.
+data Slide { crease: Size, slider: Slider, before: Frozen<Rig> }
+
+// A squeeze that ends meanwhile, on another crease, isn't the slider's doing.
+fn Slide.is_step(self, now: Rig) -> Bool {
+  @before.treatment_of(@crease) != now.treatment_of(@crease)
+}
+
+pub type History { steps: undo.History<Frozen<Rig>>, slide: Slide? = none }
 
 pub fn History.new() -> History { History { steps: undo.History.new(max_steps: 100) } }
 
-pub fn History.can_undo(self) -> Bool { @steps.can_undo() }
+fn History.has_slid(self, now: Rig) -> Bool { @slide is some(slide) and slide.is_step(now) }
 
-pub fn History.can_redo(self) -> Bool { @steps.can_redo() }
+pub fn History.can_undo(self, now: Rig) -> Bool { @has_slid(now) or @steps.can_undo() }
+
+pub fn History.can_redo(self, now: Rig) -> Bool { not @has_slid(now) and @steps.can_redo() }
 
 // Whatever leaves the work as it was is no step.
 pub fn History.note_step(edit self, before: Rig, after: Rig) {
+  @end_slide(before)
   if before.work() != after.work() { @steps.record(Frozen.of(before)) }
+}
+
+// Notes that a slider is about to move. Its moves are all one step, until the slide is ended.
+pub fn History.note_slide(edit self, crease: Size, slider: Slider, now: Rig) {
+  if @slide is some(slide) and slide.crease == crease and slide.slider == slider { return }
+  @end_slide(now)
+  @slide = Slide { crease, slider, before: Frozen.of(now) }
+}
+
+// Whether a slide is going on, and its crease wasn't pressed when it began.
+pub fn History.began_unpressed(self) -> Bool {
+  @slide is some(slide) and slide.before.springs[slide.crease].pressed_to is none
+}
+
+pub fn History.end_slide(edit self, now: Rig) {
+  if @slide.take() is some(slide) and slide.is_step(now) { @steps.record(slide.before) }
 }
 
 // Returns the rig as it was just before the last step, and keeps `now` for Redo.
 pub fn History.undo(edit self, now: Rig) -> Frozen<Rig>? {
+  @end_slide(now)
   var rig = Frozen.of(now)
   if @steps.undo(edit rig) { rig } else { none }
 }
 
 // Returns the rig as it was just before the last Undo, and keeps `now` for the next.
 pub fn History.redo(edit self, now: Rig) -> Frozen<Rig>? {
+  @end_slide(now)
   var rig = Frozen.of(now)
   if @steps.redo(edit rig) { rig } else { none }
 }

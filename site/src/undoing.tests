@@ -1,6 +1,6 @@
 // Undo and Redo, on the page.
 import test_tabs { BrowserTab, becomes_true, css, wait }
-import ./geometry { spot }
+import ./geometry { Spot, spot }
 import ./helpers {
   blames_stretch, blames_tape, caption_of, degrees_shown, drag_and_hold, fold_of, is_wing_up,
   open_figure, pull_handle, rows_shown,
@@ -121,4 +121,109 @@ test "Reset crease and Start over are steps, but not when there's nothing to los
   tab.click("Chomping beak")
   tab.click("Redo")
   expect rows_shown(tab) == ["Forehead: 7×"]
+}
+
+// Where a slider's thumb is when it's some share of the way along.
+fn thumb_at(tab: BrowserTab, slider: Str, share: F64) -> Spot {
+  box = tab.bounding_box(slider)
+  spot(8.0 + (box.width - 16.0) * share, box.height / 2.0)
+}
+
+// Drags a slider through some values, and rests for longer than a second at each.
+fn drag_slider(tab: BrowserTab, slider: Str, values: [Int]) {
+  [some(low), some(high)] = ["min", "max"].map(end => tab.attribute(slider, end)?.to_int())
+    else panic("a slider has two ends")
+  for i, value in values {
+    at = thumb_at(tab, slider, F64(value - low) / F64(high - low))
+    tab.point_at(slider, at.x, at.y)
+    if i == 0 { tab.pointer_down() } else { wait(1100ms) }
+    expect tab.value(slider) == "{value}"
+  }
+
+  tab.pointer_up()
+}
+
+test "one drag of a slider is one step, however slow" {
+  set_time_limit(120s)
+  tab = open_figure(:bird)
+  expect tab.is_visible("No crease has been changed.") and ways_open(tab) == (false, false)
+  tab.click("Tape as it is")
+  tab.type("Crease", "Crown")
+  drag_slider(tab, "Stiffness", [1, 30, 55, 10])
+  drag_slider(tab, "Resting angle", [162, 140, 120])
+  hinge = "Left wing hinge: taped at 148°"
+  expect rows_shown(tab) == ["Crown: 10×, pressed to 120°", hinge]
+  tab.click("Undo")
+  expect rows_shown(tab) == ["Crown: 10×", hinge]
+  tab.click("Undo")
+  expect rows_shown(tab) == [hinge] and tab.value("Stiffness") == "1"
+  tab.click(hinge)
+  expect tab.value("Crease") == "Left wing hinge" and tab.is_enabled("Redo")
+  tab.click("Remove tape")
+  expect tab.is_disabled("Redo")
+}
+
+test "a slider that ends where it began is no step, and leaves Redo alone" {
+  set_time_limit(120s)
+  (slider, start) = each(("Stiffness", 1), ("Resting angle", 148))
+  tab = open_figure(:bird)
+  tab.click("Tape as it is")
+  tab.click("Undo")
+  drag_slider(tab, slider, [start, 90, start])
+  expect rows_shown(tab) == [] and ways_open(tab) == (false, true)
+  for key in ["right", "left"] { tab.press_in(slider, key) }
+  expect rows_shown(tab) == [] and ways_open(tab) == (false, true)
+  tab.click("Redo")
+  expect rows_shown(tab) == ["Left wing hinge: taped at 148°"]
+}
+
+test "a crease can still be pressed to its own angle, in a second step" {
+  tab = open_figure(:bird)
+  tab.type("Resting angle", "140")
+  tab.type("Resting angle", "148")
+  expect rows_shown(tab) == ["Left wing hinge: pressed to 148°"]
+}
+
+test "keys on a slider are one step until a pause of a second, a drag or another slider" {
+  set_time_limit(120s)
+  tab = open_figure(:beak)
+  for pause in [900ms, 900ms, 1s, 0s, 0s] {
+    tab.press_in("Stiffness", "right")
+    wait(pause)
+  }
+
+  drag_slider(tab, "Stiffness", [50])
+
+  // A key that has nowhere to go keeps the run going.
+  for key in ["end", "right", "right", "left"] {
+    tab.press_in("Stiffness", key)
+    wait(600ms)
+  }
+
+  tab.press_in("Resting angle", "left")
+  expect rows_shown(tab) == ["Forehead: 99×, pressed to 113°"]
+  for times in [99, 50, 6, 4] {
+    tab.press("ctrl+z")
+    expect rows_shown(tab) == ["Forehead: {times}×"]
+  }
+
+  tab.press("ctrl+z")
+  expect rows_shown(tab) == [] and tab.is_disabled("Undo")
+}
+
+test "on a phone, each slide of a finger is a step" {
+  tab = open_figure(:beak)
+  tab.resize(390, 700)
+  tab.focus("Stiffness")
+  for (from, to) in [(0.0, 1.0), (1.0, 0.5)] {
+    (start, end) = (thumb_at(tab, "Stiffness", from), thumb_at(tab, "Stiffness", to))
+    tab.finger_down("Stiffness", start.x, start.y)
+    tab.finger_move("Stiffness", end.x, end.y)
+    tab.finger_up()
+  }
+
+  tab.tap("Undo")
+  expect rows_shown(tab) == ["Forehead: 100×"]
+  tab.tap("Undo")
+  expect rows_shown(tab) == [] and tab.is_disabled("Undo")
 }

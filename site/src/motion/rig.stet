@@ -156,6 +156,13 @@ pub fn Rig.press(edit self, crease: Size, angle: F64) {
   @stir()
 }
 
+pub fn Rig.unpress(edit self, crease: Size) {
+  claim identical(@paper, old @paper)
+
+  @springs[crease].pressed_to = none
+  @stir()
+}
+
 // Undoes any stiffening and pressing.
 pub fn Rig.relax(edit self, crease: Size) {
   claim identical(@paper, old @paper)
