@@ -5,8 +5,8 @@ import ./motion/rig { Rig }
 
 pub type Slider = stiffness | resting_angle
 
-// A move of one crease's slider, which may still be going on. It isn't recorded until it ends, since
-// one that ends where it began is no step, and has to leave Redo alone.
+// A move of one crease's slider, which may still be going on. It isn't recorded until it ends,
+// since one that ends where it began is no step, and has to leave Redo alone.
 data Slide { crease: Size, slider: Slider, before: Frozen<Rig> }
 
 // A squeeze that ends meanwhile, on another crease, isn't the slider's doing.
