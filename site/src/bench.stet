@@ -1,7 +1,8 @@
 // One figure as it's set up on the page, and what's being done to it.
 import ./figure { Figure }
-import ./geometry { Spot, origin, spot }
+import ./geometry { Spot, origin, point, spot }
 import ./history { History }
+import ./keepsake { Keepsake }
 import ./motion/rig { Pull, Rig }
 import ./motion/spring { Stiffness }
 import ./paper { adds_tape, keeps_tapes, removes_tape }
@@ -54,6 +55,24 @@ pub fn Bench.new(figure: Figure) -> Bench {
   handle = rig.paper.pattern.corner_named(figure.handle)
   chosen = rig.paper.pattern.crease_named(figure.crease)
   Bench { figure, rig, camera: figure.camera(), print, handle, chosen }
+}
+
+// The figure as it was kept, with nothing pulled and nothing to undo. It's none if no folder could
+// have left it so.
+pub fn Bench.of(kept: Keepsake) -> Bench? {
+  var bench = Bench(kept.figure)
+  if kept.held == kept.handle or max(kept.held, kept.handle) >= bench.rig.home.size { return none }
+  shape = kept.shape.map(((x, y, z)) => point(x, y, z))
+  given = try bench.rig.with_work(kept.work, shape, kept.vigor)
+  bench.handle = kept.handle
+  bench.rig.hold(kept.held)
+  bench.rig.take_work_of(given)
+  bench
+}
+
+pub fn Bench.keepsake(self) -> Keepsake {
+  shape = @rig.paper.points.map(at => (at.x, at.y, at.z))
+  Keepsake { figure: @figure, held: @rig.held, handle: @handle, work: @rig.work(), shape, vigor: @rig.vigor }
 }
 
 pub fn Bench.pixel_of(self, corner: Size, lens: Lens) -> Spot {

@@ -1,4 +1,4 @@
-// Undo and Redo against a plain record of what the ticket says that they do.
+// Work that comes back, against a plain record of the work that was left.
 import random
 import ./bench { Bench }
 import ./figure { Figure }
@@ -7,6 +7,7 @@ import ./helpers {
   Setting, any_crease_of, expect_to_rest, grab, handle_pixel, lens_of, run, set_crease,
   steps_a_second,
 }
+import ./keepsake { Keepsake }
 import ./motion/helpers as motion { expect_rules_to_hold, passes_through_itself }
 
 // Each crease's stiffness, resting angle and tape, and whether it's being squeezed.
@@ -96,6 +97,16 @@ fn Session.expect_all_well(self) {
   expect not passes_through_itself(@bench.rig)
 }
 
+// Whatever the figure is in the middle of, a reload or a link could bring it back.
+fn Session.reopened(self) -> Session {
+  kept = Keepsake.read(@bench.keepsake().text()) else panic("it can't be read")
+  bench = Bench.of(kept) else panic("it was refused")
+  expect settings_of(bench) == settings_of(@bench) and bench.rig.pull is none
+  expect (bench.figure, bench.rig.held, bench.handle)
+    == (@bench.figure, @bench.rig.held, @bench.handle)
+  Session { bench }
+}
+
 fn Session.wait(edit self, steps: Int) {
   @expect_all_well()
   for _ in 0..steps {
@@ -111,12 +122,17 @@ test "work comes back exactly, on whole paper that comes to rest" (figure: Figur
   for _ in 0..25 {
     session.meddle(edit rng, first_crease)
     session.wait(rng.below(15))
+    session.reopened().expect_all_well()
     expect session.bench.can_undo() == not session.past.is_empty()
     expect session.bench.can_redo() == not session.future.is_empty()
   }
 
   if session.bench.hand is :tugging(_) { session.bench.let_go() }
-  session.go(session.future.is_empty())
+  if rng.below(2) == 0 {
+    session.go(session.future.is_empty())
+  } else {
+    session = session.reopened()
+  }
 
   // A figure that nothing keeps from its first shape is never cut short as it tumbles back there.
   rig = copy session.bench.rig
@@ -175,4 +191,28 @@ test "work that comes back under a pull leaves the bird as free to move as it wa
   bench.undo()
   expect_to_rest(edit bench)
   expect (handle_pixel(bench) - start).length() >= (handle_pixel(untouched) - start).length() - 5.0
+}
+
+test "work that's reopened leaves the bird as free to move as it was" {
+  set_time_limit(300s)
+  var bench = Bench(:bird)
+  set_crease(edit bench, any_crease_of(:bird), each(Setting.all))
+  var reopened = Session { bench }.reopened().bench
+  run(edit reopened, 4 * steps_a_second)
+
+  // A jammed figure settles a little further whenever it's woken, so this one is woken too.
+  bench.let_go()
+  run(edit bench, 4 * steps_a_second)
+  expect pull_tail(edit reopened) >= pull_tail(edit bench) - 5.0
+}
+
+// Drags the tail 150 pixels in half a second, and returns how far it has gone three seconds later.
+fn pull_tail(edit bench: Bench) -> F64 {
+  start = grab(edit bench, "Tail")
+  for step in 1..=30 + 3 * steps_a_second {
+    bench.drag(start + spot(5.0 * F64(min(step, 30)), 0.0), lens_of(bench))
+    bench.step()
+  }
+
+  (handle_pixel(bench) - start).length()
 }

@@ -79,6 +79,12 @@ pub fn Paper.of(take pattern: Pattern, take points: List<Point>) -> Paper? {
   Paper { pattern: Frozen.of(pattern), points, tapes }
 }
 
+// The same sheet in another shape, with other tapes. It's none if that would break a rule.
+pub fn Paper.refolded(self, take points: List<Point>, take tapes: List<F64?>) -> Paper? {
+  if tapes.size != @tapes.size or not allows(@pattern, tapes, points) { return none }
+  Paper { pattern: @pattern, points, tapes }
+}
+
 // The model's faces, in the same order as the pattern's.
 pub fn Paper.triangles(self) -> List<Triangle> {
   claim result.size == @pattern.faces.size
@@ -111,16 +117,16 @@ pub fn Paper.move_to(edit self, take points: List<Point>) -> Bool {
   claim identical(@points, if result { points } else { old @points })
   claim identical(@tapes, old @tapes) and identical(@pattern, old @pattern)
 
-  if not @allows(points) { return false }
+  if not allows(@pattern, @tapes, points) { return false }
   @points = points
   true
 }
 
-fn Paper.allows(self, points: [Point]) -> Bool {
-  if not is_folding_of(@pattern, points) { return false }
-  for i, tape in @tapes {
+fn allows(pattern: Pattern, tapes: [F64?], points: [Point]) -> Bool {
+  if not is_folding_of(pattern, points) { return false }
+  for i, tape in tapes {
     angle = tape else continue
-    if not is_held(@pattern.creases[i].hinge.angle_in(points), angle) { return false }
+    if not is_held(pattern.creases[i].hinge.angle_in(points), angle) { return false }
   }
 
   true

@@ -11,6 +11,8 @@ const flattest_sharp_fold = 12.0.to_radians()
 // The angles between which a hinge turns easily. Past them, the paper has to stretch.
 pub data Swing { low: F64, high: F64 }
 
+pub fn Swing.has(self, angle: F64, margin: F64) -> Bool { @low - margin <= angle <= @high + margin }
+
 // The swing of a hinge that's folded to `angle`, in a figure whose creases open by up to `travel`.
 // Nothing stops a sharp crease from shutting, until its faces touch.
 pub fn swing_of(angle: F64, travel: F64) -> Swing {

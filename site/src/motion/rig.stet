@@ -64,6 +64,13 @@ const most_steps_to_shut = 120
 const nearly_shut = 172.0.to_radians()
 const least_closing_speed = 10.0.to_radians()
 
+// The roughest handling forces a crease about 8° past its stop. One that's this far past it is inside
+// out, or has gone through itself.
+const inside_out = 30.0.to_radians()
+
+// Another browser may work out a crease's range a little differently.
+const rounding = 1e-9
+
 const pin_speed = 1.5
 const still_speed = 0.002
 
@@ -113,6 +120,28 @@ pub fn Rig.new(take paper: Paper, held: Size, travel: F64) -> Rig {
   springs = paper.tapes.map(_ => Spring {})
   (ribs, velocities) = (ribs_of(paper.pattern), home.map(_ => origin))
   Rig { paper, springs, ribs, velocities, held, pin: home[held], home, travel }
+}
+
+// This figure with work that comes from outside the page, in the shape that came with it. It's none if
+// no folder could have left it so.
+pub fn Rig.with_work(self, work: [Treatment], take shape: List<Point>, vigor: F64) -> Rig? {
+  if not (weakest_vigor <= vigor <= 1.0) { return none }
+  paper = try @paper.refolded(shape, work.map(treatment => treatment.taped_at()))
+  if is_pierced(paper.pattern, paper.points) { return none }
+  for crease, treatment in work {
+    if not @swing_of(crease).has(paper.angle_of(crease), inside_out) { return none }
+    if treatment.pressed_to is some(angle) and not @pressable(crease).has(angle, rounding) { return none }
+  }
+
+  springs = work.map(treatment => Spring {
+    stiffness: treatment.stiffness,
+    pressed_to: treatment.pressed_to,
+    steps_to_tape: if treatment.tape is :squeezing { most_steps_to_shut } else { 0 },
+  })
+
+  // Only a pull could have kept the figure from its first shape, unless its work does.
+  given = Rig { ..self, paper, springs, vigor }
+  if given.is_worked() { given } else { Rig { ..self, springs } }
 }
 
 pub fn Rig.swing_of(self, crease: Size) -> Swing {
