@@ -1,5 +1,6 @@
 // Pull the Crane's Tail: folded paper figures that move when they're tugged.
 import widgets/tabs
+import widgets/toasts
 import ./bench { Bench }
 import ./changes { Changes }
 import ./crease_tools { CreaseTools }
@@ -13,18 +14,18 @@ import ./studio
 import ./toolbar
 
 // A tape can be lost by taking it off, which only Remove tape does, or by folding fresh paper,
-// which only these three functions do. The page has to open with `first_bench`, so that can't be
+// which only these functions do. The page has to open with `first_bench`, so that can't be
 // ruled out here, and each of the stage's handlers rules it out for itself.
 claim never uses Paper.remove_tape except [crease_tools.TapeButton]
-claim never uses Paper.of except [studio.start_over, studio.first_bench, Shelf.bring_out]
+claim never uses Paper.of except [studio.start_over, studio.first_bench, Shelf.bring_out, Bench.of]
 claim never uses studio.start_over except [toolbar.StartOver]
 
 // Otherwise it goes only when earlier work comes back, by the Undo and Redo buttons or their keys.
-claim never uses Rig.take_work_of except [changes.go]
+claim never uses Rig.take_work_of except [changes.go, Bench.of]
 claim never uses changes.go except [changes.UndoAndRedo, changes.press_shortcut]
 
 // The pin moves only when it's chosen under Hold, dropped, or in the way of Tug it for me.
-claim never uses Rig.hold except [Bench.choose_held, Bench.drop, Bench.start_tugging]
+claim never uses Rig.hold except [Bench.choose_held, Bench.drop, Bench.start_tugging, Bench.of]
 
 view Page() {
   <main class="dark" on.keydown={changes.press_shortcut(event)} on.keydown.escape={studio.change(it => it.let_go())}>
@@ -49,5 +50,6 @@ view Page() {
         <HardestWorking/>
       </div>
     </tabs.Panel>
+    <toasts.ToastList/>
   </main>
 }

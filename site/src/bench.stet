@@ -5,6 +5,7 @@ import ./history { History }
 import ./keepsake { Keepsake }
 import ./motion/rig { Pull, Rig }
 import ./motion/spring { Stiffness }
+import ./motion/treatment { Treatment }
 import ./paper { adds_tape, keeps_tapes, removes_tape }
 import ./picking { corner_at, reach }
 import ./picture/camera { Camera, Lens }
@@ -69,6 +70,9 @@ pub fn Bench.of(kept: Keepsake) -> Bench? {
   bench.rig.take_work_of(given)
   bench
 }
+
+// What a folder has set: the work, Hold and Pull.
+pub fn Bench.setup(self) -> (List<Treatment>, Size, Size) { (@rig.work(), @rig.held, @handle) }
 
 pub fn Bench.keepsake(self) -> Keepsake {
   shape = @rig.paper.points.map(at => (at.x, at.y, at.z))

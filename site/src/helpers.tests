@@ -13,8 +13,8 @@ pub fn model() -> Text { css("#model") }
 pub fn sheet() -> Text { css("#sheet") }
 
 // Opens the page with a figure at rest on the stage.
-pub fn open_figure(figure: Figure) -> BrowserTab {
-  tab = open_blank_tab()
+pub fn open_figure(figure: Figure, browser: Str = "tab") -> BrowserTab {
+  tab = open_blank_tab(browser: browser)
   tab.set_reduced_motion(true)
   tab.visit("/")
   tab.set_frame_rate(20)

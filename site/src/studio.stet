@@ -2,6 +2,7 @@
 import ./bench { Bench }
 import ./figure { Figure }
 import ./motion/rig { step_seconds }
+import ./saving
 import ./shelf { Shelf }
 
 // A figure that has been still for this many steps is left alone until something changes.
@@ -22,19 +23,35 @@ pub var revision = 0
 
 var still_steps = 0
 
-fn first_bench() -> Bench {
-  var fresh = Bench(:bird)
-  introduce(edit fresh)
-  fresh
-}
+fn first_bench() -> Bench { Bench(saving.last_figure()) }
 
-// A figure shows what it does when it first appears.
-fn introduce(edit fresh: Bench) {
-  if not Window.matches_media("(prefers-reduced-motion: reduce)") { fresh.start_tugging(2) }
+task open_page { introduce() }
+
+// A figure that's just been folded gets its saved work. If that leaves it as it was, it shows what it
+// does. Otherwise it doesn't, since a tug could change Hold and Pull.
+fn introduce() {
+  if saving.load(@bench.figure) is some(saved) and saved.setup() != @bench.setup() {
+    @bench = saved
+  } else if not Window.matches_media("(prefers-reduced-motion: reduce)") {
+    @bench.start_tugging(2)
+  }
+
+  wake()
 }
 
 pub fn change(make_change: fn(edit Bench)) {
+  change_and_save(make_change)
+  wake()
+}
+
+// Nothing else is saved, or a tab that's only looked at could write over another's work.
+fn change_and_save(make_change: fn(edit Bench)) {
+  before = @bench.setup()
   make_change(edit @bench)
+  if @bench.setup() != before { saving.save(@bench) }
+}
+
+fn wake() {
   @still_steps = 0
   @revision += 1
 }
@@ -49,8 +66,10 @@ pub fn point_at(face: Size?) {
 pub fn choose(figure: Figure) {
   if figure == @bench.figure { return }
   var staged = copy @bench
-  if @shelf.bring_out(figure, edit staged) { introduce(edit staged) }
-  change(it => it = copy staged)
+  is_fresh = @shelf.bring_out(figure, edit staged)
+  @bench = staged
+  if is_fresh { introduce() } else { wake() }
+  saving.save_figure(figure)
 }
 
 pub fn start_over() { change(it => it.start_over()) }
@@ -80,7 +99,7 @@ task animate {
 }
 
 fn step() {
-  @bench.step()
+  change_and_save(it => it.step())
   @still_steps = if @bench.is_still() { @still_steps + 1 } else { 0 }
   @revision += 1
 }
