@@ -269,6 +269,9 @@ h2 {
 
 .changes li button:is(:hover, [aria-current]) { background: #262d54 }
 
+.toast, .uncopied { border-color: #8b93c466; background: #262d54 }
+.uncopied textarea { height: 7rem; field-sizing: fixed; word-break: break-all }
+
 @media (max-width: 56rem) {
   main { display: block; height: auto }
   main > header { padding: 0.6rem 0.9rem 0.4rem }

@@ -8,6 +8,7 @@ import ./figure { Figure }
 import ./flat { FlatPattern, HardestWorking }
 import ./motion/rig { Rig }
 import ./paper { Paper }
+import ./sharing { BrowserCopying, Copying, UncopiedLink }
 import ./shelf { Shelf }
 import ./stage { Stage }
 import ./studio
@@ -20,15 +21,22 @@ claim never uses Paper.remove_tape except [crease_tools.TapeButton]
 claim never uses Paper.of except [studio.start_over, studio.first_bench, Shelf.bring_out, Bench.of]
 claim never uses studio.start_over except [toolbar.StartOver]
 
-// Otherwise it goes only when earlier work comes back, by the Undo and Redo buttons or their keys.
+// Otherwise it goes only when other work comes in, by Undo and Redo or by a link.
 claim never uses Rig.take_work_of except [changes.go, Bench.of]
 claim never uses changes.go except [changes.UndoAndRedo, changes.press_shortcut]
+claim never uses Bench.open except [sharing.open_link]
 
 // The pin moves only when it's chosen under Hold, dropped, or in the way of Tug it for me.
 claim never uses Rig.hold except [Bench.choose_held, Bench.drop, Bench.start_tugging, Bench.of]
 
+with Copying = BrowserCopying {}
+
 view Page() {
-  <main class="dark" on.keydown={changes.press_shortcut(event)} on.keydown.escape={studio.change(it => it.let_go())}>
+  <main
+    class="dark"
+    on.keydown={changes.press_shortcut(event)}
+    on.keydown.escape={studio.change(it => it.let_go())}
+  >
     <header>
       <h1>"Pull the Crane’s Tail"</h1>
       <tabs.Tabs
@@ -50,6 +58,7 @@ view Page() {
         <HardestWorking/>
       </div>
     </tabs.Panel>
+    <UncopiedLink/>
     <toasts.ToastList/>
   </main>
 }

@@ -40,7 +40,9 @@ pub type Bench {
   history: History = History(),
 }
   // Other files can only change the rig by these methods, and just these lose a tape.
-  claim every method except [remove_tape, start_over, undo, redo] { keeps_tapes(old @rig.paper, @rig.paper) }
+  claim every method except [remove_tape, start_over, open, undo, redo] {
+    keeps_tapes(old @rig.paper, @rig.paper)
+  }
 
   // Any change that isn't a move of the hand wakes a figure that has come to rest.
   claim every method except [grab, drag, drop, nudge, step] {
@@ -76,7 +78,14 @@ pub fn Bench.setup(self) -> (List<Treatment>, Size, Size) { (@rig.work(), @rig.h
 
 pub fn Bench.keepsake(self) -> Keepsake {
   shape = @rig.paper.points.map(at => (at.x, at.y, at.z))
-  Keepsake { figure: @figure, held: @rig.held, handle: @handle, work: @rig.work(), shape, vigor: @rig.vigor }
+  Keepsake {
+    figure: @figure,
+    held: @rig.held,
+    handle: @handle,
+    work: @rig.work(),
+    shape,
+    vigor: @rig.vigor,
+  }
 }
 
 pub fn Bench.pixel_of(self, corner: Size, lens: Lens) -> Spot {
@@ -262,6 +271,15 @@ pub fn Bench.start_over(edit self) {
   fresh = Bench(@figure)
   @history.note_step(@rig, fresh.rig)
   self = Bench { ..fresh, history: @history }
+}
+
+// Takes the work, Hold and Pull of a figure from a link, as one step.
+pub fn Bench.open(edit self, shared: Bench) {
+  require shared.figure == @figure
+
+  @history.note_step(@rig, shared.rig)
+  self = Bench { ..shared, camera: @camera, chosen: @chosen, history: @history }
+  @let_go()
 }
 
 pub fn Bench.can_undo(self) -> Bool { @history.can_undo(@rig) }

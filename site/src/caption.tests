@@ -2,8 +2,8 @@ import test_tabs { BrowserTab, css, role, wait }
 import ./figure { Figure }
 import ./geometry { Spot, spot }
 import ./helpers {
-  blames_layers, blames_nothing, blames_stretch, blames_tape, caption_of, corner_pixel, drag_and_hold, model,
-  open_figure, pull_handle,
+  blames_layers, blames_nothing, blames_stretch, blames_tape, caption_of, corner_pixel,
+  drag_and_hold, model, open_figure, pull_handle,
 }
 
 with test_tabs

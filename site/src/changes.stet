@@ -2,6 +2,7 @@
 import icons { Icon }
 import widgets/shortcuts { Command }
 import ./rows { rows_of, words_for }
+import ./sharing { CopyLink }
 import ./studio
 
 type Way = undo | redo
@@ -42,6 +43,7 @@ pub view Changes() {
     <header>
       <h2>"Changes"</h2>
       <UndoAndRedo/>
+      <CopyLink/>
     </header>
     if @changed.is_empty() {
       <p class="muted">"No crease has been changed."</p>

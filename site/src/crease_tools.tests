@@ -1,7 +1,8 @@
 import test_tabs { BrowserTab, css, wait }
 import ./geometry { spot }
 import ./helpers {
-  color_at, degrees_shown, fold_of, is_color, is_wing_up, open_figure, pull_handle, sheet, sheet_pixel,
+  color_at, degrees_shown, fold_of, is_color, is_wing_up, open_figure, pull_handle, sheet,
+  sheet_pixel,
 }
 import ./picture/marks { tape_color }
 

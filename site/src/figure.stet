@@ -19,6 +19,7 @@ pub table Figure | title: Str      | held: Str    | handle: Str | crease: Str   
   beak           | "Chomping beak" | "Left cheek" | "Lower tip" | "Forehead"        | 90.0
   pleats         | "Pleated sheet" | "Corner A1"  | "Corner G6" | "Zigzag D3"       | 135.0
 }
+
 Figure is Bytes
 
 pub fn Figure.hint(self) -> Text {

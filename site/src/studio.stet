@@ -23,12 +23,18 @@ pub var revision = 0
 
 var still_steps = 0
 
+// Whether the first figure has been given its saved work, which a link has to wait for.
+pub var has_opened = false
+
 fn first_bench() -> Bench { Bench(saving.last_figure()) }
 
-task open_page { introduce() }
+task open_page {
+  introduce()
+  @has_opened = true
+}
 
-// A figure that's just been folded gets its saved work. If that leaves it as it was, it shows what it
-// does. Otherwise it doesn't, since a tug could change Hold and Pull.
+// A figure that's just been folded gets its saved work. If that leaves it as it was, it shows what
+// it does. Otherwise it doesn't, since a tug could change Hold and Pull.
 fn introduce() {
   if saving.load(@bench.figure) is some(saved) and saved.setup() != @bench.setup() {
     @bench = saved
@@ -70,6 +76,16 @@ pub fn choose(figure: Figure) {
   @bench = staged
   if is_fresh { introduce() } else { wake() }
   saving.save_figure(figure)
+}
+
+// Shows a figure from a link. Returns whether that has replaced other changes to it.
+pub fn open(shared: Bench) -> Bool {
+  choose(shared.figure)
+  own = @bench.rig.work()
+  @bench.open(shared)
+  saving.save(@bench)
+  wake()
+  own != shared.rig.work() and own.any(treatment => not treatment.is_plain())
 }
 
 pub fn start_over() { change(it => it.start_over()) }

@@ -64,8 +64,8 @@ const most_steps_to_shut = 120
 const nearly_shut = 172.0.to_radians()
 const least_closing_speed = 10.0.to_radians()
 
-// The roughest handling forces a crease about 8° past its stop. One that's this far past it is inside
-// out, or has gone through itself.
+// The roughest handling forces a crease about 8° past its stop. One that's this far past it is
+// inside out, or has gone through itself.
 const inside_out = 30.0.to_radians()
 
 // Another browser may work out a crease's range a little differently.
@@ -122,15 +122,17 @@ pub fn Rig.new(take paper: Paper, held: Size, travel: F64) -> Rig {
   Rig { paper, springs, ribs, velocities, held, pin: home[held], home, travel }
 }
 
-// This figure with work that comes from outside the page, in the shape that came with it. It's none if
-// no folder could have left it so.
+// This figure with work that comes from outside the page, in the shape that came with it. It's none
+// if no folder could have left it so.
 pub fn Rig.with_work(self, work: [Treatment], take shape: List<Point>, vigor: F64) -> Rig? {
   if not (weakest_vigor <= vigor <= 1.0) { return none }
   paper = try @paper.refolded(shape, work.map(treatment => treatment.taped_at()))
   if is_pierced(paper.pattern, paper.points) { return none }
   for crease, treatment in work {
     if not @swing_of(crease).has(paper.angle_of(crease), inside_out) { return none }
-    if treatment.pressed_to is some(angle) and not @pressable(crease).has(angle, rounding) { return none }
+    if treatment.pressed_to is some(angle) and not @pressable(crease).has(angle, rounding) {
+      return none
+    }
   }
 
   springs = work.map(treatment => Spring {
@@ -231,9 +233,9 @@ pub fn Rig.remove_tape(edit self, crease: Size) {
   @stir()
 }
 
-// Brings back the work of another rig of the same figure, and leaves the pin and the pull alone. The
-// shape comes too, and so does what was known of its load, or the hand would count that as its own
-// and ease off to nothing.
+// Brings back the work of another rig of the same figure, and leaves the pin and the pull alone.
+// The shape comes too, and so does what was known of its load, or the hand would count that as its
+// own and ease off to nothing.
 pub fn Rig.take_work_of(edit self, other: Rig) {
   velocities = other.velocities.map(_ => origin)
   self = Rig { ..other, velocities, held: @held, pin: @pin, pull: @pull }

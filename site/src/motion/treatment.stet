@@ -1,4 +1,5 @@
-// All that a folder has done to one crease. A figure's work is one of these for each of its creases.
+// All that a folder has done to one crease. A figure's work is one of these for each of its
+// creases.
 import bytes { Bytes }
 import ./spring { Spring, Stiffness }
 
