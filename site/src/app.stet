@@ -26,6 +26,10 @@ claim never uses Rig.take_work_of except [changes.go, Bench.of]
 claim never uses changes.go except [changes.UndoAndRedo, changes.press_shortcut]
 claim never uses Bench.open except [sharing.open_link]
 
+// Saved work is read only as the page opens, or as a figure is brought out.
+claim never uses Bench.of except [studio.introduce, sharing.open_link]
+claim never uses studio.introduce except [studio.open_page, studio.choose]
+
 // The pin moves only when it's chosen under Hold, dropped, or in the way of Tug it for me.
 claim never uses Rig.hold except [Bench.choose_held, Bench.drop, Bench.start_tugging, Bench.of]
 

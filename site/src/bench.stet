@@ -3,7 +3,7 @@ import ./figure { Figure }
 import ./geometry { Spot, origin, point, spot }
 import ./history { History }
 import ./keepsake { Keepsake }
-import ./motion/rig { Pull, Rig }
+import ./motion/rig { Pull, Rig, has_same_work }
 import ./motion/spring { Stiffness }
 import ./motion/treatment { Treatment }
 import ./paper { adds_tape, keeps_tapes, removes_tape }
@@ -44,6 +44,29 @@ pub type Bench {
     keeps_tapes(old @rig.paper, @rig.paper)
   }
 
+  // A button or a link that changes the work is a step, which clears Redo, and which one Undo takes
+  // back. One that leaves the work as it was is no step.
+  claim every method except [stiffen, press, slide_angle_to, undo, redo, step] {
+    if @rig.work() == (old @rig).work() {
+      @history.can_undo(@rig) == (old @history).can_undo(old @rig)
+        and @history.can_redo(@rig) == (old @history).can_redo(old @rig)
+    } else {
+      // Work with an angle that isn't a number is unequal even to itself.
+      identical(@rig.work(), (old @rig).work())
+        or (@history.undoes_to(@rig, old @rig) and not @history.can_redo(@rig))
+    }
+  }
+
+  // However a tape comes off, Undo or Redo can put it straight back.
+  claim every method {
+    every i, tape in old @rig.paper.tapes {
+      tape is none
+        or @rig.paper.tapes.get(i) == some(tape)
+        or @history.undoes_to(@rig, old @rig)
+        or @history.redoes_to(@rig, old @rig)
+    }
+  }
+
   // Any change that isn't a move of the hand wakes a figure that has come to rest.
   claim every method except [grab, drag, drop, nudge, step] {
     identical(@rig, old @rig) or @rig.settling.is_fresh()
@@ -63,6 +86,12 @@ pub fn Bench.new(figure: Figure) -> Bench {
 // The figure as it was kept, with nothing pulled and nothing to undo. It's none if no folder could
 // have left it so.
 pub fn Bench.of(kept: Keepsake) -> Bench? {
+  claim if result is some(bench) {
+    identical(bench.rig.work(), kept.work)
+      and (bench.figure, bench.rig.held, bench.handle) == (kept.figure, kept.held, kept.handle)
+      and bench.rig.pull is none
+  }
+
   var bench = Bench(kept.figure)
   if kept.held == kept.handle or max(kept.held, kept.handle) >= bench.rig.home.size { return none }
   shape = kept.shape.map(((x, y, z)) => point(x, y, z))
@@ -77,6 +106,9 @@ pub fn Bench.of(kept: Keepsake) -> Bench? {
 pub fn Bench.setup(self) -> (List<Treatment>, Size, Size) { (@rig.work(), @rig.held, @handle) }
 
 pub fn Bench.keepsake(self) -> Keepsake {
+  claim identical(result.work, @rig.work())
+  claim (result.figure, result.held, result.handle) == (@figure, @rig.held, @handle)
+
   shape = @rig.paper.points.map(at => (at.x, at.y, at.z))
   Keepsake {
     figure: @figure,
@@ -276,6 +308,7 @@ pub fn Bench.start_over(edit self) {
 // Takes the work, Hold and Pull of a figure from a link, as one step.
 pub fn Bench.open(edit self, shared: Bench) {
   require shared.figure == @figure
+  claim has_same_work(@rig, shared.rig) and (@rig.held, @handle) == (shared.rig.held, shared.handle)
 
   @history.note_step(@rig, shared.rig)
   self = Bench { ..shared, camera: @camera, chosen: @chosen, history: @history }
@@ -286,11 +319,34 @@ pub fn Bench.can_undo(self) -> Bool { @history.can_undo(@rig) }
 
 pub fn Bench.can_redo(self) -> Bool { @history.can_redo(@rig) }
 
+// Hold, Pull, the view and the hand are the same.
+spec fn is_handled_alike(bench: Bench, other: Bench) -> Bool {
+  (bench.rig.held, bench.handle, bench.chosen) == (other.rig.held, other.handle, other.chosen)
+    and identical(
+      (bench.camera, bench.hand, bench.rig.pull),
+      (other.camera, other.hand, other.rig.pull),
+    )
+}
+
 pub fn Bench.undo(edit self) {
+  claim every earlier: Rig {
+    if (old @history).undoes_to(old @rig, earlier) { has_same_work(@rig, earlier) }
+  }
+
+  claim if old @can_undo() { @history.redoes_to(@rig, old @rig) } else { identical(@rig, old @rig) }
+  claim is_handled_alike(self, old self)
+
   if @history.undo(@rig) is some(earlier) { @rig.take_work_of(earlier) }
 }
 
 pub fn Bench.redo(edit self) {
+  claim every later: Rig {
+    if (old @history).redoes_to(old @rig, later) { has_same_work(@rig, later) }
+  }
+
+  claim if old @can_redo() { @history.undoes_to(@rig, old @rig) } else { identical(@rig, old @rig) }
+  claim is_handled_alike(self, old self)
+
   if @history.redo(@rig) is some(later) { @rig.take_work_of(later) }
 }
 

@@ -15,6 +15,18 @@ fn Slide.is_step(self, now: Rig) -> Bool {
 }
 
 pub type History { steps: undo.History<Frozen<Rig>>, slide: Slide? = none }
+  claim @steps.max_steps == 100
+
+// Whether an Undo, while the figure is as it is `now`, would bring back just this rig.
+pub spec fn History.undoes_to(self, now: Rig, wanted: Rig) -> Bool {
+  var history = self
+  history.undo(now) is some(rig) and identical(rig, Frozen.of(wanted))
+}
+
+pub spec fn History.redoes_to(self, now: Rig, wanted: Rig) -> Bool {
+  var history = self
+  history.redo(now) is some(rig) and identical(rig, Frozen.of(wanted))
+}
 
 pub fn History.new() -> History { History { steps: undo.History.new(max_steps: 100) } }
 

@@ -33,3 +33,10 @@ pub fn Keepsake.read(text: Str) -> Keepsake? {
 }
 
 fn checksum_of(code: Str) -> Text { Int(crc.crc32(0, code)).hex(8) }
+
+// What's written reads back as it was, to the last bit of every number.
+pub proof fn reads_back(kept: Keepsake) {
+  claim identical(Keepsake.read(kept.text()), some(kept))
+
+  codec.base64_round_trip(bytes.encode(kept), codec.base64_url_safe)
+}

@@ -54,7 +54,7 @@ fn Visit.lift(edit self) {
 fn Visit.meddle(edit self, edit rng: random.Rng) {
   corners = @figure.folded().pattern.corners
   corner = corners[rng.below(corners.size)].name
-  match rng.below(16) {
+  match rng.below(19) {
     0..=2 => {
       start =
         corner_pixel(@tab, @figure, if rng.below(2) == 0 { corner } else { @tab.value("Hold") })
@@ -88,6 +88,14 @@ fn Visit.meddle(edit self, edit rng: random.Rng) {
     11 => {
       @tab.press_in("Start over", "enter")
       @tapes.retain((taped, _) => taped.0 != @figure)
+    }
+    12 | 13 => if @tapes.any((taped, _) => taped.0 == @figure) {
+      @tab.press_in("Start over", "enter")
+      for key in ["ctrl+z", "ctrl+shift+z", "ctrl+z"] { @tab.press(key) }
+    }
+    14 => {
+      @lift()
+      @tab.reload()
     }
     else => @work_on(creases_of(@figure)[rng.below(2)], edit rng)
   }

@@ -64,6 +64,16 @@ spec fn is_within_half_a_degree(angle: F64, taped_at: F64) -> Bool {
   -0.0087 <= angle - taped_at <= 0.0087
 }
 
+spec fn fits(pattern: Pattern, points: [Point], tapes: [F64?]) -> Bool {
+  points.size == pattern.corners.size
+    and every face in pattern.faces { is_unstretched(pattern, points, face) }
+    and every i, crease in pattern.creases {
+      if tapes.get(i) is some(some(angle)) {
+        is_within_half_a_degree(crease.hinge.angle_in(points), angle)
+      }
+    }
+}
+
 // It's none if the points aren't a way to fold this pattern.
 pub fn Paper.of(take pattern: Pattern, take points: List<Point>) -> Paper? {
   claim (result is not none)
@@ -81,6 +91,11 @@ pub fn Paper.of(take pattern: Pattern, take points: List<Point>) -> Paper? {
 
 // The same sheet in another shape, with other tapes. It's none if that would break a rule.
 pub fn Paper.refolded(self, take points: List<Point>, take tapes: List<F64?>) -> Paper? {
+  claim (result is not none) == (tapes.size == @tapes.size and fits(@pattern, points, tapes))
+  claim if result is some(paper) {
+    identical(paper.points, points) and identical(paper.tapes, tapes)
+  }
+
   if tapes.size != @tapes.size or not allows(@pattern, tapes, points) { return none }
   Paper { pattern: @pattern, points, tapes }
 }

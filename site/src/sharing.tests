@@ -117,3 +117,24 @@ test "if copying is refused, the page shows the address" with Copying = Refusing
   expect tab.count(css("dialog")) == 0 and tab.is_focused("Copy link")
   expect rows_shown(open_tab(address_in(link), browser: "other")) == ["Forehead: 12×"]
 }
+
+test "the longest link there can be opens, and a far longer one is refused" {
+  set_time_limit(120s)
+  var bench = Bench(:pleats)
+  for crease, folded in copy bench.rig.paper.pattern.creases {
+    bench.stiffen(crease, 100)
+    bench.press(crease, folded.angle * 0.9)
+    bench.tape(crease)
+  }
+
+  tab = open_tab("/#{bench.keepsake().text()}")
+  rows = rows_shown(tab)
+  expect rows.size == 49 and rows[0] == "Pleat A2: 100×, pressed to 105°, taped at 117°"
+  tab.click("Copy link")
+  tab.visit(address_in(tab.copied() else panic("nothing was copied")))
+  expect rows_shown(tab) == rows and not tab.is_visible(replaced) and not tab.is_visible(refused)
+
+  kept = bench.keepsake()
+  tab.visit("/#{Keepsake { ..kept, work: List.filled(10_000, kept.work[0]) }.text()}")
+  expect tab.is_visible(refused) and rows_shown(tab) == rows
+}

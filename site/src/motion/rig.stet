@@ -115,6 +115,18 @@ pub type Rig {
   // Any change starts the count toward rest again, so that a figure which has stopped answers it.
   claim every pub method except [pull_on, step] { @settling.is_fresh() }
 
+// Every crease has the same stiffness, resting angle and tape, and the same ones are being
+// squeezed.
+pub spec fn has_same_work(rig: Rig, other: Rig) -> Bool {
+  identical(rig.paper.tapes, other.paper.tapes)
+    and rig.springs.size == other.springs.size
+    and every i, spring in rig.springs {
+      spring.stiffness == other.springs[i].stiffness
+        and identical(spring.pressed_to, other.springs[i].pressed_to)
+        and spring.is_shutting() == other.springs[i].is_shutting()
+    }
+}
+
 pub fn Rig.new(take paper: Paper, held: Size, travel: F64) -> Rig {
   home = copy paper.points
   springs = paper.tapes.map(_ => Spring {})
@@ -125,6 +137,11 @@ pub fn Rig.new(take paper: Paper, held: Size, travel: F64) -> Rig {
 // This figure with work that comes from outside the page, in the shape that came with it. It's none
 // if no folder could have left it so.
 pub fn Rig.with_work(self, work: [Treatment], take shape: List<Point>, vigor: F64) -> Rig? {
+  require not @is_taped()
+  claim if result is some(rig) {
+    identical(rig.work(), work) and not is_pierced(@paper.pattern, shape)
+  }
+
   if not (weakest_vigor <= vigor <= 1.0) { return none }
   paper = try @paper.refolded(shape, work.map(treatment => treatment.taped_at()))
   if is_pierced(paper.pattern, paper.points) { return none }
@@ -168,6 +185,14 @@ pub fn Rig.treatment_of(self, crease: Size) -> Treatment {
 
 // Every crease's stiffness, resting angle and tape.
 pub fn Rig.work(self) -> List<Treatment> {
+  claim result.size == @springs.size
+  claim every i, treatment in result {
+    treatment.stiffness == @springs[i].stiffness
+      and identical(treatment.pressed_to, @springs[i].pressed_to)
+      and identical(treatment.taped_at(), @paper.tapes[i])
+      and (treatment.tape is :squeezing) == (@paper.tapes[i] is none and @springs[i].is_shutting())
+  }
+
   List.filled_by(@springs.size, crease => @treatment_of(crease))
 }
 
@@ -237,6 +262,9 @@ pub fn Rig.remove_tape(edit self, crease: Size) {
 // The shape comes too, and so does what was known of its load, or the hand would count that as its
 // own and ease off to nothing.
 pub fn Rig.take_work_of(edit self, other: Rig) {
+  claim has_same_work(self, other) and identical(@work(), other.work())
+  claim @held == old @held and identical(@pin, old @pin) and identical(@pull, old @pull)
+
   velocities = other.velocities.map(_ => origin)
   self = Rig { ..other, velocities, held: @held, pin: @pin, pull: @pull }
   for edit spring in @springs {
