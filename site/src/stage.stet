@@ -1,6 +1,7 @@
 // The stage, on which the folded figure is pulled and turned.
 //
-// No key or gesture may lose a tape, so each handler claims that it doesn't fold the opening bird.
+// None of its keys or gestures may lose a tape, so each handler claims that it doesn't fold the
+// opening figure.
 import browser
 import extra/gestures
 import ./caption { Caption }
