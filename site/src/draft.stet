@@ -2,7 +2,7 @@
 import ./geometry { spot }
 import ./pattern { Corner, Crease, Face, Pattern, hinge_along }
 
-data Fold { name: Text, from: Size, to: Size, degrees: F64 }
+data Fold { name: Text, from: Size, to: Size, degrees: F64, twin: Size? = none }
 
 pub type Draft { corners: List<Corner> = [], faces: List<Face> = [], folds: List<Fold> = [] }
 
@@ -54,7 +54,8 @@ pub fn Draft.mirror(edit self) {
     (from, to) = (twins[fold.from], twins[fold.to])
     if (from, to) == (fold.from, fold.to) { continue }
     @folds[i].name = on_side("Right", fold.name)
-    @folds.push(Fold { name: on_side("Left", fold.name), from, to, degrees: fold.degrees })
+    @folds[i].twin = @folds.size
+    @folds.push(Fold { name: on_side("Left", fold.name), from, to, degrees: fold.degrees, twin: i })
   }
 }
 
@@ -63,7 +64,7 @@ fn on_side(side: Str, name: Str) -> Text { "{side} {name.lower_ascii()}" }
 pub fn Draft.finish(self) -> Pattern {
   creases = @folds.map(fold => {
     hinge = hinge_along(@faces, fold.from, fold.to) else panic("{fold.name} isn't between panels")
-    Crease { name: fold.name, hinge, angle: fold.degrees.to_radians() }
+    Crease { name: fold.name, hinge, angle: fold.degrees.to_radians(), twin: fold.twin }
   })
 
   Pattern(@corners, @faces, creases)

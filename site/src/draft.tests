@@ -22,6 +22,7 @@ test "mirroring gives a twin to all that's off the center line" {
   expect card.corners[card.corner_named("Left tip")].at == spot(-2.0, 0.5)
   expect card.creases.map(crease => crease.name) == ["Spine", "Right flap", "Left flap"]
   expect card.creases.map(crease => crease.angle.to_degrees().round()) == [90.0, -30.0, -30.0]
+  expect card.creases.map(crease => crease.twin) == [none, some(2), some(1)]
   expect card.flexes.size == 2
 }
 

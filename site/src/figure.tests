@@ -1,3 +1,4 @@
+import ./geometry { spot }
 import ./pattern { Pattern }
 
 fn area_of(pattern: Pattern) -> F64 {
@@ -37,6 +38,22 @@ test "no two corners or creases have the same name" (figure: Figure) {
   pattern = figure.folded().pattern
   expect Set.of(pattern.corners.map(corner => corner.name)).size == pattern.corners.size
   expect Set.of(pattern.creases.map(crease => crease.name)).size == pattern.creases.size
+}
+
+test "a crease's twin is its mirror image, with Left and Right swapped in its name" {
+  (figure, pairs) = each((Figure.bird, 18), (Figure.beak, 5), (Figure.pleats, 0))
+  pattern = figure.folded().pattern
+  expect pattern.creases.count(crease => crease.twin is not none) == 2 * pairs
+  for crease in pattern.creases {
+    (side, rest) = crease.name.cut(' ')
+    expect (crease.twin is not none) == (side is "Left" | "Right")
+    twin = pattern.creases[crease.twin else continue]
+    expect twin.name == "{if side == "Left" { "Right" } else { "Left" }} {rest else ""}"
+    expect twin.angle == crease.angle
+    for (end, image) in [(crease.hinge.from, twin.hinge.from), (crease.hinge.to, twin.hinge.to)] {
+      expect pattern.corners[image].at == pattern.corners[end].at * spot(-1.0, 1.0)
+    }
+  }
 }
 
 test "the bird stands with its wings up and its tail to the right" {

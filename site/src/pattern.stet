@@ -16,8 +16,9 @@ pub data Hinge { from: Size, to: Size, left: Size, right: Size }
 // face's first corner to its second, plus `toward_c` times the side to its third.
 pub data Fiber { face: Face, toward_b: F64, toward_c: F64 }
 
-// A hinge that has been folded. `angle` is how far, as `fold_angle` measures it.
-pub data Crease { name: Text, hinge: Hinge, angle: F64 }
+// A hinge that has been folded. `angle` is how far, as `fold_angle` measures it. `twin` is the
+// position in `Pattern.creases` of its mirror image.
+pub data Crease { name: Text, hinge: Hinge, angle: F64, twin: Size? }
 
 // `flexes` are the hinges that were never creased. They run across flat panels, which bend a little
 // along them.
