@@ -248,53 +248,69 @@ pub fn Bench.toggle_tugging(edit self) {
   if @hand is :tugging(_) { @let_go() } else { @start_tugging(none) }
 }
 
-pub fn Bench.stiffen(edit self, crease: Size, stiffness: Stiffness) {
-  @history.note_slide(crease, :stiffness, @rig)
-  @rig.stiffen(crease, stiffness)
+// The crease that's worked along with this one, if there is one.
+pub fn Bench.twin_of(self, crease: Size, both_sides: Bool) -> Size? {
+  if both_sides { @rig.paper.pattern.creases[crease].twin } else { none }
 }
 
-pub fn Bench.press(edit self, crease: Size, angle: F64) {
-  @history.note_slide(crease, :resting_angle, @rig)
+pub fn Bench.stiffen(edit self, crease: Size, stiffness: Stiffness, both_sides: Bool = false) {
+  twin = @twin_of(crease, both_sides)
+  @history.note_slide(crease, twin, :stiffness, @rig)
+  @rig.stiffen(crease, stiffness)
+  if twin is some(other) { @rig.stiffen(other, stiffness) }
+}
+
+pub fn Bench.press(edit self, crease: Size, angle: F64, both_sides: Bool = false) {
+  twin = @twin_of(crease, both_sides)
+  @history.note_slide(crease, twin, :resting_angle, @rig)
   @rig.press(crease, angle)
+  if twin is some(other) { @rig.press(other, angle) }
 }
 
 // Moves the Resting angle slider. A slide that comes back to where it began leaves the crease as it
-// was, though pressing a crease to its own angle would make it firmer.
-pub fn Bench.slide_angle_to(edit self, number: Size, degrees: Int) {
+// was, though pressing a crease to its own angle would make it firmer. A twin ends the same way.
+pub fn Bench.slide_angle_to(edit self, number: Size, degrees: Int, both_sides: Bool = false) {
   crease = @rig.paper.pattern.creases[number]
   is_own_angle = degrees == crease.degrees_of(crease.angle)
-  @press(number, F64(degrees).to_radians() * crease.angle.sign())
-  if is_own_angle and @history.began_unpressed() { @rig.unpress(number) }
+  @press(number, F64(degrees).to_radians() * crease.angle.sign(), both_sides: both_sides)
+  if is_own_angle and @history.began_unpressed() {
+    @rig.unpress(number)
+    if @twin_of(number, both_sides) is some(twin) { @rig.unpress(twin) }
+  }
 }
 
 // The next move of a slider will begin a new step.
 pub fn Bench.end_slide(edit self) { @history.end_slide(@rig) }
 
-pub fn Bench.relax(edit self, crease: Size) {
+pub fn Bench.relax(edit self, crease: Size, both_sides: Bool = false) {
   before = copy @rig
   @rig.relax(crease)
+  if @twin_of(crease, both_sides) is some(twin) { @rig.relax(twin) }
   @history.note_step(before, @rig)
 }
 
-pub fn Bench.tape_shut(edit self, crease: Size) {
+pub fn Bench.tape_shut(edit self, crease: Size, both_sides: Bool = false) {
   before = copy @rig
   @rig.tape_shut(crease)
+  if @twin_of(crease, both_sides) is some(twin) { @rig.tape_shut(twin) }
   @history.note_step(before, @rig)
 }
 
-pub fn Bench.tape(edit self, crease: Size) {
-  claim adds_tape(old @rig.paper, @rig.paper, crease)
+pub fn Bench.tape(edit self, crease: Size, both_sides: Bool = false) {
+  claim if not both_sides { adds_tape(old @rig.paper, @rig.paper, crease) }
 
   before = copy @rig
   @rig.tape(crease)
+  if @twin_of(crease, both_sides) is some(twin) { @rig.tape(twin) }
   @history.note_step(before, @rig)
 }
 
-pub fn Bench.remove_tape(edit self, crease: Size) {
-  claim removes_tape(old @rig.paper, @rig.paper, crease)
+pub fn Bench.remove_tape(edit self, crease: Size, both_sides: Bool = false) {
+  claim if not both_sides { removes_tape(old @rig.paper, @rig.paper, crease) }
 
   before = copy @rig
   @rig.remove_tape(crease)
+  if @twin_of(crease, both_sides) is some(twin) { @rig.remove_tape(twin) }
   @history.note_step(before, @rig)
 }
 

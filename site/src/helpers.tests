@@ -1,3 +1,4 @@
+import random
 import test_tabs { BrowserTab, TestColor, css, open_blank_tab, wait }
 import ./bench { Bench }
 import ./caption { caption_for, gauge_for }
@@ -140,6 +141,22 @@ pub fn set_crease(edit bench: Bench, name: Str, setting: Setting) {
 pub fn any_crease_of(figure: Figure) -> Text {
   names = figure.folded().pattern.creases.map(crease => crease.name)
   each(names)
+}
+
+// The creases that a control should act on. It goes by their names, and not by `Crease.twin`.
+pub fn sides_of(bench: Bench, crease: Size, both_sides: Bool) -> List<Size> {
+  pattern = bench.rig.paper.pattern
+  if both_sides and pattern.creases[crease].name.cut(' ') is (side, some(rest)) {
+    if side == "Left" { return [crease, pattern.crease_named("Right {rest}")] }
+    if side == "Right" { return [crease, pattern.crease_named("Left {rest}")] }
+  }
+
+  [crease]
+}
+
+pub fn either_side_of(bench: Bench, crease: Size, edit rng: random.Rng) -> Size {
+  sides = sides_of(bench, crease, true)
+  sides[rng.below(sides.size)]
 }
 
 // The most that any of the places has been from any other, or a little more.

@@ -5,13 +5,18 @@ import ./motion/rig { Rig }
 
 pub type Slider = stiffness | resting_angle
 
-// A move of one crease's slider, which may still be going on. It isn't recorded until it ends,
-// since one that ends where it began is no step, and has to leave Redo alone.
-data Slide { crease: Size, slider: Slider, before: Frozen<Rig> }
+// A move of one crease's slider, which may still be going on, and may set its twin too. It isn't
+// recorded until it ends, since one that changes nothing is no step, and has to leave Redo alone.
+data Slide { crease: Size, twin: Size?, slider: Slider, before: Frozen<Rig> }
 
-// A squeeze that ends meanwhile, on another crease, isn't the slider's doing.
 fn Slide.is_step(self, now: Rig) -> Bool {
-  @before.treatment_of(@crease) != now.treatment_of(@crease)
+  @has_set(@crease, now) or (@twin is some(twin) and @has_set(twin, now))
+}
+
+// A squeeze that ends meanwhile, on the twin or any other crease, isn't the slider's doing.
+fn Slide.has_set(self, crease: Size, now: Rig) -> Bool {
+  (first, last) = (@before.springs[crease], now.springs[crease])
+  first.stiffness != last.stiffness or first.pressed_to != last.pressed_to
 }
 
 pub type History { steps: undo.History<Frozen<Rig>>, slide: Slide? = none }
@@ -43,10 +48,13 @@ pub fn History.note_step(edit self, before: Rig, after: Rig) {
 }
 
 // Notes that a slider is about to move. Its moves are all one step, until the slide is ended.
-pub fn History.note_slide(edit self, crease: Size, slider: Slider, now: Rig) {
-  if @slide is some(slide) and slide.crease == crease and slide.slider == slider { return }
+pub fn History.note_slide(edit self, crease: Size, twin: Size?, slider: Slider, now: Rig) {
+  if @slide is some(slide) and (slide.crease, slide.twin, slide.slider) == (crease, twin, slider) {
+    return
+  }
+
   @end_slide(now)
-  @slide = Slide { crease, slider, before: Frozen.of(now) }
+  @slide = Slide { crease, twin, slider, before: Frozen.of(now) }
 }
 
 // Whether a slide is going on, and its crease wasn't pressed when it began.

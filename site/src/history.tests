@@ -4,8 +4,8 @@ import ./bench { Bench }
 import ./figure { Figure }
 import ./geometry { Spot, spot }
 import ./helpers {
-  Setting, any_crease_of, expect_to_rest, grab, handle_pixel, lens_of, run, set_crease,
-  steps_a_second,
+  Setting, any_crease_of, either_side_of, expect_to_rest, grab, handle_pixel, lens_of, run,
+  set_crease, sides_of, steps_a_second,
 }
 import ./keepsake { Keepsake }
 import ./motion/helpers as motion { expect_rules_to_hold, passes_through_itself }
@@ -40,21 +40,25 @@ fn Session.take_step(edit self, make_change: fn(edit Bench)) {
 }
 
 // Time passes during a slide, so a squeeze on another crease may end in the middle of it.
-fn Session.slide(edit self, crease: Size, edit rng: random.Rng) {
+fn Session.slide(edit self, crease: Size, both_sides: Bool, edit rng: random.Rng) {
   if @bench.rig.treatment_of(crease).tape is not :off { return }
   (before, is_stiffness) = (settings_of(@bench), rng.below(2) == 0)
   @bench.end_slide()
   for _ in 0..=rng.below(3) {
     if is_stiffness {
-      @bench.stiffen(crease, if rng.below(2) == 0 { 1 } else { 100 })
+      @bench.stiffen(crease, if rng.below(2) == 0 { 1 } else { 100 }, both_sides: both_sides)
     } else {
-      @bench.slide_angle_to(crease, 60 * rng.below(4))
+      @bench.slide_angle_to(crease, 60 * rng.below(4), both_sides: both_sides)
     }
 
     @wait(rng.below(20))
   }
 
-  if settings_of(@bench)[crease] != before[crease] { @note_step(before) }
+  after = settings_of(@bench)
+  if sides_of(@bench, crease, both_sides)
+      .any(i => (after[i].0, after[i].1) != (before[i].0, before[i].1)) {
+    @note_step(before)
+  }
 }
 
 fn Session.go(edit self, is_undo: Bool) {
@@ -72,7 +76,9 @@ fn Session.go(edit self, is_undo: Bool) {
 
 fn Session.meddle(edit self, edit rng: random.Rng, first_crease: Int) {
   (corner, lens) = (rng.below(@bench.rig.home.size), lens_of(@bench))
-  crease = (first_crease + 3 * rng.below(4)) % @bench.rig.springs.size
+  crease =
+    either_side_of(@bench, (first_crease + 3 * rng.below(4)) % @bench.rig.springs.size, edit rng)
+  both_sides = rng.below(2) == 0
   match rng.below(21) {
     0..=2 => {
       @bench.grab(1, @bench.pixel_of(corner, lens), lens)
@@ -81,11 +87,11 @@ fn Session.meddle(edit self, edit rng: random.Rng, first_crease: Int) {
     }
     3 => @bench.choose_held(corner)
     4 => @bench.toggle_tugging()
-    5..=7 => @slide(crease, edit rng)
-    8 | 9 => @take_step(it => it.tape(crease))
-    10 | 11 => @take_step(it => it.tape_shut(crease))
-    12 => @take_step(it => it.remove_tape(crease))
-    13 => @take_step(it => it.relax(crease))
+    5..=7 => @slide(crease, both_sides, edit rng)
+    8 | 9 => @take_step(it => it.tape(crease, both_sides: both_sides))
+    10 | 11 => @take_step(it => it.tape_shut(crease, both_sides: both_sides))
+    12 => @take_step(it => it.remove_tape(crease, both_sides: both_sides))
+    13 => @take_step(it => it.relax(crease, both_sides: both_sides))
     14 => @take_step(it => it.start_over())
     15..=18 => @go(true)
     else => @go(false)

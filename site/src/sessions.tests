@@ -3,7 +3,7 @@ import random
 import ./bench { Bench }
 import ./figure { Figure }
 import ./geometry { spot }
-import ./helpers { lens_of, steps_a_second }
+import ./helpers { either_side_of, lens_of, sides_of, steps_a_second }
 import ./motion/helpers as motion { expect_rules_to_hold, passes_through_itself }
 import ./shelf { Shelf }
 
@@ -18,7 +18,10 @@ data Session { bench: Bench, shelf: Shelf = Shelf(), tapes: Map<(Figure, Size), 
 fn Session.meddle(edit self, edit rng: random.Rng, first_crease: Int) {
   (figure, lens) = (@bench.figure, lens_of(@bench))
   corner = rng.below(@bench.rig.home.size)
-  crease = (first_crease + 3 * rng.below(3)) % @bench.rig.springs.size
+  crease =
+    either_side_of(@bench, (first_crease + 3 * rng.below(3)) % @bench.rig.springs.size, edit rng)
+  both_sides = rng.below(2) == 0
+  sides = sides_of(@bench, crease, both_sides)
   anywhere = spot(2400.0 * rng.float() - 800.0, 2000.0 * rng.float() - 660.0)
   match rng.below(22) {
     0 | 1 => {
@@ -43,26 +46,28 @@ fn Session.meddle(edit self, edit rng: random.Rng, first_crease: Int) {
       @bench.camera.orbit(anywhere.x, anywhere.y)
       @bench.camera.zoom(0.3 + 3.0 * rng.float())
     }
-    12 => @bench.stiffen(crease, 100)
-    13 => @bench.press(crease, 8.0 * rng.float() - 4.0)
-    14 => @bench.relax(crease)
+    12 => @bench.stiffen(crease, 100, both_sides: both_sides)
+    13 => @bench.press(crease, 8.0 * rng.float() - 4.0, both_sides: both_sides)
+    14 => @bench.relax(crease, both_sides: both_sides)
     15 | 16 => {
-      if @tapes.get((figure, crease)) is not some(:on(_)) {
-        @tapes[(figure, crease)] = :on(@bench.rig.paper.angle_of(crease))
+      for side in sides {
+        if @tapes.get((figure, side)) is some(:on(_)) { continue }
+        @tapes[(figure, side)] = :on(@bench.rig.paper.angle_of(side))
       }
 
-      @bench.tape(crease)
+      @bench.tape(crease, both_sides: both_sides)
     }
     17 | 18 => {
-      if @tapes.get((figure, crease)) is not some(:on(_)) {
-        @tapes[(figure, crease)] = :squeezing(0)
+      for side in sides {
+        if @tapes.get((figure, side)) is some(:on(_)) { continue }
+        @tapes[(figure, side)] = :squeezing(0)
       }
 
-      @bench.tape_shut(crease)
+      @bench.tape_shut(crease, both_sides: both_sides)
     }
     19 => {
-      _ = @tapes.swap_remove((figure, crease))
-      @bench.remove_tape(crease)
+      for side in sides { _ = @tapes.swap_remove((figure, side)) }
+      @bench.remove_tape(crease, both_sides: both_sides)
     }
     else => if @shelf.bring_out(Figure.all[rng.below(3)], edit @bench) { @bench.start_tugging(2) }
   }
