@@ -243,9 +243,19 @@ h2 {
 .crease fieldset:disabled :is(label, span) { opacity: 0.5 }
 .crease label { font-weight: 400 }
 .crease .number { text-align: end }
-.crease .row { --gap: 0.5rem }
-.crease .row > :first-child { min-width: 6.6rem }
+
+/* At 1280 by 800 these have to share one line, or the pattern would shrink. */
+.crease .row { --gap: 0.35rem }
+.crease .row > button { padding-inline: 0.45rem }
+.crease .row > :first-child { min-width: 6.1rem }
+.crease .switch { display: flex; align-items: center; gap: 0.35rem; font-size: 0.82rem }
+.crease .switch input { margin: 0 }
+.crease .switch:has(:disabled) { color: var(--muted-foreground) }
 .crease .taped { border-color: transparent; background: #2f66e0; color: #fff }
+
+@media (min-width: 80rem) {
+  .crease .row { flex-wrap: nowrap; white-space: nowrap }
+}
 
 .desk > .changes { padding-block: 0.4rem }
 .changes header { align-items: center; gap: 0.15rem; margin-inline-end: -0.5rem }
@@ -293,6 +303,7 @@ h2 {
   .gauge { width: 5.2rem }
   .flat { grid-template: auto min(78vw, 22rem) auto / minmax(0, 1fr) }
   .legend { flex-flow: row wrap; row-gap: 0 }
+  .crease .switch { min-height: 2rem }
   .changes > :is(p, ul) { height: 7.9rem }
   .changes li button { padding-block: 0.5rem }
 }

@@ -26,18 +26,18 @@ fn describe() -> Text {
   "{kind}, folded to {degrees_of(studio.bench.rig.paper.angle_of(@chosen))}°"
 }
 
-fn change_crease(make_change: fn(edit Bench, Size)) {
-  number = @chosen
-  studio.change(it => make_change(edit it, number))
+fn change_crease(make_change: fn(edit Bench, Size, Bool)) {
+  (number, both_sides) = (@chosen, studio.both_sides)
+  studio.change(it => make_change(edit it, number, both_sides))
 }
 
 fn press(degrees: Int) {
-  change_crease((bench, number) => bench.slide_angle_to(number, degrees))
+  change_crease((bench, number, both) => bench.slide_angle_to(number, degrees, both_sides: both))
 }
 
 fn stiffen(times: Int) {
   stiffness = Stiffness.of(times) else return
-  change_crease((bench, number) => bench.stiffen(number, stiffness))
+  change_crease((bench, number, both) => bench.stiffen(number, stiffness, both_sides: both))
 }
 
 // Keys on a slider are one step, until there's a pause of a second.
@@ -127,18 +127,32 @@ view Buttons() {
     <button
       class="small"
       disabled={@is_taped}
-      on.click={change_crease((bench, number) => bench.tape(number))}
+      on.click={change_crease((bench, number, both) => bench.tape(number, both_sides: both))}
     >
       "Tape as it is"
     </button>
     <button
-      class="small ghost end"
+      class="small ghost"
       disabled={@is_plain or @is_taped}
-      on.click={change_crease((bench, number) => bench.relax(number))}
+      on.click={change_crease((bench, number, both) => bench.relax(number, both_sides: both))}
     >
       "Reset crease"
     </button>
+    <BothSides/>
   </div>
+}
+
+view BothSides() {
+  <label class="switch end">
+    <input
+      type="checkbox"
+      role="switch"
+      checked={studio.both_sides}
+      disabled={@crease.twin is none}
+      on.change={studio.set_both_sides(checked)}
+    />
+    "Both sides"
+  </label>
 }
 
 // One button both tapes and frees the crease, so that it keeps the focus.
@@ -148,9 +162,9 @@ view TapeButton() {
     class.taped={@is_taped}
     on.click={
       if @is_taped {
-        change_crease((bench, number) => bench.remove_tape(number))
+        change_crease((bench, number, both) => bench.remove_tape(number, both_sides: both))
       } else {
-        change_crease((bench, number) => bench.tape_shut(number))
+        change_crease((bench, number, both) => bench.tape_shut(number, both_sides: both))
       }
     }
   >

@@ -7,7 +7,7 @@ import ./picture/sheet
 import ./studio
 import ./work { hardest_working }
 
-fn paint(pen: Pen, size: Spot) { sheet.paint(pen, studio.bench, size) }
+fn paint(pen: Pen, size: Spot) { sheet.paint(pen, studio.bench, studio.both_sides, size) }
 
 fn fit_for(event: PointerEvent) -> Fit {
   Fit(studio.bench.rig.paper.pattern, spot(event.width, event.height))

@@ -15,6 +15,9 @@ pub var bench = first_bench()
 // Whether a corner stays where it's dropped, which frees the pointer to work on the creases.
 pub var stays_pulled = false
 
+// Whether the controls act on the chosen crease's twin too.
+pub var both_sides = false
+
 // A figure keeps its tapes and its creases while another is on the stage.
 var shelf = Shelf()
 
@@ -93,6 +96,11 @@ pub fn start_over() { change(it => it.start_over()) }
 pub fn set_stays_pulled(is_on: Bool) {
   @stays_pulled = is_on
   if not is_on and @bench.hand is :parked { change(it => it.let_go()) }
+}
+
+pub fn set_both_sides(is_on: Bool) {
+  @both_sides = is_on
+  @revision += 1
 }
 
 // Steps are all of one length, so the paper behaves the same on a screen of any rate.

@@ -17,7 +17,7 @@ const crease_color = hex(0xdfe3ff).faded(0.6)
 const spring_color = hex(0xffffff)
 const flex_color = hex(0xdfe3ff).faded(0.13)
 
-pub fn paint(pen: Pen, bench: Bench, size: Spot) {
+pub fn paint(pen: Pen, bench: Bench, both_sides: Bool, size: Spot) {
   pattern = bench.rig.paper.pattern
   fit = Fit(pattern, size)
   paint_paper(pen, bench, fit)
@@ -44,7 +44,11 @@ pub fn paint(pen: Pen, bench: Bench, size: Spot) {
     paint_spring(pen, spring, fit.ends_of(pattern, crease))
   }
 
-  brush.loop_round(pen, fit.ends_of(pattern, bench.chosen), 9.0, 1.5, hand_color)
+  paint_outline(pen, fit.ends_of(pattern, bench.chosen))
+  if bench.twin_of(bench.chosen, both_sides) is some(twin) {
+    paint_outline(pen, fit.ends_of(pattern, twin))
+  }
+
   paint_pin(pen, fit.pixel_of(pattern.corners[bench.rig.held].at), radius: 5.0)
   brush.ring(pen, fit.pixel_of(pattern.corners[bench.handle].at), 7.0, 2.0, hand_color)
 }
@@ -79,6 +83,8 @@ fn paint_lines(pen: Pen, bench: Bench, fit: Fit) {
     pen.set_line_dash(List<F64>())
   }
 }
+
+fn paint_outline(pen: Pen, ends: (Spot, Spot)) { brush.loop_round(pen, ends, 9.0, 1.5, hand_color) }
 
 // A stiffened crease has stitches across it, and a pressed one has a dot.
 fn paint_spring(pen: Pen, spring: Spring, ends: (Spot, Spot)) {
