@@ -1,4 +1,5 @@
 // The list of the creases that have been changed, and the controls for taking a change back.
+import browser
 import icons { Icon }
 import widgets/shortcuts { Command }
 import ./rows { rows_of, words_for }
@@ -36,8 +37,28 @@ view UndoAndRedo() {
   </button>
 }
 
+// `Window.scroll_into_view` would scroll the page too. A browser may round a part of a pixel away,
+// so this goes by whole ones.
+fn show_chosen_row() {
+  list = document.query_selector(".changes ul") else return
+  row = list.query_selector("[aria-current]") else return
+  (frame, box) = (list.get_bounding_client_rect(), row.get_bounding_client_rect())
+  if box.top < frame.top {
+    list.scroll_top -= (frame.top - box.top).ceil()
+  } else if box.bottom > frame.bottom {
+    list.scroll_top += (box.bottom - frame.bottom).ceil()
+  }
+}
+
 pub view Changes() {
   live changed = rows_of(studio.bench.rig)
+
+  task follow_chosen_crease {
+    restart on studio.creases_chosen, studio.bench.figure, @changed
+
+    await next_draw()
+    show_chosen_row()
+  }
 
   <section class="changes" aria-label="Changes">
     <header>
@@ -55,7 +76,7 @@ pub view Changes() {
             <button
               class="plain"
               aria-current={if row.crease == studio.bench.chosen { "true" }}
-              on.click={studio.change(it => it.chosen = row.crease)}
+              on.click={studio.choose_crease(row.crease)}
             >
               "{row.name}: {words_for(row.treatment, crease)}"
             </button>

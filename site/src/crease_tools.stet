@@ -76,7 +76,7 @@ view CreasePicker() {
   <select
     aria-label="Crease"
     value={@crease.name}
-    on.change={studio.change(it => it.chosen = it.rig.paper.pattern.crease_named(value))}
+    on.change={studio.choose_crease(studio.bench.rig.paper.pattern.crease_named(value))}
   >
     for name in @names { <option value={name}>{name}</option> }
   </select>

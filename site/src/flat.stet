@@ -20,7 +20,7 @@ fn point(event: PointerEvent) {
 fn choose_crease(event: PointerEvent) {
   crease =
     fit_for(event).crease_at(studio.bench.rig.paper.pattern, spot(event.x, event.y)) else return
-  studio.change(it => it.chosen = crease)
+  studio.choose_crease(crease)
 }
 
 pub view FlatPattern() {

@@ -24,6 +24,9 @@ var shelf = Shelf()
 // This goes up whenever the pictures have to be painted again.
 pub var revision = 0
 
+// This goes up whenever a crease is chosen, even if it's the same one again.
+pub var creases_chosen = 0
+
 var still_steps = 0
 
 // Whether the first figure has been given its saved work, which a link has to wait for.
@@ -70,6 +73,11 @@ pub fn point_at(face: Size?) {
   if face == @bench.pointed_face { return }
   @bench.pointed_face = face
   @revision += 1
+}
+
+pub fn choose_crease(crease: Size) {
+  change(it => it.chosen = crease)
+  @creases_chosen += 1
 }
 
 pub fn choose(figure: Figure) {
