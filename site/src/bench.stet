@@ -4,7 +4,7 @@ import ./geometry { Spot, origin, point, spot }
 import ./history { History }
 import ./keepsake { Keepsake }
 import ./motion/rig { Pull, Rig, has_same_work }
-import ./motion/spring { Stiffness }
+import ./motion/spring { Spring, Stiffness }
 import ./motion/treatment { Treatment }
 import ./paper { adds_tape, keeps_tapes, removes_tape }
 import ./picking { corner_at, reach }
@@ -253,7 +253,31 @@ pub fn Bench.twin_of(self, crease: Size, both_sides: Bool) -> Size? {
   if both_sides { @rig.paper.pattern.creases[crease].twin } else { none }
 }
 
+// Whether a control that's used on `crease` is meant to act on `other`.
+spec fn reaches(rig: Rig, crease: Size, both_sides: Bool, other: Size) -> Bool {
+  other == crease or (both_sides and rig.paper.pattern.creases.get(crease)?.twin == some(other))
+}
+
+// No other crease's work has changed, and the paper hasn't moved.
+spec fn spares_the_rest(before: Rig, after: Rig, crease: Size, both_sides: Bool) -> Bool {
+  identical(after.paper.points, before.paper.points)
+    and after.springs.size == before.springs.size
+    and every i, spring in before.springs {
+      reaches(before, crease, both_sides, i)
+        or (identical(after.springs[i], spring)
+          and identical(after.paper.tapes[i], before.paper.tapes[i]))
+    }
+}
+
 pub fn Bench.stiffen(edit self, crease: Size, stiffness: Stiffness, both_sides: Bool = false) {
+  claim spares_the_rest(old @rig, @rig, crease, both_sides)
+    and identical(@rig.paper, old @rig.paper)
+  claim every i, spring in old @rig.springs {
+    if reaches(old @rig, crease, both_sides, i) {
+      identical(@rig.springs[i], Spring { ..spring, stiffness })
+    }
+  }
+
   twin = @twin_of(crease, both_sides)
   @history.note_slide(crease, twin, :stiffness, @rig)
   @rig.stiffen(crease, stiffness)
@@ -270,6 +294,20 @@ pub fn Bench.press(edit self, crease: Size, angle: F64, both_sides: Bool = false
 // Moves the Resting angle slider. A slide that comes back to where it began leaves the crease as it
 // was, though pressing a crease to its own angle would make it firmer. A twin ends the same way.
 pub fn Bench.slide_angle_to(edit self, number: Size, degrees: Int, both_sides: Bool = false) {
+  claim spares_the_rest(old @rig, @rig, number, both_sides)
+    and identical(@rig.paper, old @rig.paper)
+  claim every i, spring in old @rig.springs {
+    identical(@rig.springs[i], Spring { ..spring, pressed_to: @rig.springs[i].pressed_to })
+  }
+
+  // Twins are folded alike, so they end with the same resting angle.
+  claim every i, side in @rig.paper.pattern.creases {
+    if reaches(old @rig, number, both_sides, i)
+        and identical(side.angle, @rig.paper.pattern.creases[number].angle) {
+      identical(@rig.springs[i].pressed_to, @rig.springs[number].pressed_to)
+    }
+  }
+
   crease = @rig.paper.pattern.creases[number]
   is_own_angle = degrees == crease.degrees_of(crease.angle)
   @press(number, F64(degrees).to_radians() * crease.angle.sign(), both_sides: both_sides)
@@ -283,6 +321,14 @@ pub fn Bench.slide_angle_to(edit self, number: Size, degrees: Int, both_sides: B
 pub fn Bench.end_slide(edit self) { @history.end_slide(@rig) }
 
 pub fn Bench.relax(edit self, crease: Size, both_sides: Bool = false) {
+  claim spares_the_rest(old @rig, @rig, crease, both_sides)
+    and identical(@rig.paper, old @rig.paper)
+  claim every i, spring in @rig.springs {
+    if reaches(old @rig, crease, both_sides, i) {
+      spring.stiffness == 1 and spring.pressed_to is none
+    }
+  }
+
   before = copy @rig
   @rig.relax(crease)
   if @twin_of(crease, both_sides) is some(twin) { @rig.relax(twin) }
@@ -290,6 +336,14 @@ pub fn Bench.relax(edit self, crease: Size, both_sides: Bool = false) {
 }
 
 pub fn Bench.tape_shut(edit self, crease: Size, both_sides: Bool = false) {
+  claim spares_the_rest(old @rig, @rig, crease, both_sides)
+    and identical(@rig.paper, old @rig.paper)
+  claim every i, tape in @rig.paper.tapes {
+    if reaches(old @rig, crease, both_sides, i) and tape is none {
+      0 < @rig.springs[i].steps_to_tape <= 2 * 60
+    }
+  }
+
   before = copy @rig
   @rig.tape_shut(crease)
   if @twin_of(crease, both_sides) is some(twin) { @rig.tape_shut(twin) }
@@ -298,6 +352,13 @@ pub fn Bench.tape_shut(edit self, crease: Size, both_sides: Bool = false) {
 
 pub fn Bench.tape(edit self, crease: Size, both_sides: Bool = false) {
   claim if not both_sides { adds_tape(old @rig.paper, @rig.paper, crease) }
+  claim spares_the_rest(old @rig, @rig, crease, both_sides)
+  claim every i, tape in old @rig.paper.tapes {
+    angle = (old @rig.paper).angle_of(i)
+    if reaches(old @rig, crease, both_sides, i) and tape is none and angle.is_finite() {
+      identical(@rig.paper.tapes[i], some(angle))
+    }
+  }
 
   before = copy @rig
   @rig.tape(crease)
@@ -307,6 +368,12 @@ pub fn Bench.tape(edit self, crease: Size, both_sides: Bool = false) {
 
 pub fn Bench.remove_tape(edit self, crease: Size, both_sides: Bool = false) {
   claim if not both_sides { removes_tape(old @rig.paper, @rig.paper, crease) }
+  claim spares_the_rest(old @rig, @rig, crease, both_sides)
+  claim every i, tape in @rig.paper.tapes {
+    if reaches(old @rig, crease, both_sides, i) {
+      tape is none and not @rig.springs[i].is_shutting()
+    }
+  }
 
   before = copy @rig
   @rig.remove_tape(crease)

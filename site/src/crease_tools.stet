@@ -143,6 +143,9 @@ view Buttons() {
 }
 
 view BothSides() {
+  // The switch changes no crease.
+  claim studio.change never called
+
   <label class="switch end">
     <input
       type="checkbox"

@@ -15,7 +15,7 @@ fn Slide.is_step(self, now: Rig) -> Bool {
 
 // A squeeze that ends meanwhile, on the twin or any other crease, isn't the slider's doing.
 fn Slide.has_set(self, crease: Size, now: Rig) -> Bool {
-  (first, last) = (@before.springs[crease], now.springs[crease])
+  (first, last) = (@before.treatment_of(crease), now.treatment_of(crease))
   first.stiffness != last.stiffness or first.pressed_to != last.pressed_to
 }
 

@@ -107,6 +107,8 @@ pub fn set_stays_pulled(is_on: Bool) {
 }
 
 pub fn set_both_sides(is_on: Bool) {
+  claim identical(@bench, old @bench) and identical(@shelf, old @shelf)
+
   @both_sides = is_on
   @revision += 1
 }
