@@ -2,7 +2,8 @@
 import ./bench { Bench }
 import ./figure { Figure }
 import ./geometry { spot }
-import ./helpers { grab, handle_pixel, lens_of, run, sides_of, steps_a_second }
+import ./helpers { Setting, grab, handle_pixel, lens_of, run, sides_of, steps_a_second }
+import ./motion/helpers as motion { expect_rules_to_hold, passes_through_itself }
 import ./rows { rows_of, words_for }
 
 const left = Figure.bird.folded().pattern.crease_named("Left wing hinge")
@@ -165,4 +166,27 @@ test "every pair is taped shut within two seconds, and only the rear flaps stop 
 
   pixels = (handle_pixel(bench) - start).length()
   expect if name == "rear flap" { 10.0 <= pixels < 20.0 } else { pixels >= 20.0 }
+}
+
+// Two creases push harder than one, and work that's forced too far would be refused at a reload.
+test "any pair that's taped shut or pressed to an end comes to rest whole, and can be reopened" {
+  set_time_limit(300s)
+  (figure, name, _) = each(shut_pairs)
+  var bench = Bench(figure)
+  crease = bench.rig.paper.pattern.crease_named("Right {name}")
+  if each(false, true) { bench.stiffen(crease, 100, both_sides: true) }
+  match each(Setting.all) {
+    :taped_shut => bench.tape_shut(crease, both_sides: true)
+    :pressed_low => bench.slide_angle_to(crease, -180, both_sides: true)
+    :pressed_high => bench.slide_angle_to(crease, 180, both_sides: true)
+  }
+
+  for _ in 0..3 * steps_a_second / 10 {
+    run(edit bench, 10)
+    expect_rules_to_hold(bench.rig)
+    expect not passes_through_itself(bench.rig)
+    expect Bench.of(bench.keepsake())?.rig.work() == bench.rig.work()
+  }
+
+  expect bench.is_still()
 }
