@@ -68,3 +68,67 @@ that each of those parts is only tested.
 - A look at another figure resets one of this figure's creases.
 - Stiffness moves the pin.
 - No figure ever counts as still, which leaves the caption's claims with nothing to say.
+
+## 2027-01-09, a second look, at a460f75
+
+Two small bugs, and two gaps for the owner to decide. Each was seen on the built page in Chromium,
+starting from a fresh figure with nothing saved. The code hasn't changed since the review above, so
+its findings still stand.
+
+**Tried on the page:** Undo's keys wherever the focus is and on a Russian keyboard, 105 steps undone
+and redone, a pull released over the pattern, pinches and swipes on an emulated phone, storage
+that's blocked or full, a clipboard that's missing or refuses, Back from another page, high
+contrast, and two minutes of Tug it for me.
+
+**Tried without the page:** Tape as it is on every crease, at rest and pulled. Tug it for me with
+every pin, and the pin dropped on every pulled corner. Tape shut on each crease of the bird and the
+beak, with every pin and with each other crease or pair stiffened. About 1,800 pulls with other pins
+and views, 774 presses that were shared and then reset, and 900 sets of tapes put on and taken off.
+Nothing panicked, no work was refused, and each figure that was freed went back to its first shape.
+
+### Bug: Tape shut ends short in cases that README.md rules out
+
+**Input.** At 1280 by 800, on the bird, choose Right rear flap under Hold. Choose the crease Left
+rear flap, and press Tape shut.
+
+**Right answer.** It's taped within 5° of 105°, where it ends on a fresh bird. That's README.md's
+rule, and its exceptions include neither the pin's place nor a stiffened crease.
+
+**What it did.** It was taped at 88°. These fall short too, with nothing pressed or pulled:
+
+| The only earlier change | Taped shut | Ends at | On a fresh figure |
+|-|-|-|-|
+| Beak, both bridges at 100× | Notch | 146° | 174° |
+| Beak, Throat at 100× | Notch | 154° | 174° |
+| Bird, both leading edges at 100× | Left rear flap | 80° | 105° |
+| Bird, Left foot under Hold | Left rear flap | 93° | 105° |
+
+Without the page, some stiffened crease or pair left every one of the beak's creases over 5° short.
+On the bird, only the flaps fell short.
+
+### Bug: the pin doesn't swap with a pulled corner that's behind the paper
+
+**Input.** At 1280 by 800, on the beak, choose Right cheek under Pull. Drag the pin onto the middle
+of the ring that's labeled "pull", and drop it.
+
+**Right answer.** Hold is Right cheek and Pull is Left cheek. README.md says "Dropping the pin on the
+pulled corner swaps the two", and that ring is drawn, and can be dragged, even over a hidden corner.
+
+**What it did.** The pin went into Bridge, 107 pixels away, and Pull stayed Right cheek. The ring
+that shows where the pin will go was on Bridge too. On the bird with Back under Pull, the pin went
+into Left wing tip. Without the page, the swap failed in the first view for 10 of the bird's 27
+choices of Pull, 2 of the beak's 10 and 15 of the pleats' 41.
+
+### For the owner to decide
+
+Both were seen with emulated touch at 390 by 760, and not on a real phone.
+
+1. **Scrolling from a slider changes the crease.** Press Left wing hinge to 160°. Put a finger on the
+   middle of Resting angle's track, and swipe straight up. The page scrolls, and the hinge is now
+   pressed to 112°, which is saved. Stiffness jumps to 50× in the same way. That's how Chromium's
+   sliders behave, but the figure covers the top of the screen and doesn't scroll, so a thumb is
+   likely to land on them. Should a swipe that scrolls leave the crease alone?
+2. **A pinch that starts on the figure pulls it, and doesn't zoom.** Put one finger on the bird's
+   body and another beside it, and spread them. The zoom stays as it was, Left hip is dragged, and it
+   becomes the Pull. A pinch zooms only if the first finger misses the figure. Should a second finger
+   turn a pull into a pinch?
