@@ -1,6 +1,8 @@
 import test_tabs { BrowserTab, becomes_true, css, open_blank_tab, open_tab, wait }
 import ./geometry { spot }
-import ./helpers { color_at, fold_of, open_figure, pull_handle, rows_shown }
+import ./helpers {
+  color_at, corner_pixel, drag_and_hold, fold_of, open_figure, pull_handle, rows_shown,
+}
 
 with test_tabs
 
@@ -73,6 +75,20 @@ test "of two tabs that change one figure, the last wins, and the page reopens on
   one.type("Stiffness", "6")
   other.reload()
   expect rows_shown(other) == ["Forehead: 6×"]
+}
+
+test "pulling a corner and moving the pin in an old tab leave newer work saved" {
+  set_time_limit(120s)
+  (first, second) = (open_figure(:bird), open_figure(:bird))
+  second.click("Tape as it is")
+  second.close()
+  tip = corner_pixel(first, :bird, "Left wing tip")
+  drag_and_hold(first, tip, tip + spot(0.0, 40.0))
+  first.pointer_up()
+  first.type("Hold", "Back")
+  first.reload()
+  expect rows_shown(first) == ["Left wing hinge: taped at 148°"]
+  expect (first.value("Hold"), first.value("Pull")) == ("Back", "Left wing tip")
 }
 
 test "the page reopens on the last figure with its Hold and Pull, and doesn't pull or tug it" {
