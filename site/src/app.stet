@@ -8,6 +8,7 @@ import ./figure { Figure }
 import ./flat { FlatPattern, HardestWorking }
 import ./motion/rig { Rig }
 import ./paper { Paper }
+import ./saving
 import ./sharing { BrowserCopying, Copying, UncopiedLink }
 import ./shelf { Shelf }
 import ./stage { Stage }
@@ -29,6 +30,9 @@ claim never uses Bench.open except [sharing.open_link]
 // Saved work is read only as the page opens, or as a figure is brought out.
 claim never uses Bench.of except [studio.introduce, sharing.open_link]
 claim never uses studio.introduce except [studio.open_page, studio.choose]
+
+// It's written only when a change calls for that, or a link is opened.
+claim never uses saving.save except [studio.change_and_save, studio.open]
 
 // The pin moves only when it's chosen under Hold, dropped, or in the way of Tug it for me.
 claim never uses Rig.hold except [Bench.choose_held, Bench.drop, Bench.start_tugging, Bench.of]

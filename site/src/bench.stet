@@ -57,6 +57,12 @@ pub type Bench {
     }
   }
 
+  // Moving the pin or pulling a corner changes no work. These are all the methods that can.
+  claim every method except [
+    stiffen, press, slide_angle_to, relax, tape_shut, tape, remove_tape, start_over, open, undo,
+    redo, step,
+  ] { identical(@rig.work(), (old @rig).work()) }
+
   // However a tape comes off, Undo or Redo can put it straight back.
   claim every method {
     every i, tape in old @rig.paper.tapes {

@@ -58,6 +58,9 @@ pub fn change(make_change: fn(edit Bench)) {
 
 // Nothing else is saved, or a tab that's only looked at could write over another's work.
 fn change_and_save(make_change: fn(edit Bench)) {
+  // Whatever leaves this tab's work as it was leaves the saved work alone, which may be newer.
+  claim before saving.save(changed) { changed.rig.work() != (old @bench).rig.work() }
+
   before = @bench.setup()
   make_change(edit @bench)
   if @bench.setup() != before { saving.save(@bench) }
