@@ -108,8 +108,11 @@ pub fn Bench.of(kept: Keepsake) -> Bench? {
   bench
 }
 
+// Hold and Pull.
+pub fn Bench.corners(self) -> (Size, Size) { (@rig.held, @handle) }
+
 // What a folder has set: the work, Hold and Pull.
-pub fn Bench.setup(self) -> (List<Treatment>, Size, Size) { (@rig.work(), @rig.held, @handle) }
+pub fn Bench.setup(self) -> (List<Treatment>, (Size, Size)) { (@rig.work(), @corners()) }
 
 pub fn Bench.keepsake(self) -> Keepsake {
   claim identical(result.work, @rig.work())

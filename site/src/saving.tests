@@ -139,12 +139,28 @@ test "saved work that can't be used gives that figure fresh, and spares the othe
   tab.store(:local, work_key(:beak), beak.keepsake().text())
   tab.visit("/")
   expect tab.is_visible(unusable) and rows_of_each(tab) == [[], ["Forehead: 9×"], []]
+  tab.click("Flapping bird")
+  tab.type("Hold", "Back")
   expect tab.stored(:local, work_key(:bird)) == text
 
-  tab.click("Flapping bird")
   tab.type("Stiffness", "3")
   tab.reload()
   expect not tab.is_visible(unusable) and rows_shown(tab) == ["Left wing hinge: 3×"]
+}
+
+test "work comes with its own Hold and Pull, if no others are saved that can be used" {
+  set_time_limit(120s)
+  var beak = Bench(:beak)
+  beak.stiffen(beak.chosen, 9)
+  beak.choose_held(beak.rig.paper.pattern.corner_named("Chin"))
+  tab = open_figure(:beak)
+  tab.store(:local, work_key(:beak), beak.keepsake().text())
+  for text in [none, some("junk"), some("3 3"), some("-1 2"), some("2 999")] {
+    if text is some(corners) { tab.store(:local, corners_key(:beak), corners) }
+    tab.reload()
+    expect rows_shown(tab) == ["Forehead: 9×"] and not tab.is_visible(unusable)
+    expect (tab.value("Hold"), tab.value("Pull")) == ("Chin", "Lower tip")
+  }
 }
 
 test "if the browser won't save, the page says so once, and carries on" {

@@ -42,7 +42,8 @@ task open_page {
 // A figure that's just been folded gets its saved work. If that leaves it as it was, it shows what
 // it does. Otherwise it doesn't, since a tug could change Hold and Pull.
 fn introduce() {
-  if saving.load(@bench.figure) is some(saved) and saved.setup() != @bench.setup() {
+  saved = saving.load(@bench)
+  if saved.setup() != @bench.setup() {
     @bench = saved
   } else if not Window.matches_media("(prefers-reduced-motion: reduce)") {
     @bench.start_tugging(2)
@@ -61,9 +62,13 @@ fn change_and_save(make_change: fn(edit Bench)) {
   // Whatever leaves this tab's work as it was leaves the saved work alone, which may be newer.
   claim before saving.save(changed) { changed.rig.work() != (old @bench).rig.work() }
 
-  before = @bench.setup()
+  (work, corners) = (@bench.rig.work(), @bench.corners())
   make_change(edit @bench)
-  if @bench.setup() != before { saving.save(@bench) }
+  if @bench.rig.work() != work {
+    saving.save(@bench)
+  } else if @bench.corners() != corners {
+    saving.save_corners(@bench)
+  }
 }
 
 fn wake() {
