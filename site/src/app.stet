@@ -27,12 +27,17 @@ claim never uses Rig.take_work_of except [changes.go, Bench.of]
 claim never uses changes.go except [changes.UndoAndRedo, changes.press_shortcut]
 claim never uses Bench.open except [sharing.open_link]
 
-// Saved work is read only as the page opens, or as a figure is brought out.
+// Saved work is read only as the page opens, as a figure is brought out, or for a link to replace.
 claim never uses Bench.of except [studio.introduce, sharing.open_link]
 claim never uses studio.introduce except [studio.open_page, studio.choose]
 
 // It's written only when a change calls for that, or a link is opened.
 claim never uses saving.save except [studio.change_and_save, studio.open]
+claim never uses saving.save_work except [saving.save]
+
+// Work is set aside only by a link or its Redo, and taken back only by Undo.
+claim never uses saving.set_aside except [studio.open, studio.redo]
+claim never uses saving.take_back except [studio.undo]
 
 // The pin moves only when it's chosen under Hold, dropped, or in the way of Tug it for me.
 claim never uses Rig.hold except [Bench.choose_held, Bench.drop, Bench.start_tugging, Bench.of]

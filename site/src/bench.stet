@@ -1,7 +1,7 @@
 // One figure as it's set up on the page, and what's being done to it.
 import ./figure { Figure }
 import ./geometry { Spot, origin, point, spot }
-import ./history { History }
+import ./history { History, Source }
 import ./keepsake { Keepsake }
 import ./motion/rig { Pull, Rig, has_same_work }
 import ./motion/spring { Spring, Stiffness }
@@ -59,8 +59,18 @@ pub type Bench {
 
   // Moving the pin or pulling a corner changes no work. These are all the methods that can.
   claim every method except [
-    stiffen, press, slide_angle_to, relax, tape_shut, tape, remove_tape, start_over, open, undo,
-    redo, step,
+    stiffen,
+    press,
+    slide_angle_to,
+    relax,
+    tape_shut,
+    tape,
+    remove_tape,
+    start_over,
+    open,
+    undo,
+    redo,
+    step,
   ] { identical(@rig.work(), (old @rig).work()) }
 
   // However a tape comes off, Undo or Redo can put it straight back.
@@ -106,6 +116,19 @@ pub fn Bench.of(kept: Keepsake) -> Bench? {
   bench.rig.hold(kept.held)
   bench.rig.take_work_of(given)
   bench
+}
+
+// A figure that was saved, with one step that brings back the work that's set aside, if that's any
+// different.
+pub fn Bench.resumed(saved: Bench, is_shared: Bool, aside: Rig?) -> Bench {
+  claim identical(result.rig, saved.rig) and result.handle == saved.handle
+  claim if aside is some(rig) and rig.work() != saved.rig.work() {
+    result.history.undoes_to(result.rig, rig) and result.source().has_set_aside
+  } else {
+    not result.can_undo()
+  }
+
+  Bench { ..saved, history: History.resumed(saved.rig, is_shared, aside) }
 }
 
 // Hold and Pull.
@@ -397,19 +420,27 @@ pub fn Bench.start_over(edit self) {
   self = Bench { ..fresh, history: @history }
 }
 
-// Takes the work, Hold and Pull of a figure from a link, as one step.
-pub fn Bench.open(edit self, shared: Bench) {
-  require shared.figure == @figure
-  claim has_same_work(@rig, shared.rig) and (@rig.held, @handle) == (shared.rig.held, shared.handle)
+// Takes the work, Hold and Pull of a figure from a link or from another tab, as one step.
+pub fn Bench.open(edit self, other: Bench, source: Source) {
+  require other.figure == @figure
+  claim has_same_work(@rig, other.rig) and (@rig.held, @handle) == (other.rig.held, other.handle)
 
-  @history.note_step(@rig, shared.rig)
-  self = Bench { ..shared, camera: @camera, chosen: @chosen, history: @history }
+  @history.note_step(@rig, other.rig, source: source)
+  self = Bench { ..other, camera: @camera, chosen: @chosen, history: @history }
   @let_go()
 }
 
 pub fn Bench.can_undo(self) -> Bool { @history.can_undo(@rig) }
 
 pub fn Bench.can_redo(self) -> Bool { @history.can_redo(@rig) }
+
+pub fn Bench.source(self) -> Source { @history.source_of(@rig) }
+
+// Whether the step that Redo would take is one that set this work aside.
+pub fn Bench.redo_sets_aside(self) -> Bool {
+  var history = copy @history
+  history.redo(@rig) is some(later) and history.source_of(later).has_set_aside
+}
 
 // Hold, Pull, the view and the hand are the same.
 spec fn is_handled_alike(bench: Bench, other: Bench) -> Bool {

@@ -16,10 +16,10 @@ const commands = [
 var listener = shortcuts.Listener()
 
 fn go(way: Way) {
-  studio.change(it => match way {
-    :undo => it.undo()
-    :redo => it.redo()
-  })
+  match way {
+    :undo => studio.undo()
+    :redo => studio.redo()
+  }
 }
 
 pub fn press_shortcut(event: KeyEvent) {

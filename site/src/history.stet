@@ -19,7 +19,14 @@ fn Slide.has_set(self, crease: Size, now: Rig) -> Bool {
   first.stiffness != last.stiffness or first.pressed_to != last.pressed_to
 }
 
-pub type History { steps: undo.History<Frozen<Rig>>, slide: Slide? = none }
+// How a figure came by its work. `is_shared` says that it's a link's, and hasn't been changed,
+// though a squeeze may have ended. `has_set_aside` says that the work before it was set aside.
+pub data Source { is_shared: Bool = false, has_set_aside: Bool = false }
+
+data Version { rig: Frozen<Rig>, source: Source }
+
+// `source` is that of the work after the last recorded step.
+pub type History { steps: undo.History<Version>, source: Source = Source {}, slide: Slide? = none }
   claim @steps.max_steps == 100
 
 // Whether an Undo, while the figure is as it is `now`, would bring back just this rig.
@@ -35,16 +42,36 @@ pub spec fn History.redoes_to(self, now: Rig, wanted: Rig) -> Bool {
 
 pub fn History.new() -> History { History { steps: undo.History.new(max_steps: 100) } }
 
+// The history of work that was saved. Its only step leads back to the work that's set aside.
+pub fn History.resumed(now: Rig, is_shared: Bool, aside: Rig?) -> History {
+  var history = History()
+  if aside is some(before) {
+    history.note_step(before, now, source: Source { has_set_aside: true })
+  }
+
+  history.source.is_shared = is_shared
+  history
+}
+
 fn History.has_slid(self, now: Rig) -> Bool { @slide is some(slide) and slide.is_step(now) }
 
 pub fn History.can_undo(self, now: Rig) -> Bool { @has_slid(now) or @steps.can_undo() }
 
 pub fn History.can_redo(self, now: Rig) -> Bool { not @has_slid(now) and @steps.can_redo() }
 
+pub fn History.source_of(self, now: Rig) -> Source {
+  if @has_slid(now) { Source {} } else { @source }
+}
+
 // Whatever leaves the work as it was is no step.
-pub fn History.note_step(edit self, before: Rig, after: Rig) {
+pub fn History.note_step(edit self, before: Rig, after: Rig, source: Source = Source {}) {
   @end_slide(before)
-  if before.work() != after.work() { @steps.record(Frozen.of(before)) }
+  if before.work() != after.work() { @record(Frozen.of(before), source) }
+}
+
+fn History.record(edit self, before: Frozen<Rig>, source: Source) {
+  @steps.record(Version { rig: before, source: @source })
+  @source = source
 }
 
 // Notes that a slider is about to move. Its moves are all one step, until the slide is ended.
@@ -63,19 +90,23 @@ pub fn History.began_unpressed(self) -> Bool {
 }
 
 pub fn History.end_slide(edit self, now: Rig) {
-  if @slide.take() is some(slide) and slide.is_step(now) { @steps.record(slide.before) }
+  if @slide.take() is some(slide) and slide.is_step(now) { @record(slide.before, Source {}) }
 }
 
 // Returns the rig as it was just before the last step, and keeps `now` for Redo.
 pub fn History.undo(edit self, now: Rig) -> Frozen<Rig>? {
   @end_slide(now)
-  var rig = Frozen.of(now)
-  if @steps.undo(edit rig) { rig } else { none }
+  var version = Version { rig: Frozen.of(now), source: @source }
+  if not @steps.undo(edit version) { return none }
+  @source = version.source
+  version.rig
 }
 
 // Returns the rig as it was just before the last Undo, and keeps `now` for the next.
 pub fn History.redo(edit self, now: Rig) -> Frozen<Rig>? {
   @end_slide(now)
-  var rig = Frozen.of(now)
-  if @steps.redo(edit rig) { rig } else { none }
+  var version = Version { rig: Frozen.of(now), source: @source }
+  if not @steps.redo(edit version) { return none }
+  @source = version.source
+  version.rig
 }

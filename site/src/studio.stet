@@ -1,6 +1,7 @@
 // The page's state: the figure that's on the stage, and those that have been put aside.
 import ./bench { Bench }
 import ./figure { Figure }
+import ./history { Source }
 import ./motion/rig { step_seconds }
 import ./saving
 import ./shelf { Shelf }
@@ -42,10 +43,9 @@ task open_page {
 // A figure that's just been folded gets its saved work. If that leaves it as it was, it shows what
 // it does. Otherwise it doesn't, since a tug could change Hold and Pull.
 fn introduce() {
-  saved = saving.load(@bench)
-  if saved.setup() != @bench.setup() {
-    @bench = saved
-  } else if not Window.matches_media("(prefers-reduced-motion: reduce)") {
+  fresh = @bench.setup()
+  @bench = saving.load(@bench)
+  if @bench.setup() == fresh and not Window.matches_media("(prefers-reduced-motion: reduce)") {
     @bench.start_tugging(2)
   }
 
@@ -99,12 +99,39 @@ pub fn choose(figure: Figure) {
 
 // Shows a figure from a link. Returns whether that has replaced other changes to it.
 pub fn open(shared: Bench) -> Bool {
+  // It's never saved over a folder's own work that hasn't been set aside.
+  claim before saving.save(_) {
+    last saving.own_work(shared.figure) returned found
+      and if found is some(own) and own.rig.work() != shared.rig.work() {
+        any saving.set_aside(kept) returned _ { identical(kept.work, own.rig.work()) }
+      }
+  }
+
   choose(shared.figure)
-  own = @bench.rig.work()
-  @bench.open(shared)
+  shown = copy @bench.rig
+
+  // Another tab may have saved work since this one read it.
+  if saving.own_work(shared.figure) is some(own) {
+    if own.rig.work() != shown.work() { @bench.open(own, Source {}) }
+    if own.rig.work() != shared.rig.work() { saving.set_aside(own.keepsake()) }
+  }
+
+  replaced = [shown, @bench.rig].any(rig => rig.has_work() and rig.work() != shared.rig.work())
+  @bench.open(shared, Source { is_shared: true, has_set_aside: saving.is_set_aside(@bench) })
   saving.save(@bench)
   wake()
-  own != shared.rig.work() and own.any(treatment => not treatment.is_plain())
+  replaced
+}
+
+pub fn undo() {
+  has_set_aside = @bench.source().has_set_aside
+  change(it => it.undo())
+  if has_set_aside { saving.take_back(@bench) }
+}
+
+pub fn redo() {
+  if @bench.redo_sets_aside() { saving.set_aside(@bench.keepsake()) }
+  change(it => it.redo())
 }
 
 pub fn start_over() { change(it => it.start_over()) }

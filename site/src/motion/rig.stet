@@ -196,6 +196,8 @@ pub fn Rig.work(self) -> List<Treatment> {
   List.filled_by(@springs.size, crease => @treatment_of(crease))
 }
 
+pub fn Rig.has_work(self) -> Bool { @work().any(treatment => not treatment.is_plain()) }
+
 pub fn Rig.stiffen(edit self, crease: Size, stiffness: Stiffness) {
   claim identical(@paper, old @paper)
 
