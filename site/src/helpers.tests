@@ -24,6 +24,18 @@ pub fn open_figure(figure: Figure, browser: Str = "tab") -> BrowserTab {
   tab
 }
 
+// Opens the bird at rest, on a touch screen of 390 by 760.
+pub fn open_phone() -> BrowserTab {
+  tab = open_blank_tab()
+  tab.add_touch_screen()
+  tab.resize(390, 760)
+  tab.set_reduced_motion(true)
+  tab.visit("/")
+  tab.set_frame_rate(20)
+  wait(100ms)
+  tab
+}
+
 pub fn fold_of(tab: BrowserTab) -> Text { tab.texts(css("#fold"))[0] }
 
 pub fn rows_shown(tab: BrowserTab) -> List<Text> { tab.texts(css(".changes li")) }
