@@ -1,4 +1,5 @@
 // Fingers on the controls of a phone.
+import random
 import test_tabs { BrowserTab, css }
 import ./geometry { Spot, spot }
 import ./helpers { open_phone, rows_shown, size_of }
@@ -60,4 +61,65 @@ test "a swipe up is no step, but a tap on a slider is one, and so is a slide alo
   expect rows_shown(tab) == ["Left wing hinge: 50×"]
   tab.tap("Undo")
   expect rows_shown(tab) == [] and tab.is_disabled("Undo")
+}
+
+const controls = [
+  "Stiffness", "Resting angle", "Hold", "Pull", "Crease", "Start over", "Tape shut",
+  "Tape as it is", "Reset crease", "Undo", "Redo",
+]
+
+// All that a folder has set, as the page shows it and as the browser keeps it.
+fn settings_of(tab: BrowserTab) -> List<Text> {
+  rows_shown(tab)
+    + ["Stiffness", "Resting angle", "Hold", "Pull"].map(field => tab.value(field))
+    + ["Undo", "Redo"].map(button => "{tab.is_enabled(button)}")
+    + tab.stored_keys(:local).filter_map(key => tab.stored(:local, key))
+}
+
+// The finger may wobble sideways before it goes up or down, at a slant.
+fn scroll_at_random(tab: BrowserTab, control: Str, from: Spot, edit rng: random.Rng) {
+  (wobble, way) = (16.0 * rng.float() - 8.0, if rng.below(2) == 0 { -1.0 } else { 1.0 })
+  tab.finger_down(control, from.x, from.y)
+  tab.finger_move(control, from.x + wobble, from.y)
+  tab.finger_move(control, from.x + 40.0 * rng.float() - 20.0, from.y + 70.0 * way)
+  tab.finger_up()
+}
+
+// Either finger may land first. The other is on the same row, on the next, or far above.
+fn pinch_at_random(tab: BrowserTab, control: Str, from: Spot, edit rng: random.Rng) {
+  apart =
+    [spot(-40.0, 0.0), spot(-30.0, 26.0), spot(-30.0, -26.0), spot(-20.0, -200.0)][rng.below(4)]
+  var fingers = [(from, -apart.normalize_or_zero()), (from + apart, apart.normalize_or_zero())]
+  rng.shuffle(edit fingers)
+  for i, (at, _) in fingers { tab.finger_down(control, at.x, at.y, finger: i + 1) }
+  for i, (at, way) in fingers {
+    tab.finger_move(control, at.x + 30.0 * way.x, at.y + 30.0 * way.y, finger: i + 1)
+  }
+
+  for i in 0..2 { tab.finger_up(finger: i + 1) }
+}
+
+test "scrolling or pinching from any control changes nothing, and saves nothing" {
+  set_time_limit(300s)
+  var rng = random.new(each(0..2))
+  tab = open_phone()
+  for times in ["10", "20"] { tab.type("Stiffness", times) }
+  tab.tap("Undo")
+
+  // A change that was taken back at once would still have been saved over this.
+  tab.store(:local, "crane.work.bird", "another tab's work")
+  before = settings_of(tab)
+  for control in controls {
+    for i in 0..if control == "Stiffness" or control == "Resting angle" { 10 } else { 2 } {
+      middle = bring_into_view(tab, control)
+      from = spot(middle.x * (0.7 + rng.float()), middle.y)
+      if i % 2 == 0 {
+        scroll_at_random(tab, control, from, edit rng)
+      } else {
+        pinch_at_random(tab, control, from, edit rng)
+      }
+
+      expect settings_of(tab) == before
+    }
+  }
 }
