@@ -2,6 +2,7 @@
 // shut, for a mountain as for a valley.
 import ./bench { Bench }
 import ./motion/spring { Stiffness }
+import ./slider { Slider }
 import ./studio
 
 const slider_keys = [
@@ -91,28 +92,26 @@ view Sliders() {
   // The key gives each crease new sliders, whose values aren't cut to the last one's range.
   <fieldset key={@crease.name} disabled={@is_taped}>
     <label for="stiffness">"Stiffness"</label>
-    <input
+    <Slider
       id="stiffness"
-      type="range"
-      min="1"
-      max="100"
-      value={@stiffness}
+      low={1}
+      high={100}
+      setting={@stiffness}
       on.pointerdown={take_slider()}
       on.keydown={press_slider_key(event)}
-      on.input={stiffen(value)}
+      on.set={stiffen(value)}
       on.change={end_slide_unless_keyed()}
     />
     <span class="number">"{@stiffness}×"</span>
     <label for="resting">"Resting angle"</label>
-    <input
+    <Slider
       id="resting"
-      type="range"
-      min={min(@ends.0, @ends.1)}
-      max={max(@ends.0, @ends.1)}
-      value={@resting}
+      low={min(@ends.0, @ends.1)}
+      high={max(@ends.0, @ends.1)}
+      setting={@resting}
       on.pointerdown={take_slider()}
       on.keydown={press_slider_key(event)}
-      on.input={press(value)}
+      on.set={press(value)}
       on.change={end_slide_unless_keyed()}
     />
     <span class="number">"{@resting}°"</span>

@@ -2,7 +2,7 @@
 import random
 import test_tabs { BrowserTab, css }
 import ./geometry { Spot, spot }
-import ./helpers { open_phone, rows_shown, size_of }
+import ./helpers { corner_pixel, model, open_phone, rows_shown, size_of }
 
 with test_tabs
 
@@ -10,7 +10,8 @@ fn scrolled(tab: BrowserTab) -> F64 { -tab.bounding_box(css("main")).y }
 
 // Scrolls the page until a control is near the foot of the window, and returns its middle.
 fn bring_into_view(tab: BrowserTab, control: Str) -> Spot {
-  tab.scroll_by(css("h1"), 0.0, tab.bounding_box(control).y - 680.0)
+  tab.hover(css("h1"))
+  tab.scroll_by(css("h1"), 0.0, tab.bounding_box(control).y - 620.0)
   size_of(tab, control) / 2.0
 }
 
@@ -63,6 +64,21 @@ test "a swipe up is no step, but a tap on a slider is one, and so is a slide alo
   expect rows_shown(tab) == [] and tab.is_disabled("Undo")
 }
 
+test "a slider still answers keys after a swipe, and a finger while another drags a corner" {
+  set_time_limit(120s)
+  tab = open_phone()
+  scroll_from(tab, "Stiffness")
+  tab.press_in("Stiffness", "right")
+  expect rows_shown(tab) == ["Left wing hinge: 2×"]
+
+  (tail, size) = (corner_pixel(tab, :bird, "Tail"), size_of(tab, "Stiffness"))
+  tab.finger_down(model(), tail.x, tail.y, finger: 2)
+  tab.finger_move(model(), tail.x + 20.0, tail.y, finger: 2)
+  tab.finger_down("Stiffness", size.x / 2.0, size.y / 2.0)
+  tab.finger_move("Stiffness", size.x, size.y / 2.0)
+  expect rows_shown(tab) == ["Left wing hinge: 100×"]
+}
+
 const controls = [
   "Stiffness", "Resting angle", "Hold", "Pull", "Crease", "Start over", "Tape shut",
   "Tape as it is", "Reset crease", "Undo", "Redo",
@@ -85,15 +101,20 @@ fn scroll_at_random(tab: BrowserTab, control: Str, from: Spot, edit rng: random.
   tab.finger_up()
 }
 
-// Either finger may land first. The other is on the same row, on the next, or far above.
+// Either finger may land first. The other is on the same row, on the next, or just beyond.
 fn pinch_at_random(tab: BrowserTab, control: Str, from: Spot, edit rng: random.Rng) {
   apart =
-    [spot(-40.0, 0.0), spot(-30.0, 26.0), spot(-30.0, -26.0), spot(-20.0, -200.0)][rng.below(4)]
-  var fingers = [(from, -apart.normalize_or_zero()), (from + apart, apart.normalize_or_zero())]
+    [spot(-40.0, 0.0), spot(-30.0, 26.0), spot(-30.0, -26.0), spot(-20.0, -60.0)][rng.below(4)]
+  (page, box) = (css("main"), tab.bounding_box(control))
+
+  // Both have to stay on the screen.
+  first = spot((box.x + from.x).clamp(75.0, 355.0), box.y + from.y + scrolled(tab))
+  outward = apart.normalize_or_zero()
+  var fingers = [(first, -outward), (first + apart, outward)]
   rng.shuffle(edit fingers)
-  for i, (at, _) in fingers { tab.finger_down(control, at.x, at.y, finger: i + 1) }
+  for i, (at, _) in fingers { tab.finger_down(page, at.x, at.y, finger: i + 1) }
   for i, (at, way) in fingers {
-    tab.finger_move(control, at.x + 30.0 * way.x, at.y + 30.0 * way.y, finger: i + 1)
+    tab.finger_move(page, at.x + 30.0 * way.x, at.y + 30.0 * way.y, finger: i + 1)
   }
 
   for i in 0..2 { tab.finger_up(finger: i + 1) }
