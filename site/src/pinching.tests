@@ -1,5 +1,8 @@
 // Two fingers on the figure, on a phone.
+import math { pi }
+import random
 import test_tabs { BrowserTab, css, wait }
+import ./figure { Figure }
 import ./geometry { Spot, spot }
 import ./helpers { color_at, corner_pixel, is_color, model, open_phone, size_of }
 import ./picture/markers
@@ -20,10 +23,14 @@ fn spread_from(tab: BrowserTab, first: Spot) {
   wait(100ms)
 }
 
-// Whether the pin is where it would be if the bird were drawn so many times as large.
-fn is_drawn_at(tab: BrowserTab, times: F64) -> Bool {
+// Where a corner would be if the bird were drawn so many times as large.
+fn zoomed_pixel(tab: BrowserTab, corner: Str, times: F64) -> Spot {
   middle = size_of(tab, model()) / 2.0
-  pin = middle + (corner_pixel(tab, :bird, "Belly") - middle) * times
+  middle + (corner_pixel(tab, :bird, corner) - middle) * times
+}
+
+fn is_drawn_at(tab: BrowserTab, times: F64) -> Bool {
+  pin = zoomed_pixel(tab, "Belly", times)
   [spot(6.0, 0.0), spot(-6.0, 2.0), spot(2.0, -6.0), spot(0.0, 6.0)].all(
     way => is_color(color_at(tab, model(), pin + way), markers.pin_color)
   )
@@ -38,4 +45,49 @@ test "a pinch that starts on the paper or the pin zooms, and leaves the hand as 
   spread_from(tab, corner_pixel(tab, :bird, each("Left hip", "Belly")))
   expect is_drawn_at(tab, 1.5) and corners_of(tab) == ("Belly", "Tail")
   expect stays_pulled(tab) == is_pulled
+}
+
+fn any_way(edit rng: random.Rng) -> Spot {
+  angle = 2.0 * pi * rng.float()
+  spot(angle.cos(), angle.sin())
+}
+
+test "a pinch from any corner, after any wobble of under 10 pixels, only zooms" {
+  set_time_limit(300s)
+  var rng = random.new(0), times = 1.0
+  tab = open_phone()
+  tab.press_in(model(), "right")
+  for corner in Figure.bird.folded().pattern.corners {
+    start = zoomed_pixel(tab, corner.name, times)
+    first = start + any_way(edit rng) * 9.5 * rng.float()
+    inward = (size_of(tab, model()) / 2.0 - first).normalize_or_zero()
+    second = first + inward * 80.0
+    tab.finger_down(model(), start.x, start.y)
+    tab.finger_move(model(), first.x, first.y)
+    tab.finger_down(model(), second.x, second.y, finger: 2)
+
+    // They close to 56 pixels apart, or spread by enough to undo that.
+    scale = if times == 1.0 { 0.7 } else { 1.0 / 0.7 }
+    by = inward * 40.0 * (scale - 1.0)
+    tab.finger_move(model(), first.x - by.x, first.y - by.y)
+    tab.finger_move(model(), second.x + by.x, second.y + by.y, finger: 2)
+    lifted = rng.below(2)
+    for finger in [1 + lifted, 2 - lifted] { tab.finger_up(finger: finger) }
+    wait(100ms)
+    times = if times == 1.0 { 0.7 } else { 1.0 }
+    expect is_drawn_at(tab, times) and stays_pulled(tab)
+    expect corners_of(tab) == ("Belly", "Tail") and tab.stored_keys(:local) == []
+  }
+}
+
+test "a pinch with one finger off the stage takes no corner, whichever lands first" {
+  set_time_limit(120s)
+  tab = open_phone()
+  hip = corner_pixel(tab, :bird, "Left hip")
+  var fingers = [(model(), hip), (css(".toolbar"), spot(5.0, 5.0))]
+  if each(false, true) { fingers.reverse() }
+  for i, (target, at) in fingers { tab.finger_down(target, at.x, at.y, finger: i + 1) }
+  for i, (target, at) in fingers { tab.finger_move(target, at.x + 30.0, at.y, finger: i + 1) }
+  for finger in 1..=2 { tab.finger_up(finger: finger) }
+  expect corners_of(tab) == ("Belly", "Tail")
 }

@@ -28,6 +28,9 @@ fn lens_for(event: PointerEvent) -> Lens {
 fn press(event: PointerEvent) {
   claim studio.first_bench never called
 
+  // A finger that has only just landed may be the start of a pinch, so it changes nothing.
+  claim if event.touch { studio.change never called }
+
   if event.button != 0 or studio.bench.pointer() is not none { return }
   lens = lens_for(event)
   if @turning.count() == 0 {
