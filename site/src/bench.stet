@@ -25,6 +25,9 @@ pub type Hand =
   | carrying_pin(pointer: Int, at: Spot)
   | tugging(Tugging)
 
+// The corner that a press would take, and the way to it from the pointer.
+pub data Aim { corner: Size, offset: Spot }
+
 // `handle` is the corner that the hand has, or last had. `chosen` is the crease that the controls
 // act on.
 pub type Bench {
@@ -174,15 +177,24 @@ pub fn Bench.target_at(self, at: Spot, lens: Lens) -> Size? {
   corner_at(@rig.paper, lens, at, except: @rig.held)
 }
 
+pub fn Bench.aim_at(self, at: Spot, lens: Lens) -> Aim? {
+  corner = try @target_at(at, lens)
+  Aim { corner, offset: @pixel_of(corner, lens) - at }
+}
+
 // Takes the corner or the pin that's under a pointer, if there is one.
 pub fn Bench.grab(edit self, pointer: Int, at: Spot, lens: Lens) {
-  corner = @target_at(at, lens) else return
+  if @aim_at(at, lens) is some(aim) { @seize(aim, pointer, at, lens) }
+}
+
+// Takes what a pointer was aimed at, though either may have moved since.
+pub fn Bench.seize(edit self, aim: Aim, pointer: Int, at: Spot, lens: Lens) {
   @let_go()
-  if corner == @rig.held {
+  if aim.corner == @rig.held {
     @hand = :carrying_pin(pointer, at)
   } else {
-    @handle = corner
-    @hand = :dragging(pointer, @pixel_of(corner, lens) - at)
+    @handle = aim.corner
+    @hand = :dragging(pointer, aim.offset)
     @drag(at, lens)
   }
 }

@@ -47,6 +47,45 @@ test "a pinch that starts on the paper or the pin zooms, and leaves the hand as 
   expect stays_pulled(tab) == is_pulled
 }
 
+test "a finger that has moved 10 pixels drags its corner, and a second is ignored" {
+  set_time_limit(120s)
+  tab = open_phone()
+  hip = corner_pixel(tab, :bird, "Left hip")
+  tab.finger_down(model(), hip.x, hip.y)
+  tab.finger_move(model(), hip.x, hip.y + 9.0)
+  expect corners_of(tab) == ("Belly", "Tail")
+  for down in [10.5, 0.0] { tab.finger_move(model(), hip.x, hip.y + down) }
+  tab.finger_down(model(), hip.x - 80.0, hip.y, finger: 2)
+  tab.finger_move(model(), hip.x - 120.0, hip.y, finger: 2)
+  wait(100ms)
+  expect tab.is_visible("Holding “Belly” and pulling “Left hip”.") and is_drawn_at(tab, 1.0)
+}
+
+test "one finger still chooses a corner by a tap, and carries the pin" {
+  set_time_limit(120s)
+  tab = open_phone()
+  (belly, beak) = (corner_pixel(tab, :bird, "Belly"), corner_pixel(tab, :bird, "Beak"))
+  tab.finger_down(model(), beak.x, beak.y)
+  tab.finger_up()
+  expect corners_of(tab) == ("Belly", "Beak")
+    and tab.is_visible("Pull the tail, and the wings flap.")
+  tab.finger_down(model(), belly.x, belly.y)
+  tab.finger_move(model(), beak.x, beak.y)
+  tab.finger_up()
+  expect corners_of(tab) == ("Beak", "Belly")
+}
+
+test "a finger takes the corner that it landed on, even if that has moved away since" {
+  set_time_limit(120s)
+  tab = open_phone()
+  tip = corner_pixel(tab, :bird, "Left wing tip")
+  tab.finger_down(model(), tip.x, tip.y)
+  tab.press_in("Tug it for me", "enter")
+  wait(800ms)
+  tab.finger_move(model(), tip.x, tip.y + 12.0)
+  expect tab.is_visible("Holding “Belly” and pulling “Left wing tip”.")
+}
+
 fn any_way(edit rng: random.Rng) -> Spot {
   angle = 2.0 * pi * rng.float()
   spot(angle.cos(), angle.sin())
@@ -59,17 +98,17 @@ test "a pinch from any corner, after any wobble of under 10 pixels, only zooms" 
   tab.press_in(model(), "right")
   for corner in Figure.bird.folded().pattern.corners {
     start = zoomed_pixel(tab, corner.name, times)
-    first = start + any_way(edit rng) * 9.5 * rng.float()
-    inward = (size_of(tab, model()) / 2.0 - first).normalize_or_zero()
-    second = first + inward * 80.0
+    wobbled = start + any_way(edit rng) * 9.5 * rng.float()
+    inward = (size_of(tab, model()) / 2.0 - start).normalize_or_zero()
+    second = start + inward * 80.0
     tab.finger_down(model(), start.x, start.y)
-    tab.finger_move(model(), first.x, first.y)
+    tab.finger_move(model(), wobbled.x, wobbled.y)
     tab.finger_down(model(), second.x, second.y, finger: 2)
 
     // They close to 56 pixels apart, or spread by enough to undo that.
     scale = if times == 1.0 { 0.7 } else { 1.0 / 0.7 }
     by = inward * 40.0 * (scale - 1.0)
-    tab.finger_move(model(), first.x - by.x, first.y - by.y)
+    tab.finger_move(model(), start.x - by.x, start.y - by.y)
     tab.finger_move(model(), second.x + by.x, second.y + by.y, finger: 2)
     lifted = rng.below(2)
     for finger in [1 + lifted, 2 - lifted] { tab.finger_up(finger: finger) }

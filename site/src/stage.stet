@@ -4,7 +4,9 @@
 // opening figure.
 import browser
 import extra/gestures
+import ./bench { Aim }
 import ./caption { Caption }
+import ./figure { Figure }
 import ./geometry { Spot, spot }
 import ./picking { face_under }
 import ./picture/brush { Pen, keep_painted }
@@ -16,8 +18,17 @@ import ./toolbar { Toolbar }
 
 const zoom_a_key = 1.25
 
-// These are the pointers that missed the figure, and so turn it or zoom in on it.
+// Once a finger has moved this many pixels, a second one no longer makes a pinch.
+const least_drag = 10.0
+
+// These are the pointers that have no hold of the figure, and so turn it or zoom in on it.
 var turning = gestures.Pointers.new()
+
+// A finger that has landed on the figure takes nothing until it drags or is lifted, since it may be
+// the first of a pinch. Meanwhile it's among those that are `turning`, but turns nothing.
+data Landing { pointer: Int, at: Spot, figure: Figure, aim: Aim }
+
+var landing: Landing? = none
 
 fn place_of(event: PointerEvent) -> Spot { spot(event.x, event.y) }
 
@@ -32,21 +43,48 @@ fn press(event: PointerEvent) {
   claim if event.touch { studio.change never called }
 
   if event.button != 0 or studio.bench.pointer() is not none { return }
-  lens = lens_for(event)
+  (at, lens) = (place_of(event), lens_for(event))
+  @landing = none
   if @turning.count() == 0 {
-    studio.change(it => it.grab(event.id, place_of(event), lens))
+    if not event.touch {
+      studio.change(it => it.grab(event.id, at, lens))
+    } else if studio.bench.aim_at(at, lens) is some(aim) {
+      @landing = Landing { pointer: event.id, at, figure: studio.bench.figure, aim }
+    }
   }
 
   if studio.bench.pointer() is none { @turning.press(event) }
 }
 
+// The other finger of a pinch may miss the stage.
+fn listen_for_pinches() {
+  claim studio.first_bench never called
+
+  document.on_touchstart(event => if event.touches.size > 1 { @landing = none }, passive: true)
+}
+
+// The finger that landed is no part of a pinch, so it takes what it landed on.
+fn take_hold(event: PointerEvent) {
+  landed = @landing.take() else return
+  if landed.figure != studio.bench.figure { return }
+  @turning.cancel(event)
+  lens = lens_for(event)
+  studio.change(it => it.seize(landed.aim, event.id, place_of(event), lens))
+}
+
 fn move(event: PointerEvent) {
   claim studio.first_bench never called
+
+  if @landing is some(landing)
+      and landing.pointer == event.id
+      and (place_of(event) - landing.at).length() >= least_drag {
+    take_hold(event)
+  }
 
   lens = lens_for(event)
   if studio.bench.pointer() == event.id {
     studio.change(it => it.drag(place_of(event), lens))
-  } else if @turning.move(event) is some(motion) {
+  } else if @turning.move(event) is some(motion) and @landing is none {
     studio.change(it => {
       it.camera.orbit(motion.dx, motion.dy)
       it.camera.zoom(motion.scale)
@@ -62,6 +100,7 @@ fn move(event: PointerEvent) {
 fn lift(event: PointerEvent) {
   claim studio.first_bench never called
 
+  if @landing?.pointer == event.id { take_hold(event) }
   lens = lens_for(event)
   @turning.lift(event)
   if studio.bench.pointer() == event.id { studio.change(it => it.drop(lens, studio.stays_pulled)) }
@@ -70,6 +109,7 @@ fn lift(event: PointerEvent) {
 fn cancel(event: PointerEvent) {
   claim studio.first_bench never called
 
+  @landing = none
   @turning.cancel(event)
   if studio.bench.pointer() == event.id { studio.change(it => it.let_go()) }
 }
@@ -86,6 +126,7 @@ task cancel_on_leaving {
 
   loop {
     await Window.wait_for(["blur"])
+    @landing = none
     @turning = gestures.Pointers.new()
     if studio.bench.pointer() is not none { studio.change(it => it.let_go()) }
   }
@@ -142,7 +183,7 @@ fn paint(pen: Pen, size: Spot) {
 }
 
 pub view Stage() {
-  <section class="stage" aria-label="Folded figure">
+  <section class="stage" aria-label="Folded figure" on.mount={listen_for_pinches()}>
     <div class="scene">
       <Caption/>
       <canvas

@@ -173,7 +173,7 @@ fn press_every_key(tab: BrowserTab) {
   for key in "+=-_0123456789abcdefghijklmnopqrstuvwxyz".chars { tab.press("{key}") }
 }
 
-type Ending = lift | blur | interruption | second_finger
+type Ending = lift | blur | interruption | second_finger | pinch
 
 // Drags from a place, by mouse or by touch, and ends that in one of the ways that a drag can end.
 fn gesture(tab: BrowserTab, from: Spot, to: Spot, ending: Ending) {
@@ -188,8 +188,9 @@ fn gesture(tab: BrowserTab, from: Spot, to: Spot, ending: Ending) {
   }
 
   tab.finger_down(canvas, from.x, from.y)
-  if ending == :second_finger { tab.finger_down(canvas, 700.0, 620.0, finger: 2) }
+  if ending == :pinch { tab.finger_down(canvas, 700.0, 620.0, finger: 2) }
   tab.finger_move(canvas, to.x, to.y)
+  if ending == :second_finger { tab.finger_down(canvas, 700.0, 620.0, finger: 2) }
   if ending == :interruption {
     tab.cancel_touch()
   } else {
@@ -203,7 +204,7 @@ fn make_every_gesture(tab: BrowserTab, figure: Figure) {
   (handle, pin) = (corner_pixel(tab, figure, figure.handle), corner_pixel(tab, figure, figure.held))
   air = spot(20.0, 620.0)
   for from in [handle, pin] {
-    for ending in Ending.all { gesture(tab, from, air, ending) }
+    for ending in Ending.all.filter(it => it != :pinch) { gesture(tab, from, air, ending) }
   }
 
   gesture(tab, pin, handle, :lift)
@@ -212,6 +213,7 @@ fn make_every_gesture(tab: BrowserTab, figure: Figure) {
   gesture(tab, pin, air, :lift)
   expect tab.has_text(css("#tips"), "stays pulled")
 
+  gesture(tab, handle, air, :pinch)
   for ending in Ending.all { gesture(tab, air, air + spot(30.0, 0.0), ending) }
   for way in [100.0, -100.0] { tab.scroll_by(helpers.model(), 0.0, way) }
   tab.double_click(helpers.model())
