@@ -93,6 +93,21 @@ test "the pin can be carried to another corner, and goes back if it's dropped on
   expect is_pin_at(tab, beak)
 }
 
+test "dropping the pin on the pull's ring swaps the two, though that corner is hidden" {
+  set_time_limit(120s)
+  (figure, pulled) = each((Figure.beak, "Right cheek"), (Figure.bird, "Back"))
+  tab = open_figure(figure)
+  tab.type("Pull", pulled)
+  ring = corner_pixel(tab, figure, pulled)
+  drag_and_hold(tab, corner_pixel(tab, figure, figure.held), ring + spot(0.0, -9.0))
+
+  // The mark for where it will go lies over the ring.
+  expect is_color(color_at(tab, helpers.model(), ring + spot(0.0, 12.5)), markers.pin_color)
+  tab.point_at(helpers.model(), ring.x, ring.y)
+  tab.pointer_up()
+  expect tab.value("Hold") == pulled and tab.value("Pull") == figure.held
+}
+
 test "dragging beside the figure turns it, and dragging back undoes that" {
   tab = open_figure(:bird)
   chest = corner_pixel(tab, :bird, "Belly")
