@@ -1,3 +1,6 @@
+import random
+import ./picture/layers { depth_at, face_at }
+
 fn lens_of(bench: Bench) -> Lens { bench.camera.lens(spot(800.0, 600.0)) }
 
 fn pixel_named(bench: Bench, name: Str) -> Spot {
@@ -34,6 +37,56 @@ test "pinning the handle makes the corner that was held the handle" {
   (held, handle) = (bench.rig.held, bench.handle)
   bench.hold(handle)
   expect (bench.rig.held, bench.handle) == (handle, held)
+}
+
+fn shows(bench: Bench, corner: Size) -> Bool {
+  triangles = bench.rig.paper.triangles().map(it => lens_of(bench).project_triangle(it))
+  at = lens_of(bench).project(bench.rig.paper.points[corner])
+  face = face_at(triangles, at.xy()) else return true
+  depth_at(triangles[face], at.xy()) <= at.z + 3.0
+}
+
+test "a drop in the pull's ring swaps the two, unless a corner that can be seen is nearer" (
+  figure: Figure,
+  seed: u32,
+) {
+  var rng = random.new(seed), turned = Bench(figure)
+  if rng.below(4) > 0 {
+    turned.camera.orbit(900.0 * rng.float(), 400.0 * rng.float() - 200.0)
+  }
+
+  turned.camera.zoom(0.4 + rng.float())
+  (lens, held) = (lens_of(turned), turned.rig.held)
+  corners = List<Size>.filled_by(turned.rig.home.size, i => i)
+
+  // The pin marks its own corner, even if that's hidden.
+  seen = corners.filter(corner => corner == held or shows(turned, corner))
+  for pulled in corners.filter(corner => corner != held) {
+    var bench = copy turned
+    bench.choose_handle(pulled)
+    bench.seize(Aim { corner: held, offset: spot(0.0, 0.0) }, 1, bench.pixel_of(held, lens), lens)
+    way = spot(rng.float() - 0.5, rng.float() - 0.5).normalize_or_zero() * 13.9 * rng.float()
+    at = bench.pixel_of(pulled, lens) + way
+    distances = corners.map(corner => (bench.pixel_of(corner, lens) - at).length())
+    nearer = seen.filter(corner => distances[corner] < distances[pulled])
+    bench.drag(at, lens)
+    marked = bench.pin_target(lens)
+    bench.drop(lens, false)
+    expect marked == bench.rig.held
+    if nearer.is_empty() {
+      expect bench.corners() == (pulled, held)
+    } else {
+      expect bench.handle == pulled and (bench.rig.held == held or nearer.has(bench.rig.held))
+    }
+  }
+}
+
+test "just outside the ring, a hidden corner doesn't take the pin" {
+  var bench = Bench(:beak)
+  bench.choose_handle(bench.rig.paper.pattern.corner_named("Right cheek"))
+  bench.grab(1, pixel_named(bench, "Left cheek"), lens_of(bench))
+  bench.drag(pixel_named(bench, "Right cheek") + spot(0.0, 14.1), lens_of(bench))
+  expect bench.pin_target(lens_of(bench)) is some(corner) and corner != bench.handle
 }
 
 test "tugging takes the pin out of the corner that it needs" {
