@@ -7,7 +7,7 @@ import ./motion/rig { Pull, Rig, has_same_work }
 import ./motion/spring { Spring, Stiffness }
 import ./motion/treatment { Treatment }
 import ./paper { adds_tape, keeps_tapes, removes_tape }
-import ./picking { corner_at, reach }
+import ./picking { corner_at, reach, ring_radius, shows_corner_within }
 import ./picture/camera { Camera, Lens }
 import ./picture/print { Pieces }
 import ./reason { Verdict, is_honest }
@@ -219,10 +219,18 @@ pub fn Bench.drag(edit self, at: Spot, lens: Lens) {
   }
 }
 
-// The corner that the pin would go into, if it's being carried and were dropped now.
+// The corner that the pin would go into, if it's being carried and were dropped now. The handle's
+// ring is drawn over the paper, so it takes the pin even when its corner is hidden.
 pub fn Bench.pin_target(self, lens: Lens) -> Size? {
   :carrying_pin(_, at) = @hand else return none
-  if (@pixel_of(@rig.held, lens) - at).length() <= 0.6 * reach { return @rig.held }
+  to_held = (@pixel_of(@rig.held, lens) - at).length()
+  to_handle = (@pixel_of(@handle, lens) - at).length()
+  if to_handle <= min(ring_radius, to_held)
+      and not shows_corner_within(@rig.paper, lens, at, to_handle) {
+    return @handle
+  }
+
+  if to_held <= 0.6 * reach { return @rig.held }
   corner_at(@rig.paper, lens, at)
 }
 

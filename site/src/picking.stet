@@ -7,6 +7,9 @@ import ./picture/layers { depth_at, face_at }
 // A corner can be picked from this many pixels away.
 pub const reach = 24.0
 
+// The ring round the pulled corner reaches this many pixels from it.
+pub const ring_radius = 14.0
+
 // A corner that's no more than this many pixels under a layer still counts as showing.
 const shallow = 3.0
 
@@ -23,6 +26,13 @@ pub fn corner_at(paper: Paper, lens: Lens, pointer: Spot, except: Size? = none) 
   if near is not none { return near }
   face = paper.pattern.faces[try face_at(triangles, pointer)]
   nearest_first.first_where(i => face.has(i))
+}
+
+// Whether any corner that shows is nearer to the pointer than so many pixels.
+pub fn shows_corner_within(paper: Paper, lens: Lens, pointer: Spot, distance: F64) -> Bool {
+  triangles = paper.triangles().map(triangle => lens.project_triangle(triangle))
+  points = paper.points.map(at => lens.project(at))
+  points.any(at => (at.xy() - pointer).length() < distance and is_showing(at, triangles))
 }
 
 pub fn face_under(paper: Paper, lens: Lens, pointer: Spot) -> Size? {

@@ -99,10 +99,10 @@ test "dropping the pin on the pull's ring swaps the two, though that corner is h
   tab = open_figure(figure)
   tab.type("Pull", pulled)
   ring = corner_pixel(tab, figure, pulled)
-  drag_and_hold(tab, corner_pixel(tab, figure, figure.held), ring + spot(0.0, -9.0))
+  drag_and_hold(tab, corner_pixel(tab, figure, figure.held), ring + spot(0.0, 9.0))
 
   // The mark for where it will go lies over the ring.
-  expect is_color(color_at(tab, helpers.model(), ring + spot(0.0, 12.5)), markers.pin_color)
+  expect is_color(color_at(tab, helpers.model(), ring + spot(0.0, -12.8)), markers.pin_color)
   tab.point_at(helpers.model(), ring.x, ring.y)
   tab.pointer_up()
   expect tab.value("Hold") == pulled and tab.value("Pull") == figure.held

@@ -2,6 +2,7 @@
 import browser
 import ../bench { Bench }
 import ../geometry { Spot, spot }
+import ../picking { ring_radius }
 import ./brush { Pen }
 import ./camera { Lens }
 import ./color { hex }
@@ -12,10 +13,13 @@ pub const hand_color = hex(0xffffff)
 const taut_color = hex(0xff9cbe)
 const outline_color = hex(0x11152a)
 
+// A ring's line runs just inside its edge.
+const ring_line = ring_radius - 1.0
+
 pub fn paint(pen: Pen, bench: Bench, lens: Lens) {
   paint_hand(pen, bench, lens)
   if bench.pin_target(lens) is some(corner) {
-    brush.ring(pen, bench.pixel_of(corner, lens), 13.0, 2.5, pin_color)
+    brush.ring(pen, bench.pixel_of(corner, lens), ring_line, 2.5, pin_color)
   }
 
   pin = if bench.hand is :carrying_pin(_, at) { at } else { bench.pixel_of(bench.rig.held, lens) }
@@ -34,8 +38,8 @@ fn paint_hand(pen: Pen, bench: Bench, lens: Lens) {
     brush.fill(pen, [disc(hand, 5.0)], color)
   }
 
-  brush.fill(pen, [disc(corner, 13.0)], color.faded(0.2))
-  brush.ring(pen, corner, 13.0, 2.0, color)
+  brush.fill(pen, [disc(corner, ring_line)], color.faded(0.2))
+  brush.ring(pen, corner, ring_line, 2.0, color)
   brush.label(pen, "pull", corner - spot(0.0, 28.0), color)
 }
 
