@@ -73,7 +73,11 @@ pub fn own_work(figure: Figure) -> Bench? {
 }
 
 // It's written just before the figure's next work is.
-pub fn set_aside(kept: Keepsake) { @unwritten[kept.figure] = kept }
+pub fn set_aside(kept: Keepsake) {
+  claim identical(@unwritten.get(kept.figure), some(kept))
+
+  @unwritten[kept.figure] = kept
+}
 
 // Whether this is the work that's set aside.
 pub fn is_set_aside(bench: Bench) -> Bool {
@@ -104,6 +108,10 @@ pub fn save(bench: Bench) {
 
 // Returns false if the browser refuses. A text there that can't be read is dropped.
 fn save_aside(figure: Figure) -> Bool {
+  claim if result and (old @unwritten).get(figure) is some(kept) {
+    Storage.set(:local, aside_key(figure), some(kept.text())) returned true
+  }
+
   key = aside_key(figure)
   if @unwritten.get(figure) is some(kept) {
     if not store(key, kept.text()) { return false }
