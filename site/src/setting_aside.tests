@@ -112,6 +112,27 @@ test "work that's set aside comes back exactly, and leaves Hold and Pull alone" 
   expect (tab.value("Hold"), tab.value("Pull")) == ("Back", "Tail")
 }
 
+// The pleats with every crease stiffened, pressed and taped.
+fn most_work(stiffness: Stiffness) -> Bench {
+  var pleats = Bench(:pleats)
+  for crease, folded in copy pleats.rig.paper.pattern.creases {
+    pleats.stiffen(crease, stiffness)
+    pleats.press(crease, folded.angle * 0.9)
+    pleats.tape(crease)
+  }
+
+  pleats
+}
+
+test "the most work there can be, saved with no other key, is set aside by the longest link" {
+  set_time_limit(120s)
+  (tab, own) = (open_blank_tab(), most_work(99))
+  tab.store(:local, "crane.work.pleats", own.keepsake().text())
+  tab.visit(link_to(most_work(100)))
+  expect tab.is_visible(replaced) and exact_work(tab) == most_work(100).rig.work()
+  expect rows_set_aside(tab).size == 49 and exact_work(tab) == own.rig.work()
+}
+
 type Interlude = emptied | squeezed | slid_and_back | undone | linked_back
 
 test "a later link leaves the place alone, unless it replaces work that a folder has made" {
