@@ -86,6 +86,18 @@ test "a finger takes the corner that it landed on, even if that has moved away s
   expect tab.is_visible("Holding “Belly” and pulling “Left wing tip”.")
 }
 
+test "a finger that landed on one figure takes nothing from the next" {
+  set_time_limit(120s)
+  tab = open_phone()
+  hip = corner_pixel(tab, :bird, "Left hip")
+  tab.finger_down(model(), hip.x, hip.y)
+  tab.press_in("Flapping bird", "right")
+  tab.finger_up()
+  expect corners_of(tab) == ("Left cheek", "Lower tip")
+  tab.press_in("Chomping beak", "left")
+  expect corners_of(tab) == ("Belly", "Tail")
+}
+
 fn any_way(edit rng: random.Rng) -> Spot {
   angle = 2.0 * pi * rng.float()
   spot(angle.cos(), angle.sin())

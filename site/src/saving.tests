@@ -46,6 +46,18 @@ test "a tape that keeps the wing down outlasts Start over, Undo and a reload" {
   expect fold_of(tab) == "Valley, folded to 148°" and not is_wing_down(tab)
 }
 
+test "a flap that's pressed and taped past flat outlasts a reload" {
+  set_time_limit(120s)
+  tab = open_figure(:bird)
+  tab.type("Crease", "Left rear flap")
+  tab.type("Resting angle", "-40")
+  wait(4s)
+  expect fold_of(tab) == "Mountain, folded to -34°"
+  tab.click("Tape as it is")
+  tab.reload()
+  expect rows_shown(tab) == ["Left rear flap: pressed to -40°, taped at -34°"]
+}
+
 test "two tabs that change different figures keep each other's work" {
   set_time_limit(120s)
   (second, first) = (open_figure(:bird), open_figure(:bird))

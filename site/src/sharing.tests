@@ -1,5 +1,6 @@
 import test_tabs { BrowserTab, css, open_blank_tab, open_tab, wait }
-import ./helpers { model, open_figure, rows_shown }
+import ./geometry { spot }
+import ./helpers { caption_of, fold_of, model, open_figure, pull_handle, rows_shown }
 
 with test_tabs
 
@@ -67,6 +68,22 @@ test "a link that replaces no other changes opens quietly, and its work is saved
   tab.visit(address)
   expect_shared_pleats(tab)
   expect tab.count(css(".toast")) == 0 and tab.is_disabled("Undo")
+}
+
+test "a link lets go of a corner that stays pulled, and leaves the chosen crease alone" {
+  set_time_limit(120s)
+  var bird = Bench(:bird)
+  bird.stiffen(bird.rig.paper.pattern.crease_named("Crown"), 20)
+  tab = open_figure(:bird)
+  tab.click("Stay pulled")
+  pull_handle(tab, :bird, spot(150.0, 0.0))
+  tab.pointer_up()
+  tab.type("Crease", "Right wing hinge")
+  tab.visit("/#{bird.keepsake().text()}")
+  wait(3s)
+  expect rows_shown(tab) == ["Crown: 20×"] and tab.value("Crease") == "Right wing hinge"
+  expect fold_of(tab) == "Valley, folded to 148°"
+  expect caption_of(tab) == "Pull the tail, and the wings flap."
 }
 
 test "a link that's cut short, unreadable or forged changes nothing" {

@@ -6,8 +6,8 @@ import ./bench { Bench }
 import ./figure { Figure }
 import ./geometry { spot }
 import ./helpers {
-  any_crease_of, degrees_of, grab, handle_pixel, lens_of, open_figure, pull_handle, run, set_crease,
-  steps_a_second,
+  any_crease_of, degrees_of, grab, handle_pixel, lens_of, open_figure, pull_handle, rows_shown, run,
+  set_crease, steps_a_second,
 }
 
 test "the beak's throat is taped shut after it has been pressed open" {
@@ -41,6 +41,23 @@ test "the beak's notch is taped shut while the beak is showing off" with test_ta
   words = tab.texts(css("#fold"))[0]
   degrees = words.strip_prefix("Valley, taped at ")?.strip_suffix("°")?.to_int()
   expect (degrees else panic("the page says {words}")) >= 170
+}
+
+test "a squeeze waits for a look at another figure, and can end short" with test_tabs {
+  set_time_limit(120s)
+  tab = open_figure(:beak)
+  tab.type("Crease", "Throat")
+  tab.type("Stiffness", "100")
+  wait(1s)
+  tab.type("Crease", "Notch")
+  tab.click("Tape shut")
+  wait(250ms)
+  tab.click("Flapping bird")
+  wait(5s)
+  tab.click("Chomping beak")
+  expect rows_shown(tab) == ["Notch: being squeezed shut…", "Throat: 100×"]
+  wait(2s)
+  expect rows_shown(tab) == ["Notch: taped at 154°", "Throat: 100×"]
 }
 
 // Tapes a crease shut, and returns the tape's angle in degrees.

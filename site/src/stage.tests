@@ -1,7 +1,7 @@
 import test_tabs { BrowserTab, css, wait }
 import ./figure { Figure }
 import ./helpers {
-  color_at, corner_pixel, drag_and_hold, is_color, is_wing_up, open_figure, pull_handle,
+  caption_of, color_at, corner_pixel, drag_and_hold, is_color, is_wing_up, open_figure, pull_handle,
 }
 
 with test_tabs
@@ -91,6 +91,14 @@ test "the pin can be carried to another corner, and goes back if it's dropped on
   tab.pointer_up()
   wait(200ms)
   expect is_pin_at(tab, beak)
+}
+
+test "Esc puts a carried pin back" {
+  tab = open_figure(:bird)
+  drag_and_hold(tab, corner_pixel(tab, :bird, "Belly"), corner_pixel(tab, :bird, "Beak"))
+  tab.press("escape")
+  tab.pointer_up()
+  expect tab.value("Hold") == "Belly" and caption_of(tab) == "Pull the tail, and the wings flap."
 }
 
 test "dropping the pin on the pull's ring swaps the two, though that corner is hidden" {

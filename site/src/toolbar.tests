@@ -1,7 +1,9 @@
 import test_tabs { BrowserTab, becomes_true, css, open_tab, wait }
 import ./figure { Figure }
 import ./geometry { spot }
-import ./helpers { corner_pixel, drag_and_hold, is_wing_up, open_figure, pull_handle }
+import ./helpers {
+  caption_of, corner_pixel, drag_and_hold, fold_of, is_wing_up, open_figure, pull_handle,
+}
 
 with test_tabs
 
@@ -78,6 +80,20 @@ test "changing figure in the middle of a drag lets go" {
   tab.click("Flapping bird")
   wait(1500ms)
   expect is_wing_up(tab)
+}
+
+test "a look at another figure lets go of a corner that stays pulled, and leaves the switch on" {
+  set_time_limit(120s)
+  tab = open_figure(:bird)
+  tab.click("Stay pulled")
+  pull_handle(tab, :bird, spot(150.0, 0.0))
+  tab.pointer_up()
+  wait(3s)
+  expect fold_of(tab) == "Valley, folded to 63°"
+  for figure in ["Chomping beak", "Flapping bird"] { tab.click(figure) }
+  wait(3s)
+  expect fold_of(tab) == "Valley, folded to 148°" and tab.is_checked("Stay pulled")
+  expect caption_of(tab) == "Pull the tail, and the wings flap."
 }
 
 test "any corner can be held and any other pulled with the keyboard alone" {

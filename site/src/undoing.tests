@@ -123,6 +123,18 @@ test "Reset crease and Start over are steps, but not when there's nothing to los
   expect rows_shown(tab) == ["Forehead: 7×"]
 }
 
+test "Start over resets Hold, Pull and the chosen crease, and its Undo brings back only the work" {
+  tab = open_figure(:bird)
+  fields = ["Hold", "Pull", "Crease"]
+  for i, choice in ["Back", "Beak", "Crown"] { tab.type(fields[i], choice) }
+  tab.type("Stiffness", "20")
+  tab.click("Start over")
+  expect fields.map(field => tab.value(field)) == ["Belly", "Tail", "Left wing hinge"]
+  tab.click("Undo")
+  expect rows_shown(tab) == ["Crown: 20×"]
+  expect fields.map(field => tab.value(field)) == ["Belly", "Tail", "Left wing hinge"]
+}
+
 // Where a slider's thumb is when it's some share of the way along.
 fn thumb_at(tab: BrowserTab, slider: Str, share: F64) -> Spot {
   box = tab.bounding_box(slider)
