@@ -9,7 +9,7 @@ import ./geometry { Spot, spot }
 import ./helpers {
   Setting, any_crease_of, blames_nothing, blames_stretch, corner_pixel, degrees_of, expect_to_rest,
   grab, handle_pixel, is_gauge_low, lens_of, make_handle, model, open_figure, run, set_crease,
-  steps_a_second,
+  ticks_a_second,
 }
 
 // How often an angle turns back, counting only swings of at least 10°.
@@ -44,12 +44,12 @@ fn changes_in<T: Equal>(values: [T]) -> Int {
   changes
 }
 
-// Each crease's angle in degrees, whether the paper was taut, and the caption, at every step of a
+// Each crease's angle in degrees, whether the paper was taut, and the caption, at every tick of a
 // pull. The handle was at `start` before it.
 data Film { start: Spot, angles: List<List<F64>>, tautness: List<Bool>, captions: List<Text> }
 
-// Takes so many steps, and moves the hand before each. They're numbered from 1.
-fn film(edit bench: Bench, steps: Int, move_hand: fn(edit Bench, Int)) -> Film {
+// Takes so many ticks, and moves the hand before each. They're numbered from 1.
+fn film(edit bench: Bench, ticks: Int, move_hand: fn(edit Bench, Int)) -> Film {
   var seen = Film {
     start: handle_pixel(bench),
     angles: bench.rig.springs.map(_ => List<F64>()),
@@ -57,11 +57,11 @@ fn film(edit bench: Bench, steps: Int, move_hand: fn(edit Bench, Int)) -> Film {
     captions: [],
   }
 
-  var stale_steps = 0
-  for step in 0..=steps {
-    if step > 0 {
-      move_hand(edit bench, step)
-      bench.step()
+  var stale_ticks = 0
+  for tick in 0..=ticks {
+    if tick > 0 {
+      move_hand(edit bench, tick)
+      bench.tick()
     }
 
     for i in 0..seen.angles.size {
@@ -71,10 +71,10 @@ fn film(edit bench: Bench, steps: Int, move_hand: fn(edit Bench, Int)) -> Film {
     seen.tautness.push(bench.rig.is_taut())
 
     // Taking hold isn't a change of caption. A reason may lag, but not by more than a second.
-    if step > 0 { seen.captions.push(caption_for(bench)) }
+    if tick > 0 { seen.captions.push(caption_for(bench)) }
     is_stale = caption_for(bench) == blames_stretch and is_gauge_low(bench)
-    stale_steps = if is_stale { stale_steps + 1 } else { 0 }
-    expect stale_steps <= steps_a_second
+    stale_ticks = if is_stale { stale_ticks + 1 } else { 0 }
+    expect stale_ticks <= ticks_a_second
   }
 
   seen
@@ -92,14 +92,14 @@ fn expect_no_beat(seen: Film) {
   expect not seen.flickers()
 }
 
-fn slide(edit bench: Bench, from: Spot, by: Spot, steps: Int) -> Film {
-  film(edit bench, steps, (it, step) => it.drag(from + by * (F64(step) / F64(steps)), lens_of(it)))
+fn slide(edit bench: Bench, from: Spot, by: Spot, ticks: Int) -> Film {
+  film(edit bench, ticks, (it, tick) => it.drag(from + by * (F64(tick) / F64(ticks)), lens_of(it)))
 }
 
 // Drags a corner for three seconds.
 fn drag(edit bench: Bench, name: Str, by: Spot) -> Film {
   start = grab(edit bench, name)
-  slide(edit bench, start, by, 3 * steps_a_second)
+  slide(edit bench, start, by, 3 * ticks_a_second)
 }
 
 test "the wings don't beat while the bird's beak is pulled" {
@@ -155,9 +155,9 @@ test "the wings flap with a hand that goes to and fro" {
   var bench = Bench(:bird)
   (start, by) = (grab(edit bench, "Tail"), spot(150.0, 0.0))
   for _ in 0..4 {
-    out = slide(edit bench, start, by, steps_a_second / 2)
+    out = slide(edit bench, start, by, ticks_a_second / 2)
     expect out.least_degrees(bench, "Left wing hinge") < 65.0
-    _ = slide(edit bench, start + by, -by, steps_a_second / 2)
+    _ = slide(edit bench, start + by, -by, ticks_a_second / 2)
     expect degrees_of(bench, "Left wing hinge") > 130.0
   }
 }
@@ -167,7 +167,7 @@ test "the pin doesn't rock pleats that are pulled to the point of overturning" {
   var bench = Bench(:pleats)
   bench.hold(bench.rig.paper.pattern.corner_named("Corner E3"))
   start = grab(edit bench, "Corner F2")
-  seen = slide(edit bench, start, spot(133.0, -335.0), 6 * steps_a_second)
+  seen = slide(edit bench, start, spot(133.0, -335.0), 6 * ticks_a_second)
   expect_no_beat(seen)
 }
 
@@ -212,7 +212,7 @@ fn set_up_at_random(figure: Figure, edit rng: random.Rng) -> Bench {
     }
   }
 
-  run(edit bench, steps_a_second)
+  run(edit bench, ticks_a_second)
   bench
 }
 
@@ -230,10 +230,10 @@ fn draw_pull(means: Means, figure: Figure, seed: Int) -> (Bench, Film) {
 
   name = copy bench.rig.paper.pattern.corners[bench.handle].name
   start = grab(edit bench, name)
-  (way, steps) = (tau * rng.float(), (1 + rng.below(6)) * steps_a_second)
+  (way, ticks) = (tau * rng.float(), (1 + rng.below(6)) * ticks_a_second)
   by = spot(way.cos(), way.sin()) * (100.0 + 300.0 * rng.float())
-  dragged = film(edit bench, steps, (it, step) => {
-    to = start + by * (F64(step) / F64(steps))
+  dragged = film(edit bench, ticks, (it, tick) => {
+    to = start + by * (F64(tick) / F64(ticks))
     it.drag(spot(to.x.round(), to.y.round()), lens_of(it))
   })
 
@@ -322,9 +322,9 @@ test "drawn pulls go as far as they did, whatever has been done to the pin and t
   expect mean_reach(means, figure) >= 0.97 * pixels
 }
 
-// Holds an arrow key for three seconds, in which it repeats every `period` steps.
+// Holds an arrow key for three seconds, in which it repeats every `period` ticks.
 fn hold_key(edit bench: Bench, way: Spot, period: Int) -> Film {
-  film(edit bench, 3 * steps_a_second, (it, step) => if step % period == 1 { it.nudge(way) })
+  film(edit bench, 3 * ticks_a_second, (it, tick) => if tick % period == 1 { it.nudge(way) })
 }
 
 test "a usual pull keeps within a few pixels of a slow hand" {
@@ -335,10 +335,10 @@ test "a usual pull keeps within a few pixels of a slow hand" {
   )
   var bench = Bench(figure)
   start = grab(edit bench, figure.handle)
-  for step in 1..=180 {
-    pointer = start + by * (F64(step) / 180.0)
+  for tick in 1..=180 {
+    pointer = start + by * (F64(tick) / 180.0)
     bench.drag(pointer, lens_of(bench))
-    bench.step()
+    bench.tick()
     expect (handle_pixel(bench) - pointer).length() < most_lag
   }
 }
@@ -351,10 +351,10 @@ test "a figure at its limit answers at once when the hand comes back or turns as
   )
   var bench = Bench(figure)
   start = grab(edit bench, name)
-  _ = slide(edit bench, start, by, 3 * steps_a_second)
+  _ = slide(edit bench, start, by, 3 * ticks_a_second)
   (limit, aside) = (handle_pixel(bench), spot(-by.y, by.x) * 0.3)
   move = each(-by, aside, -aside)
-  _ = slide(edit bench, start + by, move, steps_a_second / 4)
+  _ = slide(edit bench, start + by, move, ticks_a_second / 4)
   expect (handle_pixel(bench) - limit).dot(move) / move.length() > 8.0
 }
 
@@ -366,7 +366,7 @@ test "a figure at its limit goes on at once when the tape that stopped it is rem
   expect_to_rest(edit bench)
   limit = handle_pixel(bench)
   bench.remove_tape(hook)
-  run(edit bench, steps_a_second / 4)
+  run(edit bench, ticks_a_second / 4)
   expect (handle_pixel(bench) - limit).y > 40.0
 }
 

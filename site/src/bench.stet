@@ -49,7 +49,7 @@ pub type Bench {
 
   // A button or a link that changes the work is a step, which clears Redo, and which one Undo takes
   // back. One that leaves the work as it was is no step.
-  claim every method except [stiffen, press, slide_angle_to, undo, redo, step] {
+  claim every method except [stiffen, press, slide_angle_to, undo, redo, tick] {
     if @rig.work() == (old @rig).work() {
       @history.can_undo(@rig) == (old @history).can_undo(old @rig)
         and @history.can_redo(@rig) == (old @history).can_redo(old @rig)
@@ -73,7 +73,7 @@ pub type Bench {
     open,
     undo,
     redo,
-    step,
+    tick,
   ] { identical(@rig.work(), (old @rig).work()) }
 
   // However a tape comes off, Undo or Redo can put it straight back.
@@ -87,7 +87,7 @@ pub type Bench {
   }
 
   // Any change that isn't a move of the hand wakes a figure that has come to rest.
-  claim every method except [grab, drag, drop, nudge, step] {
+  claim every method except [grab, drag, drop, nudge, tick] {
     identical(@rig, old @rig) or @rig.settling.is_fresh()
   }
 
@@ -207,7 +207,7 @@ pub fn Bench.drag(edit self, at: Spot, lens: Lens) {
     if pull == old @rig.pull {
       identical(self, old self)
     } else {
-      identical(@rig.pull, some(pull)) and @rig.settling.steps <= 60
+      identical(@rig.pull, some(pull)) and @rig.settling.ticks <= 60
     }
   }
 
@@ -392,7 +392,7 @@ pub fn Bench.tape_shut(edit self, crease: Size, both_sides: Bool = false) {
     and identical(@rig.paper, old @rig.paper)
   claim every i, tape in @rig.paper.tapes {
     if reaches(old @rig, crease, both_sides, i) and tape is none {
-      0 < @rig.springs[i].steps_to_tape <= 2 * 60
+      0 < @rig.springs[i].ticks_to_tape <= 2 * 60
     }
   }
 
@@ -493,13 +493,13 @@ pub fn Bench.redo(edit self) {
   if @history.redo(@rig) is some(later) { @rig.take_work_of(later) }
 }
 
-pub fn Bench.step(edit self) {
-  // A hand that isn't tugging by itself keeps its pull, and from the 180th step nothing moves.
+pub fn Bench.tick(edit self) {
+  // A hand that isn't tugging by itself keeps its pull, and from the 180th tick nothing moves.
   claim if old @hand is not :tugging(_) and old @rig.pull is not none {
     identical(@hand, old @hand)
       and identical(@rig.pull, old @rig.pull)
-      and @rig.settling.steps == old @rig.settling.steps + 1
-      and (@rig.settling.steps < 3 * 60 or identical(@rig.paper.points, old @rig.paper.points))
+      and @rig.settling.ticks == old @rig.settling.ticks + 1
+      and (@rig.settling.ticks < 3 * 60 or identical(@rig.paper.points, old @rig.paper.points))
   }
 
   // Once the figure rests, the caption's reason agrees with the gauge and the tapes.
@@ -508,7 +508,7 @@ pub fn Bench.step(edit self) {
 
   is_pulled = @is_pulled_by_hand()
   if edit @hand is :tugging(tugging) and not tugging.advance(edit @rig, @figure) { @hand = :free }
-  @rig.step()
+  @rig.tick()
   if is_pulled { @verdict.follow(@rig) } else { @verdict = Verdict() }
 }
 

@@ -28,7 +28,7 @@ test "a corner doesn't jump to a pointer that takes it from one side" {
   var bench = Bench(:bird)
   (lens, tail) = (lens_of(bench), pixel_named(bench, "Tail"))
   bench.grab(1, tail + spot(10.0, 10.0), lens)
-  for _ in 0..20 { bench.step() }
+  for _ in 0..20 { bench.tick() }
   expect bench.pointer() == 1 and (pixel_named(bench, "Tail") - tail).length() < 1.0
 }
 
@@ -94,7 +94,7 @@ test "tugging takes the pin out of the corner that it needs" {
   (belly, tail) = (bench.rig.held, bench.handle)
   bench.hold(tail)
   bench.start_tugging(1)
-  bench.step()
+  bench.tick()
   expect bench.rig.held == belly and bench.rig.pull?.corner == tail
 }
 
@@ -102,11 +102,11 @@ test "a key that's held against taut paper doesn't run up a debt" {
   var bench = Bench(:bird)
   for _ in 0..100 {
     bench.nudge(spot(1.0, 0.0))
-    bench.step()
+    bench.tick()
   }
 
   expect bench.rig.is_taut()
   for _ in 0..5 { bench.nudge(spot(-1.0, 0.0)) }
-  for _ in 0..20 { bench.step() }
+  for _ in 0..20 { bench.tick() }
   expect not bench.rig.is_taut()
 }

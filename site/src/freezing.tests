@@ -5,7 +5,7 @@ import ./figure { Figure }
 import ./geometry { Spot, spot }
 import ./helpers {
   Setting, any_crease_of, corner_pixel, degrees_of, grab, handle_pixel, lens_of, model, open_figure,
-  run, set_crease, steps_a_second,
+  run, set_crease, ticks_a_second,
 }
 import ./motion/helpers as motion {
   distance_from_home, expect_rules_to_hold, passes_through_itself,
@@ -14,14 +14,14 @@ import ./motion/helpers as motion {
 const rightward = spot(150.0, 0.0)
 const downward = spot(0.0, 150.0)
 
-// Takes a corner, hesitates for so many steps, drags it in half a second and holds it for three.
+// Takes a corner, hesitates for so many ticks, drags it in half a second and holds it for three.
 // Returns how many pixels it has moved.
 fn pull(edit bench: Bench, name: Str, by: Spot, hesitation: Int = 10) -> F64 {
   start = grab(edit bench, name)
   run(edit bench, hesitation)
-  for step in 1..=30 + 3 * steps_a_second {
-    bench.drag(start + by * min(1.0, F64(step) / 30.0), lens_of(bench))
-    bench.step()
+  for tick in 1..=30 + 3 * ticks_a_second {
+    bench.drag(start + by * min(1.0, F64(tick) / 30.0), lens_of(bench))
+    bench.tick()
     expect_rules_to_hold(bench.rig)
     expect not passes_through_itself(bench.rig)
   }
@@ -39,7 +39,7 @@ test "the bird flaps with its beak edge taped shut, and is as it was once the ta
 
   bench.let_go()
   bench.remove_tape(bench.rig.paper.pattern.crease_named("Left beak edge"))
-  run(edit bench, 4 * steps_a_second)
+  run(edit bench, 4 * ticks_a_second)
   expect distance_from_home(bench.rig) < 0.005
   _ = pull(edit bench, "Tail", rightward)
   expect degrees_of(bench, "Left wing hinge").is_near(63.0, 3.0)
@@ -135,7 +135,7 @@ test "the bird's tail moves with a pressed crease at its stiffest, though two st
 fn pull_tail_from_rest(edit bench: Bench) -> F64 {
   var freed = copy bench
   freed.let_go()
-  run(edit freed, 4 * steps_a_second)
+  run(edit freed, 4 * ticks_a_second)
   _ = pull(edit bench, "Tail", handle_pixel(freed) + rightward - handle_pixel(bench))
   (handle_pixel(bench) - handle_pixel(freed)).length()
 }
@@ -159,7 +159,7 @@ test "the bird's tail moves when it's taken before a crease has been squeezed sh
   set_time_limit(300s)
   var bench = Bench(:bird)
   bench.tape_shut(each(0..bench.rig.springs.size))
-  run(edit bench, steps_a_second / 2)
+  run(edit bench, ticks_a_second / 2)
   expect pull_tail_from_rest(edit bench) >= 20.0
 }
 

@@ -98,7 +98,7 @@ pub const blames_layers = "That’s as far as it goes. The layers are pressed to
 pub const blames_tape = "That’s as far as it goes with the tape on."
 pub const blames_nothing = "It stopped short. Ease off and pull again, and it may go farther."
 
-pub const steps_a_second = 60
+pub const ticks_a_second = 60
 
 // The stage is this size in a window of 1280 by 800.
 pub fn lens_of(bench: Bench) -> Lens { bench.camera.lens(spot(808.8125, 679.625)) }
@@ -113,8 +113,8 @@ pub fn degrees_of(bench: Bench, crease: Str) -> F64 {
   bench.rig.paper.angle_of(bench.rig.paper.pattern.crease_named(crease)).abs().to_degrees()
 }
 
-pub fn run(edit bench: Bench, steps: Int) {
-  for _ in 0..steps { bench.step() }
+pub fn run(edit bench: Bench, ticks: Int) {
+  for _ in 0..ticks { bench.tick() }
 }
 
 // Makes any corner the handle. If it has the pin, the two change places, as when the pin is dropped
@@ -146,7 +146,7 @@ pub fn set_crease(edit bench: Bench, name: Str, setting: Setting) {
     :pressed_high => bench.press(crease, 4.0 * sign)
   }
 
-  run(edit bench, 4 * steps_a_second)
+  run(edit bench, 4 * ticks_a_second)
 }
 
 // The test is run once for each of the figure's creases.
@@ -212,14 +212,14 @@ pub fn expect_true_caption(bench: Bench) {
 
 // Waits three seconds, and then watches until ten.
 pub fn expect_to_rest(edit bench: Bench) {
-  run(edit bench, 3 * steps_a_second)
+  run(edit bench, 3 * ticks_a_second)
   expect_true_caption(bench)
   (was_taut, words) = (bench.rig.is_taut(), caption_for(bench))
   var pixels = List<List<Spot>>(), angles = List<List<F64>>()
-  for _ in 0..7 * steps_a_second {
+  for _ in 0..7 * ticks_a_second {
     pixels.push(pixels_of(bench))
     angles.push(List.filled_by(bench.rig.springs.size, i => bench.rig.paper.angle_of(i)))
-    bench.step()
+    bench.tick()
     expect bench.rig.is_taut() == was_taut and caption_for(bench) == words
   }
 

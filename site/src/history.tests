@@ -5,7 +5,7 @@ import ./figure { Figure }
 import ./geometry { Spot, spot }
 import ./helpers {
   Setting, any_crease_of, either_side_of, expect_to_rest, grab, handle_pixel, lens_of, run,
-  set_crease, sides_of, steps_a_second,
+  set_crease, sides_of, ticks_a_second,
 }
 import ./keepsake { Keepsake }
 import ./motion/helpers as motion { expect_rules_to_hold, passes_through_itself }
@@ -21,7 +21,7 @@ fn settings_of(bench: Bench) -> Settings {
       Int(spring.stiffness),
       spring.pressed_to,
       bench.rig.paper.tapes[crease],
-      spring.steps_to_tape > 0,
+      spring.ticks_to_tape > 0,
     )
   })
 }
@@ -113,10 +113,10 @@ fn Session.reopened(self) -> Session {
   Session { bench }
 }
 
-fn Session.wait(edit self, steps: Int) {
+fn Session.wait(edit self, ticks: Int) {
   @expect_all_well()
-  for _ in 0..steps {
-    @bench.step()
+  for _ in 0..ticks {
+    @bench.tick()
     @expect_all_well()
   }
 }
@@ -143,7 +143,7 @@ test "work comes back exactly, on whole paper that comes to rest" (figure: Figur
   // A figure that nothing keeps from its first shape is never cut short as it tumbles back there.
   rig = copy session.bench.rig
   is_free = rig.pull is none and rig.work().all(it => it.pressed_to is none and it.tape is :off)
-  session.wait((if is_free { 5 } else { 3 }) * steps_a_second)
+  session.wait((if is_free { 5 } else { 3 }) * ticks_a_second)
   expect session.bench.is_still()
 }
 
@@ -169,7 +169,7 @@ test "a squeeze that ends during a slide doesn't make the slide a step" {
   var bench = Bench(:beak)
   bench.tape_shut(7)
   bench.stiffen(0, 50)
-  run(edit bench, 2 * steps_a_second)
+  run(edit bench, 2 * ticks_a_second)
   bench.stiffen(0, 1)
   bench.undo()
   expect not bench.rig.is_taped() and not bench.can_undo()
@@ -180,7 +180,7 @@ fn park_at(edit bench: Bench, pixel: Spot) {
   _ = grab(edit bench, bench.figure.handle)
   bench.drag(pixel, lens_of(bench))
   bench.drop(lens_of(bench), true)
-  run(edit bench, 3 * steps_a_second)
+  run(edit bench, 3 * ticks_a_second)
 }
 
 // A tape or a pressed crease can load the paper by itself, which once froze the bird.
@@ -204,20 +204,20 @@ test "work that's reopened leaves the bird as free to move as it was" {
   var bench = Bench(:bird)
   set_crease(edit bench, any_crease_of(:bird), each(Setting.all))
   var reopened = Session { bench }.reopened().bench
-  run(edit reopened, 4 * steps_a_second)
+  run(edit reopened, 4 * ticks_a_second)
 
   // A jammed figure settles a little further whenever it's woken, so this one is woken too.
   bench.let_go()
-  run(edit bench, 4 * steps_a_second)
+  run(edit bench, 4 * ticks_a_second)
   expect pull_tail(edit reopened) >= pull_tail(edit bench) - 5.0
 }
 
 // Drags the tail 150 pixels in half a second, and returns how far it has gone three seconds later.
 fn pull_tail(edit bench: Bench) -> F64 {
   start = grab(edit bench, "Tail")
-  for step in 1..=30 + 3 * steps_a_second {
-    bench.drag(start + spot(5.0 * F64(min(step, 30)), 0.0), lens_of(bench))
-    bench.step()
+  for tick in 1..=30 + 3 * ticks_a_second {
+    bench.drag(start + spot(5.0 * F64(min(tick, 30)), 0.0), lens_of(bench))
+    bench.tick()
   }
 
   (handle_pixel(bench) - start).length()

@@ -1,6 +1,6 @@
 import ./bench { Bench }
 import ./geometry { axes }
-import ./helpers { run, steps_a_second }
+import ./helpers { run, ticks_a_second }
 import ./motion/forces { propose }
 import ./motion/helpers as motion { distance_from_home, passes_through_itself }
 import ./motion/rig { Pull, Rig }

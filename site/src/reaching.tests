@@ -3,7 +3,7 @@
 import ./bench { Bench }
 import ./figure { Figure }
 import ./geometry { spot }
-import ./helpers { expect_true_caption, grab, lens_of, run, steps_a_second }
+import ./helpers { expect_true_caption, grab, lens_of, run, ticks_a_second }
 
 // How many pixels a corner gains when it's dragged 250 to the right, to the left, down and up.
 type Reach = (Text, [Int; 4])
@@ -17,12 +17,12 @@ fn expect_to_reach(figure: Figure, reaches: [Reach]) {
   (name, pixels) = reaches[each(0..reaches.size)]
   number = each(0..4)
   (way, start) = (ways[number], grab(edit bench, name))
-  for step in 1..=3 * steps_a_second {
-    bench.drag(start + way * 250.0 * (F64(step) / F64(3 * steps_a_second)), lens_of(bench))
-    bench.step()
+  for tick in 1..=3 * ticks_a_second {
+    bench.drag(start + way * 250.0 * (F64(tick) / F64(3 * ticks_a_second)), lens_of(bench))
+    bench.tick()
   }
 
-  run(edit bench, 3 * steps_a_second)
+  run(edit bench, 3 * ticks_a_second)
   gained = (bench.pixel_of(bench.handle, lens_of(bench)) - start).dot(way)
   expect gained >= 0.95 * F64(pixels[number]) - 1.0
   expect_true_caption(bench)

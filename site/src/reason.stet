@@ -4,8 +4,8 @@ import ./motion/rig { Pull, Rig }
 // A corner has `stopped_short` if nothing is at its limit.
 pub type Reason = stretch | layers | tape | stopped_short
 
-// Until the figure rests, a reason that no longer fits is kept for so many steps.
-const steps_to_change = 45
+// Until the figure rests, a reason that no longer fits is kept for so many ticks.
+const ticks_to_change = 45
 
 // A corner that gains on the hand faster than this, about 20 pixels a second, is catching up.
 const catching_up_speed = 0.05
@@ -26,12 +26,12 @@ const stretch_threshold = Threshold { to_give: 0.0032, to_keep: 0.0026 }
 // A share of what the layers or a tape can take. The hand eases off at 0.5.
 const load_threshold = Threshold { to_give: 0.4, to_keep: 0.3 }
 
-// `reason` is the one that the caption gives, and it last fitted `stale_steps` ago.
-pub type Verdict { pub readonly reason: Reason? = none, stale_steps: Size = 0 }
+// `reason` is the one that the caption gives, and it last fitted `stale_ticks` ago.
+pub type Verdict { pub readonly reason: Reason? = none, stale_ticks: Size = 0 }
 
 pub fn Verdict.new() -> Verdict { Verdict {} }
 
-// Looks at the rig after a step in which the hand pulled.
+// Looks at the rig after a tick in which the hand pulled.
 pub fn Verdict.follow(edit self, rig: Rig) {
   claim if rig.is_still() { is_honest(@reason, rig) }
 
@@ -39,8 +39,8 @@ pub fn Verdict.follow(edit self, rig: Rig) {
   cannot_wait = rig.is_still()
     or (@reason is none and rig.is_taut())
     or (@reason is some(:tape) and not rig.is_taped())
-  @stale_steps += 1
-  if fitting == @reason or cannot_wait or @stale_steps >= steps_to_change {
+  @stale_ticks += 1
+  if fitting == @reason or cannot_wait or @stale_ticks >= ticks_to_change {
     self = Verdict { reason: fitting }
   }
 }

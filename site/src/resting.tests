@@ -7,15 +7,15 @@ import ./figure { Figure }
 import ./geometry { Spot, spot }
 import ./helpers {
   corner_pixel, degrees_of, expect_to_rest, grab, lens_of, make_handle, model, open_figure,
-  pixels_of, run, spread_of, steps_a_second,
+  pixels_of, run, spread_of, ticks_a_second,
 }
 import ./motion/helpers as motion { distance_from_home }
 
 // Moves the pointer in half a second, and returns where it ends.
 fn slide(edit bench: Bench, from: Spot, by: Spot) -> Spot {
-  for step in 1..=30 {
-    bench.drag(from + by * (F64(step) / 30.0), lens_of(bench))
-    bench.step()
+  for tick in 1..=30 {
+    bench.drag(from + by * (F64(tick) / 30.0), lens_of(bench))
+    bench.tick()
   }
 
   from + by
@@ -109,10 +109,10 @@ test "a hand that trembles by a pixel doesn't set the bird beating" {
   var bench = Bench(:bird), wing_tips = List<Spot>()
   pointer = drag(edit bench, "Beak", spot(0.0, 150.0))
   wing_tip = bench.rig.paper.pattern.corner_named("Left wing tip")
-  for step in 0..6 * steps_a_second {
-    bench.drag(pointer + spot(F64(step / 5 % 2), 0.0), lens_of(bench))
-    bench.step()
-    if step >= 3 * steps_a_second { wing_tips.push(bench.pixel_of(wing_tip, lens_of(bench))) }
+  for tick in 0..6 * ticks_a_second {
+    bench.drag(pointer + spot(F64(tick / 5 % 2), 0.0), lens_of(bench))
+    bench.tick()
+    if tick >= 3 * ticks_a_second { wing_tips.push(bench.pixel_of(wing_tip, lens_of(bench))) }
   }
 
   expect spread_of(wing_tips) <= 2.0
@@ -121,7 +121,7 @@ test "a hand that trembles by a pixel doesn't set the bird beating" {
 test "a figure at rest follows a move of one pixel" {
   var bench = Bench(:bird)
   pointer = drag(edit bench, "Tail", spot(40.0, 0.0))
-  run(edit bench, 4 * steps_a_second)
+  run(edit bench, 4 * ticks_a_second)
   before = bench.pixel_of(bench.handle, lens_of(bench))
   bench.drag(pointer + spot(1.0, 0.0), lens_of(bench))
   run(edit bench, 6)
@@ -198,7 +198,7 @@ test "a figure at rest answers at once when the hand moves back" (figure: Figure
   var bench = Bench(figure), rng = random.new(seed)
   start = pixels_of(bench)
   _ = drag_at_random(edit bench, edit rng)
-  run(edit bench, 4 * steps_a_second)
+  run(edit bench, 4 * ticks_a_second)
   way_back = start[bench.handle] - bench.pixel_of(bench.handle, lens_of(bench))
   bench.drag(start[bench.handle], lens_of(bench))
   expect first_move(edit bench) >= min(5.0, way_back.length() / 2.0)
@@ -215,7 +215,7 @@ test "a figure at rest answers any other change at once" {
   if change == :remove_tape { bench.tape(hinge) }
   _ = drag(edit bench, "Tail", spot(40.0, 0.0))
   bench.drop(lens_of(bench), true)
-  run(edit bench, 4 * steps_a_second)
+  run(edit bench, 4 * ticks_a_second)
 
   match change {
     :stiffen => bench.stiffen(hinge, 100)

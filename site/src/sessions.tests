@@ -1,14 +1,14 @@
-// Whatever a person does, in whatever order, the paper keeps its rules at every step.
+// Whatever a person does, in whatever order, the paper keeps its rules at every tick.
 import random
 import ./bench { Bench }
 import ./figure { Figure }
 import ./geometry { spot }
-import ./helpers { either_side_of, lens_of, sides_of, steps_a_second }
+import ./helpers { either_side_of, lens_of, sides_of, ticks_a_second }
 import ./motion/helpers as motion { expect_rules_to_hold, passes_through_itself }
 import ./shelf { Shelf }
 
 // A tape that has been asked for. One that's squeezed shut first has an angle within two seconds.
-type Tape = squeezing(steps: Int) | on(angle: F64)
+type Tape = squeezing(ticks: Int) | on(angle: F64)
 
 // `tapes` is a plain record of the tapes that there should be, on every figure.
 data Session { bench: Bench, shelf: Shelf = Shelf(), tapes: Map<(Figure, Size), Tape> = Map() }
@@ -73,13 +73,13 @@ fn Session.meddle(edit self, edit rng: random.Rng, first_crease: Int) {
   }
 }
 
-fn Session.step(edit self) {
-  @bench.step()
+fn Session.tick(edit self) {
+  @bench.tick()
   for crease, tape in @bench.rig.paper.tapes {
-    :squeezing(steps) = (@tapes.get((@bench.figure, crease)) else continue) else continue
-    expect steps < 2 * steps_a_second
+    :squeezing(ticks) = (@tapes.get((@bench.figure, crease)) else continue) else continue
+    expect ticks < 2 * ticks_a_second
     @tapes[(@bench.figure, crease)] = if tape is none {
-      :squeezing(steps + 1)
+      :squeezing(ticks + 1)
     } else {
       :on(@bench.rig.paper.angle_of(crease))
     }
@@ -108,7 +108,7 @@ test "the paper and its tapes outlast anything that's done to a bench" (figure: 
     session.meddle(edit rng, first_crease)
     session.expect_all_well()
     for _ in 0..rng.below(20) {
-      session.step()
+      session.tick()
       session.expect_all_well()
     }
   }

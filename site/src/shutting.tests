@@ -7,7 +7,7 @@ import ./figure { Figure }
 import ./geometry { spot }
 import ./helpers {
   any_crease_of, degrees_of, grab, handle_pixel, lens_of, open_figure, pull_handle, rows_shown, run,
-  set_crease, steps_a_second,
+  set_crease, ticks_a_second,
 }
 
 test "the beak's throat is taped shut after it has been pressed open" {
@@ -64,8 +64,8 @@ test "a squeeze waits for a look at another figure, and can end short" with test
 fn taped_angle(take bench: Bench, name: Str) -> F64 {
   crease = bench.rig.paper.pattern.crease_named(name)
   bench.tape_shut(crease)
-  for _ in 0..2 * steps_a_second {
-    bench.step()
+  for _ in 0..2 * ticks_a_second {
+    bench.tick()
     tape = bench.rig.paper.tapes[crease] else continue
     return (tape * bench.rig.paper.pattern.creases[crease].angle.sign()).to_degrees()
   }
@@ -93,12 +93,12 @@ test "every crease is taped shut, whether it's pressed open, pulled, let go or t
       _ = grab(edit bench, figure.handle)
       lens = lens_of(bench)
       bench.drag(lens.project(bench.rig.home[bench.handle] + figure.stroke()).xy(), lens)
-      run(edit bench, steps_a_second)
+      run(edit bench, ticks_a_second)
       bench.drop(lens, situation == :staying_pulled)
     }
     :being_tugged => {
       bench.start_tugging(1)
-      run(edit bench, steps_a_second / 4)
+      run(edit bench, ticks_a_second / 4)
     }
   }
 
@@ -120,7 +120,7 @@ fn handle(figure: Figure, seed: Int) -> Bench {
   for _ in 0..=rng.below(3) {
     way = tau * rng.float()
     bench.drag(start + spot(way.cos(), way.sin()) * 500.0 * rng.float(), lens_of(bench))
-    run(edit bench, rng.below(steps_a_second))
+    run(edit bench, rng.below(ticks_a_second))
   }
 
   if rng.below(3) != 0 { bench.drop(lens_of(bench), rng.below(2) == 0) }
@@ -166,9 +166,9 @@ test "a hand that waited for a long squeeze pulls as far as one that starts afte
     each((Figure.bird, 97), (Figure.beak, 131), (Figure.beak, 741), (Figure.beak, 987))
   var bench = handle(figure, seed)
   bench.tape_shut(bench.chosen)
-  run(edit bench, 3 * steps_a_second)
+  run(edit bench, 3 * ticks_a_second)
   first = handle_pixel(bench)
   bench.tape_shut(bench.chosen)
-  run(edit bench, 3 * steps_a_second)
+  run(edit bench, 3 * ticks_a_second)
   expect (handle_pixel(bench) - first).length() < 5.0
 }

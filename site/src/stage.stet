@@ -171,8 +171,8 @@ fn steer(way: Spot, turns: Bool) {
 }
 
 // With no face lit, this starts from the first or the last.
-fn light_next_face(step: Int) {
-  next = studio.bench.pointed_face.map(face => face + step) else min(step, 0)
+fn light_next_face(by: Int) {
+  next = studio.bench.pointed_face.map(face => face + by) else min(by, 0)
   studio.point_at(next.floor_mod(studio.bench.rig.paper.pattern.faces.size))
 }
 

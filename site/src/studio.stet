@@ -2,14 +2,14 @@
 import ./bench { Bench }
 import ./figure { Figure }
 import ./history { Source }
-import ./motion/rig { step_seconds }
+import ./motion/rig { tick_seconds }
 import ./saving
 import ./shelf { Shelf }
 
-// A figure that has been still for this many steps is left alone until something changes.
-const steps_to_sleep = 60
+// A figure that has been still for this many ticks is left alone until something changes.
+const ticks_to_sleep = 60
 
-const most_steps_a_frame = 3.0
+const most_ticks_a_frame = 3.0
 
 pub var bench = first_bench()
 
@@ -28,7 +28,7 @@ pub var revision = 0
 // This goes up whenever a crease is chosen, even if it's the same one again.
 pub var creases_chosen = 0
 
-var still_steps = 0
+var still_ticks = 0
 
 // Whether the first figure has been given its saved work, which a link has to wait for.
 pub var has_opened = false
@@ -72,7 +72,7 @@ fn change_and_save(make_change: fn(edit Bench)) {
 }
 
 fn wake() {
-  @still_steps = 0
+  @still_ticks = 0
   @revision += 1
 }
 
@@ -148,27 +148,27 @@ pub fn set_both_sides(is_on: Bool) {
   @revision += 1
 }
 
-// Steps are all of one length, so the paper behaves the same on a screen of any rate.
+// Ticks are all of one length, so the paper behaves the same on a screen of any rate.
 task animate {
-  run while @still_steps < steps_to_sleep
+  run while @still_ticks < ticks_to_sleep
 
   var last_frame = await Window.next_frame()
 
-  // Starting half a step ahead keeps a frame that's a little early or late to just one step.
-  var steps_due = 0.5
+  // Starting half a tick ahead keeps a frame that's a little early or late to just one tick.
+  var ticks_due = 0.5
   loop {
     now = await Window.next_frame()
-    steps_due += min((now - last_frame) / 1000.0 / step_seconds, most_steps_a_frame)
+    ticks_due += min((now - last_frame) / 1000.0 / tick_seconds, most_ticks_a_frame)
     last_frame = now
-    while steps_due >= 1.0 {
-      steps_due -= 1.0
-      step()
+    while ticks_due >= 1.0 {
+      ticks_due -= 1.0
+      tick()
     }
   }
 }
 
-fn step() {
-  change_and_save(it => it.step())
-  @still_steps = if @bench.is_still() { @still_steps + 1 } else { 0 }
+fn tick() {
+  change_and_save(it => it.tick())
+  @still_ticks = if @bench.is_still() { @still_ticks + 1 } else { 0 }
   @revision += 1
 }

@@ -2,7 +2,7 @@
 import ./bench { Bench }
 import ./figure { Figure }
 import ./geometry { spot }
-import ./helpers { Setting, grab, handle_pixel, lens_of, run, sides_of, steps_a_second }
+import ./helpers { Setting, grab, handle_pixel, lens_of, run, sides_of, ticks_a_second }
 import ./motion/helpers as motion { expect_rules_to_hold, passes_through_itself }
 import ./rows { rows_of, words_for }
 
@@ -59,12 +59,12 @@ test "a twin's tape stays at its angle until it's removed, whatever is set under
   bench.tape(right)
   bench.stiffen(left, 10, both_sides: true)
   bench.slide_angle_to(left, 100, both_sides: true)
-  run(edit bench, steps_a_second)
+  run(edit bench, ticks_a_second)
   expect hinges_of(bench) == ["10×, pressed to 100°", "10×, pressed to 100°, taped at 148°"]
   bench.relax(left, both_sides: true)
   bench.tape_shut(left, both_sides: true)
   expect hinges_of(bench) == ["being squeezed shut…", "taped at 148°"]
-  run(edit bench, 2 * steps_a_second)
+  run(edit bench, 2 * ticks_a_second)
   expect hinges_of(bench) == ["taped at 175°", "taped at 148°"]
   bench.remove_tape(left, both_sides: true)
   expect rows_of(bench.rig) == []
@@ -74,12 +74,12 @@ test "taping as it is, or removing a tape, ends a twin's squeeze" {
   var bench = Bench(:bird)
   bench.tape_shut(right)
   bench.tape(left, both_sides: true)
-  run(edit bench, steps_a_second)
+  run(edit bench, ticks_a_second)
   expect hinges_of(bench) == ["taped at 148°", "taped at 148°"]
   bench.remove_tape(right)
   bench.tape_shut(right)
   bench.remove_tape(left, both_sides: true)
-  run(edit bench, 2 * steps_a_second)
+  run(edit bench, 2 * ticks_a_second)
   expect rows_of(bench.rig) == []
 }
 
@@ -102,7 +102,7 @@ test "a slide that changes neither is no step, even if the twin's squeeze ends m
   var bench = Bench(:bird)
   bench.tape_shut(right)
   bench.slide_angle_to(left, 147, both_sides: true)
-  run(edit bench, 2 * steps_a_second)
+  run(edit bench, 2 * ticks_a_second)
   bench.slide_angle_to(left, 148, both_sides: true)
   expect bench.rig.is_taped() and hinges_of(bench)[0] == ""
   bench.undo()
@@ -149,19 +149,19 @@ test "every pair is taped shut within two seconds, and only the rear flaps stop 
   var bench = Bench(figure)
   crease = bench.rig.paper.pattern.crease_named("Left {name}")
   bench.tape_shut(crease, both_sides: true)
-  run(edit bench, 2 * steps_a_second)
+  run(edit bench, 2 * ticks_a_second)
   for i, side in sides_of(bench, crease, true) {
     tape = bench.rig.paper.tapes[side] else panic("a {name} wasn't taped")
     expect tape.abs().to_degrees().is_near(F64(degrees[i]), 3.0)
   }
 
-  run(edit bench, 2 * steps_a_second)
+  run(edit bench, 2 * ticks_a_second)
   start = grab(edit bench, figure.handle)
   run(edit bench, 10)
   by = if figure == :bird { spot(150.0, 0.0) } else { spot(60.0, 260.0) }
-  for step in 1..=30 + 3 * steps_a_second {
-    bench.drag(start + by * min(1.0, F64(step) / 30.0), lens_of(bench))
-    bench.step()
+  for tick in 1..=30 + 3 * ticks_a_second {
+    bench.drag(start + by * min(1.0, F64(tick) / 30.0), lens_of(bench))
+    bench.tick()
   }
 
   pixels = (handle_pixel(bench) - start).length()
@@ -181,7 +181,7 @@ test "any pair that's taped shut or pressed to an end comes to rest whole, and c
     :pressed_high => bench.slide_angle_to(crease, 180, both_sides: true)
   }
 
-  for _ in 0..3 * steps_a_second / 10 {
+  for _ in 0..3 * ticks_a_second / 10 {
     run(edit bench, 10)
     expect_rules_to_hold(bench.rig)
     expect not passes_through_itself(bench.rig)

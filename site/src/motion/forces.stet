@@ -117,7 +117,7 @@ fn add_ribs(edit equations: Equations, rig: Rig, guess: [Point]) {
   }
 }
 
-// Over one step, `drag` acts as a spring that holds each crease at the angle that it had.
+// Over one tick, `drag` acts as a spring that holds each crease at the angle that it had.
 fn add_creases(edit equations: Equations, rig: Rig, guess: [Point], drag: F64) {
   for i, crease in rig.paper.pattern.creases {
     start = rig.paper.angle_of(i)

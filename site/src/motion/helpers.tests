@@ -2,8 +2,8 @@ import ../figure { Figure }
 import ../geometry { Point, axes }
 import ./rig { Pull, Rig }
 
-pub fn run(edit rig: Rig, steps: Int) {
-  for _ in 0..steps { rig.step() }
+pub fn run(edit rig: Rig, ticks: Int) {
+  for _ in 0..ticks { rig.tick() }
 }
 
 // A pull on the figure's handle, by `amount` times its usual stroke.

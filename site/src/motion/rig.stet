@@ -10,13 +10,14 @@ import ./spring { Spring, Stiffness, shut_angle }
 import ./stroke { Stroke }
 import ./treatment { Treatment }
 
-pub const step_seconds = 1.0 / 60.0
+// A figure moves a tick at a time. A step is something else, which Undo takes back.
+pub const tick_seconds = 1.0 / 60.0
 
-// The claims about rest count 60 steps to a second.
-claim 60.0 * step_seconds == 1.0
+// The claims about rest count 60 ticks to a second.
+claim 60.0 * tick_seconds == 1.0
 
-// No corner goes farther than this in one step. Time slows down for a figure that's about to.
-const longest_step = 0.1
+// No corner goes farther than this in one tick. Time slows down for a figure that's about to.
+const longest_move = 0.1
 
 // The hand pulls just hard enough to use this share of what the paper can take. The rest is a
 // margin, so that a pull comes to a smooth stop, and isn't refused outright.
@@ -55,12 +56,12 @@ const righted = 0.5
 
 // Paper counts as taut for this long after it last held the hand back, which bridges the gap
 // between two of a held key's repeats.
-const steps_to_slacken = 8
+const ticks_to_slacken = 8
 
-// Time slows down for a figure that moves fast, so a count of steps can't say when a squeeze is
+// Time slows down for a figure that moves fast, so a count of ticks can't say when a squeeze is
 // done. Between these two counts, it ends once the crease is nearly shut or has stopped closing.
-const least_steps_to_shut = 45
-const most_steps_to_shut = 120
+const least_ticks_to_shut = 45
+const most_ticks_to_shut = 120
 const nearly_shut = 172.0.to_radians()
 const least_closing_speed = 10.0.to_radians()
 
@@ -101,7 +102,7 @@ pub type Rig {
   pub readonly is_overturned: Bool = false,
   pub readonly settling: Settling = Settling(none),
   stroke: Stroke = Stroke(),
-  taut_steps: Size = 0,
+  taut_ticks: Size = 0,
   travel: F64,
   squeeze: F64 = 0.0,
   standing_strain: F64 = 0.0,
@@ -113,7 +114,7 @@ pub type Rig {
   claim every method except [remove_tape, take_work_of] { keeps_tapes(old @paper, @paper) }
 
   // Any change starts the count toward rest again, so that a figure which has stopped answers it.
-  claim every pub method except [pull_on, step] { @settling.is_fresh() }
+  claim every pub method except [pull_on, tick] { @settling.is_fresh() }
 
 // Every crease has the same stiffness, resting angle and tape, and the same ones are being
 // squeezed.
@@ -155,7 +156,7 @@ pub fn Rig.with_work(self, work: [Treatment], take shape: List<Point>, vigor: F6
   springs = work.map(treatment => Spring {
     stiffness: treatment.stiffness,
     pressed_to: treatment.pressed_to,
-    steps_to_tape: if treatment.tape is :squeezing { most_steps_to_shut } else { 0 },
+    ticks_to_tape: if treatment.tape is :squeezing { most_ticks_to_shut } else { 0 },
   })
 
   // Only a pull could have kept the figure from its first shape, unless its work does.
@@ -233,7 +234,7 @@ pub fn Rig.relax(edit self, crease: Size) {
 pub fn Rig.tape(edit self, crease: Size) {
   claim adds_tape(old @paper, @paper, crease)
 
-  @springs[crease].steps_to_tape = 0
+  @springs[crease].ticks_to_tape = 0
   @paper.tape(crease)
   @stir()
 }
@@ -242,10 +243,10 @@ pub fn Rig.tape(edit self, crease: Size) {
 pub fn Rig.tape_shut(edit self, crease: Size) {
   claim identical(@paper, old @paper)
   claim crease < @springs.size
-    and (@paper.tapes[crease] is not none or 0 < @springs[crease].steps_to_tape <= 2 * 60)
+    and (@paper.tapes[crease] is not none or 0 < @springs[crease].ticks_to_tape <= 2 * 60)
 
   if @paper.tapes[crease] is none {
-    @springs[crease].steps_to_tape = most_steps_to_shut
+    @springs[crease].ticks_to_tape = most_ticks_to_shut
     @loosen_grip()
   }
 
@@ -255,7 +256,7 @@ pub fn Rig.tape_shut(edit self, crease: Size) {
 pub fn Rig.remove_tape(edit self, crease: Size) {
   claim removes_tape(old @paper, @paper, crease) and not @springs[crease].is_shutting()
 
-  @springs[crease].steps_to_tape = 0
+  @springs[crease].ticks_to_tape = 0
   @paper.remove_tape(crease)
   @stir()
 }
@@ -270,7 +271,7 @@ pub fn Rig.take_work_of(edit self, other: Rig) {
   velocities = other.velocities.map(_ => origin)
   self = Rig { ..other, velocities, held: @held, pin: @pin, pull: @pull }
   for edit spring in @springs {
-    if spring.is_shutting() { spring.steps_to_tape = most_steps_to_shut }
+    if spring.is_shutting() { spring.ticks_to_tape = most_ticks_to_shut }
   }
 
   // The pin may have been in another corner then. Only rounding could make the paper refuse this.
@@ -301,7 +302,7 @@ pub fn Rig.pull_on(edit self, pull: Pull, by: Point? = none) {
   // Any other leaves it at least a second to follow. Only a tremor doesn't start the count afresh.
   claim if is_new {
     identical(@pull, some(pull))
-      and @settling.steps <= 60
+      and @settling.ticks <= 60
       and (@settling.is_fresh() or (old @settling).is_within_a_tremor(pull))
   }
 
@@ -322,7 +323,7 @@ pub fn Rig.let_go(edit self) {
 fn Rig.loosen_grip(edit self) {
   @grip = 1.0
   @sag = 0.0
-  @taut_steps = 0
+  @taut_ticks = 0
 }
 
 // The pull that the paper feels. The hand goes slack while a crease is being squeezed shut, or the
@@ -354,7 +355,7 @@ pub fn Rig.crease_drag(self) -> F64 {
 }
 
 // Whether the hand wants to go farther than the paper will.
-pub fn Rig.is_taut(self) -> Bool { @taut_steps > 0 }
+pub fn Rig.is_taut(self) -> Bool { @taut_ticks > 0 }
 
 // It takes less to stay taut than to become so, or the caption would flicker at the line.
 fn Rig.is_held_back(self) -> Bool {
@@ -367,16 +368,16 @@ fn Rig.is_held_back(self) -> Bool {
 // Whether the hand has stopped feeling for a harder pull.
 fn Rig.has_eased(self) -> Bool { @settling.has_eased or @stroke.has_rebounded }
 
-// Whether another step would change nothing that shows.
+// Whether another tick would change nothing that shows.
 pub fn Rig.is_still(self) -> Bool {
   @top_speed() * @settling.pace() < still_speed and not @is_shutting()
 }
 
-pub fn Rig.step(edit self) {
+pub fn Rig.tick(edit self) {
   // A squeeze ends in a tape by the time that its count runs out, and no other crease is taped.
   claim every i, spring in old @springs {
     i < @springs.size
-      and @springs[i].steps_to_tape <= max(spring.steps_to_tape - 1, 0)
+      and @springs[i].ticks_to_tape <= max(spring.ticks_to_tape - 1, 0)
       and if spring.is_shutting() and not @springs[i].is_shutting() {
         @paper.tapes[i] is not none or not @paper.angle_of(i).is_finite()
       } else {
@@ -384,28 +385,28 @@ pub fn Rig.step(edit self) {
       }
   }
 
-  // While a pull is left alone, its steps are counted, and after three seconds nothing moves.
+  // While a pull is left alone, its ticks are counted, and after three seconds nothing moves.
   claim identical(@pull, old @pull)
-  claim if @pull is not none { @settling.steps == old @settling.steps + 1 }
-  claim if @settling.steps >= 3 * 60 { identical(@paper.points, old @paper.points) }
+  claim if @pull is not none { @settling.ticks == old @settling.ticks + 1 }
+  claim if @settling.ticks >= 3 * 60 { identical(@paper.points, old @paper.points) }
 
-  // For two seconds after a change, every step tries to move it.
-  claim @settling.steps <= old @settling.steps + 1
-  claim if @settling.steps <= 2 * 60 { Rig.move called }
+  // For two seconds after a change, every tick tries to move it.
+  claim @settling.ticks <= old @settling.ticks + 1
+  claim if @settling.ticks <= 2 * 60 { Rig.move called }
 
-  if @is_worked() { @settling.count_step() }
+  if @is_worked() { @settling.count_tick() }
   if not @settling.has_stopped() { @move() }
-  @taut_steps = if @is_held_back() { steps_to_slacken } else { max(@taut_steps - 1, 0) }
+  @taut_ticks = if @is_held_back() { ticks_to_slacken } else { max(@taut_ticks - 1, 0) }
   for crease in 0..@springs.size {
     if not @springs[crease].is_shutting() { continue }
-    @springs[crease].steps_to_tape -= 1
-    if @is_squeezed_enough(crease) { @springs[crease].steps_to_tape = 0 }
+    @springs[crease].ticks_to_tape -= 1
+    if @is_squeezed_enough(crease) { @springs[crease].ticks_to_tape = 0 }
     if not @springs[crease].is_shutting() { @paper.tape(crease) }
   }
 }
 
 fn Rig.is_squeezed_enough(self, crease: Size) -> Bool {
-  most_steps_to_shut - @springs[crease].steps_to_tape >= least_steps_to_shut
+  most_ticks_to_shut - @springs[crease].ticks_to_tape >= least_ticks_to_shut
     and (@paper.angle_of(crease).abs() >= nearly_shut
       or @closing_speed(crease) < least_closing_speed)
 }
@@ -432,14 +433,14 @@ fn Rig.is_shutting(self) -> Bool { @springs.any(spring => spring.is_shutting()) 
 // If the paper refuses a move, a shorter one is tried.
 fn Rig.move(edit self) {
   claim identical(@paper.tapes, old @paper.tapes) and identical(@springs, old @springs)
-  claim identical(@pull, old @pull) and @settling.steps == old @settling.steps
+  claim identical(@pull, old @pull) and @settling.ticks == old @settling.ticks
 
   upright = uprightness(@home, @paper.points)
   @is_overturned = upright < 0.0 or (@is_overturned and (upright < righted or @is_taut()))
-  contacts = contacts_within(longest_step, @paper.pattern, @paper.points)
-  var seconds = min(step_seconds, 0.7 * longest_step / @top_speed()) * @settling.pace()
+  contacts = contacts_within(longest_move, @paper.pattern, @paper.points)
+  var seconds = min(tick_seconds, 0.7 * longest_move / @top_speed()) * @settling.pace()
   for _ in 0..4 {
-    if @try_step(contacts, seconds) {
+    if @try_move(contacts, seconds) {
       @return_pin(seconds)
       if @is_hand_light() { @note_standing_load() }
       load = @added_load()
@@ -456,10 +457,10 @@ fn Rig.move(edit self) {
   @scale_forces(0.5, 0.7)
 }
 
-fn Rig.try_step(edit self, contacts: [Contact], seconds: F64) -> Bool {
+fn Rig.try_move(edit self, contacts: [Contact], seconds: F64) -> Bool {
   points = propose(self, contacts, seconds)
   moves = List.filled_by(points.size, i => points[i] - @paper.points[i])
-  if moves.any(move => move.length() > longest_step) { return false }
+  if moves.any(move => move.length() > longest_move) { return false }
   if contacts.any(contact => is_breached(contact, points)) { return false }
   if is_pierced(@paper.pattern, points) or not @paper.move_to(points) { return false }
   @velocities = moves.map(move => move / seconds)
@@ -477,7 +478,7 @@ fn Rig.return_pin(edit self, seconds: F64) {
   @pin += way * min(1.0, pin_speed * seconds / way.length())
 }
 
-// Notes the ground that the pulled corner gained or lost in the step that it has just taken.
+// Notes the ground that the pulled corner gained or lost in the tick that it has just taken.
 fn Rig.feel_corner(edit self, load: F64, seconds: F64) {
   pull = @felt_pull() else return
   lag = pull.lag_from(@paper.points[pull.corner])
@@ -485,7 +486,7 @@ fn Rig.feel_corner(edit self, load: F64, seconds: F64) {
   given = giving_speed * max(0.0, load - hand_load) * seconds
   @sag = (@sag - gain).clamp(0.0, lag.length()) - given
   if load > hand_load { @stroke.note_overload() }
-  @stroke.note_step(gain, lag.length(), load < slack_load)
+  @stroke.note_tick(gain, lag.length(), load < slack_load)
 }
 
 // Whether there's no pull, or one that's too gentle to load the paper.
@@ -501,7 +502,7 @@ fn Rig.note_standing_load(edit self) {
   @standing_squeeze = max(@squeeze, 0.0)
 }
 
-// By what factor the creases ease off or recover after a step.
+// By what factor the creases ease off or recover after a tick.
 fn Rig.vigor_change(self) -> F64 {
   (load, is_light) = (@load(), @is_hand_light())
 

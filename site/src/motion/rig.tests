@@ -76,7 +76,7 @@ test "a figure that's pushed shut doesn't pass through itself" (figure: Figure) 
   var rig = figure.rig()
   rig.pull_on(pull_of(figure, rig, -1.0))
   for _ in 0..60 {
-    rig.step()
+    rig.tick()
     expect not passes_through_itself(rig)
   }
 }
@@ -87,7 +87,7 @@ test "the bird's layers keep their order as it springs back" {
   tug(edit rig, :bird, 3.0)
   rig.let_go()
   for _ in 0..150 {
-    rig.step()
+    rig.tick()
     expect not passes_through_itself(rig)
   }
 
@@ -126,7 +126,7 @@ fn handle_roughly(figure: Figure, seed: Int) {
   for _ in 0..10 {
     meddle(edit rig, edit rng)
     for _ in 0..25 {
-      rig.step()
+      rig.tick()
       expect not passes_through_itself(rig)
       expect_rules_to_hold(rig)
     }

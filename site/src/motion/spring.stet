@@ -12,10 +12,10 @@ const pressed_firmness = 100.0
 const shutting_firmness = 1_000.0
 pub const shut_angle = 176.0.to_radians()
 
-// While the crease is being squeezed shut, it's taped within `steps_to_tape`.
-pub data Spring { stiffness: Stiffness = 1, pressed_to: F64? = none, steps_to_tape: Size = 0 }
+// While the crease is being squeezed shut, it's taped within `ticks_to_tape`.
+pub data Spring { stiffness: Stiffness = 1, pressed_to: F64? = none, ticks_to_tape: Size = 0 }
 
-pub fn Spring.is_shutting(self) -> Bool { @steps_to_tape > 0 }
+pub fn Spring.is_shutting(self) -> Bool { @ticks_to_tape > 0 }
 
 pub fn Spring.resting_angle(self, crease: Crease) -> F64 { @pressed_to else crease.angle }
 

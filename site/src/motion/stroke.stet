@@ -41,9 +41,9 @@ pub fn Stroke.note_overload(edit self) {
   if @lost is none { @lost = 0.0 }
 }
 
-// Notes a step that took the corner `gain` toward the hand, and left it `lag` behind. The paper has
+// Notes a tick that took the corner `gain` toward the hand, and left it `lag` behind. The paper has
 // rebounded if the corner has lost ground, though there's stretch to spare.
-pub fn Stroke.note_step(edit self, gain: F64, lag: F64, has_slack: Bool) {
+pub fn Stroke.note_tick(edit self, gain: F64, lag: F64, has_slack: Bool) {
   lost_before = @lost else return
   lost = (lost_before - gain).clamp(0.0, lag)
   @lost = lost

@@ -5,34 +5,34 @@ fn rebounded() -> Stroke {
   var stroke = Stroke()
   _ = stroke.follow(point(0.3, 0.0, 0.0))
   stroke.note_overload()
-  stroke.note_step(-0.02, 0.1, true)
+  stroke.note_tick(-0.02, 0.1, true)
   stroke
 }
 
 test "paper only rebounds after an overload, by falling back until it's slack" {
   var stroke = Stroke()
-  stroke.note_step(-0.02, 0.1, true)
+  stroke.note_tick(-0.02, 0.1, true)
   expect not stroke.has_rebounded
   stroke.note_overload()
-  stroke.note_step(-0.001, 0.1, true)
-  stroke.note_step(-0.02, 0.1, false)
+  stroke.note_tick(-0.001, 0.1, true)
+  stroke.note_tick(-0.02, 0.1, false)
   expect not stroke.has_rebounded
-  stroke.note_step(0.0, 0.1, true)
+  stroke.note_tick(0.0, 0.1, true)
   expect stroke.has_rebounded
 }
 
 test "a rebound is forgotten once the corner has made up all of its ground" {
   var stroke = rebounded()
-  stroke.note_step(0.019, 0.1, false)
+  stroke.note_tick(0.019, 0.1, false)
   expect stroke.has_rebounded
-  stroke.note_step(0.002, 0.1, false)
+  stroke.note_tick(0.002, 0.1, false)
   expect not stroke.has_rebounded
 }
 
 test "a stroke outlasts a wobble, but not a turn" {
   var stroke = rebounded()
-  for step in 0..100 {
-    _ = stroke.follow(point(0.001, if step % 2 == 0 { 0.01 } else { -0.01 }, 0.0))
+  for tick in 0..100 {
+    _ = stroke.follow(point(0.001, if tick % 2 == 0 { 0.01 } else { -0.01 }, 0.0))
   }
 
   expect stroke.has_rebounded
