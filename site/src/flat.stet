@@ -5,7 +5,7 @@ import ./picture/brush { Pen, keep_painted }
 import ./picture/fit { Fit }
 import ./picture/sheet
 import ./studio
-import ./work { hardest_working }
+import ./deflection { most_deflected }
 
 fn paint(pen: Pen, size: Spot) { sheet.paint(pen, studio.bench, studio.both_sides, size) }
 
@@ -53,22 +53,22 @@ pub view FlatPattern() {
 }
 
 pub view HardestWorking() {
-  live working = hardest_working(studio.bench.rig, 3)
+  live deflections = most_deflected(studio.bench.rig, 3)
 
   <section class="working" aria-label="Working hardest">
     <h2>"Working hardest"</h2>
-    if @working.is_empty() {
+    if @deflections.is_empty() {
       <p class="muted">
         "Every crease is at rest. Pull a corner to see which ones take the motion."
       </p>
     } else {
       <ol>
-        for i, work in @working key i {
-          <li class={if work.is_opening { "opening" } else { "closing" }}>
-            <span>{studio.bench.rig.paper.pattern.creases[work.crease].name}</span>
-            <span class="bar" style.width="{min(100.0, work.degrees / 1.2).round()}%"></span>
+        for i, deflection in @deflections key i {
+          <li class={if deflection.is_opening { "opening" } else { "closing" }}>
+            <span>{studio.bench.rig.paper.pattern.creases[deflection.crease].name}</span>
+            <span class="bar" style.width="{min(100.0, deflection.degrees / 1.2).round()}%"></span>
             <span class="number">
-              "{work.degrees.to_fixed(0)}° {if work.is_opening { "opened" } else { "closed" }}"
+              "{deflection.degrees.to_fixed(0)}° {if deflection.is_opening { "opened" } else { "closed" }}"
             </span>
           </li>
         }

@@ -3,11 +3,12 @@
 import extra/undo
 import ./motion/rig { Rig }
 
-pub type Slider = stiffness | resting_angle
+// What a slider sets.
+pub type Property = stiffness | resting_angle
 
 // A move of one crease's slider, which may still be going on, and may set its twin too. It isn't
 // recorded until it ends, since one that changes nothing is no step, and has to leave Redo alone.
-data Slide { crease: Size, twin: Size?, slider: Slider, before: Frozen<Rig> }
+data Slide { crease: Size, twin: Size?, property: Property, before: Frozen<Rig> }
 
 fn Slide.is_step(self, now: Rig) -> Bool {
   @has_set(@crease, now) or (@twin is some(twin) and @has_set(twin, now))
@@ -75,13 +76,14 @@ fn History.record(edit self, before: Frozen<Rig>, source: Source) {
 }
 
 // Notes that a slider is about to move. Its moves are all one step, until the slide is ended.
-pub fn History.note_slide(edit self, crease: Size, twin: Size?, slider: Slider, now: Rig) {
-  if @slide is some(slide) and (slide.crease, slide.twin, slide.slider) == (crease, twin, slider) {
+pub fn History.note_slide(edit self, crease: Size, twin: Size?, property: Property, now: Rig) {
+  if @slide is some(slide)
+      and (slide.crease, slide.twin, slide.property) == (crease, twin, property) {
     return
   }
 
   @end_slide(now)
-  @slide = Slide { crease, twin, slider, before: Frozen.of(now) }
+  @slide = Slide { crease, twin, property, before: Frozen.of(now) }
 }
 
 // Whether a slide is going on, and its crease wasn't pressed when it began.

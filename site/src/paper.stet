@@ -175,7 +175,7 @@ pub fn Paper.remove_tape(edit self, crease: Size) {
   @tapes[crease] = none
 }
 
-// The most that any face is stretched or squeezed in any direction, as a fraction.
+// The most that any face is stretched or shrunk in any direction, as a fraction.
 pub fn Paper.stretch(self) -> F64 {
   // The gauge never hides a face's stretch, and never runs off its end.
   claim every face in @pattern.faces { strain_across(@pattern, @points, face) <= result }

@@ -1,4 +1,4 @@
-// The figures that have been put aside, while another is on the stage.
+// The figures that wait while another is on the stage.
 import ./bench { Bench }
 import ./figure { Figure }
 

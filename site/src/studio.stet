@@ -1,4 +1,4 @@
-// The page's state: the figure that's on the stage, and those that have been put aside.
+// The page's state: the figure that's on the stage, and those that are on the shelf.
 import ./bench { Bench }
 import ./figure { Figure }
 import ./history { Source }

@@ -53,7 +53,7 @@ fn is_above(a: Point, b: Point, c: Point, d: Point) -> Bool {
   (b - a).cross(c - a).dot(d - a) > 0.0
 }
 
-// The most that any line is stretched or squeezed, of many that are ruled from each corner of a
+// The most that any line is stretched or shrunk, of many that are ruled from each corner of a
 // face to its far side. It shares nothing with the code that measures stretch.
 pub fn measured_stretch(rig: Rig) -> F64 {
   (corners, points) = (rig.paper.pattern.corners, rig.paper.points)

@@ -84,9 +84,10 @@ pub fn Pull.lag_from(self, at: Point) -> Point { @to - at - @sight * @sight.dot(
 
 // `home` is the shape as first folded, and `travel` is how far its creases can open from there.
 // `grip` scales the hand's force, and `vigor` the creases'. `sag` is how far the pulled corner is
-// behind the ground that the hand is holding, and is negative while the hand gives way. `squeeze`
-// is the largest share of the paper's thickness by which two layers are pressed together.
-// `standing_strain` and `standing_squeeze` are what the paper had when the hand was last light.
+// behind the ground that the hand is holding, and is negative while the hand gives way.
+// `layer_load` is the largest share of the paper's thickness by which two layers are pressed
+// together. `standing_strain` and `standing_layer_load` are what the paper had when the hand was
+// last light.
 pub type Rig {
   pub readonly paper: Paper,
   pub readonly home: List<Point>,
@@ -104,9 +105,9 @@ pub type Rig {
   stroke: Stroke = Stroke(),
   taut_ticks: Size = 0,
   travel: F64,
-  squeeze: F64 = 0.0,
+  layer_load: F64 = 0.0,
   standing_strain: F64 = 0.0,
-  standing_squeeze: F64 = 0.0,
+  standing_layer_load: F64 = 0.0,
 }
   // The hand and the pin never have the same corner.
   claim if @pull is some(pull) { pull.corner != @held }
@@ -161,7 +162,7 @@ pub fn Rig.with_work(self, work: [Treatment], take shape: List<Point>, vigor: F6
 
   // Only a pull could have kept the figure from its first shape, unless its work does.
   given = Rig { ..self, paper, springs, vigor }
-  if given.is_worked() { given } else { Rig { ..self, springs } }
+  if given.is_kept_from_home() { given } else { Rig { ..self, springs } }
 }
 
 pub fn Rig.swing_of(self, crease: Size) -> Swing {
@@ -394,7 +395,7 @@ pub fn Rig.tick(edit self) {
   claim @settling.ticks <= old @settling.ticks + 1
   claim if @settling.ticks <= 2 * 60 { Rig.move called }
 
-  if @is_worked() { @settling.count_tick() }
+  if @is_kept_from_home() { @settling.count_tick() }
   if not @settling.has_stopped() { @move() }
   @taut_ticks = if @is_held_back() { ticks_to_slacken } else { max(@taut_ticks - 1, 0) }
   for crease in 0..@springs.size {
@@ -420,7 +421,7 @@ fn Rig.closing_speed(self, number: Size) -> F64 {
 
 // Whether anything keeps the figure from its first shape. If not, it's never cut short on its way
 // back there.
-fn Rig.is_worked(self) -> Bool {
+fn Rig.is_kept_from_home(self) -> Bool {
   @pull is not none or @is_taped() or @is_pressed() or @is_shutting()
 }
 
@@ -464,7 +465,8 @@ fn Rig.try_move(edit self, contacts: [Contact], seconds: F64) -> Bool {
   if contacts.any(contact => is_breached(contact, points)) { return false }
   if is_pierced(@paper.pattern, points) or not @paper.move_to(points) { return false }
   @velocities = moves.map(move => move / seconds)
-  @squeeze = contacts.map(contact => 1.0 - contact.gap_in(@paper.points) / thickness).max() else 0.0
+  @layer_load =
+    contacts.map(contact => 1.0 - contact.gap_in(@paper.points) / thickness).max() else 0.0
   true
 }
 
@@ -499,7 +501,7 @@ fn Rig.is_hand_light(self) -> Bool {
 fn Rig.note_standing_load(edit self) {
   strain = @strain()
   @standing_strain = if strain < slight_strain { 0.0 } else { min(strain, spring_load) }
-  @standing_squeeze = max(@squeeze, 0.0)
+  @standing_layer_load = max(@layer_load, 0.0)
 }
 
 // By what factor the creases ease off or recover after a tick.
@@ -527,7 +529,7 @@ fn Rig.scale_forces(edit self, hand: F64, springs: F64) {
 }
 
 // The share that's in use of what the paper can take.
-fn Rig.load(self) -> F64 { max(@strain(), @squeeze) }
+fn Rig.load(self) -> F64 { max(@strain(), @layer_load) }
 
 // The same, for its faces and its tapes alone.
 fn Rig.strain(self) -> F64 { max(@paper.stretch() / stretch_limit, @tape_load()) }
@@ -539,18 +541,20 @@ pub fn Rig.tape_load(self) -> F64 { @paper.slip() / slip_limit }
 fn Rig.added_load(self) -> F64 {
   if not (@is_taped() or @is_pressed()) { return @load() }
   strain = (@strain() - @standing_strain) / (1.0 - @standing_strain)
-  max(max(strain, @added_squeeze()), 0.0)
+  max(max(strain, @added_layer_load()), 0.0)
 }
 
-// The creases are always allowed their full squeeze. One that's shut can leave two layers just
+// The creases are always allowed their full load. One that's shut can leave two layers just
 // touching, with nowhere to go, and even a gentle pull then presses those hard together.
-fn Rig.added_squeeze(self) -> F64 { (@squeeze - spring_load) / (1.0 - least_gap - spring_load) }
+fn Rig.added_layer_load(self) -> F64 {
+  (@layer_load - spring_load) / (1.0 - least_gap - spring_load)
+}
 
 // How hard the layers hold the hand back, as a share of what they can take. Any that a tape or a
-// pressed crease had already squeezed count only as the pull adds to that, or as the hand feels it.
-pub fn Rig.pulled_squeeze(self) -> F64 {
-  if not (@is_taped() or @is_pressed()) { return @squeeze }
-  max(@squeeze - @standing_squeeze, @added_squeeze())
+// pressed crease had already loaded count only as the pull adds to that, or as the hand feels it.
+pub fn Rig.pulled_layer_load(self) -> F64 {
+  if not (@is_taped() or @is_pressed()) { return @layer_load }
+  max(@layer_load - @standing_layer_load, @added_layer_load())
 }
 
 fn Rig.top_speed(self) -> F64 {

@@ -4,7 +4,7 @@ import ./rig { Rig }
 
 fn degrees_of(rig: Rig, crease: Size) -> F64 { rig.paper.angle_of(crease).to_degrees() }
 
-test "a stiffened crease does less of the work" {
+test "a stiffened crease takes less of the motion" {
   var plain = Figure.bird.rig(), stiffened = Figure.bird.rig()
   crease = plain.paper.pattern.crease_named("Left wing hinge")
   stiffened.stiffen(crease, 100)

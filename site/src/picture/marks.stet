@@ -3,7 +3,7 @@ import browser
 import ../geometry { Spot }
 import ../paper { Paper }
 import ../pattern { Face }
-import ../work { Work }
+import ../deflection { Deflection }
 import ./brush { Pen }
 import ./color { hex }
 import ./polygon { Polygon, clip }
@@ -20,9 +20,9 @@ const tape_width = 0.085
 pub const match_color = hex(0xb6ffb0).faded(0.8)
 
 // A bright core in a soft halo. `width` is the core's at its brightest.
-pub fn paint_glow(pen: Pen, from: Spot, to: Spot, work: Work, width: F64) {
-  color = if work.is_opening { opening_color } else { closing_color }
-  brightness = work.brightness()
+pub fn paint_glow(pen: Pen, from: Spot, to: Spot, deflection: Deflection, width: F64) {
+  color = if deflection.is_opening { opening_color } else { closing_color }
+  brightness = deflection.brightness()
   brush.line(pen, from, to, 3.6 * width * brightness, color.faded(0.22 * brightness))
   brush.line(
     pen,

@@ -2,7 +2,7 @@
 import browser
 import ../bench { Bench }
 import ../geometry { Point, Spot, Triangle, point }
-import ../work { work_of }
+import ../deflection { deflection_of }
 import ./brush { Pen }
 import ./camera { Lens }
 import ./color { hex }
@@ -77,7 +77,10 @@ fn paint_sides(pen: Pen, bench: Bench, number: Size, outline: Polygon) {
     brush.line(pen, from, to, 1.0, edge_color)
 
     crease = pattern.crease_along(side) else continue
-    if work_of(bench.rig, crease) is some(work) { paint_glow(pen, from, to, work, 1.3) }
+    if deflection_of(bench.rig, crease) is some(deflection) {
+      paint_glow(pen, from, to, deflection, 1.3)
+    }
+
     if crease == bench.chosen { brush.line(pen, from, to, 2.0, chosen_color) }
   }
 }

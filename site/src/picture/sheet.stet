@@ -3,7 +3,7 @@ import browser
 import ../bench { Bench }
 import ../geometry { Spot }
 import ../motion/spring { Spring }
-import ../work { work_of }
+import ../deflection { deflection_of }
 import ./brush { Pen }
 import ./color { Color, hex }
 import ./fit { Fit }
@@ -28,7 +28,9 @@ pub fn paint(pen: Pen, bench: Bench, both_sides: Bool, size: Spot) {
   paint_lines(pen, bench, fit)
   for crease in 0..pattern.creases.size {
     (from, to) = fit.ends_of(pattern, crease)
-    if work_of(bench.rig, crease) is some(work) { paint_glow(pen, from, to, work, 3.4) }
+    if deflection_of(bench.rig, crease) is some(deflection) {
+      paint_glow(pen, from, to, deflection, 3.4)
+    }
   }
 
   for face in pattern.faces {

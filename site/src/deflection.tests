@@ -3,8 +3,8 @@ import ./geometry { axes }
 import ./motion/helpers { run, tug }
 import ./motion/rig { Pull }
 
-test "nothing works in a figure at rest" (figure: Figure) {
-  expect hardest_working(figure.rig(), 3).is_empty()
+test "no crease is deflected in a figure at rest" (figure: Figure) {
+  expect most_deflected(figure.rig(), 3).is_empty()
 }
 
 fn part_cheeks(edit rig: Rig, distance: F64) {
@@ -20,24 +20,24 @@ test "the beak's creases open as it's pulled wide, and close as it's pushed" {
 
   // The cheeks are each 0.75 from the throat, and have gone from 0.814 apart to 1.104.
   expected = 2.0 * ((0.552 / 0.75).asin() - (0.407 / 0.75).asin()).to_degrees()
-  work = work_of(rig, throat) else panic("the throat is working")
-  expect work.is_opening and work.degrees.is_near(expected, 1.0)
+  deflection = deflection_of(rig, throat) else panic("the throat is working")
+  expect deflection.is_opening and deflection.degrees.is_near(expected, 1.0)
 
   part_cheeks(edit rig, -0.12)
-  expect work_of(rig, throat)?.is_opening == false
+  expect deflection_of(rig, throat)?.is_opening == false
 }
 
-test "the hardest working come first, and a taped crease isn't among them" {
+test "the most deflected come first, and a taped crease isn't among them" {
   var rig = Figure.bird.rig()
   tug(edit rig, :bird, 0.5)
-  top = hardest_working(rig, 3)
+  top = most_deflected(rig, 3)
   expect top.size == 3
   for crease in 0..rig.springs.size {
-    is_listed = top.any(work => work.crease == crease)
+    is_listed = top.any(deflection => deflection.crease == crease)
     expect is_listed or rig.opening_of(crease).abs().to_degrees() < top[2].degrees + 1.0
   }
 
   rig.tape(top[0].crease)
   run(edit rig, 1)
-  expect work_of(rig, top[0].crease) is none
+  expect deflection_of(rig, top[0].crease) is none
 }
