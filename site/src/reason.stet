@@ -54,8 +54,9 @@ fn first_that_fits(rig: Rig, given: Reason?) -> Reason? {
   }
 
   if stretch_threshold.is_met(rig.paper.stretch(), given == stretch) { return stretch }
-  if load_threshold.is_met(rig.pulled_layer_load(), given == layers) { return layers }
-  if rig.is_taped() and load_threshold.is_met(rig.tape_load(), given is some(:tape)) {
+  load = rig.load()
+  if load_threshold.is_met(load.blamed_on_layers(), given == layers) { return layers }
+  if rig.is_taped() and load_threshold.is_met(load.tapes, given is some(:tape)) {
     return Reason.tape
   }
 

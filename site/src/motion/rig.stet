@@ -1,9 +1,10 @@
 // A figure in motion: its paper, the pin that holds one corner and the hand that pulls another.
 import ../geometry { Point, origin }
-import ../paper { Paper, adds_tape, keeps_tapes, removes_tape, slip_limit, stretch_limit }
+import ../paper { Paper, adds_tape, keeps_tapes, removes_tape }
 import ./contacts { Contact, contacts_within, is_pierced, thickness }
 import ./forces { grip_per_sag, hand_lead, propose, uprightness }
 import ./hinges { Swing, levers_of }
+import ./load { Load, Standing, least_gap, spring_load }
 import ./ribs { Rib, ribs_of }
 import ./settling { Settling }
 import ./spring { Spring, Stiffness, shut_angle }
@@ -31,18 +32,10 @@ const slack_load = 0.475
 // The hand gives ground only while the paper is overloaded, at this speed times the overload.
 const giving_speed = 1.2
 
-// Creases that fight each other ease off, too, once they use this share.
-const spring_load = 0.75
 const weakest_vigor = 0.001
 
-// A tape or a pressed crease can load the paper by itself, and the hand's share comes on top of
-// that. A hand with less than `light_grip` adds next to nothing, so the load that it finds is the
-// creases' own. Less than `slight_strain` isn't allowed for.
+// A hand with less grip than this adds next to nothing, so the load that it finds is standing.
 const light_grip = 0.25
-const slight_strain = 0.1
-
-// Two layers mustn't close in once they're within this share of the paper's thickness.
-const least_gap = 0.1
 
 // The creases' drag in paper that's fully loaded, and what the strongest grip adds to that.
 const loaded_drag = 1.0
@@ -85,9 +78,7 @@ pub fn Pull.lag_from(self, at: Point) -> Point { @to - at - @sight * @sight.dot(
 // `home` is the shape as first folded, and `travel` is how far its creases can open from there.
 // `grip` scales the hand's force, and `vigor` the creases'. `sag` is how far the pulled corner is
 // behind the ground that the hand is holding, and is negative while the hand gives way.
-// `layer_load` is the largest share of the paper's thickness by which two layers are pressed
-// together. `standing_strain` and `standing_layer_load` are what the paper had when the hand was
-// last light.
+// `layer_load` is as the last move left it.
 pub type Rig {
   pub readonly paper: Paper,
   pub readonly home: List<Point>,
@@ -106,8 +97,7 @@ pub type Rig {
   taut_ticks: Size = 0,
   travel: F64,
   layer_load: F64 = 0.0,
-  standing_strain: F64 = 0.0,
-  standing_layer_load: F64 = 0.0,
+  standing: Standing = Standing(),
 }
   // The hand and the pin never have the same corner.
   claim if @pull is some(pull) { pull.corner != @held }
@@ -351,7 +341,7 @@ fn Rig.take_up_sag(edit self) {
 // without overshooting, and a firm hand that moves in jerks doesn't shake the light flaps.
 pub fn Rig.crease_drag(self) -> F64 {
   if @felt_pull() is none { return 0.0 }
-  load = @load()
+  load = @load().total()
   loaded_drag * load * load + gripped_drag * @grip / strongest_grip
 }
 
@@ -363,7 +353,7 @@ fn Rig.is_held_back(self) -> Bool {
   pull = @felt_pull() else return false
   (lag_share, load_share) = if @is_taut() { (0.25, 0.6) } else { (0.5, 0.8) }
   pull.lag_from(@paper.points[pull.corner]).length() > lag_share * hand_lead
-    and (@added_load() > load_share * hand_load or @has_eased())
+    and (@load().added() > load_share * hand_load or @has_eased())
 }
 
 // Whether the hand has stopped feeling for a harder pull.
@@ -443,10 +433,10 @@ fn Rig.move(edit self) {
   for _ in 0..4 {
     if @try_move(contacts, seconds) {
       @return_pin(seconds)
-      if @is_hand_light() { @note_standing_load() }
-      load = @added_load()
-      @feel_corner(load, seconds)
-      @scale_forces((hand_load / load).sqrt().clamp(0.7, 1.15), @vigor_change())
+      if @is_hand_light() { @standing = @load().as_standing() }
+      load = @load()
+      @feel_corner(load.added(), seconds)
+      @scale_forces((hand_load / load.added()).sqrt().clamp(0.7, 1.15), @vigor_change(load))
       return
     }
 
@@ -498,22 +488,17 @@ fn Rig.is_hand_light(self) -> Bool {
   @grip * lead + grip_per_sag * max(@sag, 0.0) < light_grip
 }
 
-fn Rig.note_standing_load(edit self) {
-  strain = @strain()
-  @standing_strain = if strain < slight_strain { 0.0 } else { min(strain, spring_load) }
-  @standing_layer_load = max(@layer_load, 0.0)
-}
-
 // By what factor the creases ease off or recover after a tick.
-fn Rig.vigor_change(self) -> F64 {
-  (load, is_light) = (@load(), @is_hand_light())
+fn Rig.vigor_change(self, load: Load) -> F64 {
+  is_light = @is_hand_light()
 
   // Creases that have eased off during a pull stay so until the hand has room to pull again. With
   // one pressed they wait for a light hand too, or it would take up whatever room the pull made.
-  must_wait = @felt_pull() is not none and (load > hand_load or (@is_pressed() and not is_light))
+  must_wait =
+    @felt_pull() is not none and (load.total() > hand_load or (@is_pressed() and not is_light))
 
   // They ease off under their own load, but don't go limp under the hand's share on top of it.
-  felt = if is_light { load } else { @added_load() }
+  felt = if is_light { load.total() } else { load.added() }
   (spring_load / felt).clamp(0.7, if must_wait { 1.0 } else { 1.1 })
 }
 
@@ -528,33 +513,8 @@ fn Rig.scale_forces(edit self, hand: F64, springs: F64) {
   @vigor = (@vigor * springs).clamp(weakest_vigor, most_vigor)
 }
 
-// The share that's in use of what the paper can take.
-fn Rig.load(self) -> F64 { max(@strain(), @layer_load) }
-
-// The same, for its faces and its tapes alone.
-fn Rig.strain(self) -> F64 { max(@paper.stretch() / stretch_limit, @tape_load()) }
-
-pub fn Rig.tape_load(self) -> F64 { @paper.slip() / slip_limit }
-
-// The share that's in use of what tapes and pressed creases leave for the hand. Easing off can't
-// lighten their load, so a hand that counted it would ease off to nothing.
-fn Rig.added_load(self) -> F64 {
-  if not (@is_taped() or @is_pressed()) { return @load() }
-  strain = (@strain() - @standing_strain) / (1.0 - @standing_strain)
-  max(max(strain, @added_layer_load()), 0.0)
-}
-
-// The creases are always allowed their full load. One that's shut can leave two layers just
-// touching, with nowhere to go, and even a gentle pull then presses those hard together.
-fn Rig.added_layer_load(self) -> F64 {
-  (@layer_load - spring_load) / (1.0 - least_gap - spring_load)
-}
-
-// How hard the layers hold the hand back, as a share of what they can take. Any that a tape or a
-// pressed crease had already loaded count only as the pull adds to that, or as the hand feels it.
-pub fn Rig.pulled_layer_load(self) -> F64 {
-  if not (@is_taped() or @is_pressed()) { return @layer_load }
-  max(@layer_load - @standing_layer_load, @added_layer_load())
+pub fn Rig.load(self) -> Load {
+  Load.of(@paper, @layer_load, if @is_taped() or @is_pressed() { @standing } else { none })
 }
 
 fn Rig.top_speed(self) -> F64 {
