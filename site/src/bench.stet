@@ -151,7 +151,7 @@ pub fn Bench.keepsake(self) -> Keepsake {
     handle: @handle,
     work: @rig.work(),
     shape,
-    vigor: @rig.vigor,
+    vigor: @rig.effort.vigor,
   }
 }
 

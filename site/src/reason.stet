@@ -1,5 +1,6 @@
 // Why a pulled corner is short of the hand. This only watches the rig, so it can't change a motion.
-import ./motion/rig { Pull, Rig }
+import ./motion/effort { Chase }
+import ./motion/rig { Rig }
 
 // A corner has `stopped_short` if nothing is at its limit.
 pub type Reason = stretch | layers | tape | stopped_short
@@ -46,7 +47,7 @@ pub fn Verdict.follow(edit self, rig: Rig) {
 }
 
 fn first_that_fits(rig: Rig, given: Reason?) -> Reason? {
-  if not is_short(rig, try rig.felt_pull(), given is not none) { return none }
+  if not is_short(rig, try rig.chase(), given is not none) { return none }
   (stretch, layers) = if rig.is_taped() {
     (Reason.tape, Reason.tape)
   } else {
@@ -64,12 +65,10 @@ fn first_that_fits(rig: Rig, given: Reason?) -> Reason? {
 }
 
 // A hand that runs out of strength leaves its corner short, though the paper is never taut.
-fn is_short(rig: Rig, pull: Pull, was_short: Bool) -> Bool {
-  lag = pull.lag_from(rig.paper.points[pull.corner])
-  is_catching_up = not rig.is_still()
-    and lag.normalize_or_zero().dot(rig.velocities[pull.corner]) > catching_up_speed
+fn is_short(rig: Rig, chase: Chase, was_short: Bool) -> Bool {
+  is_catching_up = not rig.is_still() and chase.speed > catching_up_speed
   rig.is_taut()
-    or (lag_threshold.is_met(lag.length(), was_short) and (was_short or not is_catching_up))
+    or (lag_threshold.is_met(chase.lag, was_short) and (was_short or not is_catching_up))
 }
 
 // What a folder can count on at rest. The gauge reads 0.2% up to a stretch of 0.0025, and 0.4% from

@@ -130,7 +130,7 @@ fn add_creases(edit equations: Equations, rig: Rig, guess: [Point], drag: F64) {
 
     spring = rig.springs[i]
     length = rig.paper.pattern.span(crease.hinge.from, crease.hinge.to)
-    stiffness = spring.firmness() * length * rig.vigor
+    stiffness = spring.firmness() * length * rig.effort.vigor
     goal = spring.goal(crease) + (start - spring.goal(crease)) * drag / (stiffness + drag)
     equations.add_spring(stiffness + drag, angle - goal, levers)
     add_stops(edit equations, angle, rig.swing_of(i), levers)
@@ -165,7 +165,7 @@ fn add_contacts(edit equations: Equations, contacts: [Contact], guess: [Point]) 
 fn add_pin(edit equations: Equations, rig: Rig, guess: [Point]) {
   equations.add_tether(pin_stiffness, rig.held, rig.pin - guess[rig.held])
   if rig.is_overturned {
-    stiffness = righting_stiffness * rig.vigor / F64(guess.size)
+    stiffness = righting_stiffness * rig.effort.vigor / F64(guess.size)
     for i, home in rig.home { equations.add_tether(stiffness, i, home - guess[i]) }
   } else {
     add_lean(edit equations, rig, guess)
@@ -182,11 +182,11 @@ fn add_lean(edit equations: Equations, rig: Rig, guess: [Point]) {
     })
 
     lean = levers.sum(lever => lever.direction.dot(guess[lever.corner] - rig.home[lever.corner]))
-    equations.add_spring(lean_stiffness * rig.vigor, lean, levers)
+    equations.add_spring(lean_stiffness * rig.effort.vigor, lean, levers)
 
     excess = lean - lean.clamp(-free_lean, free_lean)
     if excess != 0.0 {
-      equations.add_spring(lean_stop_stiffness * rig.vigor, excess, levers)
+      equations.add_spring(lean_stop_stiffness * rig.effort.vigor, excess, levers)
     }
   }
 }
@@ -219,7 +219,7 @@ fn add_hand(edit equations: Equations, rig: Rig, guess: [Point], pull: Pull) {
     (pull.sight, 0.1),
   ] {
     error = direction.dot(guess[pull.corner] - goal)
-    equations.add_spring(hand_stiffness * rig.grip * share, error, [
+    equations.add_spring(hand_stiffness * rig.effort.grip * share, error, [
       Lever { corner: pull.corner, direction },
     ])
   }
@@ -230,14 +230,14 @@ fn add_hand(edit equations: Equations, rig: Rig, guess: [Point], pull: Pull) {
 fn add_brace(edit equations: Equations, rig: Rig, guess: [Point], pull: Pull) {
   start = rig.paper.points[pull.corner]
   (move, ahead) = (guess[pull.corner] - start, pull.lag_from(start).normalize_or_zero())
-  error = ahead.dot(move) - rig.sag
+  error = ahead.dot(move) - rig.effort.sag
   if error < 0.0 {
     equations.add_spring(brace_stiffness, error, [Lever { corner: pull.corner, direction: ahead }])
   }
 
   // It steadies the corner from side to side, too, as firmly as a grip of the same force would.
   aside = ahead.cross(pull.sight)
-  equations.add_spring(brace_stiffness * max(rig.sag, 0.0) / hand_lead, aside.dot(move), [
+  equations.add_spring(brace_stiffness * max(rig.effort.sag, 0.0) / hand_lead, aside.dot(move), [
     Lever { corner: pull.corner, direction: aside },
   ])
 }

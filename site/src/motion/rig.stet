@@ -2,13 +2,13 @@
 import ../geometry { Point, origin }
 import ../paper { Paper, adds_tape, keeps_tapes, removes_tape }
 import ./contacts { Contact, contacts_within, is_pierced, thickness }
-import ./forces { grip_per_sag, hand_lead, propose, uprightness }
+import ./effort { Chase, Effort, Feel, weakest_vigor }
+import ./forces { propose, uprightness }
 import ./hinges { Swing, levers_of }
-import ./load { Load, Standing, least_gap, spring_load }
+import ./load { Load, Standing, least_gap }
 import ./ribs { Rib, ribs_of }
 import ./settling { Settling }
 import ./spring { Spring, Stiffness, shut_angle }
-import ./stroke { Stroke }
 import ./treatment { Treatment }
 
 // A figure moves a tick at a time. A step is something else, which Undo takes back.
@@ -20,36 +20,11 @@ claim 60.0 * tick_seconds == 1.0
 // No corner goes farther than this in one tick. Time slows down for a figure that's about to.
 const longest_move = 0.1
 
-// The hand pulls just hard enough to use this share of what the paper can take. The rest is a
-// margin, so that a pull comes to a smooth stop, and isn't refused outright.
-const hand_load = 0.5
-const weakest_grip = 0.01
-const strongest_grip = 100.0
-
-// Paper that uses less than this share has stretch to spare.
-const slack_load = 0.475
-
-// The hand gives ground only while the paper is overloaded, at this speed times the overload.
-const giving_speed = 1.2
-
-const weakest_vigor = 0.001
-
-// A hand with less grip than this adds next to nothing, so the load that it finds is standing.
-const light_grip = 0.25
-
-// The creases' drag in paper that's fully loaded, and what the strongest grip adds to that.
-const loaded_drag = 1.0
-const gripped_drag = 0.06
-
 // A lean can't be measured past a quarter turn, since upside down looks the same as upright, so the
 // pin rights an overturned figure in another way. It keeps to that until the figure is this
 // upright, because changing from one way to the other gives the figure a kick. For the same
 // reason, it doesn't change back while the paper is taut.
 const righted = 0.5
-
-// Paper counts as taut for this long after it last held the hand back, which bridges the gap
-// between two of a held key's repeats.
-const ticks_to_slacken = 8
 
 // Time slows down for a figure that moves fast, so a count of ticks can't say when a squeeze is
 // done. Between these two counts, it ends once the crease is nearly shut or has stopped closing.
@@ -76,9 +51,7 @@ pub data Pull { corner: Size, to: Point, sight: Point }
 pub fn Pull.lag_from(self, at: Point) -> Point { @to - at - @sight * @sight.dot(@to - at) }
 
 // `home` is the shape as first folded, and `travel` is how far its creases can open from there.
-// `grip` scales the hand's force, and `vigor` the creases'. `sag` is how far the pulled corner is
-// behind the ground that the hand is holding, and is negative while the hand gives way.
-// `layer_load` is as the last move left it.
+// `layer_load` is as the last move left it, and `standing` as it was when the hand was last light.
 pub type Rig {
   pub readonly paper: Paper,
   pub readonly home: List<Point>,
@@ -88,13 +61,9 @@ pub type Rig {
   pub readonly held: Size,
   pub readonly pin: Point,
   pub readonly pull: Pull? = none,
-  pub readonly grip: F64 = 1.0,
-  pub readonly vigor: F64 = 1.0,
-  pub readonly sag: F64 = 0.0,
+  pub readonly effort: Effort = Effort(),
   pub readonly is_overturned: Bool = false,
   pub readonly settling: Settling = Settling(none),
-  stroke: Stroke = Stroke(),
-  taut_ticks: Size = 0,
   travel: F64,
   layer_load: F64 = 0.0,
   standing: Standing = Standing(),
@@ -151,7 +120,7 @@ pub fn Rig.with_work(self, work: [Treatment], take shape: List<Point>, vigor: F6
   })
 
   // Only a pull could have kept the figure from its first shape, unless its work does.
-  given = Rig { ..self, paper, springs, vigor }
+  given = Rig { ..self, paper, springs, effort: Effort(vigor: vigor) }
   if given.is_kept_from_home() { given } else { Rig { ..self, springs } }
 }
 
@@ -238,7 +207,7 @@ pub fn Rig.tape_shut(edit self, crease: Size) {
 
   if @paper.tapes[crease] is none {
     @springs[crease].ticks_to_tape = most_ticks_to_shut
-    @loosen_grip()
+    @effort.loosen_grip()
   }
 
   @stir()
@@ -268,7 +237,7 @@ pub fn Rig.take_work_of(edit self, other: Rig) {
   // The pin may have been in another corner then. Only rounding could make the paper refuse this.
   way = @pin - @paper.points[@held]
   _ = @paper.move_to(@paper.points.map(at => at + way))
-  @loosen_grip()
+  @effort.loosen_grip()
   @stir()
 }
 
@@ -298,7 +267,7 @@ pub fn Rig.pull_on(edit self, pull: Pull, by: Point? = none) {
   }
 
   if pull.corner == @held or pull == @pull { return }
-  if @pull is some(last) and @stroke.follow(by else pull.lag_from(last.to)) { @take_up_sag() }
+  if @pull is some(last) { @effort.follow_hand(by else pull.lag_from(last.to)) }
   @pull = pull
   @settling.follow(pull)
 }
@@ -307,14 +276,8 @@ pub fn Rig.let_go(edit self) {
   claim identical(@paper, old @paper)
 
   @pull = none
-  @loosen_grip()
+  @effort.loosen_grip()
   @stir()
-}
-
-fn Rig.loosen_grip(edit self) {
-  @grip = 1.0
-  @sag = 0.0
-  @taut_ticks = 0
 }
 
 // The pull that the paper feels. The hand goes slack while a crease is being squeezed shut, or the
@@ -326,38 +289,15 @@ pub fn Rig.felt_pull(self) -> Pull? {
 // Whatever changes the forces on the figure has to call this, or the figure may not answer.
 fn Rig.stir(edit self) {
   @settling = Settling(@pull)
-  @stroke = Stroke()
-  @take_up_sag()
+  @effort.begin_stroke()
 }
 
-// The grip may have dwindled while the brace held the corner, and would be slow to build up again.
-// So a new stroke begins with the force that the two had together.
-fn Rig.take_up_sag(edit self) {
-  @grip = min(@grip + grip_per_sag * max(@sag, 0.0), strongest_grip)
-  @sag = 0.0
-}
-
-// How much the creases resist turning quickly during a pull. Paper that's under load then snaps
-// without overshooting, and a firm hand that moves in jerks doesn't shake the light flaps.
 pub fn Rig.crease_drag(self) -> F64 {
-  if @felt_pull() is none { return 0.0 }
-  load = @load().total()
-  loaded_drag * load * load + gripped_drag * @grip / strongest_grip
+  if @felt_pull() is none { 0.0 } else { @effort.crease_drag(@load()) }
 }
 
 // Whether the hand wants to go farther than the paper will.
-pub fn Rig.is_taut(self) -> Bool { @taut_ticks > 0 }
-
-// It takes less to stay taut than to become so, or the caption would flicker at the line.
-fn Rig.is_held_back(self) -> Bool {
-  pull = @felt_pull() else return false
-  (lag_share, load_share) = if @is_taut() { (0.25, 0.6) } else { (0.5, 0.8) }
-  pull.lag_from(@paper.points[pull.corner]).length() > lag_share * hand_lead
-    and (@load().added() > load_share * hand_load or @has_eased())
-}
-
-// Whether the hand has stopped feeling for a harder pull.
-fn Rig.has_eased(self) -> Bool { @settling.has_eased or @stroke.has_rebounded }
+pub fn Rig.is_taut(self) -> Bool { @effort.is_taut() }
 
 // Whether another tick would change nothing that shows.
 pub fn Rig.is_still(self) -> Bool {
@@ -387,7 +327,8 @@ pub fn Rig.tick(edit self) {
 
   if @is_kept_from_home() { @settling.count_tick() }
   if not @settling.has_stopped() { @move() }
-  @taut_ticks = if @is_held_back() { ticks_to_slacken } else { max(@taut_ticks - 1, 0) }
+  is_held_back = @chase() is some(chase) and @effort.is_held_back(chase, @load(), @settling)
+  @effort.count_tick(is_held_back)
   for crease in 0..@springs.size {
     if not @springs[crease].is_shutting() { continue }
     @springs[crease].ticks_to_tape -= 1
@@ -433,10 +374,8 @@ fn Rig.move(edit self) {
   for _ in 0..4 {
     if @try_move(contacts, seconds) {
       @return_pin(seconds)
-      if @is_hand_light() { @standing = @load().as_standing() }
-      load = @load()
-      @feel_corner(load.added(), seconds)
-      @scale_forces((hand_load / load.added()).sqrt().clamp(0.7, 1.15), @vigor_change(load))
+      if @effort.is_light(@chase()) { @standing = @load().as_standing() }
+      @effort.follow_move(@feel(), seconds, edit @settling)
       return
     }
 
@@ -444,8 +383,7 @@ fn Rig.move(edit self) {
     seconds /= 3.0
   }
 
-  @sag /= 2.0
-  @scale_forces(0.5, 0.7)
+  @effort.follow_refusal(@feel(), edit @settling)
 }
 
 fn Rig.try_move(edit self, contacts: [Contact], seconds: F64) -> Bool {
@@ -470,47 +408,15 @@ fn Rig.return_pin(edit self, seconds: F64) {
   @pin += way * min(1.0, pin_speed * seconds / way.length())
 }
 
-// Notes the ground that the pulled corner gained or lost in the tick that it has just taken.
-fn Rig.feel_corner(edit self, load: F64, seconds: F64) {
-  pull = @felt_pull() else return
+fn Rig.feel(self) -> Feel {
+  Feel { load: @load(), chase: @chase(), is_pressed: @is_pressed(), is_shutting: @is_shutting() }
+}
+
+// How the pulled corner is keeping up. It's none while the paper feels no pull.
+pub fn Rig.chase(self) -> Chase? {
+  pull = try @felt_pull()
   lag = pull.lag_from(@paper.points[pull.corner])
-  gain = lag.normalize_or_zero().dot(@velocities[pull.corner]) * seconds
-  given = giving_speed * max(0.0, load - hand_load) * seconds
-  @sag = (@sag - gain).clamp(0.0, lag.length()) - given
-  if load > hand_load { @stroke.note_overload() }
-  @stroke.note_tick(gain, lag.length(), load < slack_load)
-}
-
-// Whether there's no pull, or one that's too gentle to load the paper.
-fn Rig.is_hand_light(self) -> Bool {
-  pull = @felt_pull() else return true
-  lead = min(1.0, pull.lag_from(@paper.points[pull.corner]).length() / hand_lead)
-  @grip * lead + grip_per_sag * max(@sag, 0.0) < light_grip
-}
-
-// By what factor the creases ease off or recover after a tick.
-fn Rig.vigor_change(self, load: Load) -> F64 {
-  is_light = @is_hand_light()
-
-  // Creases that have eased off during a pull stay so until the hand has room to pull again. With
-  // one pressed they wait for a light hand too, or it would take up whatever room the pull made.
-  must_wait =
-    @felt_pull() is not none and (load.total() > hand_load or (@is_pressed() and not is_light))
-
-  // They ease off under their own load, but don't go limp under the hand's share on top of it.
-  felt = if is_light { load.total() } else { load.added() }
-  (spring_load / felt).clamp(0.7, if must_wait { 1.0 } else { 1.1 })
-}
-
-fn Rig.scale_forces(edit self, hand: F64, springs: F64) {
-  is_pulling = @felt_pull() is not none
-
-  // A squeeze ends by itself, and the hand has yet to feel for its pull afterward.
-  if (springs < 1.0 and not @is_shutting()) or (hand < 1.0 and is_pulling) { @settling.ease() }
-  most_grip = if @has_eased() { @grip } else { strongest_grip }
-  most_vigor = if @settling.has_eased { @vigor } else { 1.0 }
-  if is_pulling { @grip = (@grip * hand).clamp(weakest_grip, most_grip) }
-  @vigor = (@vigor * springs).clamp(weakest_vigor, most_vigor)
+  Chase { lag: lag.length(), speed: lag.normalize_or_zero().dot(@velocities[pull.corner]) }
 }
 
 pub fn Rig.load(self) -> Load {
