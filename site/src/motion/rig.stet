@@ -1,4 +1,5 @@
 // A figure in motion: its paper, the pin that holds one corner and the hand that pulls another.
+// This file has what can be done to it. Its parts take a tick, and vet work from outside the page.
 import ../geometry { Point, origin }
 import ../paper { Paper, adds_tape, keeps_tapes, removes_tape }
 import ./contacts { Contact, contacts_within, is_pierced, thickness }
@@ -11,37 +12,7 @@ import ./settling { Settling }
 import ./spring { Spring, Stiffness, shut_angle }
 import ./treatment { Treatment }
 
-// A figure moves a tick at a time. A step is something else, which Undo takes back.
-pub const tick_seconds = 1.0 / 60.0
-
-// The claims about rest count 60 ticks to a second.
-claim 60.0 * tick_seconds == 1.0
-
-// No corner goes farther than this in one tick. Time slows down for a figure that's about to.
-const longest_move = 0.1
-
-// A lean can't be measured past a quarter turn, since upside down looks the same as upright, so the
-// pin rights an overturned figure in another way. It keeps to that until the figure is this
-// upright, because changing from one way to the other gives the figure a kick. For the same
-// reason, it doesn't change back while the paper is taut.
-const righted = 0.5
-
-// Time slows down for a figure that moves fast, so a count of ticks can't say when a squeeze is
-// done. Between these two counts, it ends once the crease is nearly shut or has stopped closing.
-const least_ticks_to_shut = 45
-const most_ticks_to_shut = 120
-const nearly_shut = 172.0.to_radians()
-const least_closing_speed = 10.0.to_radians()
-
-// The roughest handling forces a crease about 8° past its stop. One that's this far past it is
-// inside out, or has gone through itself.
-const inside_out = 30.0.to_radians()
-
-// Another browser may work out a crease's range a little differently.
-const rounding = 1e-9
-
-const pin_speed = 1.5
-const still_speed = 0.002
+part ticking, vetting
 
 // A hand that takes a corner toward `to`. A pointer can't say how deep to go, so the corner is free
 // to move along `sight`, which has a length of 1.
@@ -93,35 +64,6 @@ pub fn Rig.new(take paper: Paper, held: Size, travel: F64) -> Rig {
   springs = paper.tapes.map(_ => Spring {})
   (ribs, velocities) = (ribs_of(paper.pattern), home.map(_ => origin))
   Rig { paper, springs, ribs, velocities, held, pin: home[held], home, travel }
-}
-
-// This figure with work that comes from outside the page, in the shape that came with it. It's none
-// if no folder could have left it so.
-pub fn Rig.with_work(self, work: [Treatment], take shape: List<Point>, vigor: F64) -> Rig? {
-  require not @is_taped()
-  claim if result is some(rig) {
-    identical(rig.work(), work) and not is_pierced(@paper.pattern, shape)
-  }
-
-  if not (weakest_vigor <= vigor <= 1.0) { return none }
-  paper = try @paper.refolded(shape, work.map(treatment => treatment.taped_at()))
-  if is_pierced(paper.pattern, paper.points) { return none }
-  for crease, treatment in work {
-    if not @swing_of(crease).has(paper.angle_of(crease), inside_out) { return none }
-    if treatment.pressed_to is some(angle) and not @pressable(crease).has(angle, rounding) {
-      return none
-    }
-  }
-
-  springs = work.map(treatment => Spring {
-    stiffness: treatment.stiffness,
-    pressed_to: treatment.pressed_to,
-    ticks_to_tape: if treatment.tape is :squeezing { most_ticks_to_shut } else { 0 },
-  })
-
-  // Only a pull could have kept the figure from its first shape, unless its work does.
-  given = Rig { ..self, paper, springs, effort: Effort(vigor: vigor) }
-  if given.is_kept_from_home() { given } else { Rig { ..self, springs } }
 }
 
 pub fn Rig.swing_of(self, crease: Size) -> Swing {
@@ -299,57 +241,6 @@ pub fn Rig.crease_drag(self) -> F64 {
 // Whether the hand wants to go farther than the paper will.
 pub fn Rig.is_taut(self) -> Bool { @effort.is_taut() }
 
-// Whether another tick would change nothing that shows.
-pub fn Rig.is_still(self) -> Bool {
-  @top_speed() * @settling.pace() < still_speed and not @is_shutting()
-}
-
-pub fn Rig.tick(edit self) {
-  // A squeeze ends in a tape by the time that its count runs out, and no other crease is taped.
-  claim every i, spring in old @springs {
-    i < @springs.size
-      and @springs[i].ticks_to_tape <= max(spring.ticks_to_tape - 1, 0)
-      and if spring.is_shutting() and not @springs[i].is_shutting() {
-        @paper.tapes[i] is not none or not @paper.angle_of(i).is_finite()
-      } else {
-        identical(@paper.tapes[i], (old @paper.tapes)[i])
-      }
-  }
-
-  // While a pull is left alone, its ticks are counted, and after three seconds nothing moves.
-  claim identical(@pull, old @pull)
-  claim if @pull is not none { @settling.ticks == old @settling.ticks + 1 }
-  claim if @settling.ticks >= 3 * 60 { identical(@paper.points, old @paper.points) }
-
-  // For two seconds after a change, every tick tries to move it.
-  claim @settling.ticks <= old @settling.ticks + 1
-  claim if @settling.ticks <= 2 * 60 { Rig.move called }
-
-  if @is_kept_from_home() { @settling.count_tick() }
-  if not @settling.has_stopped() { @move() }
-  is_held_back = @chase() is some(chase) and @effort.is_held_back(chase, @load(), @settling)
-  @effort.count_tick(is_held_back)
-  for crease in 0..@springs.size {
-    if not @springs[crease].is_shutting() { continue }
-    @springs[crease].ticks_to_tape -= 1
-    if @is_squeezed_enough(crease) { @springs[crease].ticks_to_tape = 0 }
-    if not @springs[crease].is_shutting() { @paper.tape(crease) }
-  }
-}
-
-fn Rig.is_squeezed_enough(self, crease: Size) -> Bool {
-  most_ticks_to_shut - @springs[crease].ticks_to_tape >= least_ticks_to_shut
-    and (@paper.angle_of(crease).abs() >= nearly_shut
-      or @closing_speed(crease) < least_closing_speed)
-}
-
-// In radians a second. It's negative while the crease opens.
-fn Rig.closing_speed(self, number: Size) -> F64 {
-  crease = @paper.pattern.creases[number]
-  levers = levers_of(crease.hinge, @paper.points)
-  levers.sum(lever => lever.direction.dot(@velocities[lever.corner])) * crease.angle.sign()
-}
-
 // Whether anything keeps the figure from its first shape. If not, it's never cut short on its way
 // back there.
 fn Rig.is_kept_from_home(self) -> Bool {
@@ -362,56 +253,6 @@ fn Rig.is_pressed(self) -> Bool { @springs.any(spring => spring.pressed_to is no
 
 fn Rig.is_shutting(self) -> Bool { @springs.any(spring => spring.is_shutting()) }
 
-// If the paper refuses a move, a shorter one is tried.
-fn Rig.move(edit self) {
-  claim identical(@paper.tapes, old @paper.tapes) and identical(@springs, old @springs)
-  claim identical(@pull, old @pull) and @settling.ticks == old @settling.ticks
-
-  upright = uprightness(@home, @paper.points)
-  @is_overturned = upright < 0.0 or (@is_overturned and (upright < righted or @is_taut()))
-  contacts = contacts_within(longest_move, @paper.pattern, @paper.points)
-  var seconds = min(tick_seconds, 0.7 * longest_move / @top_speed()) * @settling.pace()
-  for _ in 0..4 {
-    if @try_move(contacts, seconds) {
-      @return_pin(seconds)
-      if @effort.is_light(@chase()) { @standing = @load().as_standing() }
-      @effort.follow_move(@feel(), seconds, edit @settling)
-      return
-    }
-
-    for edit velocity in @velocities { velocity *= 0.3 }
-    seconds /= 3.0
-  }
-
-  @effort.follow_refusal(@feel(), edit @settling)
-}
-
-fn Rig.try_move(edit self, contacts: [Contact], seconds: F64) -> Bool {
-  points = propose(self, contacts, seconds)
-  moves = List.filled_by(points.size, i => points[i] - @paper.points[i])
-  if moves.any(move => move.length() > longest_move) { return false }
-  if contacts.any(contact => is_breached(contact, points)) { return false }
-  if is_pierced(@paper.pattern, points) or not @paper.move_to(points) { return false }
-  @velocities = moves.map(move => move / seconds)
-  @layer_load =
-    contacts.map(contact => 1.0 - contact.gap_in(@paper.points) / thickness).max() else 0.0
-  true
-}
-
-fn is_breached(contact: Contact, points: [Point]) -> Bool {
-  contact.gap_in(points) <= min(0.9 * contact.gap, least_gap * thickness)
-}
-
-// A pin that's put in while the figure is pulled aside carries it back to the middle of the stage.
-fn Rig.return_pin(edit self, seconds: F64) {
-  way = @home[@held] - @pin
-  @pin += way * min(1.0, pin_speed * seconds / way.length())
-}
-
-fn Rig.feel(self) -> Feel {
-  Feel { load: @load(), chase: @chase(), is_pressed: @is_pressed(), is_shutting: @is_shutting() }
-}
-
 // How the pulled corner is keeping up. It's none while the paper feels no pull.
 pub fn Rig.chase(self) -> Chase? {
   pull = try @felt_pull()
@@ -421,8 +262,4 @@ pub fn Rig.chase(self) -> Chase? {
 
 pub fn Rig.load(self) -> Load {
   Load.of(@paper, @layer_load, if @is_taped() or @is_pressed() { @standing } else { none })
-}
-
-fn Rig.top_speed(self) -> F64 {
-  @velocities.map(velocity => velocity.length()).max() else 0.0
 }
