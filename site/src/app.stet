@@ -9,6 +9,7 @@ import ./flat { FlatPattern, HardestWorking }
 import ./motion/rig { Rig }
 import ./paper { Paper }
 import ./saving
+import ./setting_aside
 import ./sharing { BrowserCopying, Copying, UncopiedLink }
 import ./shelf { Shelf }
 import ./stage { Stage }
@@ -36,8 +37,8 @@ claim never uses saving.save except [studio.change_and_save, studio.open]
 claim never uses saving.save_work except [saving.save]
 
 // Work is set aside only by a link or its Redo, and taken back only by Undo.
-claim never uses saving.set_aside except [studio.open, studio.redo]
-claim never uses saving.take_back except [studio.undo]
+claim never uses setting_aside.set_aside except [studio.open, setting_aside.redo]
+claim never uses setting_aside.take_back except [setting_aside.undo]
 
 // The pin moves only when it's chosen under Hold, dropped, or in the way of Tug it for me.
 claim never uses Rig.hold except [Bench.choose_held, Bench.drop, Bench.start_tugging, Bench.of]

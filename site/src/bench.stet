@@ -1,7 +1,7 @@
 // One figure as it's set up on the page, and what's being done to it.
 import ./figure { Figure }
 import ./geometry { Spot, origin, point, spot }
-import ./history { History, Source }
+import ./history { History, Source, Step }
 import ./keepsake { Keepsake }
 import ./motion/rig { Pull, Rig, has_same_work }
 import ./motion/spring { Spring, Stiffness }
@@ -40,7 +40,7 @@ pub type Bench {
   pub readonly hand: Hand = :free,
   pub readonly verdict: Verdict = Verdict(),
   pub pointed_face: Size? = none,
-  history: History = History(),
+  pub readonly history: History = History(:folder),
 }
   // Other files can only change the rig by these methods, and just these lose a tape.
   claim every method except [remove_tape, start_over, open, undo, redo] {
@@ -121,18 +121,7 @@ pub fn Bench.of(kept: Keepsake) -> Bench? {
   bench
 }
 
-// A figure that was saved, with one step that brings back the work that's set aside, if that's any
-// different.
-pub fn Bench.resumed(saved: Bench, is_shared: Bool, aside: Rig?) -> Bench {
-  claim identical(result.rig, saved.rig) and result.handle == saved.handle
-  claim if aside is some(rig) and rig.work() != saved.rig.work() {
-    result.history.undoes_to(result.rig, rig) and result.source().has_set_aside
-  } else {
-    not result.can_undo()
-  }
-
-  Bench { ..saved, history: History.resumed(saved.rig, is_shared, aside) }
-}
+pub fn Bench.with_history(self, take history: History) -> Bench { Bench { ..self, history } }
 
 // Hold and Pull.
 pub fn Bench.corners(self) -> (Size, Size) { (@rig.held, @handle) }
@@ -441,11 +430,11 @@ pub fn Bench.start_over(edit self) {
 }
 
 // Takes the work, Hold and Pull of a figure from a link or from another tab, as one step.
-pub fn Bench.open(edit self, other: Bench, source: Source) {
+pub fn Bench.open(edit self, other: Bench, source: Source, step: Step) {
   require other.figure == @figure
   claim has_same_work(@rig, other.rig) and (@rig.held, @handle) == (other.rig.held, other.handle)
 
-  @history.note_step(@rig, other.rig, source: source)
+  @history.note_step(@rig, other.rig, source: source, step: step)
   self = Bench { ..other, camera: @camera, chosen: @chosen, history: @history }
   @let_go()
 }
@@ -453,14 +442,6 @@ pub fn Bench.open(edit self, other: Bench, source: Source) {
 pub fn Bench.can_undo(self) -> Bool { @history.can_undo(@rig) }
 
 pub fn Bench.can_redo(self) -> Bool { @history.can_redo(@rig) }
-
-pub fn Bench.source(self) -> Source { @history.source_of(@rig) }
-
-// Whether the step that Redo would take is one that set this work aside.
-pub fn Bench.redo_sets_aside(self) -> Bool {
-  var history = copy @history
-  history.redo(@rig) is some(later) and history.source_of(later).has_set_aside
-}
 
 // Hold, Pull, the view and the hand are the same.
 spec fn is_handled_alike(bench: Bench, other: Bench) -> Bool {

@@ -3,6 +3,7 @@ import browser
 import icons { Icon }
 import widgets/shortcuts { Command }
 import ./rows { rows_of, words_for }
+import ./setting_aside
 import ./sharing { CopyLink }
 import ./studio
 
@@ -15,10 +16,11 @@ const commands = [
 
 var listener = shortcuts.Listener()
 
+// The step may be a link's, which has set work aside.
 fn go(way: Way) {
   match way {
-    :undo => studio.undo()
-    :redo => studio.redo()
+    :undo => setting_aside.undo()
+    :redo => setting_aside.redo()
   }
 }
 

@@ -20,14 +20,22 @@ fn Slide.has_set(self, crease: Size, now: Rig) -> Bool {
   first.stiffness != last.stiffness or first.pressed_to != last.pressed_to
 }
 
-// How a figure came by its work. `is_shared` says that it's a link's, and hasn't been changed,
-// though a squeeze may have ended. `has_set_aside` says that the work before it was set aside.
-pub data Source { is_shared: Bool = false, has_set_aside: Bool = false }
+// Work is a `link`'s until it's changed, though a squeeze may have ended.
+pub type Source = folder | link
 
-data Version { rig: Frozen<Rig>, source: Source }
+// A link's step is `setting_aside` if the work that it replaced is set aside.
+pub type Step = plain | setting_aside
 
-// `source` is that of the work after the last recorded step.
-pub type History { steps: undo.History<Version>, source: Source = Source {}, slide: Slide? = none }
+// The figure as it was between two steps.
+data Version { rig: Frozen<Rig>, source: Source, reached_by: Step }
+
+// `source` and `reached_by` belong to the version after the last recorded step.
+pub type History {
+  steps: undo.History<Version>,
+  source: Source,
+  reached_by: Step = :plain,
+  slide: Slide? = none,
+}
   claim @steps.max_steps == 100
 
 // Whether an Undo, while the figure is as it is `now`, would bring back just this rig.
@@ -41,17 +49,8 @@ pub spec fn History.redoes_to(self, now: Rig, wanted: Rig) -> Bool {
   history.redo(now) is some(rig) and identical(rig, Frozen.of(wanted))
 }
 
-pub fn History.new() -> History { History { steps: undo.History.new(max_steps: 100) } }
-
-// The history of work that was saved. Its only step leads back to the work that's set aside.
-pub fn History.resumed(now: Rig, is_shared: Bool, aside: Rig?) -> History {
-  var history = History()
-  if aside is some(before) {
-    history.note_step(before, now, source: Source { has_set_aside: true })
-  }
-
-  history.source.is_shared = is_shared
-  history
+pub fn History.new(source: Source) -> History {
+  History { steps: undo.History.new(max_steps: 100), source }
 }
 
 fn History.has_slid(self, now: Rig) -> Bool { @slide is some(slide) and slide.is_step(now) }
@@ -61,18 +60,39 @@ pub fn History.can_undo(self, now: Rig) -> Bool { @has_slid(now) or @steps.can_u
 pub fn History.can_redo(self, now: Rig) -> Bool { not @has_slid(now) and @steps.can_redo() }
 
 pub fn History.source_of(self, now: Rig) -> Source {
-  if @has_slid(now) { Source {} } else { @source }
+  if @has_slid(now) { :folder } else { @source }
+}
+
+// The step that led to the work as it is now, which Undo would take back.
+pub fn History.last_step(self, now: Rig) -> Step {
+  if @has_slid(now) { :plain } else { @reached_by }
+}
+
+// The step that Redo would take, if there is one.
+pub fn History.next_step(self, now: Rig) -> Step? {
+  var history = copy self
+  if history.redo(now) is none { none } else { history.reached_by }
 }
 
 // Whatever leaves the work as it was is no step.
-pub fn History.note_step(edit self, before: Rig, after: Rig, source: Source = Source {}) {
+pub fn History.note_step(
+  edit self,
+  before: Rig,
+  after: Rig,
+  source: Source = :folder,
+  step: Step = :plain,
+) {
   @end_slide(before)
-  if before.work() != after.work() { @record(Frozen.of(before), source) }
+  if before.work() != after.work() { @record(Frozen.of(before), source, step) }
 }
 
-fn History.record(edit self, before: Frozen<Rig>, source: Source) {
-  @steps.record(Version { rig: before, source: @source })
-  @source = source
+fn History.record(edit self, before: Frozen<Rig>, source: Source, step: Step) {
+  @steps.record(@version_of(before))
+  (@source, @reached_by) = (source, step)
+}
+
+fn History.version_of(self, rig: Frozen<Rig>) -> Version {
+  Version { rig, source: @source, reached_by: @reached_by }
 }
 
 // Notes that a slider is about to move. Its moves are all one step, until the slide is ended.
@@ -92,23 +112,23 @@ pub fn History.began_unpressed(self) -> Bool {
 }
 
 pub fn History.end_slide(edit self, now: Rig) {
-  if @slide.take() is some(slide) and slide.is_step(now) { @record(slide.before, Source {}) }
+  if @slide.take() is some(slide) and slide.is_step(now) { @record(slide.before, :folder, :plain) }
 }
 
 // Returns the rig as it was just before the last step, and keeps `now` for Redo.
 pub fn History.undo(edit self, now: Rig) -> Frozen<Rig>? {
   @end_slide(now)
-  var version = Version { rig: Frozen.of(now), source: @source }
+  var version = @version_of(Frozen.of(now))
   if not @steps.undo(edit version) { return none }
-  @source = version.source
+  (@source, @reached_by) = (version.source, version.reached_by)
   version.rig
 }
 
 // Returns the rig as it was just before the last Undo, and keeps `now` for the next.
 pub fn History.redo(edit self, now: Rig) -> Frozen<Rig>? {
   @end_slide(now)
-  var version = Version { rig: Frozen.of(now), source: @source }
+  var version = @version_of(Frozen.of(now))
   if not @steps.redo(edit version) { return none }
-  @source = version.source
+  (@source, @reached_by) = (version.source, version.reached_by)
   version.rig
 }

@@ -1,9 +1,11 @@
-// What the browser keeps. Each figure has a key for its work, one for its Hold and Pull, and one
-// for the work that a link has set aside, so that a tab only ever writes over what it has changed.
+// What the browser keeps. Each figure has a key for its work and one for its Hold and Pull, so that
+// a tab only ever writes over what it has changed. setting_aside.stet has a third.
 import widgets/toasts
 import ./bench { Bench }
 import ./figure { Figure }
+import ./history { Source }
 import ./keepsake { Keepsake }
+import ./setting_aside { aside_key }
 
 const figure_key = "crane.figure"
 
@@ -12,14 +14,9 @@ const shared_mark = "shared:"
 
 var has_failed = false
 
-// Work that's been set aside waits here until the browser has taken it.
-var unwritten = Map<Figure, Keepsake>()
-
 fn work_key(figure: Figure) -> Text { "crane.work.{figure.name}" }
 
 fn corners_key(figure: Figure) -> Text { "crane.corners.{figure.name}" }
-
-fn aside_key(figure: Figure) -> Text { "crane.aside.{figure.name}" }
 
 pub fn last_figure() -> Figure {
   Figure.from_name(Storage.get(:local, figure_key) else "") else :bird
@@ -34,12 +31,12 @@ pub fn load(fresh: Bench) -> Bench {
     toasts.show("Your saved work couldn’t be opened.", kind: :warning, duration: 10s)
   }
 
-  Bench.resumed(with_last_corners(saved else fresh), is_shared(figure), aside?.rig)
+  setting_aside.resumed(with_last_corners(saved else fresh), saved_source(figure), aside?.rig)
 }
 
-fn is_stored(key: Str) -> Bool { Storage.get(:local, key) is not none }
+pub fn is_stored(key: Str) -> Bool { Storage.get(:local, key) is not none }
 
-fn keepsake_at(key: Str) -> Keepsake? {
+pub fn keepsake_at(key: Str) -> Keepsake? {
   text = try Storage.get(:local, key)
   Keepsake.read(text.strip_prefix(shared_mark) else text)
 }
@@ -49,11 +46,14 @@ fn bench_at(key: Str, figure: Figure) -> Bench? {
   if kept.figure == figure { Bench.of(kept) } else { none }
 }
 
-fn is_shared(figure: Figure) -> Bool {
-  Storage.get(:local, work_key(figure)) is some(text) and text.starts_with(shared_mark)
+fn saved_source(figure: Figure) -> Source {
+  text = Storage.get(:local, work_key(figure)) else return :folder
+  if text.starts_with(shared_mark) { :link } else { :folder }
 }
 
-// Work comes with a Hold and a Pull, but others may have been chosen since.
+// Work comes with a Hold and a Pull, but others may have been chosen since. They go through
+// `Bench.of`, which refuses a pair that can't be used, and moves the whole shape to its new pin.
+// Choosing them in turn would leave it off center, and would fail if the two had been swapped.
 fn with_last_corners(bench: Bench) -> Bench {
   (held, handle) = load_corners(bench.figure) else return bench
   if (held, handle) == bench.corners() { return bench }
@@ -69,29 +69,12 @@ fn load_corners(figure: Figure) -> (Size, Size)? {
 // The figure as it's saved now. It's none if it has no work, or has only a link's.
 pub fn own_work(figure: Figure) -> Bench? {
   saved = try bench_at(work_key(figure), figure)
-  if saved.rig.has_work() and not is_shared(figure) { saved } else { none }
+  if saved.rig.has_work() and saved_source(figure) == :folder { saved } else { none }
 }
 
-// It's written just before the figure's next work is.
-pub fn set_aside(kept: Keepsake) {
-  claim identical(@unwritten.get(kept.figure), some(kept))
-
-  @unwritten[kept.figure] = kept
-}
-
-// Whether this is the work that's set aside.
-pub fn is_set_aside(bench: Bench) -> Bool {
-  if @unwritten.get(bench.figure) is some(kept) { return kept.work == bench.rig.work() }
-  has_work_at(aside_key(bench.figure), bench)
-}
-
-fn has_work_at(key: Str, bench: Bench) -> Bool { keepsake_at(key)?.work == bench.rig.work() }
-
-// Frees the place of work that Undo has brought back. It stays if other work has taken the place
-// over, or if the browser wouldn't save it as the figure's work again.
-pub fn take_back(bench: Bench) {
-  if not is_set_aside(bench) or @unwritten.swap_remove(bench.figure) is not none { return }
-  if has_work_at(work_key(bench.figure), bench) { _ = store(aside_key(bench.figure), none) }
+// Whether this is the work that its figure has saved.
+pub fn is_saved(bench: Bench) -> Bool {
+  keepsake_at(work_key(bench.figure))?.work == bench.rig.work()
 }
 
 pub fn save_figure(figure: Figure) { _ = store(figure_key, figure.name) }
@@ -99,32 +82,15 @@ pub fn save_figure(figure: Figure) { _ = store(figure_key, figure.name) }
 // A browser that's nearly full may have room for the new work only where the old is. So nothing is
 // saved until the work that's been set aside is safe.
 pub fn save(bench: Bench) {
-  claim before save_work(_) { last save_aside(bench.figure) returned true }
+  claim before save_work(_) { last setting_aside.write(bench.figure) returned true }
 
-  if not save_aside(bench.figure) { return }
+  if not setting_aside.write(bench.figure) { return }
   save_work(bench)
   save_corners(bench)
 }
 
-// Returns false if the browser refuses. A text there that can't be read is dropped.
-fn save_aside(figure: Figure) -> Bool {
-  claim if result and (old @unwritten).get(figure) is some(kept) {
-    Storage.set(:local, aside_key(figure), some(kept.text())) returned true
-  }
-
-  key = aside_key(figure)
-  if @unwritten.get(figure) is some(kept) {
-    if not store(key, kept.text()) { return false }
-    _ = @unwritten.swap_remove(figure)
-  } else if is_stored(key) and keepsake_at(key) is none {
-    _ = store(key, none)
-  }
-
-  true
-}
-
 fn save_work(bench: Bench) {
-  mark = if bench.source().is_shared { shared_mark } else { "" }
+  mark = if bench.history.source_of(bench.rig) == :link { shared_mark } else { "" }
   _ = store(work_key(bench.figure), "{mark}{bench.keepsake().text()}")
 }
 
@@ -133,7 +99,8 @@ pub fn save_corners(bench: Bench) {
   save_figure(bench.figure)
 }
 
-fn store(key: Str, text: Str?) -> Bool {
+// Returns false if the browser refuses.
+pub fn store(key: Str, text: Str?) -> Bool {
   if Storage.set(:local, key, text) { return true }
   if not @has_failed {
     toasts.show("This browser won’t save your work.", kind: :warning, duration: 10s)

@@ -1,9 +1,7 @@
 // The work that a link replaces, on the page.
 import test_tabs { BrowserTab, becomes_true, css, open_blank_tab }
-import ./bench { Bench }
 import ./geometry { spot }
 import ./helpers { open_figure, pull_handle, rows_shown }
-import ./keepsake { Keepsake }
 import ./motion/spring { Stiffness }
 import ./motion/treatment { Treatment }
 

@@ -1,9 +1,9 @@
 // The page's state: the figure that's on the stage, and those that are on the shelf.
 import ./bench { Bench }
 import ./figure { Figure }
-import ./history { Source }
 import ./motion/rig { tick_seconds }
 import ./saving
+import ./setting_aside
 import ./shelf { Shelf }
 
 // A figure that has been still for this many ticks is left alone until something changes.
@@ -103,35 +103,15 @@ pub fn open(shared: Bench) -> Bool {
   claim before saving.save(_) {
     last saving.own_work(shared.figure) returned found
       and if found is some(own) and own.rig.work() != shared.rig.work() {
-        any saving.set_aside(kept) returned _ { identical(kept.work, own.rig.work()) }
+        any setting_aside.set_aside(kept) returned _ { identical(kept.work, own.rig.work()) }
       }
   }
 
   choose(shared.figure)
-  shown = copy @bench.rig
-
-  // Another tab may have saved work since this one read it.
-  if saving.own_work(shared.figure) is some(own) {
-    if own.rig.work() != shown.work() { @bench.open(own, Source {}) }
-    if own.rig.work() != shared.rig.work() { saving.set_aside(own.keepsake()) }
-  }
-
-  replaced = [shown, @bench.rig].any(rig => rig.has_work() and rig.work() != shared.rig.work())
-  @bench.open(shared, Source { is_shared: true, has_set_aside: saving.is_set_aside(@bench) })
+  has_replaced = setting_aside.replace_work(edit @bench, shared)
   saving.save(@bench)
   wake()
-  replaced
-}
-
-pub fn undo() {
-  has_set_aside = @bench.source().has_set_aside
-  change(it => it.undo())
-  if has_set_aside { saving.take_back(@bench) }
-}
-
-pub fn redo() {
-  if @bench.redo_sets_aside() { saving.set_aside(@bench.keepsake()) }
-  change(it => it.redo())
+  has_replaced
 }
 
 pub fn start_over() { change(it => it.start_over()) }
