@@ -7,7 +7,7 @@ import ./motion/rig { Pull, Rig, has_same_work }
 import ./motion/spring { Spring, Stiffness }
 import ./motion/treatment { Treatment }
 import ./paper { adds_tape, keeps_tapes, removes_tape }
-import ./picking { corner_at, reach, ring_radius, shows_corner_within }
+import ./picking { Marks, corner_for_pin, corner_to_take }
 import ./picture/camera { Camera, Lens }
 import ./picture/print { Pieces }
 import ./reason { Verdict, is_honest }
@@ -156,18 +156,10 @@ pub fn Bench.pointer(self) -> Int? {
   }
 }
 
-// The corner that a press would take. The pin and the handle are drawn over the paper, so they can
-// be taken even when their corners are hidden.
-pub fn Bench.target_at(self, at: Spot, lens: Lens) -> Size? {
-  marked = [@handle, @rig.held]
-    .filter(corner => (@pixel_of(corner, lens) - at).length() <= 0.6 * reach)
-    .min_by(corner => (@pixel_of(corner, lens) - at).length())
-  if marked is not none { return marked }
-  corner_at(@rig.paper, lens, at, except: @rig.held)
-}
+fn Bench.marks(self) -> Marks { Marks { held: @rig.held, handle: @handle } }
 
 pub fn Bench.aim_at(self, at: Spot, lens: Lens) -> Aim? {
-  corner = try @target_at(at, lens)
+  corner = try corner_to_take(@rig.paper, @marks(), lens, at)
   Aim { corner, offset: @pixel_of(corner, lens) - at }
 }
 
@@ -208,19 +200,10 @@ pub fn Bench.drag(edit self, at: Spot, lens: Lens) {
   }
 }
 
-// The corner that the pin would go into, if it's being carried and were dropped now. The handle's
-// ring is drawn over the paper, so it takes the pin even when its corner is hidden.
+// The corner that the pin would go into, if it's being carried and were dropped now.
 pub fn Bench.pin_target(self, lens: Lens) -> Size? {
   :carrying_pin(_, at) = @hand else return none
-  to_held = (@pixel_of(@rig.held, lens) - at).length()
-  to_handle = (@pixel_of(@handle, lens) - at).length()
-  if to_handle <= min(ring_radius, to_held)
-      and not shows_corner_within(@rig.paper, lens, at, to_handle) {
-    return @handle
-  }
-
-  if to_held <= 0.6 * reach { return @rig.held }
-  corner_at(@rig.paper, lens, at)
+  corner_for_pin(@rig.paper, @marks(), lens, at)
 }
 
 pub fn Bench.drop(edit self, lens: Lens, stays_pulled: Bool) {

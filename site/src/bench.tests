@@ -8,7 +8,7 @@ fn pixel_named(bench: Bench, name: Str) -> Spot {
 }
 
 fn name_at(bench: Bench, at: Spot) -> Text? {
-  bench.rig.paper.pattern.corners[try bench.target_at(at, lens_of(bench))].name
+  bench.rig.paper.pattern.corners[(try bench.aim_at(at, lens_of(bench))).corner].name
 }
 
 test "a press takes a corner that's near, or else a corner of the face that it's on" {
