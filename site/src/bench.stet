@@ -11,6 +11,7 @@ import ./picking { Marks, corner_for_pin, corner_to_take }
 import ./picture/camera { Camera, Lens }
 import ./picture/print { Pieces }
 import ./reason { Verdict, is_honest }
+import ./sides { Sides }
 import ./tugging { Tugging }
 
 const notch = 0.04
@@ -272,9 +273,8 @@ pub fn Bench.toggle_tugging(edit self) {
   if @hand is :tugging(_) { @let_go() } else { @start_tugging(none) }
 }
 
-// The crease that's worked along with this one, if there is one.
-pub fn Bench.twin_of(self, crease: Size, both_sides: Bool) -> Size? {
-  if both_sides { @rig.paper.pattern.creases[crease].twin } else { none }
+pub fn Bench.sides(self, crease: Size, both_sides: Bool) -> Sides {
+  Sides { crease, twin: if both_sides { @rig.paper.pattern.creases[crease].twin } else { none } }
 }
 
 // Whether a control that's used on `crease` is meant to act on `other`.
@@ -302,17 +302,15 @@ pub fn Bench.stiffen(edit self, crease: Size, stiffness: Stiffness, both_sides: 
     }
   }
 
-  twin = @twin_of(crease, both_sides)
-  @history.note_slide(crease, twin, :stiffness, @rig)
-  @rig.stiffen(crease, stiffness)
-  if twin is some(other) { @rig.stiffen(other, stiffness) }
+  sides = @sides(crease, both_sides)
+  @history.note_slide(sides, :stiffness, @rig)
+  sides.change(edit @rig, (edit rig, side) => rig.stiffen(side, stiffness))
 }
 
 pub fn Bench.press(edit self, crease: Size, angle: F64, both_sides: Bool = false) {
-  twin = @twin_of(crease, both_sides)
-  @history.note_slide(crease, twin, :resting_angle, @rig)
-  @rig.press(crease, angle)
-  if twin is some(other) { @rig.press(other, angle) }
+  sides = @sides(crease, both_sides)
+  @history.note_slide(sides, :resting_angle, @rig)
+  sides.change(edit @rig, (edit rig, side) => rig.press(side, angle))
 }
 
 // Moves the Resting angle slider. A slide that comes back to where it began leaves the crease as it
@@ -336,8 +334,7 @@ pub fn Bench.slide_angle_to(edit self, number: Size, degrees: Int, both_sides: B
   is_own_angle = degrees == crease.degrees_of(crease.angle)
   @press(number, F64(degrees).to_radians() * crease.angle.sign(), both_sides: both_sides)
   if is_own_angle and @history.began_unpressed() {
-    @rig.unpress(number)
-    if @twin_of(number, both_sides) is some(twin) { @rig.unpress(twin) }
+    @sides(number, both_sides).change(edit @rig, Rig.unpress)
   }
 }
 
@@ -353,10 +350,7 @@ pub fn Bench.relax(edit self, crease: Size, both_sides: Bool = false) {
     }
   }
 
-  before = copy @rig
-  @rig.relax(crease)
-  if @twin_of(crease, both_sides) is some(twin) { @rig.relax(twin) }
-  @history.note_step(before, @rig)
+  @sides(crease, both_sides).take_step(edit @rig, edit @history, Rig.relax)
 }
 
 pub fn Bench.tape_shut(edit self, crease: Size, both_sides: Bool = false) {
@@ -368,10 +362,7 @@ pub fn Bench.tape_shut(edit self, crease: Size, both_sides: Bool = false) {
     }
   }
 
-  before = copy @rig
-  @rig.tape_shut(crease)
-  if @twin_of(crease, both_sides) is some(twin) { @rig.tape_shut(twin) }
-  @history.note_step(before, @rig)
+  @sides(crease, both_sides).take_step(edit @rig, edit @history, Rig.tape_shut)
 }
 
 pub fn Bench.tape(edit self, crease: Size, both_sides: Bool = false) {
@@ -384,10 +375,7 @@ pub fn Bench.tape(edit self, crease: Size, both_sides: Bool = false) {
     }
   }
 
-  before = copy @rig
-  @rig.tape(crease)
-  if @twin_of(crease, both_sides) is some(twin) { @rig.tape(twin) }
-  @history.note_step(before, @rig)
+  @sides(crease, both_sides).take_step(edit @rig, edit @history, Rig.tape)
 }
 
 pub fn Bench.remove_tape(edit self, crease: Size, both_sides: Bool = false) {
@@ -399,10 +387,7 @@ pub fn Bench.remove_tape(edit self, crease: Size, both_sides: Bool = false) {
     }
   }
 
-  before = copy @rig
-  @rig.remove_tape(crease)
-  if @twin_of(crease, both_sides) is some(twin) { @rig.remove_tape(twin) }
-  @history.note_step(before, @rig)
+  @sides(crease, both_sides).take_step(edit @rig, edit @history, Rig.remove_tape)
 }
 
 // Folds the figure afresh, and keeps only its history.

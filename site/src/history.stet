@@ -2,16 +2,17 @@
 // come back along with a shape that fits it.
 import extra/undo
 import ./motion/rig { Rig }
+import ./sides { Sides }
 
 // What a slider sets.
 pub type Property = stiffness | resting_angle
 
 // A move of one crease's slider, which may still be going on, and may set its twin too. It isn't
 // recorded until it ends, since one that changes nothing is no step, and has to leave Redo alone.
-data Slide { crease: Size, twin: Size?, property: Property, before: Frozen<Rig> }
+data Slide { sides: Sides, property: Property, before: Frozen<Rig> }
 
 fn Slide.is_step(self, now: Rig) -> Bool {
-  @has_set(@crease, now) or (@twin is some(twin) and @has_set(twin, now))
+  @has_set(@sides.crease, now) or (@sides.twin is some(twin) and @has_set(twin, now))
 }
 
 // A squeeze that ends meanwhile, on the twin or any other crease, isn't the slider's doing.
@@ -96,19 +97,15 @@ fn History.version_of(self, rig: Frozen<Rig>) -> Version {
 }
 
 // Notes that a slider is about to move. Its moves are all one step, until the slide is ended.
-pub fn History.note_slide(edit self, crease: Size, twin: Size?, property: Property, now: Rig) {
-  if @slide is some(slide)
-      and (slide.crease, slide.twin, slide.property) == (crease, twin, property) {
-    return
-  }
-
+pub fn History.note_slide(edit self, sides: Sides, property: Property, now: Rig) {
+  if @slide is some(slide) and (slide.sides, slide.property) == (sides, property) { return }
   @end_slide(now)
-  @slide = Slide { crease, twin, property, before: Frozen.of(now) }
+  @slide = Slide { sides, property, before: Frozen.of(now) }
 }
 
 // Whether a slide is going on, and its crease wasn't pressed when it began.
 pub fn History.began_unpressed(self) -> Bool {
-  @slide is some(slide) and slide.before.springs[slide.crease].pressed_to is none
+  @slide is some(slide) and slide.before.springs[slide.sides.crease].pressed_to is none
 }
 
 pub fn History.end_slide(edit self, now: Rig) {

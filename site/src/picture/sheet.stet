@@ -47,7 +47,7 @@ pub fn paint(pen: Pen, bench: Bench, both_sides: Bool, size: Spot) {
   }
 
   paint_outline(pen, fit.ends_of(pattern, bench.chosen))
-  if bench.twin_of(bench.chosen, both_sides) is some(twin) {
+  if bench.sides(bench.chosen, both_sides).twin is some(twin) {
     paint_outline(pen, fit.ends_of(pattern, twin))
   }
 
