@@ -6,7 +6,7 @@ import ./keepsake { Keepsake }
 import ./motion/rig { Pull, Rig, has_same_work }
 import ./motion/spring { Spring, Stiffness }
 import ./motion/treatment { Treatment }
-import ./paper { adds_tape, keeps_tapes, removes_tape }
+import ./paper { keeps_tapes }
 import ./picking { Marks, corner_for_pin, corner_to_take }
 import ./picture/camera { Camera, Lens }
 import ./picture/print { Pieces }
@@ -282,9 +282,10 @@ spec fn reaches(rig: Rig, crease: Size, both_sides: Bool, other: Size) -> Bool {
   other == crease or (both_sides and rig.paper.pattern.creases.get(crease)?.twin == some(other))
 }
 
-// No other crease's work has changed, and the paper hasn't moved.
+// The figure has that crease, no other crease's work has changed, and the paper hasn't moved.
 spec fn spares_the_rest(before: Rig, after: Rig, crease: Size, both_sides: Bool) -> Bool {
-  identical(after.paper.points, before.paper.points)
+  crease < before.springs.size
+    and identical(after.paper.points, before.paper.points)
     and after.springs.size == before.springs.size
     and every i, spring in before.springs {
       reaches(before, crease, both_sides, i)
@@ -366,7 +367,6 @@ pub fn Bench.tape_shut(edit self, crease: Size, both_sides: Bool = false) {
 }
 
 pub fn Bench.tape(edit self, crease: Size, both_sides: Bool = false) {
-  claim if not both_sides { adds_tape(old @rig.paper, @rig.paper, crease) }
   claim spares_the_rest(old @rig, @rig, crease, both_sides)
   claim every i, tape in old @rig.paper.tapes {
     angle = (old @rig.paper).angle_of(i)
@@ -379,7 +379,6 @@ pub fn Bench.tape(edit self, crease: Size, both_sides: Bool = false) {
 }
 
 pub fn Bench.remove_tape(edit self, crease: Size, both_sides: Bool = false) {
-  claim if not both_sides { removes_tape(old @rig.paper, @rig.paper, crease) }
   claim spares_the_rest(old @rig, @rig, crease, both_sides)
   claim every i, tape in @rig.paper.tapes {
     if reaches(old @rig, crease, both_sides, i) {
