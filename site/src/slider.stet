@@ -2,7 +2,7 @@
 // lands on it, so that value is held back until the finger has slid along the track, or is lifted.
 import browser
 import ./geometry { Spot, spot }
-import ./studio
+import ./gesture { is_pinch }
 
 // By the time that a finger has gone this many pixels, a browser has chosen whether to scroll.
 const least_slide = 16.0
@@ -12,11 +12,6 @@ type Moves = taken | held_back(start: Spot, value: Int?) | refused
 
 fn place_of(event: TouchEvent) -> Spot {
   spot(event.changed_touches[0].client_x, event.changed_touches[0].client_y)
-}
-
-// A finger that's dragging a corner leaves the other hand free for the sliders.
-fn is_pinch(event: TouchEvent) -> Bool {
-  event.touches.size > if studio.bench.pointer() is none { 1 } else { 2 }
 }
 
 pub view Slider(setting: Int, low: Int, high: Int, on.set: Int, ...input) {

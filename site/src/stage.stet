@@ -4,10 +4,9 @@
 // opening figure.
 import browser
 import extra/gestures
-import ./bench { Aim }
 import ./caption { Caption }
-import ./figure { Figure }
 import ./geometry { Spot, spot }
+import ./gesture { Gesture, Landing, is_pinch, place_of }
 import ./picking { face_under }
 import ./picture/brush { Pen, keep_painted }
 import ./picture/camera { Lens }
@@ -18,19 +17,7 @@ import ./toolbar { Toolbar }
 
 const zoom_a_key = 1.25
 
-// Once a finger has moved this many pixels, a second one no longer makes a pinch.
-const least_drag = 10.0
-
-// These are the pointers that have no hold of the figure, and so turn it or zoom in on it.
-var turning = gestures.Pointers.new()
-
-// A finger that has landed on the figure takes nothing until it drags or is lifted, since it may be
-// the first of a pinch. Meanwhile it's among those that are `turning`, but turns nothing.
-data Landing { pointer: Int, at: Spot, figure: Figure, aim: Aim }
-
-var landing: Landing? = none
-
-fn place_of(event: PointerEvent) -> Spot { spot(event.x, event.y) }
+var gesture = Gesture.new()
 
 fn lens_for(event: PointerEvent) -> Lens {
   studio.bench.camera.lens(spot(event.width, event.height))
@@ -44,54 +31,52 @@ fn press(event: PointerEvent) {
 
   if event.button != 0 or studio.bench.pointer() is not none { return }
   (at, lens) = (place_of(event), lens_for(event))
-  @landing = none
-  if @turning.count() == 0 {
+  if @gesture.is_idle() {
     if not event.touch {
       studio.change(it => it.grab(event.id, at, lens))
     } else if studio.bench.aim_at(at, lens) is some(aim) {
-      @landing = Landing { pointer: event.id, at, figure: studio.bench.figure, aim }
+      @gesture = Gesture.land(event, studio.bench.figure, aim)
+      return
     }
   }
 
-  if studio.bench.pointer() is none { @turning.press(event) }
+  if studio.bench.pointer() is none { @gesture.press(event) }
 }
 
 // The other finger of a pinch may miss the stage.
 fn listen_for_pinches() {
   claim studio.first_bench never called
 
-  document.on_touchstart(event => if event.touches.size > 1 { @landing = none }, passive: true)
+  document.on_touchstart(event => if is_pinch(event) { @gesture.end_landing() }, passive: true)
 }
 
-// The finger that landed is no part of a pinch, so it takes what it landed on.
-fn take_hold(event: PointerEvent) {
-  landed = @landing.take() else return
-  if landed.figure != studio.bench.figure { return }
-  @turning.cancel(event)
+// The finger that landed is no part of a pinch, so it takes what it landed on, if that figure is
+// still on the stage.
+fn take_hold(landing: Landing, event: PointerEvent) {
+  if landing.figure != studio.bench.figure { return @gesture.end_landing() }
+  @gesture = Gesture.new()
   lens = lens_for(event)
-  studio.change(it => it.seize(landed.aim, event.id, place_of(event), lens))
+  studio.change(it => it.seize(landing.aim, event.id, place_of(event), lens))
 }
 
 fn move(event: PointerEvent) {
   claim studio.first_bench never called
 
-  if @landing is some(landing)
-      and landing.pointer == event.id
-      and (place_of(event) - landing.at).length() >= least_drag {
-    take_hold(event)
+  if @gesture.landing_of(event) is some(landing) and landing.has_dragged(event) {
+    take_hold(landing, event)
   }
 
   lens = lens_for(event)
   if studio.bench.pointer() == event.id {
     studio.change(it => it.drag(place_of(event), lens))
-  } else if @turning.move(event) is some(motion) and @landing is none {
+  } else if @gesture.move(event) is some(motion) {
     studio.change(it => {
       it.camera.orbit(motion.dx, motion.dy)
       it.camera.zoom(motion.scale)
     })
   }
 
-  is_hovering = studio.bench.pointer() is none and @turning.count() == 0
+  is_hovering = studio.bench.pointer() is none and @gesture.is_idle()
   studio.point_at(
     if is_hovering { face_under(studio.bench.rig.paper, lens, place_of(event)) } else { none }
   )
@@ -100,17 +85,16 @@ fn move(event: PointerEvent) {
 fn lift(event: PointerEvent) {
   claim studio.first_bench never called
 
-  if @landing?.pointer == event.id { take_hold(event) }
+  if @gesture.landing_of(event) is some(landing) { take_hold(landing, event) }
   lens = lens_for(event)
-  @turning.lift(event)
+  @gesture.lift(event)
   if studio.bench.pointer() == event.id { studio.change(it => it.drop(lens, studio.stays_pulled)) }
 }
 
 fn cancel(event: PointerEvent) {
   claim studio.first_bench never called
 
-  @landing = none
-  @turning.cancel(event)
+  @gesture.cancel(event)
   if studio.bench.pointer() == event.id { studio.change(it => it.let_go()) }
 }
 
@@ -126,8 +110,7 @@ task cancel_on_leaving {
 
   loop {
     await Window.wait_for(["blur"])
-    @landing = none
-    @turning = gestures.Pointers.new()
+    @gesture = Gesture.new()
     if studio.bench.pointer() is not none { studio.change(it => it.let_go()) }
   }
 }

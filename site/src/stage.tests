@@ -199,7 +199,7 @@ fn press_every_key(tab: BrowserTab) {
 type Ending = lift | blur | interruption | second_finger | pinch
 
 // Drags from a place, by mouse or by touch, and ends that in one of the ways that a drag can end.
-fn gesture(tab: BrowserTab, from: Spot, to: Spot, ending: Ending) {
+fn make_gesture(tab: BrowserTab, from: Spot, to: Spot, ending: Ending) {
   canvas = helpers.model()
   if ending is :lift | :blur {
     tab.point_at(canvas, from.x, from.y)
@@ -227,17 +227,17 @@ fn make_every_gesture(tab: BrowserTab, figure: Figure) {
   (handle, pin) = (corner_pixel(tab, figure, figure.handle), corner_pixel(tab, figure, figure.held))
   air = spot(20.0, 620.0)
   for from in [handle, pin] {
-    for ending in Ending.all.filter(it => it != :pinch) { gesture(tab, from, air, ending) }
+    for ending in Ending.all.filter(it => it != :pinch) { make_gesture(tab, from, air, ending) }
   }
 
-  gesture(tab, pin, handle, :lift)
+  make_gesture(tab, pin, handle, :lift)
   expect tab.value("Hold") == figure.handle
   tab.click("Stay pulled")
-  gesture(tab, pin, air, :lift)
+  make_gesture(tab, pin, air, :lift)
   expect tab.has_text(css("#tips"), "stays pulled")
 
-  gesture(tab, handle, air, :pinch)
-  for ending in Ending.all { gesture(tab, air, air + spot(30.0, 0.0), ending) }
+  make_gesture(tab, handle, air, :pinch)
+  for ending in Ending.all { make_gesture(tab, air, air + spot(30.0, 0.0), ending) }
   for way in [100.0, -100.0] { tab.scroll_by(helpers.model(), 0.0, way) }
   tab.double_click(helpers.model())
   tab.right_click(helpers.model())
