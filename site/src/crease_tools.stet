@@ -5,13 +5,6 @@ import ./motion/spring { Stiffness }
 import ./slider { Slider }
 import ./studio
 
-const slider_keys = [
-  "ArrowLeft", "ArrowRight", "ArrowUp", "ArrowDown", "PageUp", "PageDown", "Home", "End",
-]
-
-// When a key last moved a slider, or tried to. It's none once a pointer has taken one.
-var last_key: MonotonicTime? = none
-
 live chosen = studio.bench.chosen
 live crease = studio.bench.rig.paper.pattern.creases[@chosen]
 live spring = studio.bench.rig.springs[@chosen]
@@ -39,25 +32,6 @@ fn press(degrees: Int) {
 fn stiffen(times: Int) {
   stiffness = Stiffness.of(times) else return
   change_crease((bench, number, both) => bench.stiffen(number, stiffness, both_sides: both))
-}
-
-// Keys on a slider are one step, until there's a pause of a second.
-fn is_in_run_of_keys() -> Bool { @last_key is some(time) and Clock.monotonic() - time < 1s }
-
-// The browser reports a change at the end of a drag, but also after each key.
-fn end_slide_unless_keyed() {
-  if not is_in_run_of_keys() { studio.change(it => it.end_slide()) }
-}
-
-fn press_slider_key(event: KeyEvent) {
-  if not slider_keys.has(event.key) { return }
-  end_slide_unless_keyed()
-  @last_key = Clock.monotonic()
-}
-
-fn take_slider() {
-  @last_key = none
-  studio.change(it => it.end_slide())
 }
 
 pub view CreaseTools() {
@@ -91,30 +65,24 @@ view Sliders() {
 
   // The key gives each crease new sliders, whose values aren't cut to the last one's range.
   <fieldset key={@crease.name} disabled={@is_taped}>
-    <label for="stiffness">"Stiffness"</label>
     <Slider
       id="stiffness"
+      label="Stiffness"
+      unit="×"
       low={1}
       high={100}
       setting={@stiffness}
-      on.pointerdown={take_slider()}
-      on.keydown={press_slider_key(event)}
       on.set={stiffen(value)}
-      on.change={end_slide_unless_keyed()}
     />
-    <span class="number">"{@stiffness}×"</span>
-    <label for="resting">"Resting angle"</label>
     <Slider
       id="resting"
+      label="Resting angle"
+      unit="°"
       low={min(@ends.0, @ends.1)}
       high={max(@ends.0, @ends.1)}
       setting={@resting}
-      on.pointerdown={take_slider()}
-      on.keydown={press_slider_key(event)}
       on.set={press(value)}
-      on.change={end_slide_unless_keyed()}
     />
-    <span class="number">"{@resting}°"</span>
   </fieldset>
 }
 
