@@ -8,8 +8,8 @@ import ./figure { Figure }
 import ./geometry { Spot, spot }
 import ./helpers {
   Setting, any_crease_of, blames_nothing, blames_stretch, corner_pixel, degrees_of, expect_to_rest,
-  grab, handle_pixel, is_gauge_low, lens_of, make_handle, model, open_figure, run, set_crease,
-  ticks_a_second,
+  grab, half_a_second, handle_pixel, is_gauge_low, lens_of, make_handle, model, open_figure, run,
+  set_crease, steady_path, ticks_a_second, usual_pull, ways,
 }
 
 // How often an angle turns back, counting only swings of at least 10°.
@@ -92,19 +92,24 @@ fn expect_no_beat(seen: Film) {
   expect not seen.flickers()
 }
 
-fn slide(edit bench: Bench, from: Spot, by: Spot, ticks: Int) -> Film {
-  film(edit bench, ticks, (it, tick) => it.drag(from + by * (F64(tick) / F64(ticks)), lens_of(it)))
+// The pointer goes to the next of these places at each tick.
+fn film_path(edit bench: Bench, path: [Spot]) -> Film {
+  film(edit bench, path.size, (it, tick) => it.drag(path[tick - 1], lens_of(it)))
+}
+
+fn film_slide(edit bench: Bench, from: Spot, by: Spot, ticks: Int) -> Film {
+  film_path(edit bench, steady_path(from, by, ticks))
 }
 
 // Drags a corner for three seconds.
-fn drag(edit bench: Bench, name: Str, by: Spot) -> Film {
+fn film_slow_drag(edit bench: Bench, name: Str, by: Spot) -> Film {
   start = grab(edit bench, name)
-  slide(edit bench, start, by, 3 * ticks_a_second)
+  film_slide(edit bench, start, by, 3 * ticks_a_second)
 }
 
 test "the wings don't beat while the bird's beak is pulled" {
   var bench = Bench(:bird)
-  seen = drag(edit bench, "Beak", spot(250.0, 0.0))
+  seen = film_slow_drag(edit bench, "Beak", spot(250.0, 0.0))
   expect_no_beat(seen)
   expect seen.least_degrees(bench, "Left wing hinge") < 80.0
   expect_to_rest(edit bench)
@@ -115,7 +120,7 @@ test "the wings don't beat with a tape on one of them" {
   var bench = Bench(:bird)
   edge = bench.rig.paper.pattern.crease_named("Left leading edge")
   bench.tape(edge)
-  seen = drag(edit bench, "Tail", spot(250.0, 0.0))
+  seen = film_slow_drag(edit bench, "Tail", spot(250.0, 0.0))
   expect_no_beat(seen)
   expect seen.angles[edge].all(degrees => degrees.abs().is_near(134.0, 0.5))
   expect seen.least_degrees(bench, "Left wing hinge") < 115.0
@@ -124,40 +129,40 @@ test "the wings don't beat with a tape on one of them" {
 test "the wings don't beat when the bird is held by its hip" {
   var bench = Bench(:bird)
   bench.hold(bench.rig.paper.pattern.corner_named("Right hip"))
-  seen = drag(edit bench, "Tail", spot(250.0, 0.0))
+  seen = film_slow_drag(edit bench, "Tail", spot(250.0, 0.0))
   expect_no_beat(seen)
   expect seen.least_degrees(bench, "Left wing hinge") < 90.0
 }
 
 test "the beak doesn't beat while its bend is pulled down" {
   var bench = Bench(:beak)
-  seen = drag(edit bench, "Bend", spot(0.0, 250.0))
+  seen = film_slow_drag(edit bench, "Bend", spot(0.0, 250.0))
   expect_no_beat(seen)
   expect seen.least_degrees(bench, "Upper ridge") < 90.0
 }
 
 test "the usual pulls go all the way when they're slow" {
   var bird = Bench(:bird), beak = Bench(:beak), pleats = Bench(:pleats)
-  expect_no_beat(drag(edit bird, "Tail", spot(250.0, 0.0)))
+  expect_no_beat(film_slow_drag(edit bird, "Tail", spot(250.0, 0.0)))
   expect_to_rest(edit bird)
   expect degrees_of(bird, "Left wing hinge").is_near(62.0, 3.0) and bird.rig.is_taut()
 
-  expect_no_beat(drag(edit beak, "Lower tip", spot(60.0, 260.0)))
+  expect_no_beat(film_slow_drag(edit beak, "Lower tip", usual_pull(:beak)))
   expect_to_rest(edit beak)
   expect degrees_of(beak, "Throat").is_near(50.0, 3.0)
 
-  expect_no_beat(drag(edit pleats, "Corner G6", spot(170.0, -210.0)))
+  expect_no_beat(film_slow_drag(edit pleats, "Corner G6", usual_pull(:pleats)))
   expect_to_rest(edit pleats)
   expect degrees_of(pleats, "Zigzag D3").is_near(45.0, 3.0)
 }
 
 test "the wings flap with a hand that goes to and fro" {
   var bench = Bench(:bird)
-  (start, by) = (grab(edit bench, "Tail"), spot(150.0, 0.0))
+  (start, by) = (grab(edit bench, "Tail"), usual_pull(:bird))
   for _ in 0..4 {
-    out = slide(edit bench, start, by, ticks_a_second / 2)
+    out = film_slide(edit bench, start, by, half_a_second)
     expect out.least_degrees(bench, "Left wing hinge") < 65.0
-    _ = slide(edit bench, start + by, -by, ticks_a_second / 2)
+    _ = film_slide(edit bench, start + by, -by, half_a_second)
     expect degrees_of(bench, "Left wing hinge") > 130.0
   }
 }
@@ -167,11 +172,9 @@ test "the pin doesn't rock pleats that are pulled to the point of overturning" {
   var bench = Bench(:pleats)
   bench.hold(bench.rig.paper.pattern.corner_named("Corner E3"))
   start = grab(edit bench, "Corner F2")
-  seen = slide(edit bench, start, spot(133.0, -335.0), 6 * ticks_a_second)
+  seen = film_slide(edit bench, start, spot(133.0, -335.0), 6 * ticks_a_second)
   expect_no_beat(seen)
 }
-
-const ways = [spot(1.0, 0.0), spot(-1.0, 0.0), spot(0.0, 1.0), spot(0.0, -1.0)]
 
 test "none of the bird's corners makes it beat, whichever way it's dragged" {
   set_time_limit(120s)
@@ -179,21 +182,21 @@ test "none of the bird's corners makes it beat, whichever way it's dragged" {
   corner = each(0..bench.rig.home.size)
   if corner == bench.rig.held { return }
   name = copy bench.rig.paper.pattern.corners[corner].name
-  expect_no_beat(drag(edit bench, name, each(ways) * 250.0))
+  expect_no_beat(film_slow_drag(edit bench, name, each(ways) * 250.0))
 }
 
 test "no single tape makes the bird beat when its tail is pulled" {
   set_time_limit(120s)
   var bench = Bench(:bird)
   bench.tape(each(0..bench.rig.springs.size))
-  expect_no_beat(drag(edit bench, "Tail", spot(250.0, 0.0)))
+  expect_no_beat(film_slow_drag(edit bench, "Tail", spot(250.0, 0.0)))
 }
 
 test "no crease that's taped shut or pressed makes the bird beat, or keeps it from resting" {
   set_time_limit(300s)
   var bench = Bench(:bird)
   set_crease(edit bench, any_crease_of(:bird), each(Setting.all))
-  expect_no_beat(drag(edit bench, "Tail", spot(250.0, 0.0)))
+  expect_no_beat(film_slow_drag(edit bench, "Tail", spot(250.0, 0.0)))
   expect_to_rest(edit bench)
 }
 
@@ -232,11 +235,8 @@ fn draw_pull(means: Means, figure: Figure, seed: Int) -> (Bench, Film) {
   start = grab(edit bench, name)
   (way, ticks) = (tau * rng.float(), (1 + rng.below(6)) * ticks_a_second)
   by = spot(way.cos(), way.sin()) * (100.0 + 300.0 * rng.float())
-  dragged = film(edit bench, ticks, (it, tick) => {
-    to = start + by * (F64(tick) / F64(ticks))
-    it.drag(spot(to.x.round(), to.y.round()), lens_of(it))
-  })
-
+  path = steady_path(start, by, ticks).map(at => spot(at.x.round(), at.y.round()))
+  dragged = film_path(edit bench, path)
   (bench, dragged)
 }
 
@@ -330,13 +330,12 @@ fn hold_key(edit bench: Bench, way: Spot, period: Int) -> Film {
 test "a usual pull keeps within a few pixels of a slow hand" {
   (figure, by, most_lag) = each(
     (Figure.bird, spot(110.0, 0.0), 5.0),
-    (Figure.beak, spot(60.0, 260.0), 2.5),
-    (Figure.pleats, spot(170.0, -210.0), 1.0),
+    (Figure.beak, usual_pull(:beak), 2.5),
+    (Figure.pleats, usual_pull(:pleats), 1.0),
   )
   var bench = Bench(figure)
   start = grab(edit bench, figure.handle)
-  for tick in 1..=180 {
-    pointer = start + by * (F64(tick) / 180.0)
+  for pointer in steady_path(start, by, 3 * ticks_a_second) {
     bench.drag(pointer, lens_of(bench))
     bench.tick()
     expect (handle_pixel(bench) - pointer).length() < most_lag
@@ -351,10 +350,10 @@ test "a figure at its limit answers at once when the hand comes back or turns as
   )
   var bench = Bench(figure)
   start = grab(edit bench, name)
-  _ = slide(edit bench, start, by, 3 * ticks_a_second)
+  _ = film_slide(edit bench, start, by, 3 * ticks_a_second)
   (limit, aside) = (handle_pixel(bench), spot(-by.y, by.x) * 0.3)
   move = each(-by, aside, -aside)
-  _ = slide(edit bench, start + by, move, ticks_a_second / 4)
+  _ = film_slide(edit bench, start + by, move, ticks_a_second / 4)
   expect (handle_pixel(bench) - limit).dot(move) / move.length() > 8.0
 }
 
@@ -362,7 +361,7 @@ test "a figure at its limit goes on at once when the tape that stopped it is rem
   var bench = Bench(:beak)
   hook = bench.rig.paper.pattern.crease_named("Hook")
   bench.tape(hook)
-  expect_no_beat(drag(edit bench, "Lower tip", spot(60.0, 260.0)))
+  expect_no_beat(film_slow_drag(edit bench, "Lower tip", usual_pull(:beak)))
   expect_to_rest(edit bench)
   limit = handle_pixel(bench)
   bench.remove_tape(hook)

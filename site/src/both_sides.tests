@@ -3,7 +3,7 @@ import test_tabs { BrowserTab, becomes_true, css, wait }
 import ./geometry { spot }
 import ./helpers {
   color_at, degrees_shown, fold_of, model, open_figure, pull_handle, rows_shown, sheet, sheet_pixel,
-  size_of,
+  size_of, usual_pull,
 }
 
 with test_tabs
@@ -92,7 +92,7 @@ test "each hinge is taped where it stands, and a reload keeps the tapes but not 
   set_time_limit(120s)
   tab = open_with_both_sides()
   tab.click("Stay pulled")
-  pull_handle(tab, :bird, spot(150.0, 0.0))
+  pull_handle(tab, :bird, usual_pull(:bird))
   tab.pointer_up()
   wait(3s)
   tab.click("Tape as it is")

@@ -4,29 +4,23 @@ import ./bench { Bench }
 import ./figure { Figure }
 import ./geometry { Spot, spot }
 import ./helpers {
-  Setting, any_crease_of, corner_pixel, degrees_of, grab, handle_pixel, lens_of, model, open_figure,
-  run, set_crease, ticks_a_second,
+  Setting, any_crease_of, corner_pixel, degrees_of, drag_and_rest, half_a_second, handle_pixel,
+  lens_of, model, open_figure, run, set_crease, ticks_a_second, usual_pull,
 }
 import ./motion/helpers as motion {
   distance_from_home, expect_rules_to_hold, passes_through_itself,
 }
 
-const rightward = spot(150.0, 0.0)
 const downward = spot(0.0, 150.0)
 
-// Takes a corner, hesitates for so many ticks, drags it in half a second and holds it for three.
-// Returns how many pixels it has moved.
+// Returns how many pixels a quick drag moves a corner. The paper has to stay whole throughout.
 fn pull(edit bench: Bench, name: Str, by: Spot, hesitation: Int = 10) -> F64 {
-  start = grab(edit bench, name)
-  run(edit bench, hesitation)
-  for tick in 1..=30 + 3 * ticks_a_second {
-    bench.drag(start + by * min(1.0, F64(tick) / 30.0), lens_of(bench))
-    bench.tick()
-    expect_rules_to_hold(bench.rig)
-    expect not passes_through_itself(bench.rig)
-  }
+  moved = drag_and_rest(edit bench, name, by, half_a_second, hesitation: hesitation, check: it => {
+    expect_rules_to_hold(it.rig)
+    expect not passes_through_itself(it.rig)
+  })
 
-  (handle_pixel(bench) - start).length()
+  moved.length()
 }
 
 test "the bird flaps with its beak edge taped shut, and is as it was once the tape is off" {
@@ -34,24 +28,24 @@ test "the bird flaps with its beak edge taped shut, and is as it was once the ta
   set_crease(edit bench, "Left beak edge", :taped_shut)
   expect degrees_of(bench, "Left beak edge") >= 135.0
   hinge = degrees_of(bench, "Left wing hinge")
-  expect pull(edit bench, "Tail", rightward) >= 20.0
+  expect pull(edit bench, "Tail", usual_pull(:bird)) >= 20.0
   expect degrees_of(bench, "Left wing hinge") <= hinge - 10.0
 
   bench.let_go()
   bench.remove_tape(bench.rig.paper.pattern.crease_named("Left beak edge"))
   run(edit bench, 4 * ticks_a_second)
   expect distance_from_home(bench.rig) < 0.005
-  _ = pull(edit bench, "Tail", rightward)
+  _ = pull(edit bench, "Tail", usual_pull(:bird))
   expect degrees_of(bench, "Left wing hinge").is_near(63.0, 3.0)
 }
 
 test "the bird answers a pull with a crease that jams its layers together" {
   (crease, setting, least_degrees, corner, by) = each(
     ("Right chest ridge", Setting.taped_shut, 151.0, "Left wing tip", downward),
-    ("Left tail pleat", Setting.taped_shut, 147.0, "Tail", rightward),
-    ("Left rear flap", Setting.taped_shut, 69.0, "Tail", rightward),
-    ("Left neck pleat", Setting.pressed_high, 135.0, "Tail", rightward),
-    ("Right front flap", Setting.pressed_low, 18.0, "Tail", rightward),
+    ("Left tail pleat", Setting.taped_shut, 147.0, "Tail", usual_pull(:bird)),
+    ("Left rear flap", Setting.taped_shut, 69.0, "Tail", usual_pull(:bird)),
+    ("Left neck pleat", Setting.pressed_high, 135.0, "Tail", usual_pull(:bird)),
+    ("Right front flap", Setting.pressed_low, 18.0, "Tail", usual_pull(:bird)),
   )
   var bench = Bench(:bird)
   set_crease(edit bench, crease, setting)
@@ -84,27 +78,27 @@ test "the page shows the wings flap with the beak edge taped shut" with test_tab
   expect (degrees else panic("the page says {words[1]}")) <= 142
 }
 
-fn expect_usual_pull_to_move(figure: Figure, by: Spot, hesitations: [Int]) {
+fn expect_usual_pull_to_move(figure: Figure, hesitations: [Int]) {
   var bench = Bench(figure)
   set_crease(edit bench, any_crease_of(figure), each(Setting.all))
-  expect pull(edit bench, figure.handle, by, hesitation: each(hesitations)) >= 20.0
+  expect pull(edit bench, figure.handle, usual_pull(figure), hesitation: each(hesitations)) >= 20.0
 }
 
 // A hand that hesitates can lose its grip before it has moved, and one that doesn't jolts the
 // paper.
 test "the bird's tail moves, whichever crease is taped shut or pressed to an end" {
   set_time_limit(300s)
-  expect_usual_pull_to_move(:bird, rightward, [0, 30])
+  expect_usual_pull_to_move(:bird, [0, 30])
 }
 
 test "the beak's lower tip moves, whichever crease is taped shut or pressed to an end" {
   set_time_limit(300s)
-  expect_usual_pull_to_move(:beak, spot(60.0, 260.0), [10])
+  expect_usual_pull_to_move(:beak, [10])
 }
 
 test "the pleats' corner moves, whichever crease is taped shut or pressed to an end" {
   set_time_limit(300s)
-  expect_usual_pull_to_move(:pleats, spot(170.0, -210.0), [10])
+  expect_usual_pull_to_move(:pleats, [10])
 }
 
 test "both of the bird's wing tips move, whichever crease is taped shut" {
@@ -126,7 +120,7 @@ test "the bird's tail moves with a pressed crease at its stiffest, though two st
   (name, setting) = (any_crease_of(:bird), each(Setting.pressed_low, Setting.pressed_high))
   bench.stiffen(bench.rig.paper.pattern.crease_named(name), 100)
   set_crease(edit bench, name, setting)
-  pixels = pull(edit bench, "Tail", rightward)
+  pixels = pull(edit bench, "Tail", usual_pull(:bird))
   expect if short_pulls.has((name, setting)) { 5.0 <= pixels < 20.0 } else { pixels >= 20.0 }
 }
 
@@ -136,7 +130,7 @@ fn pull_tail_from_rest(edit bench: Bench) -> F64 {
   var freed = copy bench
   freed.let_go()
   run(edit freed, 4 * ticks_a_second)
-  _ = pull(edit bench, "Tail", handle_pixel(freed) + rightward - handle_pixel(bench))
+  _ = pull(edit bench, "Tail", handle_pixel(freed) + usual_pull(:bird) - handle_pixel(bench))
   (handle_pixel(bench) - handle_pixel(freed)).length()
 }
 
@@ -159,7 +153,7 @@ test "the bird's tail moves when it's taken before a crease has been squeezed sh
   set_time_limit(300s)
   var bench = Bench(:bird)
   bench.tape_shut(each(0..bench.rig.springs.size))
-  run(edit bench, ticks_a_second / 2)
+  run(edit bench, half_a_second)
   expect pull_tail_from_rest(edit bench) >= 20.0
 }
 

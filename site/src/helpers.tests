@@ -99,6 +99,7 @@ pub const blames_tape = "That’s as far as it goes with the tape on."
 pub const blames_nothing = "It stopped short. Ease off and pull again, and it may go farther."
 
 pub const ticks_a_second = 60
+pub const half_a_second = ticks_a_second / 2
 
 // The stage is this size in a window of 1280 by 800.
 pub fn lens_of(bench: Bench) -> Lens { bench.camera.lens(spot(808.8125, 679.625)) }
@@ -131,6 +132,64 @@ pub fn grab(edit bench: Bench, name: Str) -> Spot {
   start = bench.pixel_of(corner, lens_of(bench))
   bench.grab(1, start, lens_of(bench))
   start
+}
+
+// Right, left, down and up, as a pointer goes. Seeds draw from these, so their order has to stay.
+pub const ways = [spot(1.0, 0.0), spot(-1.0, 0.0), spot(0.0, 1.0), spot(0.0, -1.0)]
+
+// The drag of a figure's handle that works it, in pixels.
+pub fn usual_pull(figure: Figure) -> Spot {
+  match figure {
+    :bird => spot(150.0, 0.0)
+    :beak => spot(60.0, 260.0)
+    :pleats => spot(170.0, -210.0)
+  }
+}
+
+// Where a steady hand is after each of so many moves.
+pub fn steady_path(from: Spot, by: Spot, moves: Int) -> List<Spot> {
+  List.filled_by(moves, i => from + by * (F64(i + 1) / F64(moves)))
+}
+
+pub fn check_nothing(_bench: Bench) {}
+
+// Moves the pointer steadily for so many ticks, with a `check` after each.
+pub fn slide(
+  edit bench: Bench,
+  from: Spot,
+  by: Spot,
+  ticks: Int,
+  check: fn(Bench) = check_nothing,
+) {
+  for pointer in steady_path(from, by, ticks) {
+    bench.drag(pointer, lens_of(bench))
+    bench.tick()
+    check(bench)
+  }
+}
+
+// Takes a corner, and slides it for so many ticks. Returns where the pointer ends.
+pub fn drag(edit bench: Bench, corner: Str, by: Spot, ticks: Int) -> Spot {
+  start = grab(edit bench, corner)
+  slide(edit bench, start, by, ticks)
+  start + by
+}
+
+// Takes a corner, hesitates for so many ticks, slides it, and holds it for three seconds. Returns
+// how it has moved, in pixels.
+pub fn drag_and_rest(
+  edit bench: Bench,
+  corner: Str,
+  by: Spot,
+  ticks: Int,
+  hesitation: Int = 0,
+  check: fn(Bench) = check_nothing,
+) -> Spot {
+  start = grab(edit bench, corner)
+  run(edit bench, hesitation)
+  slide(edit bench, start, by, ticks, check: check)
+  slide(edit bench, start + by, spot(0.0, 0.0), 3 * ticks_a_second, check: check)
+  handle_pixel(bench) - start
 }
 
 // The slider's low end is the flatter one, for a mountain as for a valley.

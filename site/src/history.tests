@@ -4,8 +4,8 @@ import ./bench { Bench }
 import ./figure { Figure }
 import ./geometry { Spot, spot }
 import ./helpers {
-  Setting, any_crease_of, either_side_of, expect_to_rest, grab, handle_pixel, lens_of, run,
-  set_crease, sides_of, ticks_a_second,
+  Setting, any_crease_of, drag_and_rest, either_side_of, expect_to_rest, grab, half_a_second,
+  handle_pixel, lens_of, run, set_crease, sides_of, ticks_a_second, usual_pull,
 }
 import ./keepsake { Keepsake }
 import ./motion/helpers as motion { expect_rules_to_hold, passes_through_itself }
@@ -188,7 +188,7 @@ test "work that comes back under a pull leaves the bird as free to move as it wa
   set_time_limit(300s)
   var bench = Bench(:bird)
   set_crease(edit bench, any_crease_of(:bird), each(Setting.all))
-  (start, hand) = (handle_pixel(bench), handle_pixel(bench) + spot(150.0, 0.0))
+  (start, hand) = (handle_pixel(bench), handle_pixel(bench) + usual_pull(:bird))
   var untouched = copy bench
   park_at(edit untouched, hand)
 
@@ -212,13 +212,7 @@ test "work that's reopened leaves the bird as free to move as it was" {
   expect pull_tail(edit reopened) >= pull_tail(edit bench) - 5.0
 }
 
-// Drags the tail 150 pixels in half a second, and returns how far it has gone three seconds later.
+// Returns how many pixels the usual pull moves the tail.
 fn pull_tail(edit bench: Bench) -> F64 {
-  start = grab(edit bench, "Tail")
-  for tick in 1..=30 + 3 * ticks_a_second {
-    bench.drag(start + spot(5.0 * F64(min(tick, 30)), 0.0), lens_of(bench))
-    bench.tick()
-  }
-
-  (handle_pixel(bench) - start).length()
+  drag_and_rest(edit bench, "Tail", usual_pull(:bird), half_a_second).length()
 }

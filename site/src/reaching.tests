@@ -2,13 +2,10 @@
 // every plain drag goes. A change that's meant to shorten one has to say so here.
 import ./bench { Bench }
 import ./figure { Figure }
-import ./geometry { spot }
-import ./helpers { expect_true_caption, grab, lens_of, run, ticks_a_second }
+import ./helpers { drag_and_rest, expect_true_caption, ticks_a_second, ways }
 
 // How many pixels a corner gains when it's dragged 250 to the right, to the left, down and up.
 type Reach = (Text, [Int; 4])
-
-const ways = [spot(1.0, 0.0), spot(-1.0, 0.0), spot(0.0, 1.0), spot(0.0, -1.0)]
 
 // The drag takes three seconds, and the figure has three more to come to rest.
 fn expect_to_reach(figure: Figure, reaches: [Reach]) {
@@ -16,14 +13,8 @@ fn expect_to_reach(figure: Figure, reaches: [Reach]) {
   expect reaches.size == bench.rig.home.size - 1
   (name, pixels) = reaches[each(0..reaches.size)]
   number = each(0..4)
-  (way, start) = (ways[number], grab(edit bench, name))
-  for tick in 1..=3 * ticks_a_second {
-    bench.drag(start + way * 250.0 * (F64(tick) / F64(3 * ticks_a_second)), lens_of(bench))
-    bench.tick()
-  }
-
-  run(edit bench, 3 * ticks_a_second)
-  gained = (bench.pixel_of(bench.handle, lens_of(bench)) - start).dot(way)
+  way = ways[number]
+  gained = drag_and_rest(edit bench, name, way * 250.0, 3 * ticks_a_second).dot(way)
   expect gained >= 0.95 * F64(pixels[number]) - 1.0
   expect_true_caption(bench)
 }

@@ -1,25 +1,16 @@
 import ./bench { Bench }
 import ./caption { caption_for }
-import ./geometry { Spot, spot }
-import ./helpers { blames_layers, blames_tape, grab, is_gauge_low, lens_of, run, ticks_a_second }
+import ./geometry { spot }
+import ./helpers {
+  blames_layers, blames_tape, drag_and_rest, grab, handle_pixel, is_gauge_low, lens_of, run, slide,
+  ticks_a_second, usual_pull,
+}
 
 const pulling_tail = "Holding “Belly” and pulling “Tail”."
 
-// Drags a corner for a second, and lets the figure come to rest. Returns where the drag began.
-fn drag(edit bench: Bench, corner: Str, by: Spot) -> Spot {
-  start = grab(edit bench, corner)
-  for tick in 1..=ticks_a_second {
-    bench.drag(start + by * (F64(tick) / F64(ticks_a_second)), lens_of(bench))
-    bench.tick()
-  }
-
-  run(edit bench, 3 * ticks_a_second)
-  start
-}
-
 test "a tape takes the place of the layers, until the moment that it's removed" {
   var bench = Bench(:beak)
-  _ = drag(edit bench, "Lower tip", spot(250.0, 0.0))
+  _ = drag_and_rest(edit bench, "Lower tip", spot(250.0, 0.0), ticks_a_second)
   bench.tape(bench.chosen)
   run(edit bench, 3 * ticks_a_second)
   expect caption_for(bench) == blames_tape and is_gauge_low(bench)
@@ -30,18 +21,15 @@ test "a tape takes the place of the layers, until the moment that it's removed" 
 
 test "a reason goes within a second of the hand's coming back, though the figure never rests" {
   var bench = Bench(:bird)
-  start = drag(edit bench, "Tail", spot(150.0, 0.0))
-  for tick in 0..ticks_a_second {
-    bench.drag(start + spot(120.0 - F64(tick), 0.0), lens_of(bench))
-    bench.tick()
-  }
-
+  start = handle_pixel(bench)
+  _ = drag_and_rest(edit bench, "Tail", usual_pull(:bird), ticks_a_second)
+  slide(edit bench, start + spot(121.0, 0.0), spot(-60.0, 0.0), ticks_a_second)
   expect caption_for(bench) == pulling_tail and not bench.is_still()
 }
 
 test "a new pull doesn't begin with the last one's reason" {
   var bench = Bench(:bird)
-  _ = drag(edit bench, "Beak", spot(250.0, 0.0))
+  _ = drag_and_rest(edit bench, "Beak", spot(250.0, 0.0), ticks_a_second)
   _ = grab(edit bench, "Tail")
   expect caption_for(bench) == pulling_tail
 }

@@ -6,25 +6,10 @@ import ./bench { Bench }
 import ./figure { Figure }
 import ./geometry { Spot, spot }
 import ./helpers {
-  corner_pixel, degrees_of, expect_to_rest, grab, lens_of, make_handle, model, open_figure,
-  pixels_of, run, spread_of, ticks_a_second,
+  corner_pixel, degrees_of, drag, expect_to_rest, half_a_second, lens_of, make_handle, model,
+  open_figure, pixels_of, run, slide, spread_of, ticks_a_second, usual_pull, ways,
 }
 import ./motion/helpers as motion { distance_from_home }
-
-// Moves the pointer in half a second, and returns where it ends.
-fn slide(edit bench: Bench, from: Spot, by: Spot) -> Spot {
-  for tick in 1..=30 {
-    bench.drag(from + by * (F64(tick) / 30.0), lens_of(bench))
-    bench.tick()
-  }
-
-  from + by
-}
-
-fn drag(edit bench: Bench, name: Str, by: Spot) -> Spot {
-  start = grab(edit bench, name)
-  slide(edit bench, start, by)
-}
 
 // The farthest that any corner goes in a tenth of a second, in pixels.
 fn first_move(edit bench: Bench) -> F64 {
@@ -36,14 +21,14 @@ fn first_move(edit bench: Bench) -> F64 {
 
 test "the bird rests with its beak pulled down" {
   var bench = Bench(:bird)
-  _ = drag(edit bench, "Beak", spot(0.0, 150.0))
+  _ = drag(edit bench, "Beak", spot(0.0, 150.0), half_a_second)
   expect_to_rest(edit bench)
   expect bench.rig.is_taut() and distance_from_home(bench.rig) > 0.5
 }
 
 test "the bird rests with a flap left pulled, and springs back when it's let go" {
   var bench = Bench(:bird)
-  _ = drag(edit bench, "Left rear flap", spot(-60.0, 0.0))
+  _ = drag(edit bench, "Left rear flap", spot(-60.0, 0.0), half_a_second)
   bench.drop(lens_of(bench), true)
   expect_to_rest(edit bench)
   expect distance_from_home(bench.rig) > 0.1
@@ -57,14 +42,14 @@ test "the bird rests with a flap left pulled, and springs back when it's let go"
 test "the bird rests when it's held by its chest" {
   var bench = Bench(:bird)
   bench.hold(bench.rig.paper.pattern.corner_named("Left chest"))
-  _ = drag(edit bench, "Tail", spot(each(150.0, 160.0), 0.0))
+  _ = drag(edit bench, "Tail", spot(each(150.0, 160.0), 0.0), half_a_second)
   expect_to_rest(edit bench)
 }
 
 test "the bird rests with a tape on its wing" {
   var bench = Bench(:bird)
   bench.tape(bench.rig.paper.pattern.crease_named("Left leading edge"))
-  _ = drag(edit bench, "Tail", spot(150.0, 0.0))
+  _ = drag(edit bench, "Tail", usual_pull(:bird), half_a_second)
   expect_to_rest(edit bench)
   expect degrees_of(bench, "Left leading edge").is_near(134.0, 0.5)
 }
@@ -73,7 +58,7 @@ test "the beak rests with a tape on its hook, and opens wider once that's remove
   var bench = Bench(:beak)
   hook = bench.rig.paper.pattern.crease_named("Hook")
   bench.tape(hook)
-  _ = drag(edit bench, "Lower tip", spot(60.0, 260.0))
+  _ = drag(edit bench, "Lower tip", usual_pull(:beak), half_a_second)
   expect_to_rest(edit bench)
   expect degrees_of(bench, "Hook").is_near(114.0, 0.5) and degrees_of(bench, "Throat") < 80.0
 
@@ -86,17 +71,17 @@ test "the beak rests with a tape on its hook, and opens wider once that's remove
 test "the pleats rest when they're crushed" {
   set_time_limit(120s)
   var bench = Bench(:pleats)
-  _ = drag(edit bench, "Corner B1", spot(0.0, -100.0))
+  _ = drag(edit bench, "Corner B1", spot(0.0, -100.0), half_a_second)
   expect_to_rest(edit bench)
 }
 
 test "the bird's usual pull rests part way, goes on to the end, and springs back" {
   var bench = Bench(:bird)
-  pointer = drag(edit bench, "Tail", spot(40.0, 0.0))
+  pointer = drag(edit bench, "Tail", spot(40.0, 0.0), half_a_second)
   expect_to_rest(edit bench)
   expect degrees_of(bench, "Left wing hinge").is_near(106.0, 1.0) and not bench.rig.is_taut()
 
-  _ = slide(edit bench, pointer, spot(110.0, 0.0))
+  slide(edit bench, pointer, spot(110.0, 0.0), half_a_second)
   expect_to_rest(edit bench)
   expect degrees_of(bench, "Left wing hinge").is_near(62.0, 1.0) and bench.rig.is_taut()
 
@@ -107,7 +92,7 @@ test "the bird's usual pull rests part way, goes on to the end, and springs back
 
 test "a hand that trembles by a pixel doesn't set the bird beating" {
   var bench = Bench(:bird), wing_tips = List<Spot>()
-  pointer = drag(edit bench, "Beak", spot(0.0, 150.0))
+  pointer = drag(edit bench, "Beak", spot(0.0, 150.0), half_a_second)
   wing_tip = bench.rig.paper.pattern.corner_named("Left wing tip")
   for tick in 0..6 * ticks_a_second {
     bench.drag(pointer + spot(F64(tick / 5 % 2), 0.0), lens_of(bench))
@@ -120,7 +105,7 @@ test "a hand that trembles by a pixel doesn't set the bird beating" {
 
 test "a figure at rest follows a move of one pixel" {
   var bench = Bench(:bird)
-  pointer = drag(edit bench, "Tail", spot(40.0, 0.0))
+  pointer = drag(edit bench, "Tail", spot(40.0, 0.0), half_a_second)
   run(edit bench, 4 * ticks_a_second)
   before = bench.pixel_of(bench.handle, lens_of(bench))
   bench.drag(pointer + spot(1.0, 0.0), lens_of(bench))
@@ -133,7 +118,12 @@ fn drag_at_random(edit bench: Bench, edit rng: random.Rng) -> Spot {
   corners = bench.rig.paper.pattern.corners
   corner = (bench.rig.held + 1 + rng.below(corners.size - 1)) % corners.size
   way = tau * rng.float()
-  drag(edit bench, corners[corner].name, spot(way.cos(), way.sin()) * 500.0 * rng.float())
+  drag(
+    edit bench,
+    corners[corner].name,
+    spot(way.cos(), way.sin()) * 500.0 * rng.float(),
+    half_a_second,
+  )
 }
 
 // Does something at random that a person could do.
@@ -149,7 +139,7 @@ fn meddle(edit bench: Bench, edit rng: random.Rng) {
     6 => bench.drop(lens_of(bench), rng.below(2) == 0)
     7 => {
       make_handle(edit bench, corner)
-      way = [spot(1.0, 0.0), spot(-1.0, 0.0), spot(0.0, 1.0), spot(0.0, -1.0)][rng.below(4)]
+      way = ways[rng.below(4)]
       for _ in 0..=rng.below(20) {
         bench.nudge(way)
         run(edit bench, 2)
@@ -213,7 +203,7 @@ test "a figure at rest answers any other change at once" {
   hinge = pattern.crease_named("Left wing hinge")
   if change == :relax { bench.press(hinge, 2.0) }
   if change == :remove_tape { bench.tape(hinge) }
-  _ = drag(edit bench, "Tail", spot(40.0, 0.0))
+  _ = drag(edit bench, "Tail", spot(40.0, 0.0), half_a_second)
   bench.drop(lens_of(bench), true)
   run(edit bench, 4 * ticks_a_second)
 
@@ -259,7 +249,7 @@ test "the page shows one caption and one angle while the hand is still" with tes
   set_time_limit(120s)
   tab = open_figure(:bird)
   tab.type("Hold", "Left chest")
-  drag_on_page(tab, :bird, "Tail", spot(150.0, 0.0))
+  drag_on_page(tab, :bird, "Tail", usual_pull(:bird))
   expect words_at_rest(tab)[0] == "That’s as far as it goes without stretching the paper."
 }
 
@@ -281,7 +271,7 @@ test "a figure that's at rest on the page wakes when its tape is removed" with t
   tab = open_figure(:beak)
   tab.type("Crease", "Hook")
   tab.click("Tape as it is")
-  drag_on_page(tab, :beak, "Lower tip", spot(60.0, 260.0))
+  drag_on_page(tab, :beak, "Lower tip", usual_pull(:beak))
   expect words_at_rest(tab)
     == ["That’s as far as it goes with the tape on.", "Valley, taped at 114°"]
 

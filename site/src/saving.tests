@@ -1,7 +1,7 @@
 import test_tabs { BrowserTab, becomes_true, css, open_blank_tab, open_tab, wait }
 import ./geometry { spot }
 import ./helpers {
-  color_at, corner_pixel, drag_and_hold, fold_of, open_figure, pull_handle, rows_shown,
+  color_at, corner_pixel, drag_and_hold, fold_of, open_figure, pull_handle, rows_shown, usual_pull,
 }
 
 with test_tabs
@@ -25,7 +25,7 @@ test "a tape that keeps the wing down outlasts Start over, Undo and a reload" {
   set_time_limit(120s)
   tab = open_figure(:bird)
   tab.click("Stay pulled")
-  pull_handle(tab, :bird, spot(150.0, 0.0))
+  pull_handle(tab, :bird, usual_pull(:bird))
   tab.pointer_up()
   wait(3s)
   tab.click("Tape as it is")

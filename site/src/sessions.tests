@@ -3,7 +3,7 @@ import random
 import ./bench { Bench }
 import ./figure { Figure }
 import ./geometry { spot }
-import ./helpers { either_side_of, lens_of, sides_of, ticks_a_second }
+import ./helpers { either_side_of, lens_of, sides_of, ticks_a_second, ways }
 import ./motion/helpers as motion { expect_rules_to_hold, passes_through_itself }
 import ./shelf { Shelf }
 
@@ -37,7 +37,7 @@ fn Session.meddle(edit self, edit rng: random.Rng, first_crease: Int) {
     6 => @bench.choose_held(corner)
     7 => @bench.choose_handle(corner)
     8 => {
-      way = [spot(1.0, 0.0), spot(-1.0, 0.0), spot(0.0, 1.0), spot(0.0, -1.0)][rng.below(4)]
+      way = ways[rng.below(4)]
       for _ in 0..=rng.below(5) { @bench.nudge(way) }
     }
     9 => @bench.let_go()

@@ -1,7 +1,6 @@
 // The work that a link replaces, on the page.
 import test_tabs { BrowserTab, becomes_true, css, open_blank_tab }
-import ./geometry { spot }
-import ./helpers { open_figure, pull_handle, rows_shown }
+import ./helpers { open_figure, pull_handle, rows_shown, usual_pull }
 import ./motion/spring { Stiffness }
 import ./motion/treatment { Treatment }
 
@@ -100,7 +99,7 @@ test "work that's set aside comes back exactly, and leaves Hold and Pull alone" 
   tab.click("Stay pulled")
   tab.type("Stiffness", "7")
   tab.type("Resting angle", "130")
-  pull_handle(tab, :bird, spot(150.0, 0.0))
+  pull_handle(tab, :bird, usual_pull(:bird))
   tab.pointer_up()
   tab.click("Tape as it is")
   own = exact_work(tab)

@@ -1,6 +1,5 @@
 import test_tabs { BrowserTab, css, open_blank_tab, open_tab, wait }
-import ./geometry { spot }
-import ./helpers { caption_of, fold_of, model, open_figure, pull_handle, rows_shown }
+import ./helpers { caption_of, fold_of, model, open_figure, pull_handle, rows_shown, usual_pull }
 
 with test_tabs
 
@@ -76,7 +75,7 @@ test "a link lets go of a corner that stays pulled, and leaves the chosen crease
   bird.stiffen(bird.rig.paper.pattern.crease_named("Crown"), 20)
   tab = open_figure(:bird)
   tab.click("Stay pulled")
-  pull_handle(tab, :bird, spot(150.0, 0.0))
+  pull_handle(tab, :bird, usual_pull(:bird))
   tab.pointer_up()
   tab.type("Crease", "Right wing hinge")
   tab.visit("/#{bird.keepsake().text()}")

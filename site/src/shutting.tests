@@ -7,7 +7,7 @@ import ./figure { Figure }
 import ./geometry { spot }
 import ./helpers {
   any_crease_of, degrees_of, grab, handle_pixel, lens_of, open_figure, pull_handle, rows_shown, run,
-  set_crease, ticks_a_second,
+  set_crease, ticks_a_second, usual_pull,
 }
 
 test "the beak's throat is taped shut after it has been pressed open" {
@@ -21,7 +21,7 @@ test "the bird's wing is taped shut while its tail stays pulled" with test_tabs 
   set_time_limit(120s)
   tab = open_figure(:bird)
   tab.click("Stay pulled")
-  pull_handle(tab, :bird, spot(150.0, 0.0))
+  pull_handle(tab, :bird, usual_pull(:bird))
   tab.pointer_up()
   tab.click("Tape shut")
   wait(3s)

@@ -3,6 +3,7 @@ import ./figure { Figure }
 import ./geometry { spot }
 import ./helpers {
   caption_of, corner_pixel, drag_and_hold, fold_of, is_wing_up, open_figure, pull_handle,
+  usual_pull,
 }
 
 with test_tabs
@@ -86,7 +87,7 @@ test "a look at another figure lets go of a corner that stays pulled, and leaves
   set_time_limit(120s)
   tab = open_figure(:bird)
   tab.click("Stay pulled")
-  pull_handle(tab, :bird, spot(150.0, 0.0))
+  pull_handle(tab, :bird, usual_pull(:bird))
   tab.pointer_up()
   wait(3s)
   expect fold_of(tab) == "Valley, folded to 63°"

@@ -1,8 +1,9 @@
 // A crease and its twin, when they're worked together.
 import ./bench { Bench }
 import ./figure { Figure }
-import ./geometry { spot }
-import ./helpers { Setting, grab, handle_pixel, lens_of, run, sides_of, ticks_a_second }
+import ./helpers {
+  Setting, drag_and_rest, half_a_second, run, sides_of, ticks_a_second, usual_pull,
+}
 import ./motion/helpers as motion { expect_rules_to_hold, passes_through_itself }
 import ./rows { rows_of, words_for }
 
@@ -156,15 +157,8 @@ test "every pair is taped shut within two seconds, and only the rear flaps stop 
   }
 
   run(edit bench, 2 * ticks_a_second)
-  start = grab(edit bench, figure.handle)
-  run(edit bench, 10)
-  by = if figure == :bird { spot(150.0, 0.0) } else { spot(60.0, 260.0) }
-  for tick in 1..=30 + 3 * ticks_a_second {
-    bench.drag(start + by * min(1.0, F64(tick) / 30.0), lens_of(bench))
-    bench.tick()
-  }
-
-  pixels = (handle_pixel(bench) - start).length()
+  by = usual_pull(figure)
+  pixels = drag_and_rest(edit bench, figure.handle, by, half_a_second, hesitation: 10).length()
   expect if name == "rear flap" { 10.0 <= pixels < 20.0 } else { pixels >= 20.0 }
 }
 

@@ -3,7 +3,7 @@ import test_tabs { BrowserTab, becomes_true, css, wait }
 import ./geometry { Spot, spot }
 import ./helpers {
   blames_stretch, blames_tape, caption_of, degrees_shown, drag_and_hold, fold_of, is_wing_up,
-  open_figure, pull_handle, rows_shown,
+  open_figure, pull_handle, rows_shown, usual_pull,
 }
 
 with test_tabs
@@ -36,7 +36,7 @@ test "a corner stays pulled through Undo and Redo" {
   tab = open_figure(:bird)
   tab.click("Stay pulled")
   tab.click("Tape as it is")
-  pull_handle(tab, :bird, spot(150.0, 0.0))
+  pull_handle(tab, :bird, usual_pull(:bird))
   tab.pointer_up()
   expect caption_of(tab) == blames_tape
   tab.press("ctrl+z")

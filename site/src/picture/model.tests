@@ -1,7 +1,7 @@
 import test_tabs { BrowserTab, TestColor, wait }
 import ../figure { Figure }
 import ../geometry { spot }
-import ../helpers { color_at, corner_pixel, open_figure, pull_handle }
+import ../helpers { color_at, corner_pixel, open_figure, pull_handle, usual_pull }
 
 with test_tabs
 
@@ -21,7 +21,7 @@ test "the beak shows its printed side, and its mouth only once it's opened" {
 
   jaw: List<(Text, F64)> = [("Left cheek", 0.3), ("Chin", 0.3), ("Lower tip", 0.4)]
   expect color_among(tab, :beak, jaw).g > color_among(tab, :beak, jaw).b + 50
-  pull_handle(tab, :beak, spot(60.0, 260.0))
+  pull_handle(tab, :beak, usual_pull(:beak))
   expect color_among(tab, :beak, jaw).g < color_among(tab, :beak, jaw).b + 10
 }
 
