@@ -7,9 +7,9 @@ import ./caption { caption_for }
 import ./figure { Figure }
 import ./geometry { Spot, spot }
 import ./helpers {
-  Setting, any_crease_of, blames_nothing, blames_stretch, corner_pixel, degrees_of, expect_to_rest,
-  grab, half_a_second, handle_pixel, is_gauge_low, lens_of, make_handle, model, open_figure, run,
-  set_crease, steady_path, ticks_a_second, usual_pull, ways,
+  Setting, any_crease_of, blames_nothing, blames_stretch, caption_and_fold, degrees_of,
+  expect_to_rest, grab, grab_on_page, half_a_second, handle_pixel, is_gauge_low, lens_of,
+  make_handle, model, open_figure, run, set_crease, steady_path, ticks_a_second, usual_pull, ways,
 }
 
 // How often an angle turns back, counting only swings of at least 10°.
@@ -372,14 +372,12 @@ test "a figure at its limit goes on at once when the tape that stopped it is rem
 test "the page shows a steady angle and caption while the bird's beak is pulled" with test_tabs {
   set_time_limit(120s)
   tab = open_figure(:bird)
-  start = corner_pixel(tab, :bird, "Beak")
-  tab.point_at(model(), start.x, start.y)
-  tab.pointer_down()
+  start = grab_on_page(tab, :bird, "Beak")
   var captions = List<Text>(), degrees = List<F64>()
-  for move in 1..=60 {
-    tab.point_at(model(), start.x + 250.0 * F64(move) / 60.0, start.y)
+  for pointer in steady_path(start, spot(250.0, 0.0), 60) {
+    tab.point_at(model(), pointer.x, pointer.y)
     wait(50ms)
-    words = tab.texts(css(".caption [role=status], #fold"))
+    words = caption_and_fold(tab)
     captions.push(words[0])
     angle = words[1].strip_prefix("Valley, folded to ")?.strip_suffix("°")?.to_float()
     degrees.push(angle else panic("the page says {words[1]}"))
@@ -387,5 +385,5 @@ test "the page shows a steady angle and caption while the bird's beak is pulled"
 
   expect turns_in(degrees) < 5 and degrees[59] < 80.0
   expect changes_in(captions) == 1
-  expect captions[59] == "That’s as far as it goes without stretching the paper."
+  expect captions[59] == blames_stretch
 }

@@ -4,8 +4,8 @@ import ./bench { Bench }
 import ./figure { Figure }
 import ./geometry { Spot, spot }
 import ./helpers {
-  Setting, any_crease_of, corner_pixel, degrees_of, drag_and_rest, half_a_second, handle_pixel,
-  lens_of, model, open_figure, run, set_crease, ticks_a_second, usual_pull,
+  Setting, any_crease_of, blames_tape, caption_and_fold, degrees_of, drag_and_rest, drag_on_page,
+  half_a_second, handle_pixel, lens_of, open_figure, run, set_crease, ticks_a_second, usual_pull,
 }
 import ./motion/helpers as motion {
   distance_from_home, expect_rules_to_hold, passes_through_itself,
@@ -63,17 +63,10 @@ test "the page shows the wings flap with the beak edge taped shut" with test_tab
   tab.type("Crease", "Left wing hinge")
   expect tab.texts(css("#fold")) == ["Valley, folded to 152°"]
 
-  start = corner_pixel(tab, :bird, "Tail")
-  tab.point_at(model(), start.x, start.y)
-  tab.pointer_down()
-  for move in 1..=10 {
-    tab.point_at(model(), start.x + 15.0 * F64(move), start.y)
-    wait(50ms)
-  }
-
+  drag_on_page(tab, :bird, "Tail", usual_pull(:bird))
   wait(3s)
-  words = tab.texts(css(".caption [role=status], #fold"))
-  expect words[0] == "That’s as far as it goes with the tape on." and tab.value("Pull") == "Tail"
+  words = caption_and_fold(tab)
+  expect words[0] == blames_tape and tab.value("Pull") == "Tail"
   degrees = words[1].strip_prefix("Valley, folded to ")?.strip_suffix("°")?.to_int()
   expect (degrees else panic("the page says {words[1]}")) <= 142
 }

@@ -47,6 +47,10 @@ pub fn degrees_shown(tab: BrowserTab) -> Int {
 
 pub fn caption_of(tab: BrowserTab) -> Text { tab.texts(css(".caption [role=status]"))[0] }
 
+pub fn caption_and_fold(tab: BrowserTab) -> List<Text> {
+  tab.texts(css(".caption [role=status], #fold"))
+}
+
 pub fn size_of(tab: BrowserTab, canvas: Str) -> Spot {
   box = tab.bounding_box(canvas)
   spot(box.width, box.height)
@@ -79,6 +83,27 @@ pub fn pull_handle(tab: BrowserTab, figure: Figure, by: Spot) {
   drag_and_hold(tab, start, start + by)
 }
 
+// Presses the button on a corner of a figure that's at rest, and returns where that is.
+pub fn grab_on_page(tab: BrowserTab, figure: Figure, corner: Str) -> Spot {
+  start = corner_pixel(tab, figure, corner)
+  tab.point_at(model(), start.x, start.y)
+  tab.pointer_down()
+  start
+}
+
+// Moves the pointer steadily in so many moves, with a pause after each.
+pub fn slide_on_page(tab: BrowserTab, from: Spot, by: Spot, moves: Int, pause: Duration) {
+  for pointer in steady_path(from, by, moves) {
+    tab.point_at(model(), pointer.x, pointer.y)
+    wait(pause)
+  }
+}
+
+// Drags a corner steadily for half a second, and keeps the button down.
+pub fn drag_on_page(tab: BrowserTab, figure: Figure, corner: Str, by: Spot) {
+  slide_on_page(tab, grab_on_page(tab, figure, corner), by, 10, 50ms)
+}
+
 pub fn color_at(tab: BrowserTab, canvas: Str, at: Spot) -> TestColor {
   tab.color_at(canvas, at.x, at.y)
 }
@@ -93,6 +118,8 @@ pub fn is_wing_up(tab: BrowserTab) -> Bool {
   color_at(tab, model(), corner_pixel(tab, :bird, "Left wing tip") + spot(-3.0, 25.0)).a == 255
 }
 
+pub const bird_hint = "Pull the tail, and the wings flap."
+pub const pulling_tail = "Holding “Belly” and pulling “Tail”."
 pub const blames_stretch = "That’s as far as it goes without stretching the paper."
 pub const blames_layers = "That’s as far as it goes. The layers are pressed together."
 pub const blames_tape = "That’s as far as it goes with the tape on."

@@ -4,7 +4,7 @@ import random
 import test_tabs { BrowserTab, css, wait }
 import ./figure { Figure }
 import ./geometry { Spot, spot }
-import ./helpers { color_at, corner_pixel, is_color, model, open_phone, size_of }
+import ./helpers { bird_hint, color_at, corner_pixel, is_color, model, open_phone, size_of }
 import ./picture/markers
 
 with test_tabs
@@ -67,8 +67,7 @@ test "one finger still chooses a corner by a tap, and carries the pin" {
   (belly, beak) = (corner_pixel(tab, :bird, "Belly"), corner_pixel(tab, :bird, "Beak"))
   tab.finger_down(model(), beak.x, beak.y)
   tab.finger_up()
-  expect corners_of(tab) == ("Belly", "Beak")
-    and tab.is_visible("Pull the tail, and the wings flap.")
+  expect corners_of(tab) == ("Belly", "Beak") and tab.is_visible(bird_hint)
   tab.finger_down(model(), belly.x, belly.y)
   tab.finger_move(model(), beak.x, beak.y)
   tab.finger_up()

@@ -2,11 +2,9 @@ import ./bench { Bench }
 import ./caption { caption_for }
 import ./geometry { spot }
 import ./helpers {
-  blames_layers, blames_tape, drag_and_rest, grab, handle_pixel, is_gauge_low, lens_of, run, slide,
-  ticks_a_second, usual_pull,
+  blames_layers, blames_tape, drag_and_rest, grab, handle_pixel, is_gauge_low, lens_of,
+  pulling_tail, run, slide, ticks_a_second, usual_pull,
 }
-
-const pulling_tail = "Holding “Belly” and pulling “Tail”."
 
 test "a tape takes the place of the layers, until the moment that it's removed" {
   var bench = Bench(:beak)

@@ -6,8 +6,9 @@ import ./bench { Bench }
 import ./figure { Figure }
 import ./geometry { Spot, spot }
 import ./helpers {
-  corner_pixel, degrees_of, drag, expect_to_rest, half_a_second, lens_of, make_handle, model,
-  open_figure, pixels_of, run, slide, spread_of, ticks_a_second, usual_pull, ways,
+  bird_hint, blames_stretch, blames_tape, caption_and_fold, degrees_of, drag, drag_on_page,
+  expect_to_rest, half_a_second, lens_of, make_handle, open_figure, pixels_of, run, slide,
+  spread_of, ticks_a_second, usual_pull, ways,
 }
 import ./motion/helpers as motion { distance_from_home }
 
@@ -221,25 +222,13 @@ test "a figure at rest answers any other change at once" {
   expect first_move(edit bench) > 2.0
 }
 
-fn drag_on_page(tab: BrowserTab, figure: Figure, corner: Str, by: Spot) {
-  start = corner_pixel(tab, figure, corner)
-  tab.point_at(model(), start.x, start.y)
-  tab.pointer_down()
-  for move in 1..=10 {
-    to = start + by * (F64(move) / 10.0)
-    tab.point_at(model(), to.x, to.y)
-    wait(50ms)
-  }
-}
-
 // The caption and the chosen crease's angle, which have to stay the same from three seconds to ten.
-fn words_at_rest(tab: BrowserTab) -> List<Text> {
-  words = css(".caption [role=status], #fold")
+fn unchanging_words(tab: BrowserTab) -> List<Text> {
   wait(3s)
-  first = tab.texts(words)
+  first = caption_and_fold(tab)
   for _ in 0..28 {
     wait(250ms)
-    expect tab.texts(words) == first
+    expect caption_and_fold(tab) == first
   }
 
   first
@@ -250,7 +239,7 @@ test "the page shows one caption and one angle while the hand is still" with tes
   tab = open_figure(:bird)
   tab.type("Hold", "Left chest")
   drag_on_page(tab, :bird, "Tail", usual_pull(:bird))
-  expect words_at_rest(tab)[0] == "That’s as far as it goes without stretching the paper."
+  expect unchanging_words(tab)[0] == blames_stretch
 }
 
 test "a corner that stays pulled rests on the page, until Esc lets it go" with test_tabs {
@@ -259,11 +248,11 @@ test "a corner that stays pulled rests on the page, until Esc lets it go" with t
   tab.click("Stay pulled")
   drag_on_page(tab, :bird, "Left rear flap", spot(-60.0, 0.0))
   tab.pointer_up()
-  expect words_at_rest(tab)[0] == "That’s as far as it goes without stretching the paper."
+  expect unchanging_words(tab)[0] == blames_stretch
   expect tab.value("Pull") == "Left rear flap"
 
   tab.press("escape")
-  expect words_at_rest(tab) == ["Pull the tail, and the wings flap.", "Valley, folded to 148°"]
+  expect unchanging_words(tab) == [bird_hint, "Valley, folded to 148°"]
 }
 
 test "a figure that's at rest on the page wakes when its tape is removed" with test_tabs {
@@ -272,12 +261,11 @@ test "a figure that's at rest on the page wakes when its tape is removed" with t
   tab.type("Crease", "Hook")
   tab.click("Tape as it is")
   drag_on_page(tab, :beak, "Lower tip", usual_pull(:beak))
-  expect words_at_rest(tab)
-    == ["That’s as far as it goes with the tape on.", "Valley, taped at 114°"]
+  expect unchanging_words(tab) == [blames_tape, "Valley, taped at 114°"]
 
   tab.press_in("Remove tape", "enter")
   wait(150ms)
   expect not tab.is_visible("Valley, folded to 114°")
-  expect words_at_rest(tab)
+  expect unchanging_words(tab)
     == ["Holding “Left cheek” and pulling “Lower tip”.", "Valley, folded to 57°"]
 }

@@ -1,5 +1,7 @@
 import test_tabs { BrowserTab, css, open_blank_tab, open_tab, wait }
-import ./helpers { caption_of, fold_of, model, open_figure, pull_handle, rows_shown, usual_pull }
+import ./helpers {
+  bird_hint, caption_of, fold_of, model, open_figure, pull_handle, rows_shown, usual_pull,
+}
 
 with test_tabs
 
@@ -82,7 +84,7 @@ test "a link lets go of a corner that stays pulled, and leaves the chosen crease
   wait(3s)
   expect rows_shown(tab) == ["Crown: 20×"] and tab.value("Crease") == "Right wing hinge"
   expect fold_of(tab) == "Valley, folded to 148°"
-  expect caption_of(tab) == "Pull the tail, and the wings flap."
+  expect caption_of(tab) == bird_hint
 }
 
 test "a link that's cut short, unreadable or forged changes nothing" {

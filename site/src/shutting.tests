@@ -6,8 +6,8 @@ import ./bench { Bench }
 import ./figure { Figure }
 import ./geometry { spot }
 import ./helpers {
-  any_crease_of, degrees_of, grab, handle_pixel, lens_of, open_figure, pull_handle, rows_shown, run,
-  set_crease, ticks_a_second, usual_pull,
+  any_crease_of, blames_tape, caption_and_fold, degrees_of, fold_of, grab, handle_pixel, lens_of,
+  open_figure, pull_handle, rows_shown, run, set_crease, ticks_a_second, usual_pull,
 }
 
 test "the beak's throat is taped shut after it has been pressed open" {
@@ -25,8 +25,7 @@ test "the bird's wing is taped shut while its tail stays pulled" with test_tabs 
   tab.pointer_up()
   tab.click("Tape shut")
   wait(3s)
-  expect tab.texts(css(".caption [role=status], #fold"))
-    == ["That’s as far as it goes with the tape on.", "Valley, taped at 174°"]
+  expect caption_and_fold(tab) == [blames_tape, "Valley, taped at 174°"]
 }
 
 test "the beak's notch is taped shut while the beak is showing off" with test_tabs {
@@ -38,7 +37,7 @@ test "the beak's notch is taped shut while the beak is showing off" with test_ta
   wait(200ms)
   tab.click("Tape shut")
   wait(2500ms)
-  words = tab.texts(css("#fold"))[0]
+  words = fold_of(tab)
   degrees = words.strip_prefix("Valley, taped at ")?.strip_suffix("°")?.to_int()
   expect (degrees else panic("the page says {words}")) >= 170
 }

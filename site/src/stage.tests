@@ -1,7 +1,8 @@
 import test_tabs { BrowserTab, css, wait }
 import ./figure { Figure }
 import ./helpers {
-  caption_of, color_at, corner_pixel, drag_and_hold, is_color, is_wing_up, open_figure, pull_handle,
+  bird_hint, caption_of, color_at, corner_pixel, drag_and_hold, fold_of, is_color, is_wing_up,
+  open_figure, pull_handle, pulling_tail,
 }
 
 with test_tabs
@@ -49,7 +50,7 @@ test "each time that the window loses the focus, it lets go of the corner" {
     leave_and_come_back(tab)
     tab.point_at(helpers.model(), 780.0, 200.0)
     wait(2s)
-    expect is_wing_up(tab) and tab.is_visible("Pull the tail, and the wings flap.")
+    expect is_wing_up(tab) and tab.is_visible(bird_hint)
     tab.pointer_up()
   }
 }
@@ -75,7 +76,7 @@ test "losing the focus leaves a tape on, and a corner that stays pulled" {
   tab.click("Tape as it is")
   leave_and_come_back(tab)
   wait(500ms)
-  expect tab.is_visible("Holding “Belly” and pulling “Tail”.") and tab.is_visible("Remove tape")
+  expect tab.is_visible(pulling_tail) and tab.is_visible("Remove tape")
 }
 
 test "the pin can be carried to another corner, and goes back if it's dropped on nothing" {
@@ -98,7 +99,7 @@ test "Esc puts a carried pin back" {
   drag_and_hold(tab, corner_pixel(tab, :bird, "Belly"), corner_pixel(tab, :bird, "Beak"))
   tab.press("escape")
   tab.pointer_up()
-  expect tab.value("Hold") == "Belly" and caption_of(tab) == "Pull the tail, and the wings flap."
+  expect tab.value("Hold") == "Belly" and caption_of(tab) == bird_hint
 }
 
 test "dropping the pin on the pull's ring swaps the two, though that corner is hidden" {
@@ -143,7 +144,7 @@ test "the arrow keys pull the tail, and with Shift they turn the figure" {
   expect is_wing_up(tab)
   for _ in 0..8 { tab.press("shift+down") }
   wait(100ms)
-  expect not is_wing_up(tab) and tab.is_visible("Pull the tail, and the wings flap.")
+  expect not is_wing_up(tab) and tab.is_visible(bird_hint)
 }
 
 test "only the main button takes a corner" {
@@ -164,7 +165,7 @@ test "two fingers pinch the figure smaller" {
   tab.finger_move(canvas, 250.0, 620.0)
   tab.finger_move(canvas, 550.0, 620.0, finger: 2)
   wait(200ms)
-  expect not is_wing_up(tab) and tab.is_visible("Pull the tail, and the wings flap.")
+  expect not is_wing_up(tab) and tab.is_visible(bird_hint)
 }
 
 test "the minus key zooms out as the wheel does, and the plus key zooms back in" {
@@ -251,7 +252,7 @@ test "no key or gesture on the stage loses a tape, of that figure or of another"
   tapes = Figure.all.map(taped => {
     tab.click(taped.title)
     tab.click("Tape as it is")
-    tab.texts(css("#fold"))[0]
+    fold_of(tab)
   })
 
   tab.click(figure.title)

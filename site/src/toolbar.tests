@@ -2,7 +2,7 @@ import test_tabs { BrowserTab, becomes_true, css, open_tab, wait }
 import ./figure { Figure }
 import ./geometry { spot }
 import ./helpers {
-  caption_of, corner_pixel, drag_and_hold, fold_of, is_wing_up, open_figure, pull_handle,
+  bird_hint, caption_of, corner_pixel, drag_and_hold, fold_of, is_wing_up, open_figure, pull_handle,
   usual_pull,
 }
 
@@ -49,7 +49,7 @@ test "a corner can stay pulled while a crease is taped, and the tape then keeps 
   tab.click("Tape as it is")
   tab.click("Stay pulled")
   wait(1s)
-  expect tab.is_visible("Pull the tail, and the wings flap.") and not is_wing_up(tab)
+  expect tab.is_visible(bird_hint) and not is_wing_up(tab)
   tab.click("Remove tape")
   wait(1500ms)
   expect is_wing_up(tab)
@@ -94,7 +94,7 @@ test "a look at another figure lets go of a corner that stays pulled, and leaves
   for figure in ["Chomping beak", "Flapping bird"] { tab.click(figure) }
   wait(3s)
   expect fold_of(tab) == "Valley, folded to 148°" and tab.is_checked("Stay pulled")
-  expect caption_of(tab) == "Pull the tail, and the wings flap."
+  expect caption_of(tab) == bird_hint
 }
 
 test "any corner can be held and any other pulled with the keyboard alone" {
