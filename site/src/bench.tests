@@ -1,7 +1,6 @@
 import random
+import ./helpers { lens_of, run }
 import ./picture/layers { depth_at, face_at }
-
-fn lens_of(bench: Bench) -> Lens { bench.camera.lens(spot(800.0, 600.0)) }
 
 fn pixel_named(bench: Bench, name: Str) -> Spot {
   bench.pixel_of(bench.rig.paper.pattern.corner_named(name), lens_of(bench))
@@ -28,7 +27,7 @@ test "a corner doesn't jump to a pointer that takes it from one side" {
   var bench = Bench(:bird)
   (lens, tail) = (lens_of(bench), pixel_named(bench, "Tail"))
   bench.grab(1, tail + spot(10.0, 10.0), lens)
-  for _ in 0..20 { bench.tick() }
+  run(edit bench, 20)
   expect bench.pointer() == 1 and (pixel_named(bench, "Tail") - tail).length() < 1.0
 }
 
@@ -107,6 +106,6 @@ test "a key that's held against taut paper doesn't run up a debt" {
 
   expect bench.rig.is_taut()
   for _ in 0..5 { bench.nudge(spot(-1.0, 0.0)) }
-  for _ in 0..20 { bench.tick() }
+  run(edit bench, 20)
   expect not bench.rig.is_taut()
 }

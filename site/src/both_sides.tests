@@ -2,8 +2,8 @@
 import test_tabs { BrowserTab, becomes_true, css, wait }
 import ./geometry { spot }
 import ./helpers {
-  color_at, degrees_shown, fold_of, model, open_figure, pull_handle, rows_shown, sheet, sheet_pixel,
-  size_of, usual_pull,
+  color_at, copy_address, degrees_shown, fold_of, model, open_figure, pull_handle, rows_shown,
+  sheet, sheet_pixel, size_of, usual_pull,
 }
 
 with test_tabs
@@ -141,9 +141,9 @@ test "one Undo takes back both sides, and neither it nor Start over moves the sw
 test "a link has both sides' work, but not the switch" {
   tab = open_with_both_sides()
   tab.type("Stiffness", "10")
-  tab.click("Copy link")
+  link = copy_address(tab)
   other = open_figure(:beak, browser: "other")
-  other.visit("/#{tab.copied()?.cut('#').1 else ""}")
+  other.visit(link)
   wait(100ms)
   expect rows_shown(other) == for_both_hinges("10×") and not other.is_checked("Both sides")
 }

@@ -4,7 +4,9 @@ import ./bench { Bench }
 import ./caption { caption_for, gauge_for }
 import ./figure { Figure }
 import ./geometry { Spot, spot }
+import ./keepsake { Keepsake }
 import ./motion/contacts { contacts_within, thickness }
+import ./motion/spring { Stiffness }
 import ./picture/camera { Lens }
 import ./picture/color { Color }
 import ./picture/fit { Fit }
@@ -37,6 +39,9 @@ pub fn open_phone() -> BrowserTab {
 }
 
 pub fn fold_of(tab: BrowserTab) -> Text { tab.texts(css("#fold"))[0] }
+
+// Hold and Pull.
+pub fn corners_of(tab: BrowserTab) -> (Text, Text) { (tab.value("Hold"), tab.value("Pull")) }
 
 pub fn rows_shown(tab: BrowserTab) -> List<Text> { tab.texts(css(".changes li")) }
 
@@ -117,6 +122,8 @@ pub fn is_color(found: TestColor, wanted: Color) -> Bool {
 pub fn is_wing_up(tab: BrowserTab) -> Bool {
   color_at(tab, model(), corner_pixel(tab, :bird, "Left wing tip") + spot(-3.0, 25.0)).a == 255
 }
+
+pub const replaced = "Opened a shared figure. Undo brings back your own."
 
 pub const bird_hint = "Pull the tail, and the wings flap."
 pub const pulling_tail = "Holding “Belly” and pulling “Tail”."
@@ -233,6 +240,41 @@ pub fn set_crease(edit bench: Bench, name: Str, setting: Setting) {
   }
 
   run(edit bench, 4 * ticks_a_second)
+}
+
+// Every crease is stiffened and pressed, and is taped so many ticks later.
+pub fn most_work(figure: Figure, stiffness: Stiffness, ticks: Int = 0) -> Bench {
+  var bench = Bench(figure)
+  for crease, folded in copy bench.rig.paper.pattern.creases {
+    bench.stiffen(crease, stiffness)
+    bench.press(crease, folded.angle * 0.9)
+  }
+
+  run(edit bench, ticks)
+  for crease in 0..bench.rig.springs.size { bench.tape(crease) }
+  bench
+}
+
+// A link's address, without its site.
+pub fn link_to(kept: Keepsake) -> Text { "/#{kept.text()}" }
+
+// A link to a figure with one crease stiffened.
+pub fn link_with(figure: Figure, crease: Str, stiffness: Stiffness) -> Text {
+  var bench = Bench(figure)
+  bench.stiffen(bench.rig.paper.pattern.crease_named(crease), stiffness)
+  link_to(bench.keepsake())
+}
+
+// The address in a link that the page has made, without its site.
+pub fn address_in(link: Str) -> Text {
+  (site, code) = link.cut('#')
+  expect site.starts_with("http") and site.ends_with("/") and link.size <= 4000
+  "/#{code else ""}"
+}
+
+pub fn copy_address(tab: BrowserTab) -> Text {
+  tab.click("Copy link")
+  address_in(tab.copied() else panic("nothing was copied"))
 }
 
 // The test is run once for each of the figure's creases.

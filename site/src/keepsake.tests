@@ -1,6 +1,6 @@
 import ./bench { Bench }
 import ./geometry { axes }
-import ./helpers { run, ticks_a_second }
+import ./helpers { most_work, run }
 import ./motion/forces { propose }
 import ./motion/helpers as motion { distance_from_home, passes_through_itself }
 import ./motion/rig { Pull, Rig }
@@ -15,14 +15,7 @@ fn taped(figure: Figure) -> Keepsake {
 fn opened(kept: Keepsake) -> Bench? { Bench.of(try Keepsake.read(kept.text())) }
 
 test "the most work that a figure can have leaves a link 700 characters for its site" {
-  var bench = Bench(each(Figure.all))
-  for crease, folded in copy bench.rig.paper.pattern.creases {
-    bench.stiffen(crease, 100)
-    bench.press(crease, folded.angle * 0.9)
-  }
-
-  run(edit bench, 10)
-  for crease in 0..bench.rig.springs.size { bench.tape(crease) }
+  bench = most_work(each(Figure.all), 100, ticks: 10)
   expect bench.keepsake().text().size <= 3300
   expect opened(bench.keepsake())?.rig.work() == bench.rig.work()
 }

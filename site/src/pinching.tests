@@ -4,12 +4,12 @@ import random
 import test_tabs { BrowserTab, css, wait }
 import ./figure { Figure }
 import ./geometry { Spot, spot }
-import ./helpers { bird_hint, color_at, corner_pixel, is_color, model, open_phone, size_of }
+import ./helpers {
+  bird_hint, color_at, corner_pixel, corners_of, is_color, model, open_phone, size_of,
+}
 import ./picture/markers
 
 with test_tabs
-
-fn corners_of(tab: BrowserTab) -> (Text, Text) { (tab.value("Hold"), tab.value("Pull")) }
 
 fn stays_pulled(tab: BrowserTab) -> Bool { tab.has_text(css("#tips"), "stays pulled") }
 

@@ -1,7 +1,8 @@
 import test_tabs { BrowserTab, becomes_true, css, open_blank_tab, open_tab, wait }
 import ./geometry { spot }
 import ./helpers {
-  color_at, corner_pixel, drag_and_hold, fold_of, open_figure, pull_handle, rows_shown, usual_pull,
+  color_at, corner_pixel, corners_of, drag_and_hold, fold_of, open_figure, pull_handle, rows_shown,
+  usual_pull,
 }
 
 with test_tabs
@@ -100,7 +101,7 @@ test "pulling a corner and moving the pin in an old tab leave newer work saved" 
   first.type("Hold", "Back")
   first.reload()
   expect rows_shown(first) == ["Left wing hinge: taped at 148°"]
-  expect (first.value("Hold"), first.value("Pull")) == ("Back", "Left wing tip")
+  expect corners_of(first) == ("Back", "Left wing tip")
 }
 
 test "the page reopens on the last figure with its Hold and Pull, and doesn't pull or tug it" {
@@ -118,7 +119,7 @@ test "the page reopens on the last figure with its Hold and Pull, and doesn't pu
   tab.click("Chomping beak")
   for _ in 0..2 {
     wait(500ms)
-    expect (tab.value("Hold"), tab.value("Pull")) == ("Lower tip", "Brow")
+    expect corners_of(tab) == ("Lower tip", "Brow")
     expect tab.is_visible("Tug it for me") and not tab.has_text(css("#tips"), "stays pulled")
     tab.reload()
   }
@@ -171,7 +172,7 @@ test "work comes with its own Hold and Pull, if no others are saved that can be 
     if text is some(corners) { tab.store(:local, corners_key(:beak), corners) }
     tab.reload()
     expect rows_shown(tab) == ["Forehead: 9×"] and not tab.is_visible(unusable)
-    expect (tab.value("Hold"), tab.value("Pull")) == ("Chin", "Lower tip")
+    expect corners_of(tab) == ("Chin", "Lower tip")
   }
 }
 

@@ -1,21 +1,14 @@
 // The work that a link replaces, on the page.
 import test_tabs { BrowserTab, becomes_true, css, open_blank_tab }
-import ./helpers { open_figure, pull_handle, rows_shown, usual_pull }
-import ./motion/spring { Stiffness }
+import ./helpers {
+  copy_address, corners_of, link_to, link_with, most_work, open_figure, pull_handle, replaced,
+  rows_shown, usual_pull,
+}
 import ./motion/treatment { Treatment }
 
 with test_tabs
 
-const replaced = "Opened a shared figure. Undo brings back your own."
 const tape = "Left wing hinge: taped at 148°"
-
-fn link_to(bench: Bench) -> Text { "/#{bench.keepsake().text()}" }
-
-fn link_with(crease: Str, stiffness: Stiffness) -> Text {
-  var bird = Bench(:bird)
-  bird.stiffen(bird.rig.paper.pattern.crease_named(crease), stiffness)
-  link_to(bird)
-}
 
 fn open_taped() -> BrowserTab {
   tab = open_figure(:bird)
@@ -26,7 +19,7 @@ fn open_taped() -> BrowserTab {
 test "a tape outlasts a link in a tab that's closed, and is set aside until Undo brings it back" {
   set_time_limit(120s)
   (first, second) = (open_taped(), open_blank_tab())
-  second.visit(link_with("Crown", 20))
+  second.visit(link_with(:bird, "Crown", 20))
   expect second.is_visible(replaced)
   second.close()
   first.reload()
@@ -41,7 +34,7 @@ test "a link in an old tab sets aside work that it wasn't showing, and so does R
   set_time_limit(120s)
   tab = open_figure(:bird)
   open_taped().close()
-  tab.visit(link_with("Crown", 20))
+  tab.visit(link_with(:bird, "Crown", 20))
   expect tab.is_visible(replaced)
   tab.click("Undo")
   expect rows_shown(tab) == [tape]
@@ -55,8 +48,8 @@ test "a link in an old tab sets aside work that it wasn't showing, and so does R
 test "work stays set aside through a second link, and through changes to that" {
   set_time_limit(120s)
   tab = open_taped()
-  tab.visit(link_with("Crown", 20))
-  tab.visit(link_with("Tail ridge", 5))
+  tab.visit(link_with(:bird, "Crown", 20))
+  tab.visit(link_with(:bird, "Tail ridge", 5))
   tab.type("Crease", "Crown")
   tab.type("Stiffness", "30")
   tab.reload()
@@ -80,7 +73,7 @@ test "what an old tab was showing is one more Undo away" {
   tab.type("Stiffness", "3")
   other.type("Crease", "Crown")
   other.type("Stiffness", "4")
-  tab.visit(link_with("Tail ridge", 5))
+  tab.visit(link_with(:bird, "Tail ridge", 5))
   tab.click("Undo")
   expect rows_shown(tab) == ["Crown: 4×", tape]
   tab.click("Undo")
@@ -89,8 +82,7 @@ test "what an old tab was showing is one more Undo away" {
 
 // To the last bit, which the rows don't show.
 fn exact_work(tab: BrowserTab) -> List<Treatment> {
-  tab.click("Copy link")
-  (Keepsake.read(tab.copied()?.cut('#').1 else "") else panic("nothing was copied")).work
+  (Keepsake.read(copy_address(tab)[2..]) else panic("it can't be read")).work
 }
 
 test "work that's set aside comes back exactly, and leaves Hold and Pull alone" {
@@ -103,30 +95,18 @@ test "work that's set aside comes back exactly, and leaves Hold and Pull alone" 
   tab.pointer_up()
   tab.click("Tape as it is")
   own = exact_work(tab)
-  tab.visit(link_with("Crown", 20))
+  tab.visit(link_with(:bird, "Crown", 20))
   tab.type("Hold", "Back")
   expect rows_set_aside(tab).size == 1 and exact_work(tab) == own
-  expect (tab.value("Hold"), tab.value("Pull")) == ("Back", "Tail")
-}
-
-// The pleats with every crease stiffened, pressed and taped.
-fn most_work(stiffness: Stiffness) -> Bench {
-  var pleats = Bench(:pleats)
-  for crease, folded in copy pleats.rig.paper.pattern.creases {
-    pleats.stiffen(crease, stiffness)
-    pleats.press(crease, folded.angle * 0.9)
-    pleats.tape(crease)
-  }
-
-  pleats
+  expect corners_of(tab) == ("Back", "Tail")
 }
 
 test "the most work there can be, saved with no other key, is set aside by the longest link" {
   set_time_limit(120s)
-  (tab, own) = (open_blank_tab(), most_work(99))
+  (tab, own) = (open_blank_tab(), most_work(:pleats, 99))
   tab.store(:local, "crane.work.pleats", own.keepsake().text())
-  tab.visit(link_to(most_work(100)))
-  expect tab.is_visible(replaced) and exact_work(tab) == most_work(100).rig.work()
+  tab.visit(link_to(most_work(:pleats, 100).keepsake()))
+  expect tab.is_visible(replaced) and exact_work(tab) == most_work(:pleats, 100).rig.work()
   expect rows_set_aside(tab).size == 49 and exact_work(tab) == own.rig.work()
 }
 
@@ -137,11 +117,11 @@ test "a later link leaves the place alone, unless it replaces work that a folder
   var squeezing = Bench(:bird)
   squeezing.tape_shut(squeezing.chosen)
   tab = open_taped()
-  tab.visit(link_with("Crown", 20))
+  tab.visit(link_with(:bird, "Crown", 20))
   match each(Interlude.all) {
     :emptied => tab.click("Start over")
     :squeezed => {
-      tab.visit(link_to(squeezing))
+      tab.visit(link_to(squeezing.keepsake()))
       expect becomes_true(2s, () => rows_shown(tab)[0].contains("taped at"))
     }
     :slid_and_back => for key in ["right", "left"] { tab.press_in("Stiffness", key) }
@@ -150,26 +130,26 @@ test "a later link leaves the place alone, unless it replaces work that a folder
       tab.click("Undo")
     }
     :linked_back => {
-      tab.visit(link_with("Crown", 30))
+      tab.visit(link_with(:bird, "Crown", 30))
       tab.click("Undo")
     }
   }
 
   tab.reload()
-  tab.visit(link_with("Tail ridge", 5))
+  tab.visit(link_with(:bird, "Tail ridge", 5))
   expect rows_set_aside(tab) == [tape]
 }
 
 test "a link to a folder's own work takes nothing over, and that work is still their own" {
   set_time_limit(120s)
   tab = open_taped()
-  tab.visit(link_with("Crown", 20))
+  tab.visit(link_with(:bird, "Crown", 20))
   tab.type("Crease", "Crown")
   tab.type("Stiffness", "30")
-  tab.visit(link_with("Crown", 30))
+  tab.visit(link_with(:bird, "Crown", 30))
   expect rows_set_aside(tab) == [tape]
   tab.click("Redo")
-  tab.visit(link_with("Tail ridge", 5))
+  tab.visit(link_with(:bird, "Tail ridge", 5))
   expect rows_set_aside(tab) == ["Crown: 30×"]
 }
 
@@ -178,7 +158,7 @@ test "each figure has its own place" {
   tab = open_taped()
   tab.click("Chomping beak")
   tab.type("Stiffness", "9")
-  for link in [link_with("Crown", 20), link_to(Bench(:beak))] { tab.visit(link) }
+  for link in [link_with(:bird, "Crown", 20), link_to(Bench(:beak).keepsake())] { tab.visit(link) }
   expect rows_set_aside(tab) == ["Forehead: 9×"]
   tab.click("Flapping bird")
   expect rows_set_aside(tab) == [tape]
@@ -188,7 +168,7 @@ test "a browser that's full for a while loses no work to a link, or to its Undo"
   set_time_limit(120s)
   tab = open_taped()
   tab.set_storage_full(true)
-  tab.visit(link_with("Crown", 20))
+  tab.visit(link_with(:bird, "Crown", 20))
   expect tab.is_visible("This browser won’t save your work.")
   tab.set_storage_full(false)
   tab.type("Stiffness", "3")

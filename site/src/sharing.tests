@@ -1,20 +1,13 @@
 import test_tabs { BrowserTab, css, open_blank_tab, open_tab, wait }
 import ./helpers {
-  bird_hint, caption_of, fold_of, model, open_figure, pull_handle, rows_shown, usual_pull,
+  address_in, bird_hint, caption_of, copy_address, corners_of, fold_of, link_to, link_with, model,
+  most_work, open_figure, pull_handle, replaced, rows_shown, usual_pull,
 }
 
 with test_tabs
 
-const replaced = "Opened a shared figure. Undo brings back your own."
 const refused = "That link couldn’t be opened."
 const shared_row = "Zigzag D3: taped at 174°"
-
-// The address of a link, without its site.
-fn address_in(link: Str) -> Text {
-  (site, code) = link.cut('#')
-  expect site.starts_with("http") and site.ends_with("/") and link.size <= 4000
-  "/#{code else ""}"
-}
 
 fn share_pleats() -> Text {
   tab = open_figure(:pleats, browser: "sender")
@@ -30,7 +23,7 @@ fn share_pleats() -> Text {
 
 fn expect_shared_pleats(tab: BrowserTab) {
   expect tab.name_of(model()) == "Pleated sheet" and rows_shown(tab) == [shared_row]
-  expect (tab.value("Hold"), tab.value("Pull")) == ("Corner D3", "Corner G6")
+  expect corners_of(tab) == ("Corner D3", "Corner G6")
 }
 
 test "a link replaces a figure's own work in another browser, and Undo brings that back" {
@@ -73,14 +66,12 @@ test "a link that replaces no other changes opens quietly, and its work is saved
 
 test "a link lets go of a corner that stays pulled, and leaves the chosen crease alone" {
   set_time_limit(120s)
-  var bird = Bench(:bird)
-  bird.stiffen(bird.rig.paper.pattern.crease_named("Crown"), 20)
   tab = open_figure(:bird)
   tab.click("Stay pulled")
   pull_handle(tab, :bird, usual_pull(:bird))
   tab.pointer_up()
   tab.type("Crease", "Right wing hinge")
-  tab.visit("/#{bird.keepsake().text()}")
+  tab.visit(link_with(:bird, "Crown", 20))
   wait(3s)
   expect rows_shown(tab) == ["Crown: 20×"] and tab.value("Crease") == "Right wing hinge"
   expect fold_of(tab) == "Valley, folded to 148°"
@@ -95,7 +86,7 @@ test "a link that's cut short, unreadable or forged changes nothing" {
   tab = open_figure(:bird)
   tab.click("Tape as it is")
   wait(1s)
-  for bad in [address[..address.size - 10], address[..3], "/#%E0%A4%", "/#{beaten.text()}"] {
+  for bad in [address[..address.size - 10], address[..3], "/#%E0%A4%", link_to(beaten)] {
     tab.visit(bad)
     expect tab.is_visible(refused) and tab.name_of(model()) == "Flapping bird"
     expect rows_shown(tab) == ["Left wing hinge: taped at 148°"]
@@ -108,12 +99,10 @@ test "a link that's cut short, unreadable or forged changes nothing" {
 }
 
 test "a link that's opened in the background still says what it replaced" {
-  var bench = Bench(:bird)
-  bench.stiffen(0, 2)
   tab = open_figure(:bird)
   tab.click("Tape as it is")
   tab.hide()
-  tab.visit("/#{bench.keepsake().text()}")
+  tab.visit(link_with(:bird, "Crown", 2))
   wait(1m)
   tab.show()
   expect tab.is_visible(replaced)
@@ -138,21 +127,13 @@ test "if copying is refused, the page shows the address" with Copying = Refusing
 
 test "the longest link there can be opens, and a far longer one is refused" {
   set_time_limit(120s)
-  var bench = Bench(:pleats)
-  for crease, folded in copy bench.rig.paper.pattern.creases {
-    bench.stiffen(crease, 100)
-    bench.press(crease, folded.angle * 0.9)
-    bench.tape(crease)
-  }
-
-  tab = open_tab("/#{bench.keepsake().text()}")
+  kept = most_work(:pleats, 100).keepsake()
+  tab = open_tab(link_to(kept))
   rows = rows_shown(tab)
   expect rows.size == 49 and rows[0] == "Pleat A2: 100×, pressed to 105°, taped at 117°"
-  tab.click("Copy link")
-  tab.visit(address_in(tab.copied() else panic("nothing was copied")))
+  tab.visit(copy_address(tab))
   expect rows_shown(tab) == rows and not tab.is_visible(replaced) and not tab.is_visible(refused)
 
-  kept = bench.keepsake()
-  tab.visit("/#{Keepsake { ..kept, work: List.filled(10_000, kept.work[0]) }.text()}")
+  tab.visit(link_to(Keepsake { ..kept, work: List.filled(10_000, kept.work[0]) }))
   expect tab.is_visible(refused) and rows_shown(tab) == rows
 }

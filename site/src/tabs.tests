@@ -4,7 +4,7 @@ import test_tabs { BrowserTab, css }
 import ./bench { Bench }
 import ./figure { Figure }
 import ./geometry { spot }
-import ./helpers { corner_pixel, model, open_figure, rows_shown }
+import ./helpers { corner_pixel, corners_of, link_to, link_with, model, open_figure, rows_shown }
 import ./motion/spring { Stiffness }
 
 with test_tabs
@@ -16,8 +16,6 @@ const stiffnesses: List<Stiffness> = [5, 7]
 type Work = List<Text>
 
 type Corners = (Text, Text)
-
-fn corners_of(tab: BrowserTab) -> Corners { (tab.value("Hold"), tab.value("Pull")) }
 
 // `is_shared` says that it came from a link, and hasn't been changed.
 data Version { work: Work = [], is_shared: Bool = false }
@@ -76,14 +74,9 @@ fn change_work(tab: BrowserTab, edit rng: random.Rng) {
 
 // They're few, and a folder's own work is often the same as one of them.
 fn any_link(edit rng: random.Rng) -> (Text, Work) {
-  var beak = Bench(:beak), work = Work()
-  if rng.below(6) > 0 {
-    (crease, stiffness) = (creases[rng.below(2)], stiffnesses[rng.below(2)])
-    beak.stiffen(beak.rig.paper.pattern.crease_named(crease), stiffness)
-    work.push("{crease}: {stiffness}×")
-  }
-
-  ("/#{beak.keepsake().text()}", work)
+  if rng.below(6) == 0 { return (link_to(Bench(:beak).keepsake()), []) }
+  (crease, stiffness) = (creases[rng.below(2)], stiffnesses[rng.below(2)])
+  (link_with(:beak, crease, stiffness), ["{crease}: {stiffness}×"])
 }
 
 fn Browser.open_link(edit self, edit tab: Tab, edit rng: random.Rng) {

@@ -2,8 +2,8 @@ import test_tabs { BrowserTab, becomes_true, css, open_tab, wait }
 import ./figure { Figure }
 import ./geometry { spot }
 import ./helpers {
-  bird_hint, caption_of, corner_pixel, drag_and_hold, fold_of, is_wing_up, open_figure, pull_handle,
-  usual_pull,
+  bird_hint, caption_of, corner_pixel, corners_of, drag_and_hold, fold_of, is_wing_up, open_figure,
+  pull_handle, usual_pull,
 }
 
 with test_tabs
@@ -112,7 +112,7 @@ test "any corner can be held and any other pulled with the keyboard alone" {
 }
 
 fn expect_corners(tab: BrowserTab, held: Str, pulled: Str) {
-  expect (tab.value("Hold"), tab.value("Pull")) == (held, pulled)
+  expect corners_of(tab) == (held, pulled)
   expect tab.texts(css(".toolbar option:disabled")) == [pulled, held]
 }
 

@@ -2,8 +2,8 @@
 import test_tabs { BrowserTab, becomes_true, css, wait }
 import ./geometry { Spot, spot }
 import ./helpers {
-  blames_stretch, blames_tape, caption_of, degrees_shown, drag_and_hold, fold_of, is_wing_up,
-  open_figure, pull_handle, rows_shown, usual_pull,
+  blames_stretch, blames_tape, caption_of, corners_of, degrees_shown, drag_and_hold, fold_of,
+  is_wing_up, open_figure, pull_handle, rows_shown, usual_pull,
 }
 
 with test_tabs
@@ -95,7 +95,7 @@ test "Undo leaves Hold, Pull, the view and the tugging as they are" {
   expect not is_wing_up(tab)
   tab.click("Undo")
   wait(500ms)
-  expect (tab.value("Hold"), tab.value("Pull")) == ("Back", "Beak") and not is_wing_up(tab)
+  expect corners_of(tab) == ("Back", "Beak") and not is_wing_up(tab)
 
   tab.click("Tug it for me")
   tab.click("Redo")
