@@ -280,7 +280,9 @@ test "a squeeze that can't settle ends before it beats" {
 }
 
 // A new seed can meet an odd pull of the pleats that isn't listed, so they alone are allowed as
-// many turns as those have. A failure here is worse than any pull that README.md owns up to.
+// many turns as those have. Of 6,000 pulls of each figure, 15 of the pleats' beat, one of the
+// bird's and none of the beak's. Two of those would fail here if they were drawn: the pleats' drag
+// with seed 1880 turns back ten times, and the bird's held key with seed 2152 does five times.
 test "no pull beats more than the odd ones do, and it rests afterward" (figure: Figure, seed: u32) {
   set_time_limit(120s)
   (pulled, seen) = draw_pull(each(Means.all), figure, seed)

@@ -123,6 +123,9 @@ pub fn is_wing_up(tab: BrowserTab) -> Bool {
   color_at(tab, model(), corner_pixel(tab, :bird, "Left wing tip") + spot(-3.0, 25.0)).a == 255
 }
 
+// Whether the bird's near wing hangs below its belly.
+pub fn is_wing_down(tab: BrowserTab) -> Bool { color_at(tab, model(), spot(345.0, 505.0)).a == 255 }
+
 pub const replaced = "Opened a shared figure. Undo brings back your own."
 
 pub const bird_hint = "Pull the tail, and the wings flap."

@@ -1,8 +1,8 @@
 import test_tabs { BrowserTab, becomes_true, css, open_blank_tab, open_tab, wait }
 import ./geometry { spot }
 import ./helpers {
-  color_at, corner_pixel, corners_of, drag_and_hold, fold_of, open_figure, pull_handle, rows_shown,
-  usual_pull,
+  corner_pixel, corners_of, drag_and_hold, fold_of, is_wing_down, open_figure, pull_handle,
+  rows_shown, usual_pull,
 }
 
 with test_tabs
@@ -15,11 +15,6 @@ fn rows_of_each(tab: BrowserTab) -> List<List<Text>> {
     tab.click(figure.title)
     rows_shown(tab)
   })
-}
-
-// Whether the bird's near wing hangs below its belly.
-fn is_wing_down(tab: BrowserTab) -> Bool {
-  color_at(tab, helpers.model(), spot(345.0, 505.0)).a == 255
 }
 
 test "a tape that keeps the wing down outlasts Start over, Undo and a reload" {
