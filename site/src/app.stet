@@ -40,6 +40,10 @@ claim never uses saving.save_work except [saving.save]
 claim never uses setting_aside.set_aside except [studio.open, setting_aside.redo]
 claim never uses setting_aside.take_back except [setting_aside.undo]
 
+// A figure's history is replaced only as its saved work is read.
+claim never uses Bench.with_history except [setting_aside.resumed]
+claim never uses setting_aside.resumed except [studio.introduce]
+
 // The pin moves only when it's chosen under Hold, dropped, or in the way of Tug it for me.
 claim never uses Rig.hold except [Bench.choose_held, Bench.drop, Bench.start_tugging, Bench.of]
 

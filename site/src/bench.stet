@@ -122,6 +122,7 @@ pub fn Bench.of(kept: Keepsake) -> Bench? {
   bench
 }
 
+// This is for a figure that has just been read back, which has no steps of its own yet.
 pub fn Bench.with_history(self, take history: History) -> Bench { Bench { ..self, history } }
 
 // Hold and Pull.
